@@ -1,11 +1,15 @@
 // Who is calling, and which rows they may reach. A statement takes each table from one of these
 // functions, so a handler can't forget whose rows it's allowed.
 
+import error
 import keys
 import sql { Row }
 import server/auth
-import server/http { Staff }
+import server/db { Tx }
+import server/http { SignedIn, Staff }
+import server/row
 import server/tables
+import server/verbs
 import ./roles { Role }
 
 // ## Callers
@@ -33,13 +37,38 @@ pub fn sign_in(request: http.SignInRequest, admin_token: keys.Key) -> auth.SignI
 
 pub type Admin = Staff<Text>
 
+// An account's role and vendor never change.
+data Person is Row { id: Int, role: Role, vendor_id: Int? }
+
+fn admit_any_of(allowed: [Role], by: SignedIn<Text>, edit tx: Tx) -> Person {
+  id = by.id.to_int() else panic("sign_in gives an account's id")
+  person = row.required(tx.find<Person>(Accounts.rows(), id))
+  if not allowed.has(person.role) { fail error.forbidden() }
+  person
+}
+
+pub check Producer { pub readonly id: Int }
+
+pub Producer is verbs.Caller<Text> {
+  checks = ["not vendor", "not supervisor", "not admin"]
+  fn admit(take by: SignedIn<Text>, _given: (), edit tx: Tx) -> Producer {
+    Producer { id: admit_any_of([:producer], by, edit tx).id }
+  }
+}
+
 // ## Tables
 
 pub type Accounts {}
 
 Accounts is tables.Shared {
   name = "account"
-  fixed = ["role"]
+  fixed = ["role", "vendor_id"]
 }
 
 pub fn accounts(_: Admin) -> sql.Writable<Accounts, sql.Everyone> { Accounts.rows() }
+
+pub type Vendors {}
+Vendors is tables.Shared { name = "vendor" }
+
+pub fn vendors_for_admin(_: Admin) -> sql.Writable<Vendors, sql.Everyone> { Vendors.rows() }
+pub fn vendors(_: Producer) -> sql.Rows<Vendors> { Vendors.rows().read_only() }

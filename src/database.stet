@@ -12,13 +12,19 @@ pub Migrations is db.Schema {
     db.app_id("dc0d7caf174a86a1"),
     idempotency_sql.create_table,
     db.step(
+      "create_vendor",
+      "create table vendor (id bigserial primary key, name text not null unique)",
+    ),
+    db.step(
       "create_account",
       """
         create table account (
           id bigserial primary key,
           name text not null,
           role text not null,
-          token_hash bytea unique);
+          vendor_id bigint references vendor,
+          token_hash bytea unique,
+          check ((role = 'vendor') = (vendor_id is not null)));
         insert into account (name, role) values ('admin', 'admin')
         """,
     ),

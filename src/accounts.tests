@@ -1,0 +1,58 @@
+import server/scenarios { anonymous }
+import ./helpers { add_staff, admin, conflict, with_server, with_token }
+
+with scenarios
+
+test "the admin adds an account, and a stranger can't" {
+  with_server(() => {
+    body = `{"name":"Pat","role":"producer"}`
+    expect anonymous().post("/accounts", body).status() == 401
+    expect with_token("guesser", "not the admin's token").post("/accounts", body).status() == 401
+    expect admin().post("/accounts", body).int_at("id") == 2
+    expect admin().post("/accounts", `{"name":"Pat","role":"director"}`).status() == 400
+    expect admin().get("/accounts").json_at("items.1") == `{"id":2,"name":"Pat","role":"producer"}`
+  })
+}
+
+test "a vendor's account, and no other, belongs to a vendor" {
+  with_server(() => {
+    expect admin().post("/vendors", `{"name":"Kite"}`).int_at("id") == 1
+    expect conflict(admin().post("/vendors", `{"name":"Kite"}`)) == "name_taken"
+    for (body, status) in [
+      (`{"name":"Vi","role":"vendor"}`, 400),
+      (`{"name":"Vi","role":"producer","vendor_id":1}`, 400),
+      (`{"name":"Vi","role":"vendor","vendor_id":9}`, 404),
+      (`{"name":"Vi","role":"vendor","vendor_id":1}`, 201),
+    ] {
+      expect admin().post("/accounts", body).status() == status
+    }
+  })
+}
+
+test "only an admin hands out tokens, and only producers list the vendors" {
+  with_server(() => {
+    (pat, sue) = (add_staff("pat", "producer"), add_staff("sue", "supervisor"))
+    (_, kite) = helpers.add_vendor("kite")
+    for client in [pat, sue, kite] {
+      expect client.post("/accounts", `{"name":"Me","role":"producer"}`).status() == 403
+      expect client.get("/accounts").status() == 403
+      expect client.post("/vendors", `{"name":"Mine"}`).status() == 403
+      expect client.post("/accounts/2/token", "").status() == 403
+      expect client.delete("/accounts/2/token").status() == 403
+    }
+
+    expect pat.get("/vendors").text_at("items.0.name") == "kite"
+    expect [sue, kite].all(client => client.get("/vendors").status() == 403)
+  })
+}
+
+test "a token stops working once it's replaced or revoked" {
+  with_server(() => {
+    first = add_staff("pat", "producer")
+    second = with_token("pat", admin().post("/accounts/2/token", "").text_at("token"))
+    expect first.get("/vendors").status() == 401 and second.get("/vendors").status() == 200
+    expect admin().delete("/accounts/2/token").status() == 204
+    expect second.get("/vendors").status() == 401
+    expect admin().post("/accounts/9/token", "").status() == 404
+  })
+}

@@ -1,0 +1,42 @@
+// What the scenes share. A scene runs the real server beside an empty database, on a simulated
+// network and clock.
+import json
+import server/db { Schema }
+import server/scenarios { Reply, TestClient, as_user }
+import server/test_db
+import ./database
+import ./main
+
+const admin_token: Str = "the admin's token for tests"
+
+pub fn with_server(scene: fn()) {
+  test_db.run(main.main, database.Migrations.steps, settings: ["ADMIN_TOKEN={admin_token}"], scene)
+}
+
+pub fn with_token(name: Str, token: Str) -> TestClient {
+  as_user(name).with_header("authorization", "Bearer {token}")
+}
+
+pub fn admin() -> TestClient { with_token("admin", admin_token) }
+
+fn sign_up(name: Str, body: Str) -> TestClient {
+  id = admin().post("/accounts", body).int_at("id")
+  with_token(name, admin().post("/accounts/{id}/token", "").text_at("token"))
+}
+
+pub fn add_staff(name: Str, role: Str) -> TestClient {
+  sign_up(name, json.object().put("name", name).put("role", role).finish())
+}
+
+// Returns the new vendor's id, and someone who works there.
+pub fn add_vendor(name: Str) -> (Int, TestClient) {
+  id = admin().post("/vendors", json.object().put("name", name).finish()).int_at("id")
+  body = json.object().put("name", name).put("role", "vendor").put("vendor_id", id).finish()
+  (id, sign_up(name, body))
+}
+
+// The code of a 409.
+pub fn conflict(reply: Reply) -> Text {
+  expect reply.status() == 409
+  reply.text_at("code")
+}
