@@ -56,6 +56,17 @@ pub Producer is verbs.Caller<Text> {
   }
 }
 
+// A producer or a supervisor.
+pub check Studio {}
+
+pub Studio is verbs.Caller<Text> {
+  checks = ["not vendor", "not admin"]
+  fn admit(take by: SignedIn<Text>, _given: (), edit tx: Tx) -> Studio {
+    _ = admit_any_of([:producer, :supervisor], by, edit tx)
+    Studio {}
+  }
+}
+
 // ## Tables
 
 pub type Accounts {}
@@ -72,3 +83,22 @@ Vendors is tables.Shared { name = "vendor" }
 
 pub fn vendors_for_admin(_: Admin) -> sql.Writable<Vendors, sql.Everyone> { Vendors.rows() }
 pub fn vendors(_: Producer) -> sql.Rows<Vendors> { Vendors.rows().read_only() }
+
+pub type Sequences {}
+Sequences is tables.Shared { name = "sequence" }
+
+pub fn sequences_for_producer(_: Producer) -> sql.Writable<Sequences, sql.Everyone> {
+  Sequences.rows()
+}
+
+pub fn sequences(_: Studio) -> sql.Rows<Sequences> { Sequences.rows().read_only() }
+
+pub type Shots {}
+
+Shots is tables.Shared {
+  name = "shot"
+  fixed = ["sequence_id", "code"]
+}
+
+pub fn shots_for_producer(_: Producer) -> sql.Writable<Shots, sql.Everyone> { Shots.rows() }
+pub fn shots(_: Studio) -> sql.Rows<Shots> { Shots.rows().read_only() }

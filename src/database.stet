@@ -28,5 +28,21 @@ pub Migrations is db.Schema {
         insert into account (name, role) values ('admin', 'admin')
         """,
     ),
+    db.step(
+      "create_sequence",
+      """
+        create table sequence (id bigserial primary key, name text not null unique)
+        """,
+    ),
+    db.step(
+      "create_shot",
+      """
+        create table shot (
+          id bigserial primary key,
+          sequence_id bigint not null references sequence,
+          code text not null unique);
+        create index shot_by_sequence on shot (sequence_id, code)
+        """,
+    ),
   ]
 }

@@ -13,9 +13,11 @@ import ./access
 import ./accounts
 import ./database
 import ./roles { Role }
+import ./shots
 
 fn add_routes(edit router: http.Router<Text>) {
   accounts.add_routes(edit router)
+  shots.add_routes(edit router)
   router.health("/healthz", () => true)
 }
 
