@@ -67,6 +67,16 @@ pub Studio is verbs.Caller<Text> {
   }
 }
 
+// Either side of a bid: a producer, a supervisor, or someone who works for a vendor.
+pub check Party { person: Person }
+
+pub Party is verbs.Caller<Text> {
+  checks = ["not admin"]
+  fn admit(take by: SignedIn<Text>, _given: (), edit tx: Tx) -> Party {
+    Party { person: admit_any_of([:producer, :supervisor, :vendor], by, edit tx) }
+  }
+}
+
 // ## Tables
 
 pub type Accounts {}
@@ -102,3 +112,27 @@ Shots is tables.Shared {
 
 pub fn shots_for_producer(_: Producer) -> sql.Writable<Shots, sql.Everyone> { Shots.rows() }
 pub fn shots(_: Studio) -> sql.Rows<Shots> { Shots.rows().read_only() }
+
+pub type Stages {}
+
+Stages is tables.Shared {
+  name = "stage"
+  fixed = [
+    "shot_id", "name", "vendor_id", "price_cents", "included_rounds", "extra_round_cents",
+    "cancel_percent_before_delivery", "cancel_percent_after_delivery",
+  ]
+}
+
+pub fn stages_for_producer(_: Producer) -> sql.Writable<Stages, sql.Everyone> { Stages.rows() }
+
+// The one rule that keeps vendors apart. All that belongs to a stage is reached through it.
+fn visible_stages(party: Party) -> sql.Writable<Stages, sql.Everyone> {
+  if party.person.role != :vendor { return Stages.rows() }
+  Stages.rows().where("vendor_id = {party.person.vendor_id}")
+}
+
+pub fn stages(party: Party) -> sql.Rows<Stages> { visible_stages(party).read_only() }
+
+pub fn shots_of_stages(party: Party) -> sql.Rows<Shots> {
+  Shots.rows().where("id in (select shot_id from {stages(party)})").read_only()
+}

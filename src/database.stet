@@ -44,5 +44,24 @@ pub Migrations is db.Schema {
         create index shot_by_sequence on shot (sequence_id, code)
         """,
     ),
+    db.step(
+      "create_stage",
+      """
+        create table stage (
+          id bigserial primary key,
+          shot_id bigint not null references shot,
+          name text not null,
+          vendor_id bigint not null references vendor,
+          awarded_by bigint not null references account,
+          awarded_at timestamptz not null default now(),
+          price_cents bigint not null,
+          included_rounds bigint not null,
+          extra_round_cents bigint not null,
+          cancel_percent_before_delivery bigint not null,
+          cancel_percent_after_delivery bigint not null);
+        create unique index stage_awarded_once on stage (shot_id, name);
+        create index stage_by_vendor on stage (vendor_id, id)
+        """,
+    ),
   ]
 }

@@ -40,3 +40,26 @@ pub fn conflict(reply: Reply) -> Text {
   expect reply.status() == 409
   reply.text_at("code")
 }
+
+// A stage costs $1,000 with two rounds included, and $150 for each extra one.
+pub const usual_terms: Text = `{"price_cents":100000,"included_rounds":2,"extra_round_cents":15000,`
+  + `"cancel_percent_before_delivery":10,"cancel_percent_after_delivery":50}`
+
+pub fn bid(shot: Str, vendor_id: Int, names: [Str]) -> Text {
+  stages = names.map(name => "\{\"name\":\"{name}\",\"terms\":{usual_terms}}")
+  "\{\"shot\":\"{shot}\",\"vendor_id\":{vendor_id},\"stages\":[{stages.join(",")}]}"
+}
+
+pub data Cast { producer: TestClient, supervisor: TestClient, vendor: TestClient, vendor_id: Int }
+
+// Starts with stage 1, the animation of shot ch_010 in sequence 1, awarded to the cast's vendor.
+pub fn with_cast(scene: fn(Cast)) {
+  with_server(() => {
+    (producer, supervisor) = (add_staff("pat", "producer"), add_staff("sue", "supervisor"))
+    (vendor_id, vendor) = add_vendor("kite")
+    expect producer.post("/sequences", `{"name":"Chase"}`).status() == 201
+    expect producer.post("/sequences/1/shots", `{"code":"ch_010"}`).status() == 201
+    expect producer.post("/bids", bid("ch_010", vendor_id, ["animation"])).status() == 201
+    scene(Cast { producer, supervisor, vendor, vendor_id })
+  })
+}

@@ -11,13 +11,17 @@ import server/db { Db }
 import server/http
 import ./access
 import ./accounts
+import ./bids
 import ./database
 import ./roles { Role }
 import ./shots
+import ./stages
 
 fn add_routes(edit router: http.Router<Text>) {
   accounts.add_routes(edit router)
   shots.add_routes(edit router)
+  bids.add_routes(edit router)
+  stages.add_routes(edit router)
   router.health("/healthz", () => true)
 }
 

@@ -1,0 +1,45 @@
+// Reading stages. The studio sees them all, and a vendor only its own.
+import error
+import json { Json }
+import sql { Row }
+import server/db { Page, Tx }
+import server/http
+import server/verbs { Verbs }
+import ./access { Party }
+import ./pricing { Terms }
+import ./wire { Code, Paging }
+
+pub fn add_routes(edit router: http.Router<Text>) {
+  router.query("GET /stages", list_stages)
+  router.query("GET /stages/:id", show_stage)
+}
+
+data Summary is Json, Row {
+  id: Int,
+  sequence_id: Int,
+  shot: Text,
+  name: Text,
+  vendor_id: Int,
+  terms: Terms,
+}
+
+fn summaries(party: Party) -> sql.Rows<Summary> {
+  """
+    select stage.*, shot.sequence_id, shot.code as shot
+    from {access.stages(party)} join {access.shots_of_stages(party)} on shot.id = stage.shot_id
+    """
+}
+
+data Filter is http.Query { sequence_id: Int? = none, shot: Code? = none, vendor_id: Int? = none }
+
+fn list_stages(party: Party, edit tx: Tx, filter: Filter, paging: Paging) -> Page<Summary> {
+  var rows = summaries(party)
+  if filter.sequence_id is some(id) { rows = rows.where("sequence_id = {id}") }
+  if filter.shot is some(code) { rows = rows.where("shot = {code.lower_ascii()}") }
+  if filter.vendor_id is some(id) { rows = rows.where("vendor_id = {id}") }
+  tx.page<Summary>(rows, "id", paging.page())
+}
+
+fn show_stage(party: Party, edit tx: Tx, id: Int) -> Summary {
+  error.found(tx.find<Summary>(summaries(party), id))
+}
