@@ -7,4 +7,6 @@ limits src/main.stet
 
   // One file says which rows a statement can reach. Plain SQL can reach any.
   only src/access may use server/tables
-  nobody may use db.unchecked
+
+  // This is for the key of a stage's group of rows.
+  only src/store may use db.unchecked

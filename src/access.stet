@@ -10,6 +10,7 @@ import server/http { SignedIn, Staff }
 import server/row
 import server/tables
 import server/verbs
+import ./actions { Actor }
 import ./roles { Role }
 
 // ## Callers
@@ -77,6 +78,8 @@ pub Party is verbs.Caller<Text> {
   }
 }
 
+pub fn Party.actor(self) -> Actor { Actor { id: @person.id, role: @person.role } }
+
 // ## Tables
 
 pub type Accounts {}
@@ -133,6 +136,25 @@ fn visible_stages(party: Party) -> sql.Writable<Stages, sql.Everyone> {
 
 pub fn stages(party: Party) -> sql.Rows<Stages> { visible_stages(party).read_only() }
 
+// Fails with 404 unless the caller can see this stage.
+pub fn check_stage(party: Party, edit tx: Tx, id: Int) {
+  _ = error.found(tx.one<Int>("select id from {stages(party)} where id = {id}"))
+}
+
 pub fn shots_of_stages(party: Party) -> sql.Rows<Shots> {
   Shots.rows().where("id in (select shot_id from {stages(party)})").read_only()
+}
+
+// These are only for reading. store.stet writes them.
+
+pub type Versions {}
+
+Versions is tables.OfParent {
+  Parent = Stages
+  name = "version"
+  parent_column = "stage_id"
+}
+
+pub fn versions(party: Party) -> sql.Rows<Versions> {
+  Versions.under(visible_stages(party).as_parents()).readable()
 }

@@ -1,5 +1,6 @@
 // The tables.
 import server/db
+import server/db_group
 import server/idempotency_sql
 
 pub type Migrations {}
@@ -11,6 +12,7 @@ pub Migrations is db.Schema {
     // Another app has another id, so neither starts on the other's database.
     db.app_id("dc0d7caf174a86a1"),
     idempotency_sql.create_table,
+    db_group.create_table,
     db.step(
       "create_vendor",
       "create table vendor (id bigserial primary key, name text not null unique)",
@@ -61,6 +63,18 @@ pub Migrations is db.Schema {
           cancel_percent_after_delivery bigint not null);
         create unique index stage_awarded_once on stage (shot_id, name);
         create index stage_by_vendor on stage (vendor_id, id)
+        """,
+    ),
+    db.step(
+      "create_version",
+      """
+        create table version (
+          stage_id bigint not null references stage,
+          number bigint not null,
+          media text not null,
+          delivered_by bigint not null references account,
+          delivered_at timestamptz not null default now(),
+          primary key (stage_id, number))
         """,
     ),
   ]

@@ -63,3 +63,9 @@ pub fn with_cast(scene: fn(Cast)) {
     scene(Cast { producer, supervisor, vendor, vendor_id })
   })
 }
+
+// Delivers a version of stage 1.
+pub fn deliver(client: TestClient) -> Reply {
+  body = json.object().put("shot", "ch_010").put("stage", "animation").put("media", "anim.mov")
+  client.post("/deliveries", body.finish())
+}

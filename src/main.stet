@@ -13,6 +13,7 @@ import ./access
 import ./accounts
 import ./bids
 import ./database
+import ./deliveries
 import ./roles { Role }
 import ./shots
 import ./stages
@@ -22,6 +23,7 @@ fn add_routes(edit router: http.Router<Text>) {
   shots.add_routes(edit router)
   bids.add_routes(edit router)
   stages.add_routes(edit router)
+  deliveries.add_routes(edit router)
   router.health("/healthz", () => true)
 }
 

@@ -1,0 +1,41 @@
+// Vendors deliver versions, and each is matched to the bid that covers it.
+import error
+import json { Json }
+import sql { Row }
+import server/db { Page, Tx }
+import server/http { Created }
+import server/verbs { Verbs }
+import ./access { Party }
+import ./actions { Delivery }
+import ./store
+import ./wire { Code, Paging }
+
+pub fn add_routes(edit router: http.Router<Text>) {
+  router.change("POST /deliveries", add_version)
+  router.query("GET /stages/:id/versions", list_versions)
+}
+
+type Media = Text where 1 <= it.size <= 1_000
+
+data NewDelivery is Json { shot: Code, stage: Code, media: Media }
+data Delivered is Json { stage_id: Int, version: Int }
+
+// A vendor gets the same refusal whether the stage is another vendor's or doesn't exist.
+fn add_version(party: Party, edit tx: Tx, new: NewDelivery) -> Created<Delivered> {
+  stage_id = tx.one<Int>("""
+    select stage.id
+    from {access.stages(party)} join {access.shots_of_stages(party)} on shot.id = stage.shot_id
+    where shot.code = {new.shot.lower_ascii()} and stage.name = {new.stage.lower_ascii()}
+    """)
+    else fail error.new(404, "No bid of yours covers that stage.", code: "no_matching_bid")
+
+  work = store.act(edit tx, party, stage_id, :deliver(Delivery { media: new.media }))
+  Created(Delivered { stage_id, version: work.versions.size })
+}
+
+data VersionView is Json, Row { number: Int, media: Text, delivered_by: Int, delivered_at: Moment }
+
+fn list_versions(party: Party, edit tx: Tx, id: Int, paging: Paging) -> Page<VersionView> {
+  access.check_stage(party, edit tx, id)
+  tx.page<VersionView>(access.versions(party).where("stage_id = {id}"), "number", paging.page())
+}

@@ -1,0 +1,50 @@
+// The one path by which a stage's work is changed in the database.
+import error
+import server/db { Tx }
+import server/db_group
+import ./access { Party }
+import ./actions { Action, Refusal }
+import ./pricing { Terms }
+import ./rules
+import ./work { Work }
+
+fn tables_of(edit work: Work, edit tables: db_group.Tables) {
+  tables.required_row("stage (id)", edit work.stage)
+  tables.rows("version (stage_id, number)", edit work.versions)
+}
+
+// Loading a stage replaces these.
+const placeholder_terms = Terms {
+  price_cents: 0,
+  included_rounds: 0,
+  extra_round_cents: 0,
+  cancel_percent_before_delivery: 0,
+  cancel_percent_after_delivery: 0,
+}
+
+// Locks the stage, applies the action, and returns the work as it's now stored. A stage that the
+// caller can't see gets 404.
+pub fn act(edit tx: Tx, party: Party, stage_id: Int, action: Action) -> Work {
+  access.check_stage(party, edit tx, stage_id)
+  (key, actor) = (db_group.key(["{stage_id}"]), party.actor())
+  (_, saved) = db_group.update(
+    edit tx,
+    key,
+    Work(placeholder_terms),
+    tables_of,
+    rules.is_valid,
+    work => {
+      actions.apply(edit work, actor, action) catch refusal { fail explain(refusal) }
+    },
+  )
+
+  saved
+}
+
+fn explain(refusal: Refusal) -> error.Error {
+  match refusal {
+    :wrong_role => error.forbidden()
+    :too_many_versions =>
+      error.conflict("The stage can't hold more versions.", code: "too_many_versions")
+  }
+}
