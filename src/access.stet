@@ -158,3 +158,28 @@ Versions is tables.OfParent {
 pub fn versions(party: Party) -> sql.Rows<Versions> {
   Versions.under(visible_stages(party).as_parents()).readable()
 }
+
+pub type Rounds {}
+
+Rounds is tables.OfParent {
+  Parent = Stages
+  name = "round"
+  parent_column = "stage_id"
+}
+
+pub fn rounds(party: Party) -> sql.Rows<Rounds> {
+  Rounds.under(visible_stages(party).as_parents()).readable()
+}
+
+pub type Notes {}
+
+Notes is tables.OfParent {
+  Parent = Stages
+  name = "note"
+  parent_column = "stage_id"
+  mentions = ["round", "version"]
+}
+
+pub fn notes(party: Party) -> sql.Rows<Notes> {
+  Notes.under(visible_stages(party).as_parents()).readable()
+}

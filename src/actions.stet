@@ -1,21 +1,38 @@
 // What people can do to a stage. Every change to its work is an Action, and goes through `apply`.
+import json { Json }
+import ./pricing
 import ./roles { Role }
-import ./work { Version, Work }
+import ./work { Kind, Note, Round, Version, Work }
 
 // A stage is loaded whole for each action, so it has to stay a sensible size.
 pub const max_versions = 500
+pub const max_notes = 1_000
 
 pub data Actor { id: Int, role: Role }
 
-pub data Delivery { media: Text }
+pub data Delivery { media: Text, answers: List<Int> }
 
-pub type Action = deliver(Delivery)
+pub type NoteText = Text where 1 <= it.size <= 2_000
+pub data NewNote { kind: Kind, text: NoteText }
+pub type NewNotes = List<NewNote> where 1 <= it.size <= 100
 
-pub type Refusal = wrong_role | too_many_versions
+// It names its version, so that a supervisor can't open a round on work that they haven't seen.
+pub data Review is Json { version: Int, notes: NewNotes }
+
+pub type Action = deliver(Delivery) | review(Review)
+
+pub type Refusal =
+  | wrong_role
+  | too_many_versions
+  | too_many_notes
+  | not_latest_version
+  | no_such_note
+  | note_not_open
 
 table may(role: Role, action: Action) -> Bool {
-  :vendor | :deliver(_) => true
-  _       | _           => false
+  :vendor     | :deliver(_) => true
+  :supervisor | :review(_)  => true
+  _           | _           => false
 }
 
 // After a refusal, `work` may be partly changed, and mustn't be saved.
@@ -24,12 +41,68 @@ pub fn apply(edit work: Work, actor: Actor, action: Action) {
 
   match action {
     :deliver(delivery) => deliver(edit work, actor, delivery)
+    :review(review) => add_notes(edit work, actor, review)
   }
 }
 
 fn deliver(edit work: Work, actor: Actor, delivery: Delivery) {
   if work.versions.size >= max_versions { fail Refusal.too_many_versions }
 
-  number = work.versions.size + 1
-  work.versions[number] = Version { media: delivery.media, delivered_by: actor.id }
+  for number in delivery.answers { answer(edit work, number) }
+  version = Version {
+    media: delivery.media,
+    answers: json.AsText(delivery.answers),
+    delivered_by: actor.id,
+  }
+
+  work.versions[work.versions.size + 1] = version
+}
+
+fn answer(edit work: Work, number: Int) {
+  edit note = work.notes.get(number) else fail Refusal.no_such_note
+  if note.status != :open { fail Refusal.note_not_open }
+
+  note.status = :answered
+  edit round = work.rounds.get(note.round) else panic("every note is in a round")
+  round.is_closed = true
+}
+
+fn add_notes(edit work: Work, actor: Actor, review: Review) {
+  check_latest(work, review.version)
+  if work.notes.size + review.notes.size > max_notes { fail Refusal.too_many_notes }
+
+  has_open_round = work.rounds.get(work.rounds.size) is some(last) and not last.is_closed
+  if not has_open_round { work.rounds[work.rounds.size + 1] = Round {} }
+
+  for new in review.notes {
+    work.notes[work.notes.size + 1] = Note {
+      round: work.rounds.size,
+      version: review.version,
+      kind: new.kind,
+      text: new.text,
+      given_by: actor.id,
+    }
+  }
+
+  price_open_round(edit work)
+}
+
+fn check_latest(work: Work, version: Int) {
+  if work.versions.is_empty() or version != work.versions.size { fail Refusal.not_latest_version }
+}
+
+fn price_open_round(edit work: Work) {
+  number = work.rounds.size
+  used = work.rounds.count((_, round) => round.is_closed and round.cost == :included)
+  cost = pricing.round_cost(
+    changes_direction: asks_for(work, number, :change_of_direction),
+    refines: asks_for(work, number, :refinement),
+    has_included_left: used < work.stage.terms.included_rounds,
+  )
+
+  if edit work.rounds.get(number) is some(round) and not round.is_closed { round.cost = cost }
+}
+
+fn asks_for(work: Work, round: Int, kind: Kind) -> Bool {
+  work.notes.any((_, note) => note.round == round and note.kind == kind)
 }

@@ -72,9 +72,39 @@ pub Migrations is db.Schema {
           stage_id bigint not null references stage,
           number bigint not null,
           media text not null,
+          answers jsonb not null,
           delivered_by bigint not null references account,
           delivered_at timestamptz not null default now(),
           primary key (stage_id, number))
+        """,
+    ),
+    db.step(
+      "create_round",
+      """
+        create table round (
+          stage_id bigint not null references stage,
+          number bigint not null,
+          cost text not null,
+          is_closed boolean not null,
+          primary key (stage_id, number))
+        """,
+    ),
+    db.step(
+      "create_note",
+      """
+        create table note (
+          stage_id bigint not null references stage,
+          number bigint not null,
+          round bigint not null,
+          version bigint not null,
+          kind text not null,
+          text text not null,
+          status text not null,
+          given_by bigint not null references account,
+          given_at timestamptz not null default now(),
+          primary key (stage_id, number),
+          foreign key (stage_id, round) references round,
+          foreign key (stage_id, version) references version)
         """,
     ),
   ]

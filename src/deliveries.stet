@@ -17,7 +17,7 @@ pub fn add_routes(edit router: http.Router<Text>) {
 
 type Media = Text where 1 <= it.size <= 1_000
 
-data NewDelivery is Json { shot: Code, stage: Code, media: Media }
+data NewDelivery is Json { shot: Code, stage: Code, media: Media, answers: List<Int> = [] }
 data Delivered is Json { stage_id: Int, version: Int }
 
 // A vendor gets the same refusal whether the stage is another vendor's or doesn't exist.
@@ -29,11 +29,18 @@ fn add_version(party: Party, edit tx: Tx, new: NewDelivery) -> Created<Delivered
     """)
     else fail error.new(404, "No bid of yours covers that stage.", code: "no_matching_bid")
 
-  work = store.act(edit tx, party, stage_id, :deliver(Delivery { media: new.media }))
+  delivery = Delivery { media: new.media, answers: new.answers }
+  work = store.act(edit tx, party, stage_id, :deliver(delivery))
   Created(Delivered { stage_id, version: work.versions.size })
 }
 
-data VersionView is Json, Row { number: Int, media: Text, delivered_by: Int, delivered_at: Moment }
+data VersionView is Json, Row {
+  number: Int,
+  media: Text,
+  answers: json.AsText<List<Int>>,
+  delivered_by: Int,
+  delivered_at: Moment,
+}
 
 fn list_versions(party: Party, edit tx: Tx, id: Int, paging: Paging) -> Page<VersionView> {
   access.check_stage(party, edit tx, id)

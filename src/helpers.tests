@@ -65,7 +65,13 @@ pub fn with_cast(scene: fn(Cast)) {
 }
 
 // Delivers a version of stage 1.
-pub fn deliver(client: TestClient) -> Reply {
+pub fn deliver(client: TestClient, answers: List<Int> = []) -> Reply {
   body = json.object().put("shot", "ch_010").put("stage", "animation").put("media", "anim.mov")
-  client.post("/deliveries", body.finish())
+  client.post("/deliveries", body.put("answers", answers).finish())
+}
+
+// Gives a note of each of these kinds, on stage 1.
+pub fn give_notes(client: TestClient, version: Int, kinds: [Str]) -> Reply {
+  notes = kinds.map(kind => json.object().put("kind", kind).put("text", "Fix the tail").finish())
+  client.post("/stages/1/notes", "\{\"version\":{version},\"notes\":[{notes.join(",")}]}")
 }

@@ -14,6 +14,7 @@ import ./accounts
 import ./bids
 import ./database
 import ./deliveries
+import ./notes
 import ./roles { Role }
 import ./shots
 import ./stages
@@ -24,6 +25,7 @@ fn add_routes(edit router: http.Router<Text>) {
   bids.add_routes(edit router)
   stages.add_routes(edit router)
   deliveries.add_routes(edit router)
+  notes.add_routes(edit router)
   router.health("/healthz", () => true)
 }
 

@@ -14,3 +14,15 @@ pub data Terms is Json, Row {
   cancel_percent_before_delivery: Percent,
   cancel_percent_after_delivery: Percent,
 }
+
+pub type Cost = free | included | chargeable
+pub Cost is Json
+pub Cost is Row
+
+// What a round costs, by the kinds of note that it has. Vendor errors never count.
+pub table round_cost(changes_direction: Bool, refines: Bool, has_included_left: Bool) -> Cost {
+  true  | _     | _     => :chargeable
+  false | false | _     => :free
+  false | true  | true  => :included
+  false | true  | false => :chargeable
+}

@@ -1,10 +1,46 @@
 // What has to be true of every stage. These only describe a stage, and share no code with the
 // actions that change one, so that a slip there can't be repeated here.
-import ./work { Work }
+import maps
+import ./work { Kind, Work }
 
-pub fn is_valid(work: Work) -> Bool { is_numbered(work) }
+pub fn is_valid(work: Work) -> Bool {
+  is_well_formed(work) and only_errors_are_free(work) and keeps_to_included_rounds(work)
+}
 
-// So the next number is always free.
-pub fn is_numbered(work: Work) -> Bool {
-  every number, _ in work.versions { 1 <= number <= work.versions.size }
+// The next number is always free, every note is in a round, and only the last round is open.
+pub fn is_well_formed(work: Work) -> Bool {
+  (every number, _ in work.versions { 1 <= number <= work.versions.size })
+    and (every number, note in work.notes {
+      1 <= number <= work.notes.size and work.rounds.has(note.round)
+    })
+    and (every number, round in work.rounds {
+      1 <= number <= work.rounds.size and (round.is_closed or number == work.rounds.size)
+    })
+}
+
+fn has_note(work: Work, round: Int, kind: Kind) -> Bool {
+  any _, note in work.notes { note.round == round and note.kind == kind }
+}
+
+// A round is free if it has nothing but vendor errors, and not otherwise.
+pub fn only_errors_are_free(work: Work) -> Bool {
+  every number, round in work.rounds {
+    (round.cost == :free)
+      == not (has_note(work, number, :refinement) or has_note(work, number, :change_of_direction))
+  }
+}
+
+// No more rounds are included than the bid says. A change of direction is always chargeable, and
+// anything else is only once the included rounds have been used up.
+pub fn keeps_to_included_rounds(work: Work) -> Bool {
+  allowed = work.stage.terms.included_rounds
+  used = maps.count(work.rounds, round => round.is_closed and round.cost == :included)
+  maps.count(work.rounds, round => round.cost == :included) <= allowed
+    and every number, round in work.rounds {
+      if has_note(work, number, :change_of_direction) {
+        round.cost == :chargeable
+      } else {
+        round.cost != :chargeable or used >= allowed
+      }
+    }
 }

@@ -11,6 +11,8 @@ import ./work { Work }
 fn tables_of(edit work: Work, edit tables: db_group.Tables) {
   tables.required_row("stage (id)", edit work.stage)
   tables.rows("version (stage_id, number)", edit work.versions)
+  tables.rows("round (stage_id, number)", edit work.rounds)
+  tables.rows("note (stage_id, number)", edit work.notes)
 }
 
 // Loading a stage replaces these.
@@ -46,5 +48,10 @@ fn explain(refusal: Refusal) -> error.Error {
     :wrong_role => error.forbidden()
     :too_many_versions =>
       error.conflict("The stage can't hold more versions.", code: "too_many_versions")
+    :too_many_notes => error.conflict("The stage can't hold more notes.", code: "too_many_notes")
+    :not_latest_version =>
+      error.conflict("That isn't the latest version.", code: "not_latest_version")
+    :no_such_note => error.not_found("The stage has no such note.")
+    :note_not_open => error.conflict("Only an open note can be answered.", code: "note_not_open")
   }
 }

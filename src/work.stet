@@ -1,14 +1,41 @@
 // All that has happened on one stage of a shot, as a plain value.
+import json { Json }
 import sql { Row }
-import ./pricing { Terms }
+import ./pricing { Cost, Terms }
 
 // Each Map's keys count from 1, within the stage.
-pub data Work { stage: Stage, versions: Map<Int, Version> = Map() }
+pub data Work {
+  stage: Stage,
+  versions: Map<Int, Version> = Map(),
+  rounds: Map<Int, Round> = Map(),
+  notes: Map<Int, Note> = Map(),
+}
 
 pub data Stage is Row { terms: Terms }
 
 // `media` says where the frames are. The service doesn't keep or fetch them.
-pub data Version is Row { media: Text, delivered_by: Int }
+pub data Version is Row { media: Text, answers: json.AsText<List<Int>>, delivered_by: Int }
+
+// Only the last round can be open. It takes each new note, and its cost follows them. Once it's
+// closed, its cost is final.
+pub data Round is Row { cost: Cost = :free, is_closed: Bool = false }
+
+pub type Kind = vendor_error | refinement | change_of_direction
+pub Kind is Json
+pub Kind is Row
+
+pub type NoteStatus = open | answered
+pub NoteStatus is Json
+pub NoteStatus is Row
+
+pub data Note is Row {
+  round: Int,
+  version: Int,  // the one that it was given on
+  kind: Kind,
+  text: Text,
+  given_by: Int,
+  status: NoteStatus = :open,
+}
 
 // A stage that has just been awarded.
 pub fn Work.new(terms: Terms) -> Work { Work { stage: Stage { terms } } }

@@ -1,0 +1,51 @@
+// Supervisors give notes on a version, and those are grouped into rounds.
+import json { Json }
+import sql { Row }
+import server/db { Page, Tx }
+import server/http { Created }
+import server/verbs { Verbs }
+import ./access { Party }
+import ./actions { Review }
+import ./pricing { Cost }
+import ./store
+import ./wire { Paging }
+import ./work { Kind, NoteStatus }
+
+pub fn add_routes(edit router: http.Router<Text>) {
+  router.change("POST /stages/:id/notes", add_notes)
+  router.query("GET /stages/:id/notes", list_notes)
+  router.query("GET /stages/:id/rounds", list_rounds)
+}
+
+data Reviewed is Json { round: Int, cost: Cost, notes: List<Int> }
+
+fn add_notes(party: Party, edit tx: Tx, id: Int, review: Review) -> Created<Reviewed> {
+  work = store.act(edit tx, party, id, :review(review))
+  round = work.rounds.get(work.rounds.size) else panic("the notes went into the last round")
+  first = work.notes.size - review.notes.size + 1
+  notes = List.filled_by(review.notes.size, i => first + i)
+  Created(Reviewed { round: work.rounds.size, cost: round.cost, notes })
+}
+
+data NoteView is Json, Row {
+  number: Int,
+  round: Int,
+  version: Int,
+  kind: Kind,
+  text: Text,
+  status: NoteStatus,
+  given_by: Int,
+  given_at: Moment,
+}
+
+fn list_notes(party: Party, edit tx: Tx, id: Int, paging: Paging) -> Page<NoteView> {
+  access.check_stage(party, edit tx, id)
+  tx.page<NoteView>(access.notes(party).where("stage_id = {id}"), "number", paging.page())
+}
+
+data RoundView is Json, Row { number: Int, cost: Cost, is_closed: Bool }
+
+fn list_rounds(party: Party, edit tx: Tx, id: Int, paging: Paging) -> Page<RoundView> {
+  access.check_stage(party, edit tx, id)
+  tx.page<RoundView>(access.rounds(party).where("stage_id = {id}"), "number", paging.page())
+}
