@@ -19,7 +19,7 @@ pub type NewNotes = List<NewNote> where 1 <= it.size <= 100
 // It names its version, so that a supervisor can't open a round on work that they haven't seen.
 pub data Review is Json { version: Int, notes: NewNotes }
 
-pub type Action = deliver(Delivery) | review(Review)
+pub type Action = deliver(Delivery) | review(Review) | resolve(Int) | reopen(Int) | waive(Int)
 
 pub type Refusal =
   | wrong_role
@@ -28,11 +28,14 @@ pub type Refusal =
   | not_latest_version
   | no_such_note
   | note_not_open
+  | note_not_answered
+  | note_settled
 
 table may(role: Role, action: Action) -> Bool {
-  :vendor     | :deliver(_) => true
-  :supervisor | :review(_)  => true
-  _           | _           => false
+  :vendor                  | :deliver(_)                             => true
+  :supervisor              | :review(_) or :resolve(_) or :reopen(_) => true
+  :supervisor or :producer | :waive(_)                               => true
+  _                        | _                                       => false
 }
 
 // After a refusal, `work` may be partly changed, and mustn't be saved.
@@ -42,6 +45,9 @@ pub fn apply(edit work: Work, actor: Actor, action: Action) {
   match action {
     :deliver(delivery) => deliver(edit work, actor, delivery)
     :review(review) => add_notes(edit work, actor, review)
+    :resolve(number) => resolve(edit work, actor, number)
+    :reopen(number) => reopen(edit work, number)
+    :waive(number) => waive(edit work, actor, number)
   }
 }
 
@@ -87,6 +93,37 @@ fn add_notes(edit work: Work, actor: Actor, review: Review) {
   price_open_round(edit work)
 }
 
+fn resolve(edit work: Work, actor: Actor, number: Int) {
+  edit note = work.notes.get(number) else fail Refusal.no_such_note
+  if note.status != :answered { fail Refusal.note_not_answered }
+
+  note.status = :resolved
+  note.settled_by = actor.id
+}
+
+// The note stays in its round, so an answer that falls short doesn't cost the studio another.
+fn reopen(edit work: Work, number: Int) {
+  edit note = work.notes.get(number) else fail Refusal.no_such_note
+  if note.status != :answered { fail Refusal.note_not_answered }
+
+  note.status = :open
+}
+
+fn waive(edit work: Work, actor: Actor, number: Int) {
+  edit note = work.notes.get(number) else fail Refusal.no_such_note
+  if note.is_settled() { fail Refusal.note_settled }
+
+  mark_waived(edit note, work.rounds, actor)
+  price_open_round(edit work)
+}
+
+fn mark_waived(edit note: Note, rounds: Map<Int, Round>, actor: Actor) {
+  round = rounds.get(note.round) else panic("every note is in a round")
+  note.status = :waived
+  note.is_withdrawn = not round.is_closed
+  note.settled_by = actor.id
+}
+
 fn check_latest(work: Work, version: Int) {
   if work.versions.is_empty() or version != work.versions.size { fail Refusal.not_latest_version }
 }
@@ -104,5 +141,5 @@ fn price_open_round(edit work: Work) {
 }
 
 fn asks_for(work: Work, round: Int, kind: Kind) -> Bool {
-  work.notes.any((_, note) => note.round == round and note.kind == kind)
+  work.notes.any((_, note) => note.round == round and note.kind == kind and not note.is_withdrawn)
 }

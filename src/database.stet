@@ -100,6 +100,8 @@ pub Migrations is db.Schema {
           kind text not null,
           text text not null,
           status text not null,
+          is_withdrawn boolean not null,
+          settled_by bigint references account,
           given_by bigint not null references account,
           given_at timestamptz not null default now(),
           primary key (stage_id, number),

@@ -75,3 +75,8 @@ pub fn give_notes(client: TestClient, version: Int, kinds: [Str]) -> Reply {
   notes = kinds.map(kind => json.object().put("kind", kind).put("text", "Fix the tail").finish())
   client.post("/stages/1/notes", "\{\"version\":{version},\"notes\":[{notes.join(",")}]}")
 }
+
+// Resolves, reopens or waives a note of stage 1.
+pub fn on_note(client: TestClient, verb: Str, note: Int) -> Reply {
+  client.post("/stages/1/notes/{note}/{verb}", "")
+}

@@ -1,4 +1,4 @@
-// Supervisors give notes on a version, and those are grouped into rounds.
+// Supervisors give notes on a version, which are grouped into rounds, and later resolved or waived.
 import json { Json }
 import sql { Row }
 import server/db { Page, Tx }
@@ -14,6 +14,9 @@ import ./work { Kind, NoteStatus }
 pub fn add_routes(edit router: http.Router<Text>) {
   router.change("POST /stages/:id/notes", add_notes)
   router.query("GET /stages/:id/notes", list_notes)
+  router.change("POST /stages/:id/notes/:note/resolve", resolve)
+  router.change("POST /stages/:id/notes/:note/reopen", reopen)
+  router.change("POST /stages/:id/notes/:note/waive", waive)
   router.query("GET /stages/:id/rounds", list_rounds)
 }
 
@@ -27,6 +30,18 @@ fn add_notes(party: Party, edit tx: Tx, id: Int, review: Review) -> Created<Revi
   Created(Reviewed { round: work.rounds.size, cost: round.cost, notes })
 }
 
+fn resolve(party: Party, edit tx: Tx, id: Int, note: Int) {
+  _ = store.act(edit tx, party, id, :resolve(note))
+}
+
+fn reopen(party: Party, edit tx: Tx, id: Int, note: Int) {
+  _ = store.act(edit tx, party, id, :reopen(note))
+}
+
+fn waive(party: Party, edit tx: Tx, id: Int, note: Int) {
+  _ = store.act(edit tx, party, id, :waive(note))
+}
+
 data NoteView is Json, Row {
   number: Int,
   round: Int,
@@ -34,6 +49,8 @@ data NoteView is Json, Row {
   kind: Kind,
   text: Text,
   status: NoteStatus,
+  is_withdrawn: Bool,
+  settled_by: Int?,
   given_by: Int,
   given_at: Moment,
 }

@@ -1,7 +1,7 @@
 import json
 import tasks
 import server/scenarios
-import ./helpers { add_vendor, conflict, deliver, give_notes, with_cast }
+import ./helpers { add_vendor, conflict, deliver, give_notes, on_note, with_cast }
 
 with scenarios
 
@@ -85,5 +85,50 @@ test "notes that are given at the same time share one round" {
     replies = tasks.map_index(3, _ => give_notes(cast.supervisor, 1, ["refinement"]))
     expect replies.all(reply => reply.int_at("round") == 1)
     expect replies.map(reply => reply.int_at("notes.0")).sorted() == [1, 2, 3]
+  })
+}
+
+test "a supervisor reopens or resolves an answered note, and that costs no new round" {
+  with_cast(cast => {
+    expect deliver(cast.vendor).status() == 201
+    expect give_notes(cast.supervisor, 1, ["refinement"]).status() == 201
+    for verb in ["resolve", "reopen"] {
+      expect conflict(on_note(cast.supervisor, verb, 1)) == "note_not_answered"
+      expect on_note(cast.supervisor, verb, 2).status() == 404
+    }
+
+    expect deliver(cast.vendor, [1]).status() == 201
+    for verb in ["resolve", "reopen", "waive"] {
+      expect on_note(cast.vendor, verb, 1).status() == 403
+    }
+
+    for verb in ["resolve", "reopen"] { expect on_note(cast.producer, verb, 1).status() == 403 }
+
+    expect on_note(cast.supervisor, "reopen", 1).status() == 204
+    expect deliver(cast.vendor, [1]).int_at("version") == 3
+    expect on_note(cast.supervisor, "resolve", 1).status() == 204
+    expect conflict(on_note(cast.supervisor, "reopen", 1)) == "note_not_answered"
+    expect conflict(on_note(cast.supervisor, "waive", 1)) == "note_settled"
+
+    expect cast.vendor.get("/stages/1/notes").text_at("items.0.status") == "resolved"
+    expect cast.vendor.get("/stages/1/rounds").int_at("items.size") == 1
+  })
+}
+
+test "waiving a note lowers its round's cost only while the round is open" {
+  with_cast(cast => {
+    expect deliver(cast.vendor).status() == 201
+    kinds = ["change_of_direction", "refinement", "vendor_error"]
+    expect give_notes(cast.supervisor, 1, kinds).text_at("cost") == "chargeable"
+    expect on_note(cast.producer, "waive", 1).status() == 204
+    expect cast.vendor.get("/stages/1/rounds").text_at("items.0.cost") == "included"
+    expect on_note(cast.supervisor, "waive", 2).status() == 204
+    expect cast.vendor.get("/stages/1/rounds").text_at("items.0.cost") == "free"
+    expect conflict(deliver(cast.vendor, [1])) == "note_not_open"
+
+    expect give_notes(cast.supervisor, 1, ["change_of_direction"]).int_at("round") == 1
+    expect deliver(cast.vendor, [4]).status() == 201
+    expect on_note(cast.supervisor, "waive", 4).status() == 204
+    expect cast.vendor.get("/stages/1/rounds").text_at("items.0.cost") == "chargeable"
   })
 }

@@ -7,11 +7,14 @@ pub fn is_valid(work: Work) -> Bool {
   is_well_formed(work) and only_errors_are_free(work) and keeps_to_included_rounds(work)
 }
 
-// The next number is always free, every note is in a round, and only the last round is open.
+// The next number is always free, every note is in a round, only a waived note is withdrawn, and
+// only the last round is open.
 pub fn is_well_formed(work: Work) -> Bool {
   (every number, _ in work.versions { 1 <= number <= work.versions.size })
     and (every number, note in work.notes {
-      1 <= number <= work.notes.size and work.rounds.has(note.round)
+      1 <= number <= work.notes.size
+        and work.rounds.has(note.round)
+        and (note.status == :waived or not note.is_withdrawn)
     })
     and (every number, round in work.rounds {
       1 <= number <= work.rounds.size and (round.is_closed or number == work.rounds.size)
@@ -19,7 +22,9 @@ pub fn is_well_formed(work: Work) -> Bool {
 }
 
 fn has_note(work: Work, round: Int, kind: Kind) -> Bool {
-  any _, note in work.notes { note.round == round and note.kind == kind }
+  any _, note in work.notes {
+    note.round == round and note.kind == kind and not note.is_withdrawn
+  }
 }
 
 // A round is free if it has nothing but vendor errors, and not otherwise.

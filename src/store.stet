@@ -53,5 +53,8 @@ fn explain(refusal: Refusal) -> error.Error {
       error.conflict("That isn't the latest version.", code: "not_latest_version")
     :no_such_note => error.not_found("The stage has no such note.")
     :note_not_open => error.conflict("Only an open note can be answered.", code: "note_not_open")
+    :note_not_answered =>
+      error.conflict("The note isn't waiting for a supervisor.", code: "note_not_answered")
+    :note_settled => error.conflict("The note is already resolved or waived.", code: "note_settled")
   }
 }

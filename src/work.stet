@@ -24,7 +24,8 @@ pub type Kind = vendor_error | refinement | change_of_direction
 pub Kind is Json
 pub Kind is Row
 
-pub type NoteStatus = open | answered
+// An open note waits for the vendor, and an answered one for a supervisor. The other two are final.
+pub type NoteStatus = open | answered | resolved | waived
 pub NoteStatus is Json
 pub NoteStatus is Row
 
@@ -35,7 +36,11 @@ pub data Note is Row {
   text: Text,
   given_by: Int,
   status: NoteStatus = :open,
+  is_withdrawn: Bool = false,  // It was waived while its round was open, so it costs nothing.
+  settled_by: Int? = none,
 }
+
+pub fn Note.is_settled(self) -> Bool { @status is :resolved | :waived }
 
 // A stage that has just been awarded.
 pub fn Work.new(terms: Terms) -> Work { Work { stage: Stage { terms } } }
