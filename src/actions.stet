@@ -2,7 +2,7 @@
 import json { Json }
 import ./pricing
 import ./roles { Role }
-import ./work { Kind, Note, Round, Version, Work }
+import ./work { Decision, Kind, Note, Round, Version, Work }
 
 // A stage is loaded whole for each action, so it has to stay a sensible size.
 pub const max_versions = 500
@@ -19,7 +19,13 @@ pub type NewNotes = List<NewNote> where 1 <= it.size <= 100
 // It names its version, so that a supervisor can't open a round on work that they haven't seen.
 pub data Review is Json { version: Int, notes: NewNotes }
 
-pub type Action = deliver(Delivery) | review(Review) | resolve(Int) | reopen(Int) | waive(Int)
+pub type Action =
+  | deliver(Delivery)
+  | review(Review)
+  | resolve(Int)
+  | reopen(Int)
+  | waive(Int)
+  | decide(Int, Decision)
 
 pub type Refusal =
   | wrong_role
@@ -30,11 +36,15 @@ pub type Refusal =
   | note_not_open
   | note_not_answered
   | note_settled
+  | no_such_round
+  | not_chargeable
+  | already_decided
 
 table may(role: Role, action: Action) -> Bool {
   :vendor                  | :deliver(_)                             => true
   :supervisor              | :review(_) or :resolve(_) or :reopen(_) => true
   :supervisor or :producer | :waive(_)                               => true
+  :producer                | :decide(_, _)                           => true
   _                        | _                                       => false
 }
 
@@ -48,6 +58,7 @@ pub fn apply(edit work: Work, actor: Actor, action: Action) {
     :resolve(number) => resolve(edit work, actor, number)
     :reopen(number) => reopen(edit work, number)
     :waive(number) => waive(edit work, actor, number)
+    :decide(number, decision) => decide(edit work, actor, number, decision)
   }
 }
 
@@ -122,6 +133,24 @@ fn mark_waived(edit note: Note, rounds: Map<Int, Round>, actor: Actor) {
   note.status = :waived
   note.is_withdrawn = not round.is_closed
   note.settled_by = actor.id
+}
+
+fn decide(edit work: Work, actor: Actor, number: Int, decision: Decision) {
+  edit round = work.rounds.get(number) else fail Refusal.no_such_round
+  if round.cost != :chargeable { fail Refusal.not_chargeable }
+  if round.decision is not none { fail Refusal.already_decided }
+
+  round.is_closed = true
+  round.decision = decision
+  round.decided_by = actor.id
+  if decision == :approved { return }
+
+  // Otherwise the vendor would have to do this work for nothing to get the stage paid.
+  for _, edit note in work.notes {
+    if note.round == number and note.kind != :vendor_error and not note.is_settled() {
+      mark_waived(edit note, work.rounds, actor)
+    }
+  }
 }
 
 fn check_latest(work: Work, version: Int) {

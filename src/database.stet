@@ -86,6 +86,8 @@ pub Migrations is db.Schema {
           number bigint not null,
           cost text not null,
           is_closed boolean not null,
+          decision text,
+          decided_by bigint references account,
           primary key (stage_id, number))
         """,
     ),

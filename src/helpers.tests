@@ -80,3 +80,8 @@ pub fn give_notes(client: TestClient, version: Int, kinds: [Str]) -> Reply {
 pub fn on_note(client: TestClient, verb: Str, note: Int) -> Reply {
   client.post("/stages/1/notes/{note}/{verb}", "")
 }
+
+// Approves or declines a round of stage 1.
+pub fn on_round(client: TestClient, verb: Str, round: Int) -> Reply {
+  client.post("/stages/1/rounds/{round}/{verb}", "")
+}

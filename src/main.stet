@@ -12,6 +12,7 @@ import server/http
 import ./access
 import ./accounts
 import ./bids
+import ./charges
 import ./database
 import ./deliveries
 import ./notes
@@ -26,6 +27,7 @@ fn add_routes(edit router: http.Router<Text>) {
   stages.add_routes(edit router)
   deliveries.add_routes(edit router)
   notes.add_routes(edit router)
+  charges.add_routes(edit router)
   router.health("/healthz", () => true)
 }
 

@@ -9,7 +9,7 @@ import ./actions { Review }
 import ./pricing { Cost }
 import ./store
 import ./wire { Paging }
-import ./work { Kind, NoteStatus }
+import ./work { Decision, Kind, NoteStatus }
 
 pub fn add_routes(edit router: http.Router<Text>) {
   router.change("POST /stages/:id/notes", add_notes)
@@ -60,7 +60,13 @@ fn list_notes(party: Party, edit tx: Tx, id: Int, paging: Paging) -> Page<NoteVi
   tx.page<NoteView>(access.notes(party).where("stage_id = {id}"), "number", paging.page())
 }
 
-data RoundView is Json, Row { number: Int, cost: Cost, is_closed: Bool }
+data RoundView is Json, Row {
+  number: Int,
+  cost: Cost,
+  is_closed: Bool,
+  decision: Decision?,
+  decided_by: Int?,
+}
 
 fn list_rounds(party: Party, edit tx: Tx, id: Int, paging: Paging) -> Page<RoundView> {
   access.check_stage(party, edit tx, id)

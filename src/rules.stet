@@ -4,7 +4,10 @@ import maps
 import ./work { Kind, Work }
 
 pub fn is_valid(work: Work) -> Bool {
-  is_well_formed(work) and only_errors_are_free(work) and keeps_to_included_rounds(work)
+  is_well_formed(work)
+    and only_errors_are_free(work)
+    and keeps_to_included_rounds(work)
+    and only_charges_are_decided(work)
 }
 
 // The next number is always free, every note is in a round, only a waived note is withdrawn, and
@@ -48,4 +51,10 @@ pub fn keeps_to_included_rounds(work: Work) -> Bool {
         round.cost != :chargeable or used >= allowed
       }
     }
+}
+
+pub fn only_charges_are_decided(work: Work) -> Bool {
+  every _, round in work.rounds {
+    round.decision is none or (round.cost == :chargeable and round.is_closed)
+  }
 }

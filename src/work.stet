@@ -16,9 +16,18 @@ pub data Stage is Row { terms: Terms }
 // `media` says where the frames are. The service doesn't keep or fetch them.
 pub data Version is Row { media: Text, answers: json.AsText<List<Int>>, delivered_by: Int }
 
-// Only the last round can be open. It takes each new note, and its cost follows them. Once it's
-// closed, its cost is final.
-pub data Round is Row { cost: Cost = :free, is_closed: Bool = false }
+pub type Decision = approved | declined
+pub Decision is Json
+pub Decision is Row
+
+// Only the last round can be open. It takes each new note, and its cost follows them. It closes
+// when a version answers one of them or a producer decides on it, and then its cost is final.
+pub data Round is Row {
+  cost: Cost = :free,
+  is_closed: Bool = false,
+  decision: Decision? = none,
+  decided_by: Int? = none,
+}
 
 pub type Kind = vendor_error | refinement | change_of_direction
 pub Kind is Json

@@ -1,0 +1,66 @@
+import tasks
+import server/scenarios
+import ./helpers { conflict, deliver, give_notes, on_note, on_round, with_cast }
+
+with scenarios
+
+test "only a producer decides on a charge, only if there is one, and only once" {
+  with_cast(cast => {
+    expect deliver(cast.vendor).status() == 201
+    expect give_notes(cast.supervisor, 1, ["refinement"]).status() == 201
+    expect conflict(on_round(cast.producer, "approve", 1)) == "not_chargeable"
+    expect on_round(cast.producer, "approve", 2).status() == 404
+
+    expect give_notes(cast.supervisor, 1, ["change_of_direction"]).status() == 201
+    for verb in ["approve", "decline"] {
+      expect on_round(cast.vendor, verb, 1).status() == 403
+      expect on_round(cast.supervisor, verb, 1).status() == 403
+    }
+
+    expect on_round(cast.producer, "approve", 1).status() == 204
+    expect conflict(on_round(cast.producer, "decline", 1)) == "already_decided"
+    expect cast.vendor.get("/stages/1/rounds").json_at("items.0")
+      == `{"number":1,"cost":"chargeable","is_closed":true,"decision":"approved","decided_by":2}`
+  })
+}
+
+test "an approval doesn't cover later notes, and outlasts its own" {
+  with_cast(cast => {
+    expect deliver(cast.vendor).status() == 201
+    expect give_notes(cast.supervisor, 1, ["change_of_direction"]).status() == 201
+    expect on_round(cast.producer, "approve", 1).status() == 204
+    expect on_note(cast.supervisor, "waive", 1).status() == 204
+    expect give_notes(cast.supervisor, 1, ["change_of_direction"]).int_at("round") == 2
+
+    rounds = cast.vendor.get("/stages/1/rounds")
+    expect rounds.text_at("items.0.cost") == "chargeable"
+    expect rounds.json_at("items.1") == `{"number":2,"cost":"chargeable","is_closed":false}`
+  })
+}
+
+test "declining a round waives what it asked for, but not the vendor's errors" {
+  with_cast(cast => {
+    expect deliver(cast.vendor).status() == 201
+    expect give_notes(cast.supervisor, 1, ["refinement", "refinement"]).status() == 201
+    expect deliver(cast.vendor, [1]).status() == 201
+    kinds = ["change_of_direction", "refinement", "vendor_error"]
+    expect give_notes(cast.supervisor, 2, kinds).status() == 201
+    expect on_round(cast.producer, "decline", 2).status() == 204
+
+    notes = cast.vendor.get("/stages/1/notes")
+    expect List.filled_by(5, i => notes.text_at("items.{i}.status"))
+      == ["answered", "open", "waived", "waived", "open"]
+  })
+}
+
+test "when a charge is approved and declined at once, one decision stands" {
+  with_cast(cast => {
+    expect deliver(cast.vendor).status() == 201
+    expect give_notes(cast.supervisor, 1, ["change_of_direction"]).status() == 201
+    statuses =
+      tasks.map_index(2, i => on_round(cast.producer, ["approve", "decline"][i], 1).status())
+    expect statuses.sorted() == [204, 409]
+    expect cast.vendor.get("/stages/1/rounds").text_at("items.0.decision")
+      == if statuses[0] == 204 { "approved" } else { "declined" }
+  })
+}
