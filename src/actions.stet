@@ -2,6 +2,7 @@
 import json { Json }
 import ./pricing
 import ./roles { Role }
+import ./standing
 import ./work { Decision, Kind, Note, Round, Version, Work }
 
 // A stage is loaded whole for each action, so it has to stay a sensible size.
@@ -26,6 +27,7 @@ pub type Action =
   | reopen(Int)
   | waive(Int)
   | decide(Int, Decision)
+  | accept(Int)
 
 pub type Refusal =
   | wrong_role
@@ -39,13 +41,14 @@ pub type Refusal =
   | no_such_round
   | not_chargeable
   | already_decided
+  | notes_unsettled
 
 table may(role: Role, action: Action) -> Bool {
-  :vendor                  | :deliver(_)                             => true
-  :supervisor              | :review(_) or :resolve(_) or :reopen(_) => true
-  :supervisor or :producer | :waive(_)                               => true
-  :producer                | :decide(_, _)                           => true
-  _                        | _                                       => false
+  :vendor                  | :deliver(_)   => true
+  :supervisor              | :review(_) or :resolve(_) or :reopen(_) or :accept(_) => true
+  :supervisor or :producer | :waive(_)     => true
+  :producer                | :decide(_, _) => true
+  _                        | _             => false
 }
 
 // After a refusal, `work` may be partly changed, and mustn't be saved.
@@ -59,7 +62,10 @@ pub fn apply(edit work: Work, actor: Actor, action: Action) {
     :reopen(number) => reopen(edit work, number)
     :waive(number) => waive(edit work, actor, number)
     :decide(number, decision) => decide(edit work, actor, number, decision)
+    :accept(version) => accept(edit work, actor, version)
   }
+
+  work.stage.standing = standing.of(work)
 }
 
 fn deliver(edit work: Work, actor: Actor, delivery: Delivery) {
@@ -151,6 +157,14 @@ fn decide(edit work: Work, actor: Actor, number: Int, decision: Decision) {
       mark_waived(edit note, work.rounds, actor)
     }
   }
+}
+
+fn accept(edit work: Work, actor: Actor, version: Int) {
+  check_latest(work, version)
+  if work.notes.any((_, note) => not note.is_settled()) { fail Refusal.notes_unsettled }
+
+  work.stage.accepted_version = version
+  work.stage.accepted_by = actor.id
 }
 
 fn check_latest(work: Work, version: Int) {

@@ -60,7 +60,17 @@ pub Migrations is db.Schema {
           included_rounds bigint not null,
           extra_round_cents bigint not null,
           cancel_percent_before_delivery bigint not null,
-          cancel_percent_after_delivery bigint not null);
+          cancel_percent_after_delivery bigint not null,
+          accepted_version bigint,
+          accepted_by bigint references account,
+          status text not null,
+          open_notes bigint not null,
+          answered_notes bigint not null,
+          pending_rounds bigint not null,
+          base_cents bigint not null,
+          approved_cents bigint not null,
+          pending_cents bigint not null);
+        create index stage_by_status on stage (status, id);
         create unique index stage_awarded_once on stage (shot_id, name);
         create index stage_by_vendor on stage (vendor_id, id)
         """,

@@ -85,3 +85,9 @@ pub fn on_note(client: TestClient, verb: Str, note: Int) -> Reply {
 pub fn on_round(client: TestClient, verb: Str, round: Int) -> Reply {
   client.post("/stages/1/rounds/{round}/{verb}", "")
 }
+
+pub fn accept(client: TestClient, version: Int) -> Reply {
+  client.post("/stages/1/accept", json.object().put("version", version).finish())
+}
+
+pub fn status(cast: Cast) -> Text { cast.producer.get("/stages/1").text_at("standing.status") }

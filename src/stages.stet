@@ -1,4 +1,4 @@
-// Reading stages. The studio sees them all, and a vendor only its own.
+// Reading and accepting stages. The studio sees them all, and a vendor only its own.
 import error
 import json { Json }
 import sql { Row }
@@ -7,11 +7,14 @@ import server/http
 import server/verbs { Verbs }
 import ./access { Party }
 import ./pricing { Terms }
+import ./standing { Standing, Status }
+import ./store
 import ./wire { Code, Paging }
 
 pub fn add_routes(edit router: http.Router<Text>) {
   router.query("GET /stages", list_stages)
   router.query("GET /stages/:id", show_stage)
+  router.change("POST /stages/:id/accept", accept_version)
 }
 
 data Summary is Json, Row {
@@ -21,6 +24,9 @@ data Summary is Json, Row {
   name: Text,
   vendor_id: Int,
   terms: Terms,
+  accepted_version: Int?,
+  accepted_by: Int?,
+  standing: Standing,
 }
 
 fn summaries(party: Party) -> sql.Rows<Summary> {
@@ -30,16 +36,33 @@ fn summaries(party: Party) -> sql.Rows<Summary> {
     """
 }
 
-data Filter is http.Query { sequence_id: Int? = none, shot: Code? = none, vendor_id: Int? = none }
+data Filter is http.Query {
+  sequence_id: Int? = none,
+  shot: Code? = none,
+  vendor_id: Int? = none,
+  status: List<Status> = [],
+  has_pending_charge: Bool? = none,
+}
 
 fn list_stages(party: Party, edit tx: Tx, filter: Filter, paging: Paging) -> Page<Summary> {
   var rows = summaries(party)
   if filter.sequence_id is some(id) { rows = rows.where("sequence_id = {id}") }
   if filter.shot is some(code) { rows = rows.where("shot = {code.lower_ascii()}") }
   if filter.vendor_id is some(id) { rows = rows.where("vendor_id = {id}") }
+  if not filter.status.is_empty() { rows = rows.where("status = any({filter.status})") }
+  if filter.has_pending_charge is some(wanted) {
+    rows = rows.where("(pending_rounds > 0) = {wanted}")
+  }
+
   tx.page<Summary>(rows, "id", paging.page())
 }
 
 fn show_stage(party: Party, edit tx: Tx, id: Int) -> Summary {
   error.found(tx.find<Summary>(summaries(party), id))
+}
+
+data Acceptance is Json { version: Int }
+
+fn accept_version(party: Party, edit tx: Tx, id: Int, acceptance: Acceptance) {
+  _ = store.act(edit tx, party, id, :accept(acceptance.version))
 }

@@ -59,5 +59,7 @@ fn explain(refusal: Refusal) -> error.Error {
     :no_such_round => error.not_found("The stage has no such round.")
     :not_chargeable => error.conflict("That round has no charge.", code: "not_chargeable")
     :already_decided => error.conflict("That charge is already decided.", code: "already_decided")
+    :notes_unsettled =>
+      error.conflict("Every note has to be resolved or waived first.", code: "notes_unsettled")
   }
 }

@@ -2,6 +2,7 @@
 import json { Json }
 import sql { Row }
 import ./pricing { Cost, Terms }
+import ./standing { Standing }
 
 // Each Map's keys count from 1, within the stage.
 pub data Work {
@@ -11,7 +12,12 @@ pub data Work {
   notes: Map<Int, Note> = Map(),
 }
 
-pub data Stage is Row { terms: Terms }
+pub data Stage is Row {
+  terms: Terms,
+  accepted_version: Int? = none,
+  accepted_by: Int? = none,
+  standing: Standing,
+}
 
 // `media` says where the frames are. The service doesn't keep or fetch them.
 pub data Version is Row { media: Text, answers: json.AsText<List<Int>>, delivered_by: Int }
@@ -52,4 +58,6 @@ pub data Note is Row {
 pub fn Note.is_settled(self) -> Bool { @status is :resolved | :waived }
 
 // A stage that has just been awarded.
-pub fn Work.new(terms: Terms) -> Work { Work { stage: Stage { terms } } }
+pub fn Work.new(terms: Terms) -> Work {
+  Work { stage: Stage { terms, standing: Standing { base_cents: terms.price_cents } } }
+}

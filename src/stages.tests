@@ -1,0 +1,50 @@
+import server/scenarios
+import ./helpers { accept, conflict, deliver, give_notes, on_note, on_round, status, with_cast }
+
+with scenarios
+
+test "a stage is payable once its notes are settled, it's accepted and its charges are decided" {
+  with_cast(cast => {
+    expect status(cast) == "awaiting_delivery"
+    expect deliver(cast.vendor).status() == 201 and status(cast) == "in_review"
+    expect give_notes(cast.supervisor, 1, ["change_of_direction"]).status() == 201
+    expect cast.vendor.get("/stages/1").json_at("standing")
+      == `{"status":"in_revision","open_notes":1,"answered_notes":0,"pending_rounds":1,`
+        + `"base_cents":100000,"approved_cents":0,"pending_cents":15000}`
+    expect conflict(accept(cast.supervisor, 1)) == "notes_unsettled"
+
+    expect deliver(cast.vendor, [1]).status() == 201 and status(cast) == "in_review"
+    expect conflict(accept(cast.supervisor, 2)) == "notes_unsettled"
+    expect on_note(cast.supervisor, "resolve", 1).status() == 204 and status(cast) == "in_review"
+    expect accept(cast.supervisor, 2).status() == 204 and status(cast) == "awaiting_approval"
+    expect cast.producer.get("/stages?status=payable").int_at("items.size") == 0
+    expect cast.producer.get("/stages?has_pending_charge=true").int_at("items.size") == 1
+    expect cast.producer.get("/stages?has_pending_charge=false").int_at("items.size") == 0
+
+    expect on_round(cast.producer, "approve", 1).status() == 204
+    payable = cast.producer.get("/stages?status=payable&status=in_review&has_pending_charge=false")
+    expect payable.json_at("items.0.standing")
+      == `{"status":"payable","open_notes":0,"answered_notes":0,"pending_rounds":0,`
+        + `"base_cents":100000,"approved_cents":15000,"pending_cents":0}`
+  })
+}
+
+test "only a supervisor accepts, and only the latest version" {
+  with_cast(cast => {
+    expect conflict(accept(cast.supervisor, 0)) == "not_latest_version"
+    expect deliver(cast.vendor).status() == 201 and deliver(cast.vendor).status() == 201
+    expect conflict(accept(cast.supervisor, 1)) == "not_latest_version"
+    expect accept(cast.vendor, 2).status() == 403 and accept(cast.producer, 2).status() == 403
+    expect status(cast) == "in_review"
+  })
+}
+
+test "a late note or a new version takes an accepted stage back" {
+  with_cast(cast => {
+    expect deliver(cast.vendor).status() == 201 and accept(cast.supervisor, 1).status() == 204
+    expect give_notes(cast.supervisor, 1, ["vendor_error"]).status() == 201
+    expect status(cast) == "in_revision"
+    expect on_note(cast.producer, "waive", 1).status() == 204 and status(cast) == "payable"
+    expect deliver(cast.vendor).status() == 201 and status(cast) == "in_review"
+  })
+}

@@ -1,0 +1,55 @@
+// Where a stage stands, and what it's likely to cost. This is saved with each change, so that lists
+// and forecasts needn't load every stage's notes.
+import json { Json }
+import sql { Row }
+import ./work { Work }
+
+pub type Status =
+  | awaiting_delivery
+  | in_revision        // The vendor has notes to answer.
+  | in_review          // A supervisor has answers to check, or a version to accept.
+  | awaiting_approval  // All that's left is a producer's decision on a charge.
+  | payable
+
+pub Status is Json
+pub Status is Row
+
+pub data Standing is Json, Row {
+  status: Status = :awaiting_delivery,
+  open_notes: Int = 0,
+  answered_notes: Int = 0,
+  pending_rounds: Int = 0,  // chargeable, and no producer has decided on them
+  base_cents: Int,
+  approved_cents: Int = 0,
+  pending_cents: Int = 0,
+}
+
+pub fn of(work: Work) -> Standing {
+  terms = work.stage.terms
+  open_notes = work.notes.count((_, note) => note.status == :open)
+  answered_notes = work.notes.count((_, note) => note.status == :answered)
+  approved = work.rounds.count((_, round) => round.decision == :approved)
+  pending = work.rounds.count((_, round) => round.cost == :chargeable and round.decision is none)
+
+  status: Status = if work.versions.is_empty() {
+    :awaiting_delivery
+  } else if open_notes > 0 {
+    :in_revision
+  } else if answered_notes > 0 or work.stage.accepted_version != work.versions.size {
+    :in_review
+  } else if pending > 0 {
+    :awaiting_approval
+  } else {
+    :payable
+  }
+
+  Standing {
+    status,
+    open_notes,
+    answered_notes,
+    pending_rounds: pending,
+    base_cents: terms.price_cents,
+    approved_cents: approved * terms.extra_round_cents,
+    pending_cents: pending * terms.extra_round_cents,
+  }
+}
