@@ -28,6 +28,7 @@ pub type Action =
   | waive(Int)
   | decide(Int, Decision)
   | accept(Int)
+  | cancel
 
 pub type Refusal =
   | wrong_role
@@ -42,18 +43,21 @@ pub type Refusal =
   | not_chargeable
   | already_decided
   | notes_unsettled
+  | cancelled
+  | already_accepted
 
 table may(role: Role, action: Action) -> Bool {
-  :vendor                  | :deliver(_)   => true
+  :vendor                  | :deliver(_)              => true
   :supervisor              | :review(_) or :resolve(_) or :reopen(_) or :accept(_) => true
-  :supervisor or :producer | :waive(_)     => true
-  :producer                | :decide(_, _) => true
-  _                        | _             => false
+  :supervisor or :producer | :waive(_)                => true
+  :producer                | :decide(_, _) or :cancel => true
+  _                        | _                        => false
 }
 
 // After a refusal, `work` may be partly changed, and mustn't be saved.
 pub fn apply(edit work: Work, actor: Actor, action: Action) {
   if not may(actor.role, action) { fail Refusal.wrong_role }
+  if work.is_cancelled() and action is not :decide(_, _) { fail Refusal.cancelled }
 
   match action {
     :deliver(delivery) => deliver(edit work, actor, delivery)
@@ -63,6 +67,7 @@ pub fn apply(edit work: Work, actor: Actor, action: Action) {
     :waive(number) => waive(edit work, actor, number)
     :decide(number, decision) => decide(edit work, actor, number, decision)
     :accept(version) => accept(edit work, actor, version)
+    :cancel => cancel(edit work, actor)
   }
 
   work.stage.standing = standing.of(work)
@@ -165,6 +170,18 @@ fn accept(edit work: Work, actor: Actor, version: Int) {
 
   work.stage.accepted_version = version
   work.stage.accepted_by = actor.id
+}
+
+// Work that has ever been accepted has earned its full price.
+fn cancel(edit work: Work, actor: Actor) {
+  if work.stage.accepted_version is not none { fail Refusal.already_accepted }
+
+  work.stage.cancelled_by = actor.id
+  for _, edit note in work.notes {
+    if not note.is_settled() { mark_waived(edit note, work.rounds, actor) }
+  }
+
+  price_open_round(edit work)
 }
 
 fn check_latest(work: Work, version: Int) {

@@ -63,6 +63,7 @@ pub Migrations is db.Schema {
           cancel_percent_after_delivery bigint not null,
           accepted_version bigint,
           accepted_by bigint references account,
+          cancelled_by bigint references account,
           status text not null,
           open_notes bigint not null,
           answered_notes bigint not null,
@@ -71,7 +72,8 @@ pub Migrations is db.Schema {
           approved_cents bigint not null,
           pending_cents bigint not null);
         create index stage_by_status on stage (status, id);
-        create unique index stage_awarded_once on stage (shot_id, name);
+        create unique index stage_awarded_once on stage (shot_id, name) where cancelled_by is null;
+        create index stage_by_shot on stage (shot_id);
         create index stage_by_vendor on stage (vendor_id, id)
         """,
     ),

@@ -20,12 +20,14 @@ type Media = Text where 1 <= it.size <= 1_000
 data NewDelivery is Json { shot: Code, stage: Code, media: Media, answers: List<Int> = [] }
 data Delivered is Json { stage_id: Int, version: Int }
 
-// A vendor gets the same refusal whether the stage is another vendor's or doesn't exist.
+// A vendor gets the same refusal whether the stage is another vendor's or doesn't exist. If it has
+// been cancelled and awarded again, the latest award is the one that counts.
 fn add_version(party: Party, edit tx: Tx, new: NewDelivery) -> Created<Delivered> {
   stage_id = tx.one<Int>("""
     select stage.id
     from {access.stages(party)} join {access.shots_of_stages(party)} on shot.id = stage.shot_id
     where shot.code = {new.shot.lower_ascii()} and stage.name = {new.stage.lower_ascii()}
+    order by stage.id desc limit 1
     """)
     else fail error.new(404, "No bid of yours covers that stage.", code: "no_matching_bid")
 

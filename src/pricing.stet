@@ -26,3 +26,13 @@ pub table round_cost(changes_direction: Bool, refines: Bool, has_included_left: 
   false | true  | true  => :included
   false | true  | false => :chargeable
 }
+
+pub fn cancellation_fee(terms: Terms, has_delivered: Bool) -> Int {
+  percent = if has_delivered {
+    terms.cancel_percent_after_delivery
+  } else {
+    terms.cancel_percent_before_delivery
+  }
+
+  terms.price_cents * percent / 100
+}

@@ -1,4 +1,4 @@
-// Reading and accepting stages. The studio sees them all, and a vendor only its own.
+// Reading, accepting and cancelling stages. The studio sees them all, and a vendor only its own.
 import error
 import json { Json }
 import sql { Row }
@@ -15,6 +15,7 @@ pub fn add_routes(edit router: http.Router<Text>) {
   router.query("GET /stages", list_stages)
   router.query("GET /stages/:id", show_stage)
   router.change("POST /stages/:id/accept", accept_version)
+  router.change("POST /stages/:id/cancel", cancel)
 }
 
 data Summary is Json, Row {
@@ -26,6 +27,7 @@ data Summary is Json, Row {
   terms: Terms,
   accepted_version: Int?,
   accepted_by: Int?,
+  cancelled_by: Int?,
   standing: Standing,
 }
 
@@ -65,4 +67,8 @@ data Acceptance is Json { version: Int }
 
 fn accept_version(party: Party, edit tx: Tx, id: Int, acceptance: Acceptance) {
   _ = store.act(edit tx, party, id, :accept(acceptance.version))
+}
+
+fn cancel(party: Party, edit tx: Tx, id: Int) -> Standing {
+  store.act(edit tx, party, id, :cancel).stage.standing
 }

@@ -1,5 +1,7 @@
 import server/scenarios
-import ./helpers { accept, conflict, deliver, give_notes, on_note, on_round, status, with_cast }
+import ./helpers {
+  accept, add_vendor, bid, conflict, deliver, give_notes, on_note, on_round, status, with_cast,
+}
 
 with scenarios
 
@@ -46,5 +48,56 @@ test "a late note or a new version takes an accepted stage back" {
     expect status(cast) == "in_revision"
     expect on_note(cast.producer, "waive", 1).status() == 204 and status(cast) == "payable"
     expect deliver(cast.vendor).status() == 201 and status(cast) == "in_review"
+  })
+}
+
+test "a stage that's cancelled before any delivery costs the smaller fee, and takes no more work" {
+  with_cast(cast => {
+    expect cast.vendor.post("/stages/1/cancel", "").status() == 403
+    expect cast.supervisor.post("/stages/1/cancel", "").status() == 403
+    cancelled = cast.producer.post("/stages/1/cancel", "")
+    expect cancelled.int_at("base_cents") == 10_000 and cancelled.text_at("status") == "payable"
+    expect conflict(deliver(cast.vendor)) == "cancelled"
+    expect conflict(cast.producer.post("/stages/1/cancel", "")) == "cancelled"
+  })
+}
+
+test "cancelling waives the notes, and keeps the charges for work that was approved or begun" {
+  with_cast(cast => {
+    expect deliver(cast.vendor).status() == 201
+    expect give_notes(cast.supervisor, 1, ["change_of_direction"]).status() == 201
+    expect on_round(cast.producer, "approve", 1).status() == 204
+    expect give_notes(cast.supervisor, 1, ["change_of_direction"]).status() == 201
+    expect deliver(cast.vendor, [2]).status() == 201
+    expect give_notes(cast.supervisor, 2, ["change_of_direction"]).int_at("round") == 3
+
+    expect cast.producer.post("/stages/1/cancel", "").body
+      == `{"status":"awaiting_approval","open_notes":0,"answered_notes":0,"pending_rounds":1,`
+        + `"base_cents":50000,"approved_cents":15000,"pending_cents":15000}`
+    expect conflict(give_notes(cast.supervisor, 2, ["refinement"])) == "cancelled"
+    expect conflict(accept(cast.supervisor, 2)) == "cancelled"
+    expect on_round(cast.producer, "decline", 2).status() == 204 and status(cast) == "payable"
+  })
+}
+
+test "a late note doesn't let the studio cancel work that it accepted" {
+  with_cast(cast => {
+    expect deliver(cast.vendor).status() == 201 and accept(cast.supervisor, 1).status() == 204
+    expect give_notes(cast.supervisor, 1, ["refinement"]).status() == 201
+    expect deliver(cast.vendor, [1]).status() == 201
+    expect conflict(cast.producer.post("/stages/1/cancel", "")) == "already_accepted"
+  })
+}
+
+test "a cancelled stage can be awarded again, and deliveries go to the new award" {
+  with_cast(cast => {
+    (rival_id, rival) = add_vendor("rival")
+    expect cast.producer.post("/stages/1/cancel", "").status() == 200
+    expect cast.producer.post("/bids", bid("ch_010", rival_id, ["animation"])).status() == 201
+    expect conflict(deliver(cast.vendor)) == "cancelled" and deliver(rival).int_at("stage_id") == 2
+
+    expect cast.producer.post("/stages/2/cancel", "").status() == 200
+    expect cast.producer.post("/bids", bid("ch_010", cast.vendor_id, ["animation"])).status() == 201
+    expect deliver(cast.vendor).int_at("stage_id") == 3
   })
 }

@@ -2,6 +2,7 @@
 // and forecasts needn't load every stage's notes.
 import json { Json }
 import sql { Row }
+import ./pricing
 import ./work { Work }
 
 pub type Status =
@@ -19,7 +20,7 @@ pub data Standing is Json, Row {
   open_notes: Int = 0,
   answered_notes: Int = 0,
   pending_rounds: Int = 0,  // chargeable, and no producer has decided on them
-  base_cents: Int,
+  base_cents: Int,          // the bid's price, or the fee if the stage is cancelled
   approved_cents: Int = 0,
   pending_cents: Int = 0,
 }
@@ -31,11 +32,14 @@ pub fn of(work: Work) -> Standing {
   approved = work.rounds.count((_, round) => round.decision == :approved)
   pending = work.rounds.count((_, round) => round.cost == :chargeable and round.decision is none)
 
-  status: Status = if work.versions.is_empty() {
+  has_delivered = not work.versions.is_empty()
+  is_finished = work.is_cancelled() or work.stage.accepted_version == work.versions.size
+
+  status: Status = if not has_delivered and not work.is_cancelled() {
     :awaiting_delivery
   } else if open_notes > 0 {
     :in_revision
-  } else if answered_notes > 0 or work.stage.accepted_version != work.versions.size {
+  } else if answered_notes > 0 or not is_finished {
     :in_review
   } else if pending > 0 {
     :awaiting_approval
@@ -48,7 +52,11 @@ pub fn of(work: Work) -> Standing {
     open_notes,
     answered_notes,
     pending_rounds: pending,
-    base_cents: terms.price_cents,
+    base_cents: if work.is_cancelled() {
+      pricing.cancellation_fee(terms, has_delivered)
+    } else {
+      terms.price_cents
+    },
     approved_cents: approved * terms.extra_round_cents,
     pending_cents: pending * terms.extra_round_cents,
   }

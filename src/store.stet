@@ -61,5 +61,8 @@ fn explain(refusal: Refusal) -> error.Error {
     :already_decided => error.conflict("That charge is already decided.", code: "already_decided")
     :notes_unsettled =>
       error.conflict("Every note has to be resolved or waived first.", code: "notes_unsettled")
+    :cancelled => error.conflict("The stage is cancelled.", code: "cancelled")
+    :already_accepted =>
+      error.conflict("A stage that has been accepted can't be cancelled.", code: "already_accepted")
   }
 }

@@ -16,6 +16,7 @@ pub data Stage is Row {
   terms: Terms,
   accepted_version: Int? = none,
   accepted_by: Int? = none,
+  cancelled_by: Int? = none,
   standing: Standing,
 }
 
@@ -61,3 +62,5 @@ pub fn Note.is_settled(self) -> Bool { @status is :resolved | :waived }
 pub fn Work.new(terms: Terms) -> Work {
   Work { stage: Stage { terms, standing: Standing { base_cents: terms.price_cents } } }
 }
+
+pub fn Work.is_cancelled(self) -> Bool { @stage.cancelled_by is not none }
