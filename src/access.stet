@@ -183,3 +183,28 @@ Notes is tables.OfParent {
 pub fn notes(party: Party) -> sql.Rows<Notes> {
   Notes.under(visible_stages(party).as_parents()).readable()
 }
+
+pub type Invoices {}
+
+Invoices is tables.OfParent {
+  Parent = Stages
+  name = "invoice"
+  parent_column = "stage_id"
+}
+
+pub fn invoices(party: Party) -> sql.Rows<Invoices> {
+  Invoices.under(visible_stages(party).as_parents()).readable()
+}
+
+pub type Payments {}
+
+Payments is tables.OfParent {
+  Parent = Invoices
+  name = "payment"
+  parent_column = "stage_id"
+  parent_key = "stage_id"
+}
+
+pub fn payments(party: Party) -> sql.Rows<Payments> {
+  Payments.under(Invoices.under(visible_stages(party).as_parents()).as_parents()).readable()
+}

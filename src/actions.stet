@@ -3,7 +3,7 @@ import json { Json }
 import ./pricing
 import ./roles { Role }
 import ./standing
-import ./work { Decision, Kind, Note, Round, Version, Work }
+import ./work { Decision, Invoice, Kind, Note, Payment, Round, Version, Work }
 
 // A stage is loaded whole for each action, so it has to stay a sensible size.
 pub const max_versions = 500
@@ -29,6 +29,8 @@ pub type Action =
   | decide(Int, Decision)
   | accept(Int)
   | cancel
+  | invoice(Int)
+  | pay(Text)
 
 pub type Refusal =
   | wrong_role
@@ -45,19 +47,28 @@ pub type Refusal =
   | notes_unsettled
   | cancelled
   | already_accepted
+  | not_accepted
+  | charges_undecided
+  | wrong_total
+  | already_invoiced
+  | not_invoiced
+  | already_paid
 
 table may(role: Role, action: Action) -> Bool {
-  :vendor                  | :deliver(_)              => true
+  :vendor                  | :deliver(_) or :invoice(_)          => true
   :supervisor              | :review(_) or :resolve(_) or :reopen(_) or :accept(_) => true
-  :supervisor or :producer | :waive(_)                => true
-  :producer                | :decide(_, _) or :cancel => true
-  _                        | _                        => false
+  :supervisor or :producer | :waive(_)                           => true
+  :producer                | :decide(_, _) or :cancel or :pay(_) => true
+  _                        | _                                   => false
 }
 
 // After a refusal, `work` may be partly changed, and mustn't be saved.
 pub fn apply(edit work: Work, actor: Actor, action: Action) {
   if not may(actor.role, action) { fail Refusal.wrong_role }
-  if work.is_cancelled() and action is not :decide(_, _) { fail Refusal.cancelled }
+  if work.invoice is not none and action is not :pay(_) { fail Refusal.already_invoiced }
+  if work.is_cancelled() and not (action is :decide(_, _) | :invoice(_) | :pay(_)) {
+    fail Refusal.cancelled
+  }
 
   match action {
     :deliver(delivery) => deliver(edit work, actor, delivery)
@@ -68,6 +79,8 @@ pub fn apply(edit work: Work, actor: Actor, action: Action) {
     :decide(number, decision) => decide(edit work, actor, number, decision)
     :accept(version) => accept(edit work, actor, version)
     :cancel => cancel(edit work, actor)
+    :invoice(total_cents) => invoice(edit work, actor, total_cents)
+    :pay(reference) => pay(edit work, actor, reference)
   }
 
   work.stage.standing = standing.of(work)
@@ -182,6 +195,28 @@ fn cancel(edit work: Work, actor: Actor) {
   }
 
   price_open_round(edit work)
+}
+
+fn invoice(edit work: Work, actor: Actor, total_cents: Int) {
+  now = standing.of(work)
+  if now.open_notes + now.answered_notes > 0 { fail Refusal.notes_unsettled }
+  if now.pending_rounds > 0 { fail Refusal.charges_undecided }
+  if now.status != :payable { fail Refusal.not_accepted }
+  if total_cents != now.base_cents + now.approved_cents { fail Refusal.wrong_total }
+
+  work.invoice = Invoice {
+    base_cents: now.base_cents,
+    extra_cents: now.approved_cents,
+    total_cents,
+    invoiced_by: actor.id,
+  }
+}
+
+fn pay(edit work: Work, actor: Actor, reference: Str) {
+  if work.invoice is none { fail Refusal.not_invoiced }
+  if work.payment is not none { fail Refusal.already_paid }
+
+  work.payment = Payment { reference, paid_by: actor.id }
 }
 
 fn check_latest(work: Work, version: Int) {

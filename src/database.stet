@@ -123,5 +123,27 @@ pub Migrations is db.Schema {
           foreign key (stage_id, version) references version)
         """,
     ),
+    db.step(
+      "create_invoice",
+      """
+        create table invoice (
+          stage_id bigint primary key references stage,
+          base_cents bigint not null,
+          extra_cents bigint not null,
+          total_cents bigint not null check (total_cents = base_cents + extra_cents),
+          invoiced_by bigint not null references account,
+          invoiced_at timestamptz not null default now())
+        """,
+    ),
+    db.step(
+      "create_payment",
+      """
+        create table payment (
+          stage_id bigint primary key references invoice,
+          reference text not null,
+          paid_by bigint not null references account,
+          paid_at timestamptz not null default now())
+        """,
+    ),
   ]
 }

@@ -91,3 +91,11 @@ pub fn accept(client: TestClient, version: Int) -> Reply {
 }
 
 pub fn status(cast: Cast) -> Text { cast.producer.get("/stages/1").text_at("standing.status") }
+
+pub fn invoice(client: TestClient, total_cents: Int) -> Reply {
+  client.post("/stages/1/invoice", json.object().put("total_cents", total_cents).finish())
+}
+
+pub fn pay(client: TestClient) -> Reply {
+  client.post("/stages/1/payment", `{"reference":"wire 17"}`)
+}

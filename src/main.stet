@@ -15,6 +15,7 @@ import ./bids
 import ./charges
 import ./database
 import ./deliveries
+import ./invoices
 import ./notes
 import ./roles { Role }
 import ./shots
@@ -28,6 +29,7 @@ fn add_routes(edit router: http.Router<Text>) {
   deliveries.add_routes(edit router)
   notes.add_routes(edit router)
   charges.add_routes(edit router)
+  invoices.add_routes(edit router)
   router.health("/healthz", () => true)
 }
 

@@ -8,6 +8,8 @@ pub fn is_valid(work: Work) -> Bool {
     and only_errors_are_free(work)
     and keeps_to_included_rounds(work)
     and only_charges_are_decided(work)
+    and is_invoiced_only_when_done(work)
+    and invoice_adds_up(work)
 }
 
 // The next number is always free, every note is in a round, only a waived note is withdrawn, and
@@ -57,4 +59,39 @@ pub fn only_charges_are_decided(work: Work) -> Bool {
   every _, round in work.rounds {
     round.decision is none or (round.cost == :chargeable and round.is_closed)
   }
+}
+
+// Every note is resolved or waived, every charge is decided, and the latest version is accepted
+// unless the stage is cancelled.
+pub fn is_done(work: Work) -> Bool {
+  (every _, note in work.notes { note.status is :resolved | :waived })
+    and (every _, round in work.rounds { round.cost != :chargeable or round.decision is not none })
+    and (work.stage.cancelled_by is not none
+      or (work.versions.size > 0 and work.stage.accepted_version == work.versions.size))
+}
+
+pub fn is_invoiced_only_when_done(work: Work) -> Bool {
+  if work.invoice is none { work.payment is none } else { is_done(work) }
+}
+
+pub fn invoice_adds_up(work: Work) -> Bool {
+  invoice = work.invoice else return true
+  invoice.base_cents == base_owed(work)
+    and invoice.extra_cents == extras_owed(work)
+    and invoice.total_cents == base_owed(work) + extras_owed(work)
+}
+
+// The bid's price, or its percentage of that if the stage is cancelled.
+pub fn base_owed(work: Work) -> Int {
+  terms = work.stage.terms
+  if work.stage.cancelled_by is none { return terms.price_cents }
+  if work.versions.size == 0 {
+    return terms.price_cents * terms.cancel_percent_before_delivery / 100
+  }
+
+  terms.price_cents * terms.cancel_percent_after_delivery / 100
+}
+
+pub fn extras_owed(work: Work) -> i128 {
+  maps.count(work.rounds, round => round.decision == :approved) * work.stage.terms.extra_round_cents
 }

@@ -10,7 +10,9 @@ pub type Status =
   | in_revision        // The vendor has notes to answer.
   | in_review          // A supervisor has answers to check, or a version to accept.
   | awaiting_approval  // All that's left is a producer's decision on a charge.
-  | payable
+  | payable            // The vendor may invoice it.
+  | invoiced
+  | paid
 
 pub Status is Json
 pub Status is Row
@@ -35,7 +37,11 @@ pub fn of(work: Work) -> Standing {
   has_delivered = not work.versions.is_empty()
   is_finished = work.is_cancelled() or work.stage.accepted_version == work.versions.size
 
-  status: Status = if not has_delivered and not work.is_cancelled() {
+  status: Status = if work.payment is not none {
+    :paid
+  } else if work.invoice is not none {
+    :invoiced
+  } else if not has_delivered and not work.is_cancelled() {
     :awaiting_delivery
   } else if open_notes > 0 {
     :in_revision

@@ -13,6 +13,8 @@ fn tables_of(edit work: Work, edit tables: db_group.Tables) {
   tables.rows("version (stage_id, number)", edit work.versions)
   tables.rows("round (stage_id, number)", edit work.rounds)
   tables.rows("note (stage_id, number)", edit work.notes)
+  tables.row("invoice (stage_id)", edit work.invoice)
+  tables.row("payment (stage_id)", edit work.payment)
 }
 
 // Loading a stage replaces these.
@@ -64,5 +66,18 @@ fn explain(refusal: Refusal) -> error.Error {
     :cancelled => error.conflict("The stage is cancelled.", code: "cancelled")
     :already_accepted =>
       error.conflict("A stage that has been accepted can't be cancelled.", code: "already_accepted")
+    :not_accepted =>
+      error.conflict("No supervisor has accepted the latest version.", code: "not_accepted")
+    :charges_undecided => error.conflict(
+      "A producer has to approve or decline each charge first.",
+      code: "charges_undecided",
+    )
+    :wrong_total => error.conflict(
+      "The total has to be the stage's base_cents plus its approved_cents.",
+      code: "wrong_total",
+    )
+    :already_invoiced => error.conflict("The stage is already invoiced.", code: "already_invoiced")
+    :not_invoiced => error.conflict("The stage hasn't been invoiced.", code: "not_invoiced")
+    :already_paid => error.conflict("The stage is already paid.", code: "already_paid")
   }
 }

@@ -10,6 +10,8 @@ pub data Work {
   versions: Map<Int, Version> = Map(),
   rounds: Map<Int, Round> = Map(),
   notes: Map<Int, Note> = Map(),
+  invoice: Invoice? = none,
+  payment: Payment? = none,
 }
 
 pub data Stage is Row {
@@ -57,6 +59,15 @@ pub data Note is Row {
 }
 
 pub fn Note.is_settled(self) -> Bool { @status is :resolved | :waived }
+
+pub data Invoice is Json, Row {
+  base_cents: Int,
+  extra_cents: Int,
+  total_cents: Int,
+  invoiced_by: Int,
+}
+
+pub data Payment is Row { reference: Text, paid_by: Int }
 
 // A stage that has just been awarded.
 pub fn Work.new(terms: Terms) -> Work {
