@@ -120,7 +120,8 @@ pub Migrations is db.Schema {
           given_at timestamptz not null default now(),
           primary key (stage_id, number),
           foreign key (stage_id, round) references round,
-          foreign key (stage_id, version) references version)
+          foreign key (stage_id, version) references version);
+        create index unsettled_note on note (stage_id, number) where status in ('open', 'answered')
         """,
     ),
     db.step(

@@ -17,6 +17,7 @@ import ./database
 import ./deliveries
 import ./invoices
 import ./notes
+import ./reports
 import ./roles { Role }
 import ./shots
 import ./stages
@@ -30,6 +31,7 @@ fn add_routes(edit router: http.Router<Text>) {
   notes.add_routes(edit router)
   charges.add_routes(edit router)
   invoices.add_routes(edit router)
+  reports.add_routes(edit router)
   router.health("/healthz", () => true)
 }
 

@@ -1,0 +1,98 @@
+import json
+import server/scenarios { TestClient }
+import ./helpers {
+  accept, add_vendor, bid, deliver, give_notes, invoice, on_note, on_round, pay, with_cast,
+}
+
+with scenarios
+
+test "open notes are listed until they're settled, and a vendor sees only its own" {
+  with_cast(cast => {
+    (_, rival) = add_vendor("rival")
+    expect deliver(cast.vendor).status() == 201
+    expect give_notes(cast.supervisor, 1, List<Str>.filled(4, "refinement")).status() == 201
+    expect deliver(cast.vendor, [1, 2]).status() == 201
+    expect on_note(cast.supervisor, "resolve", 1).status() == 204
+    expect on_note(cast.supervisor, "waive", 3).status() == 204
+
+    for client in [cast.producer, cast.supervisor, cast.vendor] {
+      first = client.get("/open-notes?sequence_id=1&vendor_id=1&limit=1")
+      expect first.int_at("items.0.number") == 2 and first.text_at("items.0.status") == "answered"
+      expect first.text_at("items.0.shot") == "ch_010"
+      rest = client.get("/open-notes?after={first.text_at("next")}")
+      expect rest.int_at("items.size") == 1 and rest.int_at("items.0.number") == 4
+    }
+
+    expect rival.get("/open-notes").int_at("items.size") == 0
+    for filter in ["sequence_id=2", "vendor_id=2"] {
+      expect cast.producer.get("/open-notes?{filter}").int_at("items.size") == 0
+    }
+  })
+}
+
+fn forecast(client: TestClient) -> Forecast {
+  json.decode<Forecast>(client.get("/sequences/1/forecast").body)
+}
+
+test "a forecast adds up a sequence's prices, fees and charges" {
+  with_cast(cast => {
+    pat = cast.producer
+    expect pat.post("/sequences", `{"name":"Finale"}`).status() == 201
+    for body in [`{"code":"ch_020"}`, `{"code":"ch_030"}`] {
+      expect pat.post("/sequences/1/shots", body).status() == 201
+    }
+
+    expect pat.post("/bids", bid("ch_010", cast.vendor_id, ["comp"])).status() == 201
+    expect pat.post("/bids", bid("ch_020", cast.vendor_id, ["comp"])).status() == 201
+    expect pat.post("/stages/3/cancel", "").status() == 200
+
+    expect deliver(cast.vendor).status() == 201
+    expect give_notes(cast.supervisor, 1, ["change_of_direction"]).status() == 201
+    expect on_round(pat, "approve", 1).status() == 204
+    expect give_notes(cast.supervisor, 1, ["change_of_direction", "refinement"]).status() == 201
+    expect deliver(cast.vendor, [1]).status() == 201
+
+    expect forecast(pat) == Forecast {
+      id: 1,
+      name: "Chase",
+      unawarded_shots: 2,
+      open_notes: 2,
+      answered_notes: 1,
+      payable_stages: 1,
+      bid_cents: 200_000,
+      cancellation_cents: 10_000,
+      approved_cents: 15_000,
+      pending_cents: 15_000,
+      likely_final_cents: 240_000,
+      payable_cents: 10_000,
+      invoiced_cents: 0,
+      paid_cents: 0,
+    }
+
+    expect on_round(pat, "decline", 2).status() == 204
+      and forecast(pat).likely_final_cents == 225_000
+    expect on_note(cast.supervisor, "resolve", 1).status() == 204
+    expect accept(cast.supervisor, 2).status() == 204 and forecast(pat).payable_cents == 125_000
+    expect invoice(cast.vendor, 115_000).status() == 201
+    expect forecast(pat)
+      is Forecast { payable_cents: 10_000, invoiced_cents: 115_000, paid_cents: 0, .. }
+    expect pay(pat).status() == 201
+    expect forecast(pat)
+      is Forecast { invoiced_cents: 0, paid_cents: 115_000, likely_final_cents: 225_000, .. }
+
+    all = pat.get("/forecasts")
+    expect all.int_at("items.0.likely_final_cents") == 225_000
+    expect all.int_at("items.1.likely_final_cents") == 0
+      and all.int_at("items.1.unawarded_shots") == 0
+  })
+}
+
+test "only producers see forecasts" {
+  with_cast(cast => {
+    for path in ["/forecasts", "/sequences/1/forecast"] {
+      expect cast.vendor.get(path).status() == 403 and cast.supervisor.get(path).status() == 403
+    }
+
+    expect cast.producer.get("/sequences/2/forecast").status() == 404
+  })
+}
