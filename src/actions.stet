@@ -2,6 +2,7 @@
 import json { Json }
 import ./pricing
 import ./roles { Role }
+import ./rules
 import ./standing
 import ./work { Decision, Invoice, Kind, Note, Payment, Round, Version, Work }
 
@@ -64,6 +65,8 @@ table may(role: Role, action: Action) -> Bool {
 
 // After a refusal, `work` may be partly changed, and mustn't be saved.
 pub fn apply(edit work: Work, actor: Actor, action: Action) {
+  claim if succeeds and rules.is_valid(old work) { rules.is_valid(work) }
+
   if not may(actor.role, action) { fail Refusal.wrong_role }
   if work.invoice is not none and action is not :pay(_) { fail Refusal.already_invoiced }
   if work.is_cancelled() and not (action is :decide(_, _) | :invoice(_) | :pay(_)) {
@@ -87,9 +90,16 @@ pub fn apply(edit work: Work, actor: Actor, action: Action) {
 }
 
 fn deliver(edit work: Work, actor: Actor, delivery: Delivery) {
+  claim if succeeds and rules.has_valid_rounds(old work) { rules.has_valid_rounds(work) }
+
   if work.versions.size >= max_versions { fail Refusal.too_many_versions }
 
-  for number in delivery.answers { answer(edit work, number) }
+  for number in delivery.answers {
+    invariant if rules.has_valid_rounds(old work) { rules.has_valid_rounds(work) }
+
+    answer(edit work, number)
+  }
+
   version = Version {
     media: delivery.media,
     answers: json.AsText(delivery.answers),
@@ -100,6 +110,8 @@ fn deliver(edit work: Work, actor: Actor, delivery: Delivery) {
 }
 
 fn answer(edit work: Work, number: Int) {
+  claim if succeeds and rules.has_valid_rounds(old work) { rules.has_valid_rounds(work) }
+
   edit note = work.notes.get(number) else fail Refusal.no_such_note
   if note.status != :open { fail Refusal.note_not_open }
 
@@ -109,26 +121,38 @@ fn answer(edit work: Work, number: Int) {
 }
 
 fn add_notes(edit work: Work, actor: Actor, review: Review) {
+  claim if succeeds and rules.has_valid_rounds(old work) { rules.has_valid_rounds(work) }
+
   check_latest(work, review.version)
   if work.notes.size + review.notes.size > max_notes { fail Refusal.too_many_notes }
+
+  for new in review.notes {
+    invariant if rules.has_valid_rounds(old work) { rules.has_valid_rounds(work) }
+
+    add_note(edit work, actor, new)
+  }
+}
+
+fn add_note(edit work: Work, actor: Actor, new: NewNote) {
+  claim if rules.has_valid_rounds(old work) { rules.has_valid_rounds(work) }
 
   has_open_round = work.rounds.get(work.rounds.size) is some(last) and not last.is_closed
   if not has_open_round { work.rounds[work.rounds.size + 1] = Round {} }
 
-  for new in review.notes {
-    work.notes[work.notes.size + 1] = Note {
-      round: work.rounds.size,
-      version: review.version,
-      kind: new.kind,
-      text: new.text,
-      given_by: actor.id,
-    }
+  work.notes[work.notes.size + 1] = Note {
+    round: work.rounds.size,
+    version: work.versions.size,
+    kind: new.kind,
+    text: new.text,
+    given_by: actor.id,
   }
 
   price_open_round(edit work)
 }
 
 fn resolve(edit work: Work, actor: Actor, number: Int) {
+  claim if succeeds and rules.has_valid_rounds(old work) { rules.has_valid_rounds(work) }
+
   edit note = work.notes.get(number) else fail Refusal.no_such_note
   if note.status != :answered { fail Refusal.note_not_answered }
 
@@ -138,6 +162,8 @@ fn resolve(edit work: Work, actor: Actor, number: Int) {
 
 // The note stays in its round, so an answer that falls short doesn't cost the studio another.
 fn reopen(edit work: Work, number: Int) {
+  claim if succeeds and rules.has_valid_rounds(old work) { rules.has_valid_rounds(work) }
+
   edit note = work.notes.get(number) else fail Refusal.no_such_note
   if note.status != :answered { fail Refusal.note_not_answered }
 
@@ -145,21 +171,31 @@ fn reopen(edit work: Work, number: Int) {
 }
 
 fn waive(edit work: Work, actor: Actor, number: Int) {
+  claim if succeeds and rules.has_valid_rounds(old work) { rules.has_valid_rounds(work) }
+
   edit note = work.notes.get(number) else fail Refusal.no_such_note
   if note.is_settled() { fail Refusal.note_settled }
 
-  mark_waived(edit note, work.rounds, actor)
-  price_open_round(edit work)
-}
-
-fn mark_waived(edit note: Note, rounds: Map<Int, Round>, actor: Actor) {
-  round = rounds.get(note.round) else panic("every note is in a round")
+  round = work.rounds.get(note.round) else panic("every note is in a round")
   note.status = :waived
   note.is_withdrawn = not round.is_closed
   note.settled_by = actor.id
+  price_open_round(edit work)
+}
+
+fn waive_all(edit work: Work, actor: Actor, numbers: [Int]) {
+  claim if succeeds and rules.has_valid_rounds(old work) { rules.has_valid_rounds(work) }
+
+  for number in numbers {
+    invariant if rules.has_valid_rounds(old work) { rules.has_valid_rounds(work) }
+
+    waive(edit work, actor, number)
+  }
 }
 
 fn decide(edit work: Work, actor: Actor, number: Int, decision: Decision) {
+  claim if succeeds and rules.has_valid_rounds(old work) { rules.has_valid_rounds(work) }
+
   edit round = work.rounds.get(number) else fail Refusal.no_such_round
   if round.cost != :chargeable { fail Refusal.not_chargeable }
   if round.decision is not none { fail Refusal.already_decided }
@@ -170,11 +206,8 @@ fn decide(edit work: Work, actor: Actor, number: Int, decision: Decision) {
   if decision == :approved { return }
 
   // Otherwise the vendor would have to do this work for nothing to get the stage paid.
-  for _, edit note in work.notes {
-    if note.round == number and note.kind != :vendor_error and not note.is_settled() {
-      mark_waived(edit note, work.rounds, actor)
-    }
-  }
+  unpaid = unsettled_notes(work, note => note.round == number and note.kind != :vendor_error)
+  waive_all(edit work, actor, unpaid)
 }
 
 fn accept(edit work: Work, actor: Actor, version: Int) {
@@ -187,14 +220,12 @@ fn accept(edit work: Work, actor: Actor, version: Int) {
 
 // Work that has ever been accepted has earned its full price.
 fn cancel(edit work: Work, actor: Actor) {
+  claim if succeeds and rules.has_valid_rounds(old work) { rules.has_valid_rounds(work) }
+
   if work.stage.accepted_version is not none { fail Refusal.already_accepted }
 
   work.stage.cancelled_by = actor.id
-  for _, edit note in work.notes {
-    if not note.is_settled() { mark_waived(edit note, work.rounds, actor) }
-  }
-
-  price_open_round(edit work)
+  waive_all(edit work, actor, unsettled_notes(work, _ => true))
 }
 
 fn invoice(edit work: Work, actor: Actor, total_cents: Int) {
@@ -217,6 +248,14 @@ fn pay(edit work: Work, actor: Actor, reference: Str) {
   if work.payment is not none { fail Refusal.already_paid }
 
   work.payment = Payment { reference, paid_by: actor.id }
+}
+
+fn unsettled_notes(work: Work, is_wanted: fn(Note) -> Bool) -> List<Int> {
+  work.notes.filter_map((number, note) => if not note.is_settled() and is_wanted(note) {
+    some(number)
+  } else {
+    none
+  })
 }
 
 fn check_latest(work: Work, version: Int) {

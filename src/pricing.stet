@@ -28,6 +28,9 @@ pub table round_cost(changes_direction: Bool, refines: Bool, has_included_left: 
 }
 
 pub fn cancellation_fee(terms: Terms, has_delivered: Bool) -> Int {
+  // Cancelling never costs more than finishing would have.
+  claim 0 <= result <= terms.price_cents
+
   percent = if has_delivered {
     terms.cancel_percent_after_delivery
   } else {

@@ -4,12 +4,14 @@ import maps
 import ./work { Kind, Work }
 
 pub fn is_valid(work: Work) -> Bool {
+  has_valid_rounds(work) and is_invoiced_only_when_done(work) and invoice_adds_up(work)
+}
+
+pub fn has_valid_rounds(work: Work) -> Bool {
   is_well_formed(work)
     and only_errors_are_free(work)
     and keeps_to_included_rounds(work)
     and only_charges_are_decided(work)
-    and is_invoiced_only_when_done(work)
-    and invoice_adds_up(work)
 }
 
 // The next number is always free, every note is in a round, only a waived note is withdrawn, and

@@ -3,6 +3,7 @@
 import json { Json }
 import sql { Row }
 import ./pricing
+import ./rules
 import ./work { Work }
 
 pub type Status =
@@ -28,6 +29,13 @@ pub data Standing is Json, Row {
 }
 
 pub fn of(work: Work) -> Standing {
+  claim (result.status == :payable)
+    == (rules.is_done(work) and work.invoice is none and work.payment is none)
+  claim (result.status == :invoiced) == (work.invoice is not none and work.payment is none)
+  claim (result.status == :paid) == (work.payment is not none)
+  claim result.base_cents == rules.base_owed(work)
+  claim result.approved_cents == rules.extras_owed(work)
+
   terms = work.stage.terms
   open_notes = work.notes.count((_, note) => note.status == :open)
   answered_notes = work.notes.count((_, note) => note.status == :answered)
