@@ -65,7 +65,51 @@ table may(role: Role, action: Action) -> Bool {
 
 // After a refusal, `work` may be partly changed, and mustn't be saved.
 pub fn apply(edit work: Work, actor: Actor, action: Action) {
-  claim if succeeds and rules.is_valid(old work) { rules.is_valid(work) }
+  spec was_valid = rules.is_valid(old work)
+  claim if succeeds and was_valid {
+    rules.is_valid(work) and rules.keeps_the_deal(old work, work)
+  }
+
+  claim if succeeds { work.stage.standing == standing.of(work) }
+
+  // A charge is approved only by a producer who approves that round.
+  claim every number: Int {
+    if succeeds
+        and was_valid
+        and rules.is_approved(work, number)
+        and not rules.is_approved(old work, number) {
+      actor.role == :producer and action == :decide(number, :approved)
+    }
+  }
+
+  // A stage is invoiced once and paid once, and only a producer pays or cancels.
+  claim if succeeds and (old work).invoice is not none {
+    action is :pay(_) and work.invoice == (old work).invoice
+  }
+
+  claim if was_valid and (old work).payment is not none { fails }
+  claim if succeeds and actor.role != :producer {
+    work.payment == (old work).payment and work.stage.cancelled_by == (old work).stage.cancelled_by
+  }
+
+  // The vendor can't be kept from what it has earned, nor cancelled out of accepted work.
+  claim if actor.role == :vendor
+      and action is :invoice(total)
+      and was_valid
+      and (old work).invoice is none
+      and rules.is_done(old work)
+      and total == rules.base_owed(old work) + rules.extras_owed(old work) {
+    succeeds and work.invoice is not none
+  }
+
+  claim if actor.role == :producer
+      and action is :pay(_)
+      and (old work).invoice is not none
+      and (old work).payment is none {
+    succeeds and work.payment is not none
+  }
+
+  claim if action is :cancel and (old work).stage.accepted_version is not none { fails }
 
   if not may(actor.role, action) { fail Refusal.wrong_role }
   if work.invoice is not none and action is not :pay(_) { fail Refusal.already_invoiced }
@@ -90,12 +134,12 @@ pub fn apply(edit work: Work, actor: Actor, action: Action) {
 }
 
 fn deliver(edit work: Work, actor: Actor, delivery: Delivery) {
-  claim if succeeds and rules.has_valid_rounds(old work) { rules.has_valid_rounds(work) }
+  claim if succeeds { rules.is_fair_step(old work, work) }
 
   if work.versions.size >= max_versions { fail Refusal.too_many_versions }
 
   for number in delivery.answers {
-    invariant if rules.has_valid_rounds(old work) { rules.has_valid_rounds(work) }
+    invariant rules.is_fair_step(old work, work)
 
     answer(edit work, number)
   }
@@ -110,7 +154,7 @@ fn deliver(edit work: Work, actor: Actor, delivery: Delivery) {
 }
 
 fn answer(edit work: Work, number: Int) {
-  claim if succeeds and rules.has_valid_rounds(old work) { rules.has_valid_rounds(work) }
+  claim if succeeds { rules.is_fair_step(old work, work) }
 
   edit note = work.notes.get(number) else fail Refusal.no_such_note
   if note.status != :open { fail Refusal.note_not_open }
@@ -121,20 +165,20 @@ fn answer(edit work: Work, number: Int) {
 }
 
 fn add_notes(edit work: Work, actor: Actor, review: Review) {
-  claim if succeeds and rules.has_valid_rounds(old work) { rules.has_valid_rounds(work) }
+  claim if succeeds { rules.is_fair_step(old work, work) }
 
   check_latest(work, review.version)
   if work.notes.size + review.notes.size > max_notes { fail Refusal.too_many_notes }
 
   for new in review.notes {
-    invariant if rules.has_valid_rounds(old work) { rules.has_valid_rounds(work) }
+    invariant rules.is_fair_step(old work, work)
 
     add_note(edit work, actor, new)
   }
 }
 
 fn add_note(edit work: Work, actor: Actor, new: NewNote) {
-  claim if rules.has_valid_rounds(old work) { rules.has_valid_rounds(work) }
+  claim rules.is_fair_step(old work, work)
 
   has_open_round = work.rounds.get(work.rounds.size) is some(last) and not last.is_closed
   if not has_open_round { work.rounds[work.rounds.size + 1] = Round {} }
@@ -151,7 +195,7 @@ fn add_note(edit work: Work, actor: Actor, new: NewNote) {
 }
 
 fn resolve(edit work: Work, actor: Actor, number: Int) {
-  claim if succeeds and rules.has_valid_rounds(old work) { rules.has_valid_rounds(work) }
+  claim if succeeds { rules.is_fair_step(old work, work) }
 
   edit note = work.notes.get(number) else fail Refusal.no_such_note
   if note.status != :answered { fail Refusal.note_not_answered }
@@ -162,7 +206,7 @@ fn resolve(edit work: Work, actor: Actor, number: Int) {
 
 // The note stays in its round, so an answer that falls short doesn't cost the studio another.
 fn reopen(edit work: Work, number: Int) {
-  claim if succeeds and rules.has_valid_rounds(old work) { rules.has_valid_rounds(work) }
+  claim if succeeds { rules.is_fair_step(old work, work) }
 
   edit note = work.notes.get(number) else fail Refusal.no_such_note
   if note.status != :answered { fail Refusal.note_not_answered }
@@ -171,7 +215,7 @@ fn reopen(edit work: Work, number: Int) {
 }
 
 fn waive(edit work: Work, actor: Actor, number: Int) {
-  claim if succeeds and rules.has_valid_rounds(old work) { rules.has_valid_rounds(work) }
+  claim if succeeds { rules.is_fair_step(old work, work) }
 
   edit note = work.notes.get(number) else fail Refusal.no_such_note
   if note.is_settled() { fail Refusal.note_settled }
@@ -184,17 +228,23 @@ fn waive(edit work: Work, actor: Actor, number: Int) {
 }
 
 fn waive_all(edit work: Work, actor: Actor, numbers: [Int]) {
-  claim if succeeds and rules.has_valid_rounds(old work) { rules.has_valid_rounds(work) }
+  claim if succeeds { rules.is_fair_step(old work, work) }
 
   for number in numbers {
-    invariant if rules.has_valid_rounds(old work) { rules.has_valid_rounds(work) }
+    invariant rules.is_fair_step(old work, work)
 
     waive(edit work, actor, number)
   }
 }
 
 fn decide(edit work: Work, actor: Actor, number: Int, decision: Decision) {
-  claim if succeeds and rules.has_valid_rounds(old work) { rules.has_valid_rounds(work) }
+  claim if succeeds and rules.has_valid_rounds(old work) {
+    rules.has_valid_rounds(work) and rules.keeps_the_deal(old work, work) and every other: Int {
+      not rules.is_approved(work, other)
+        or rules.is_approved(old work, other)
+        or (other == number and decision == :approved)
+    }
+  }
 
   edit round = work.rounds.get(number) else fail Refusal.no_such_round
   if round.cost != :chargeable { fail Refusal.not_chargeable }
@@ -220,7 +270,7 @@ fn accept(edit work: Work, actor: Actor, version: Int) {
 
 // Work that has ever been accepted has earned its full price.
 fn cancel(edit work: Work, actor: Actor) {
-  claim if succeeds and rules.has_valid_rounds(old work) { rules.has_valid_rounds(work) }
+  claim if succeeds { rules.is_fair_step(old work, work) }
 
   if work.stage.accepted_version is not none { fail Refusal.already_accepted }
 

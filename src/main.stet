@@ -21,6 +21,10 @@ import ./reports
 import ./roles { Role }
 import ./shots
 import ./stages
+import ./store
+
+// Nothing else writes, so a stage's work only changes by `actions.apply`, whose rules are proved.
+claim never uses Db.write except [store.act, accounts.add_routes, shots.add_routes, bids.add_routes]
 
 fn add_routes(edit router: http.Router<Text>) {
   accounts.add_routes(edit router)

@@ -97,3 +97,47 @@ pub fn base_owed(work: Work) -> Int {
 pub fn extras_owed(work: Work) -> i128 {
   maps.count(work.rounds, round => round.decision == :approved) * work.stage.terms.extra_round_cents
 }
+
+// ## How a stage may change
+
+// The terms, a closed round's cost and a decision are final. No note is lost, or changes its round
+// or its kind.
+pub spec fn keeps_the_deal(was: Work, now: Work) -> Bool {
+  now.stage.terms == was.stage.terms
+    and (every number, round in was.rounds {
+      now.rounds.get(number) is some(later)
+        and (not round.is_closed or (later.is_closed and later.cost == round.cost))
+        and (round.decision is none or later.decision == round.decision)
+    })
+    and (every number, note in was.notes {
+      now.notes.get(number) is some(later) and later.round == note.round and later.kind == note.kind
+    })
+}
+
+pub spec fn is_approved(work: Work, number: Int) -> Bool {
+  work.rounds.get(number) is some(round) and round.decision == :approved
+}
+
+pub spec fn approves_nothing(was: Work, now: Work) -> Bool {
+  every number: Int { not is_approved(now, number) or is_approved(was, number) }
+}
+
+// What each part of an action does, unless it's a decision.
+pub spec fn is_fair_step(was: Work, now: Work) -> Bool {
+  not has_valid_rounds(was)
+    or (has_valid_rounds(now) and keeps_the_deal(was, now) and approves_nothing(was, now))
+}
+
+// ## Harms
+
+// The studio never pays extra for a vendor's own mistakes, however many rounds they take.
+pub proof fn errors_cost_nothing(work: Work) {
+  require is_valid(work), every _, note in work.notes { note.kind == :vendor_error }
+  claim if work.invoice is some(invoice) { invoice.total_cents <= work.stage.terms.price_cents }
+}
+
+// A vendor whose stage isn't cancelled never gets less than its bid.
+pub proof fn finished_work_gets_its_price(work: Work) {
+  require is_valid(work), work.stage.cancelled_by is none
+  claim if work.invoice is some(invoice) { invoice.total_cents >= work.stage.terms.price_cents }
+}

@@ -2,6 +2,7 @@
 import json { Json }
 import sql { Row }
 import ./pricing { Cost, Terms }
+import ./rules
 import ./standing { Standing }
 
 // Each Map's keys count from 1, within the stage.
@@ -71,6 +72,9 @@ pub data Payment is Row { reference: Text, paid_by: Int }
 
 // A stage that has just been awarded.
 pub fn Work.new(terms: Terms) -> Work {
+  claim rules.is_valid(result)
+  claim result.stage.terms == terms and result.stage.standing == standing.of(result)
+
   Work { stage: Stage { terms, standing: Standing { base_cents: terms.price_cents } } }
 }
 
