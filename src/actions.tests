@@ -1,0 +1,210 @@
+// Compares `apply` with a plain model of NOTES.md, which works out every cost from scratch.
+import ./pricing { Cost, Terms }
+import ./work { NoteStatus }
+
+type Small = Int where 0 <= it <= 3
+
+// A Small picks a note or a round, counting back from the latest, so that most steps find one.
+type Step =
+  | deliver_nothing
+  | answer_one(Small)
+  | answer_all
+  | give(Kind)
+  | resolve(Small)
+  | reopen(Small)
+  | waive(Small)
+  | decide(Small, Decision)
+  | accept
+  | cancel
+  | invoice
+  | pay
+
+data ModelNote { round: Size, kind: Kind, status: NoteStatus = :open, counts: Bool = true }
+data ModelRound { is_closed: Bool = false, decision: Decision? = none }
+
+data Model {
+  included: Int,
+  versions: Int = 0,
+  notes: List<ModelNote> = [],
+  rounds: List<ModelRound> = [],
+  accepted: Int? = none,
+  is_cancelled: Bool = false,
+  is_invoiced: Bool = false,
+  is_paid: Bool = false,
+}
+
+fn terms_including(included_rounds: Small) -> Terms {
+  Terms {
+    price_cents: 1_001,
+    included_rounds,
+    extra_round_cents: 70,
+    cancel_percent_before_delivery: 10,
+    cancel_percent_after_delivery: 50,
+  }
+}
+
+fn Model.costs(self) -> List<Cost> {
+  var costs = List<Cost>(), left = @included
+  for at in 0..@rounds.size {
+    kinds = @notes.filter(note => note.round == at and note.counts).map(note => note.kind)
+    if kinds.all(kind => kind == :vendor_error) {
+      costs.push(:free)
+    } else if kinds.has(:change_of_direction) or left == 0 {
+      costs.push(:chargeable)
+    } else {
+      costs.push(:included)
+      left -= 1
+    }
+  }
+
+  costs
+}
+
+fn Model.total(self) -> Int {
+  base = if not @is_cancelled { 1_001 } else if @versions == 0 { 100 } else { 500 }
+  base + 70 * @rounds.count(round => round.decision == :approved)
+}
+
+fn Model.pending(self) -> Int {
+  @costs().count(cost => cost == :chargeable) - @rounds.count(round => round.decision is not none)
+}
+
+fn Model.has_status(self, at: Int, statuses: [NoteStatus]) -> Bool {
+  @notes.get(at) is some(note) and statuses.has(note.status)
+}
+
+fn Model.is_settled(self) -> Bool { @notes.all(note => note.status is :resolved | :waived) }
+
+fn Model.is_payable(self) -> Bool {
+  is_finished = @is_cancelled or @accepted == @versions
+  is_finished and @is_settled() and @pending() == 0 and not @is_invoiced
+}
+
+fn Model.waive(edit self, at: Int) {
+  if not @has_status(at, [:open, :answered]) { return }
+  @notes[at].status = :waived
+  @notes[at].counts = @rounds[@notes[at].round].is_closed
+}
+
+// Returns whether the action is allowed, and makes its change if so.
+fn Model.attempt(edit self, action: Action) -> Bool {
+  is_live = not @is_cancelled and not @is_invoiced
+  match action {
+    :deliver(delivery) if is_live and delivery.answers.all(n => @has_status(n - 1, [:open])) => {
+      @versions += 1
+      for n in delivery.answers {
+        @notes[n - 1].status = :answered
+        @rounds[@notes[n - 1].round].is_closed = true
+      }
+    }
+    :review(review) if is_live and @versions > 0 => {
+      if @rounds.all(round => round.is_closed) { @rounds.push(ModelRound {}) }
+      for new in review.notes {
+        @notes.push(ModelNote { round: @rounds.size - 1, kind: new.kind })
+      }
+    }
+    :resolve(n) if @has_status(n - 1, [:answered]) => @notes[n - 1].status = :resolved
+    :reopen(n) if @has_status(n - 1, [:answered]) => @notes[n - 1].status = :open
+    :waive(n) if @has_status(n - 1, [:open, :answered]) => @waive(n - 1)
+    :decide(n, decision)
+        if @costs().get(n - 1) == :chargeable and @rounds[n - 1].decision is none => {
+      @rounds[n - 1] = ModelRound { is_closed: true, decision }
+      for at in 0..@notes.size {
+        is_unpaid = @notes[at].round == n - 1 and @notes[at].kind != :vendor_error
+        if decision == :declined and is_unpaid { @waive(at) }
+      }
+    }
+    :accept(_) if is_live and @versions > 0 and @is_settled() => @accepted = @versions
+    :cancel if is_live and @accepted is none => {
+      @is_cancelled = true
+      for at in 0..@notes.size { @waive(at) }
+    }
+    :invoice(_) if @is_payable() => @is_invoiced = true
+    :pay(_) if @is_invoiced and not @is_paid => @is_paid = true
+    else => return false
+  }
+
+  true
+}
+
+fn answering(answers: List<Int>) -> Action { :deliver(Delivery { media: "a.mov", answers }) }
+
+fn noting(version: Int, kind: Kind) -> Action {
+  :review(Review { version, notes: [NewNote { kind, text: "Fix it" }] })
+}
+
+fn Model.plan(self, step: Step) -> (Role, Action) {
+  match step {
+    :deliver_nothing => (:vendor, answering([]))
+    :answer_one(back) => (:vendor, answering([@notes.size - back]))
+    :answer_all => {
+      numbers = List.filled_by(@notes.size, at => at + 1)
+      (:vendor, answering(numbers.filter(n => @has_status(n - 1, [:open]))))
+    }
+    :give(kind) => (:supervisor, noting(@versions, kind))
+    :resolve(back) => (:supervisor, :resolve(@notes.size - back))
+    :reopen(back) => (:supervisor, :reopen(@notes.size - back))
+    :waive(back) => (:producer, :waive(@notes.size - back))
+    :decide(back, decision) => (:producer, :decide(@rounds.size - back, decision))
+    :accept => (:supervisor, :accept(@versions))
+    :cancel => (:producer, :cancel)
+    :invoice => (:vendor, :invoice(@total()))
+    :pay => (:producer, :pay("wire"))
+  }
+}
+
+// Keeps the change only if it succeeds, as the store does.
+fn attempt(edit work: Work, role: Role, action: Action) -> Refusal? {
+  var changed = copy work
+  apply(edit changed, Actor { id: 1, role }, action) catch refusal { return refusal }
+  work = changed
+  none
+}
+
+fn take_step(edit work: Work, edit model: Model, step: Step) {
+  (role, action) = model.plan(step)
+  expect (attempt(edit work, role, action) is none) == model.attempt(action)
+  expect work.rounds.map((_, round) => round.cost) == model.costs()
+  expect work.notes.map((_, note) => note.status) == model.notes.map(note => note.status)
+
+  now = work.stage.standing
+  expect now.base_cents + now.approved_cents == model.total()
+  expect now.pending_cents == 70 * model.pending()
+  expect (now.status == :payable) == model.is_payable()
+}
+
+test "a stage agrees with the model, and can always be finished and paid" (
+  included: Small,
+  steps: List<Step>,
+) {
+  var work = Work(terms_including(included)), model = Model { included }
+  for step in steps { take_step(edit work, edit model, step) }
+
+  take_step(edit work, edit model, :answer_all)
+  for number in 1..=model.notes.size {
+    expect (attempt(edit work, :supervisor, :resolve(number)) is none)
+      == model.attempt(:resolve(number))
+  }
+
+  for number in 1..=model.rounds.size {
+    approval: Action = :decide(number, :approved)
+    expect (attempt(edit work, :producer, approval) is none) == model.attempt(approval)
+  }
+
+  for step in [Step.accept, :invoice, :pay] { take_step(edit work, edit model, step) }
+  expect work.stage.standing.status == :paid and work.invoice?.total_cents == model.total()
+}
+
+test "a stage that's full refuses more versions and notes, and can still be finished" {
+  var work = Work(terms_including(0))
+  for _ in 0..max_versions { expect attempt(edit work, :vendor, answering([])) is none }
+  expect attempt(edit work, :vendor, answering([])) == :too_many_versions
+
+  notes = List.filled(100, NewNote { kind: :vendor_error, text: "Fix it" })
+  review: Action = :review(Review { version: max_versions, notes })
+  for _ in 0..max_notes / 100 { expect attempt(edit work, :supervisor, review) is none }
+  expect attempt(edit work, :supervisor, noting(max_versions, :refinement)) == :too_many_notes
+
+  expect attempt(edit work, :producer, :cancel) is none
+  expect attempt(edit work, :vendor, :invoice(500)) is none
+}
