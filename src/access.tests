@@ -1,0 +1,77 @@
+// These find each route by themselves, including any that's added later.
+import json
+import server/access_test { Customer }
+import server/request_search
+import server/scenarios { Reply, TestClient }
+import ./helpers { add_staff, add_vendor, bid, with_server }
+
+with scenarios
+
+fn succeed(reply: Reply) { expect reply.status() < 300 }
+
+// Gives the vendor a stage at each point in its life, so that every route has one to work on.
+fn set_up_vendor(name: Str) -> Customer {
+  (vendor_id, vendor) = add_vendor(name)
+  producer = add_staff("producer of {name}", "producer")
+  supervisor = add_staff("supervisor of {name}", "supervisor")
+  shot = "{name}_010"
+  sequence = producer.post("/sequences", json.object().put("name", name).finish()).int_at("id")
+  succeed(producer.post("/sequences/{sequence}/shots", json.object().put("code", shot).finish()))
+  names = ["noted", "payable", "invoiced", "paid"]
+  awarded = producer.post("/bids", bid(shot, vendor_id, names))
+
+  for at, stage in names {
+    path = "/stages/{awarded.int_at("stage_ids.{at}")}"
+    delivery = json.object().put("shot", shot).put("stage", stage).put("media", "{name}.mov")
+    succeed(vendor.post("/deliveries", (copy delivery).finish()))
+    if at >= 1 { succeed(supervisor.post("{path}/accept", `{"version":1}`)) }
+    if at >= 2 {
+      succeed(vendor.post("{path}/invoice", `{"total_cents":100000}`))
+    }
+
+    if at == 3 {
+      succeed(producer.post("{path}/payment", json.object().put("reference", name).finish()))
+    }
+
+    if stage != "noted" { continue }
+
+    note = json.object().put("kind", "change_of_direction").put("text", "for {name}").finish()
+    succeed(
+      supervisor.post(
+        "{path}/notes",
+        "\{\"version\":1,\"notes\":[{List.filled(4, note).join(",")}]}",
+      )
+    )
+    succeed(vendor.post("/deliveries", delivery.put("answers", [1, 2, 3]).finish()))
+    succeed(supervisor.post("{path}/notes/2/resolve", ""))
+    succeed(supervisor.post("{path}/notes/3/reopen", ""))
+  }
+
+  Customer {
+    people: [vendor],
+    staff: [producer, supervisor, helpers.admin()],
+    staff_only: [
+      "/accounts/*",
+      "/vendors",
+      "/sequences/*",
+      "/forecasts",
+      "/bids",
+      "POST /stages/:id/notes/*",
+      "POST /stages/:id/rounds/*",
+      "/stages/:id/accept",
+      "/stages/:id/cancel",
+      "/stages/:id/payment",
+    ],
+  }
+}
+
+test "each route keeps vendors apart" {
+  set_time_limit(10m)
+  access_test.run(with_server, set_up_vendor)
+}
+
+// A search takes most of a minute, so this has one seed and not all 128.
+test "no request breaks a rule or gets a 500" {
+  set_time_limit(10m)
+  request_search.run(with_server, 0, set_up_vendor, requests: 300)
+}
