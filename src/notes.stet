@@ -12,7 +12,12 @@ import ./wire { Paging }
 import ./work { Decision, Kind, NoteStatus }
 
 pub fn add_routes(edit router: http.Router<Text>) {
-  router.change("POST /stages/:id/notes", add_notes)
+  // The largest review takes 1.2 MB if JSON escapes all of its text.
+  router.with(
+    http.Options { max_body: 2 << 20 },
+    group => group.change("POST /stages/:id/notes", add_notes),
+  )
+
   router.query("GET /stages/:id/notes", list_notes)
   router.change("POST /stages/:id/notes/:note/resolve", resolve)
   router.change("POST /stages/:id/notes/:note/reopen", reopen)

@@ -1,0 +1,126 @@
+#!/usr/bin/env python3
+"""Runs two copies of the built server on one database, and takes the largest stage that the limits
+allow from its bid to its payment. At the end, the copies race to invoice and to pay it."""
+import json
+import os
+import subprocess
+import time
+import urllib.error
+import urllib.request
+from concurrent.futures import ThreadPoolExecutor
+
+ADMIN = "the-admin-token-for-this-script"
+PORTS = [int(os.environ["PORT"]), int(os.environ["PORT"]) + 1]
+MOST_CENTS = 10_000_000_000
+slowest = (0, "")
+
+
+def send(token, path, body=None, port=PORTS[0]):
+    global slowest
+    request = urllib.request.Request(
+        f"http://127.0.0.1:{port}{path}",
+        data=None if body is None else json.dumps(body).encode(),
+        headers={"authorization": f"Bearer {token}", "content-type": "application/json"},
+    )
+    began = time.monotonic()
+    try:
+        reply = urllib.request.urlopen(request, timeout=60)
+    except urllib.error.HTTPError as refusal:
+        reply = refusal
+    text = reply.read()
+    slowest = max(slowest, (time.monotonic() - began, path))
+    return reply.status, json.loads(text) if text else None
+
+
+def call(token, path, body=None):
+    status, reply = send(token, path, body)
+    assert status < 300, (path, status, reply)
+    return reply
+
+
+def wait_for(port):
+    for _ in range(600):
+        try:
+            return urllib.request.urlopen(f"http://127.0.0.1:{port}/healthz", timeout=5)
+        except OSError:
+            time.sleep(0.1)
+    raise SystemExit("the server didn't start")
+
+
+def sign_up(role, **more):
+    account = call(ADMIN, "/accounts", {"name": role, "role": role, **more})
+    return call(ADMIN, f"/accounts/{account['id']}/token", {})["token"]
+
+
+def count_items(token, path):
+    page = call(token, path)
+    count = len(page["items"])
+    while page.get("next"):
+        page = call(token, f"{path}?after={page['next']}")
+        count += len(page["items"])
+    return count
+
+
+def race(token, path, body):
+    with ThreadPoolExecutor(6) as pool:
+        statuses = pool.map(lambda i: send(token, path, body, PORTS[i % 2])[0], range(6))
+    statuses = sorted(statuses)
+    assert statuses == [201] + [409] * 5, (path, statuses)
+
+
+def play():
+    vendor_id = call(ADMIN, "/vendors", {"name": "Kite"})["id"]
+    producer, supervisor = sign_up("producer"), sign_up("supervisor")
+    vendor = sign_up("vendor", vendor_id=vendor_id)
+    call(producer, "/sequences", {"name": "Chase"})
+    call(producer, "/sequences/1/shots", {"code": "ch_010"})
+    terms = {
+        "price_cents": MOST_CENTS,
+        "included_rounds": 1000,
+        "extra_round_cents": MOST_CENTS,
+        "cancel_percent_before_delivery": 100,
+        "cancel_percent_after_delivery": 100,
+    }
+    stages = [{"name": f"{n:064}", "terms": terms} for n in range(100)]
+    call(producer, "/bids", {"shot": "ch_010", "vendor_id": vendor_id, "stages": stages})
+
+    delivery = {"shot": "ch_010", "stage": stages[0]["name"], "media": "m" * 1000}
+    for _ in range(499):
+        call(vendor, "/deliveries", delivery)
+
+    # JSON spells each of these characters in six bytes.
+    notes = [{"kind": "change_of_direction", "text": "\x01" * 2000}] * 100
+    for number in range(1, 11):
+        call(supervisor, "/stages/1/notes", {"version": 499, "notes": notes})
+        if number < 10:
+            call(producer, f"/stages/1/rounds/{number}/approve", {})
+    call(vendor, "/deliveries", {**delivery, "answers": list(range(1, 1001))})
+    assert send(vendor, "/deliveries", delivery)[1]["code"] == "too_many_versions"
+
+    assert count_items(producer, "/open-notes") == 1000
+    assert count_items(vendor, "/stages/1/notes") == 1000
+    assert count_items(vendor, "/stages/1/versions") == 500
+    assert count_items(vendor, "/stages") == 100
+
+    call(producer, "/stages/1/cancel", {})
+    call(producer, "/stages/1/rounds/10/decline", {})
+    race(vendor, "/stages/1/invoice", {"total_cents": 10 * MOST_CENTS})
+    race(producer, "/stages/1/payment", {"reference": "wire 1"})
+    forecast = call(producer, "/sequences/1/forecast")
+    assert forecast["paid_cents"] == 10 * MOST_CENTS, forecast
+    assert forecast["likely_final_cents"] == 109 * MOST_CENTS, forecast
+
+
+servers = [
+    subprocess.Popen([os.environ["PROGRAM"]], env={**os.environ, "PORT": str(port), "ADMIN_TOKEN": ADMIN})
+    for port in PORTS
+]
+try:
+    for port in PORTS:
+        wait_for(port)
+    play()
+    print(f"The slowest request was {slowest[1]}, at {slowest[0]:.2f} s.")
+finally:
+    for server in servers:
+        server.terminate()
+        server.wait()
