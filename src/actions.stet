@@ -109,7 +109,11 @@ pub fn apply(edit work: Work, actor: Actor, action: Action) {
     succeeds and work.payment is not none
   }
 
-  claim if action is :cancel and (old work).stage.accepted_version is not none { fails }
+  claim if succeeds and (old work).stage.accepted_version is not none {
+    work.stage.accepted_version is not none
+      and work.stage.cancelled_by == (old work).stage.cancelled_by
+      and action is not :cancel
+  }
 
   if not may(actor.role, action) { fail Refusal.wrong_role }
   if work.invoice is not none and action is not :pay(_) { fail Refusal.already_invoiced }
