@@ -19,3 +19,16 @@ SPEC.md leaves these open. Each has the answer that the service gives today.
 5. An invoice has the bid's price, or the cancellation fee, and the charges that a producer approved. It has nothing else, and leaves none of those out.
 6. Nobody changes the deal afterward: a bid's terms, a closed round's cost and a producer's decision are final.
 7. A vendor never sees or touches another vendor's work or prices.
+
+## Other rules
+- A note that's waived while its round is still open is withdrawn, and no longer counts toward the round's cost. After the round closes, waiving changes no cost.
+- A reopened note stays in its round. A resolved or waived one is final, and a note's kind can't be changed: waive it and give another.
+- A version can only answer notes that are open. One that answers none closes no round.
+- A note or a new version takes an accepted stage back, until it's invoiced. A new version has to be accepted again. After the invoice, a retake needs a new stage under another name.
+- Cancelling waives every unsettled note. A chargeable round that a version has answered still needs a producer's decision.
+- A bid can't be edited. To change its terms, cancel the stage, which owes the fee, and award it again.
+- The likely final cost supposes that pending charges are approved and that no more notes come. It leaves out shots with no stage awarded, and counts them as `unawarded_shots`.
+- Supervisors see prices and charges, but not forecasts. A vendor's people see and act on that vendor's stages alone. An admin only manages vendors and accounts.
+- Amounts are whole cents in one currency, with no tax. A payment is only recorded, and no money moves.
+- A shot's code is unique across sequences. Codes and stage names have up to 64 ASCII letters, digits, `_`, `-` or `.`, and are kept in lower case.
+- A bid has up to 100 stages, each with prices of up to 10,000,000,000 cents and up to 1,000 included rounds. A stage holds 500 versions and 1,000 notes. A request gives up to 100 notes, of 2,000 bytes each.
