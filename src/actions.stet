@@ -174,11 +174,7 @@ fn add_notes(edit work: Work, actor: Actor, review: Review) {
   check_latest(work, review.version)
   if work.notes.size + review.notes.size > max_notes { fail Refusal.too_many_notes }
 
-  for new in review.notes {
-    invariant rules.is_fair_step(old work, work)
-
-    add_note(edit work, actor, new)
-  }
+  for new in review.notes { add_note(edit work, actor, new) }
 }
 
 fn add_note(edit work: Work, actor: Actor, new: NewNote) {
@@ -234,11 +230,7 @@ fn waive(edit work: Work, actor: Actor, number: Int) {
 fn waive_all(edit work: Work, actor: Actor, numbers: [Int]) {
   claim if succeeds { rules.is_fair_step(old work, work) }
 
-  for number in numbers {
-    invariant rules.is_fair_step(old work, work)
-
-    waive(edit work, actor, number)
-  }
+  for number in numbers { waive(edit work, actor, number) }
 }
 
 fn decide(edit work: Work, actor: Actor, number: Int, decision: Decision) {
