@@ -82,6 +82,30 @@ pub fn apply(edit work: Work, actor: Actor, action: Action) {
     }
   }
 
+  claim if succeeds and was_valid { rules.moves_notes_fairly(old work, work, actor, action) }
+
+  // A note that's resolved or waived is never opened again, or changed in any other way.
+  claim every number, note in (old work).notes {
+    if succeeds and was_valid and note.status is :resolved | :waived {
+      work.notes.get(number) == some(note)
+    }
+  }
+
+  // Only a supervisor accepts, and only the latest version, once every note is settled.
+  claim if succeeds and work.stage.accepted_version != (old work).stage.accepted_version {
+    actor.role == :supervisor
+      and action == :accept(work.versions.size)
+      and work.stage.accepted_version == work.versions.size
+      and every _, note in work.notes { note.status is :resolved | :waived }
+  }
+
+  // A vendor can't make its own work payable, or raise what it's owed.
+  claim if succeeds and was_valid and actor.role == :vendor {
+    (rules.is_done(old work) or not rules.is_done(work))
+      and rules.base_owed(work) == rules.base_owed(old work)
+      and rules.extras_owed(work) == rules.extras_owed(old work)
+  }
+
   // A stage is invoiced once and paid once, and only a producer pays or cancels.
   claim if succeeds and (old work).invoice is not none {
     action is :pay(_) and work.invoice == (old work).invoice
@@ -139,11 +163,13 @@ pub fn apply(edit work: Work, actor: Actor, action: Action) {
 
 fn deliver(edit work: Work, actor: Actor, delivery: Delivery) {
   claim if succeeds { rules.is_fair_step(old work, work) }
+  claim if succeeds { rules.answers_only(old work, work, delivery.answers) }
 
   if work.versions.size >= max_versions { fail Refusal.too_many_versions }
 
-  for number in delivery.answers {
+  for at, number in delivery.answers {
     invariant rules.is_fair_step(old work, work)
+    invariant rules.answers_only(old work, work, delivery.answers[..at])
 
     answer(edit work, number)
   }
@@ -170,6 +196,7 @@ fn answer(edit work: Work, number: Int) {
 
 fn add_notes(edit work: Work, actor: Actor, review: Review) {
   claim if succeeds { rules.is_fair_step(old work, work) }
+  claim if succeeds and rules.has_valid_rounds(old work) { rules.keeps_notes(old work, work) }
 
   check_latest(work, review.version)
   if work.notes.size + review.notes.size > max_notes { fail Refusal.too_many_notes }
@@ -229,8 +256,13 @@ fn waive(edit work: Work, actor: Actor, number: Int) {
 
 fn waive_all(edit work: Work, actor: Actor, numbers: [Int]) {
   claim if succeeds { rules.is_fair_step(old work, work) }
+  claim if succeeds { rules.waives_only(old work, work, numbers) }
 
-  for number in numbers { waive(edit work, actor, number) }
+  for at, number in numbers {
+    invariant rules.waives_only(old work, work, numbers[..at])
+
+    waive(edit work, actor, number)
+  }
 }
 
 fn decide(edit work: Work, actor: Actor, number: Int, decision: Decision) {
@@ -297,6 +329,10 @@ fn pay(edit work: Work, actor: Actor, reference: Str) {
 }
 
 fn unsettled_notes(work: Work, is_wanted: fn(Note) -> Bool) -> List<Int> {
+  claim every number, note in work.notes {
+    result.has(number) == (note.status is :open | :answered and is_wanted(note))
+  }
+
   work.notes.filter_map((number, note) => if not note.is_settled() and is_wanted(note) {
     some(number)
   } else {

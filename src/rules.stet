@@ -1,10 +1,14 @@
 // What has to be true of every stage. These only describe a stage, and share no code with the
 // actions that change one, so that a slip there can't be repeated here.
 import maps
-import ./work { Kind, Work }
+import ./actions { Action, Actor }
+import ./work { Kind, Note, NoteStatus, Work }
 
 pub fn is_valid(work: Work) -> Bool {
-  has_valid_rounds(work) and is_invoiced_only_when_done(work) and invoice_adds_up(work)
+  has_valid_rounds(work)
+    and has_valid_acceptance(work)
+    and is_invoiced_only_when_done(work)
+    and invoice_adds_up(work)
 }
 
 pub fn has_valid_rounds(work: Work) -> Bool {
@@ -61,6 +65,13 @@ pub fn only_charges_are_decided(work: Work) -> Bool {
   every _, round in work.rounds {
     round.decision is none or (round.cost == :chargeable and round.is_closed)
   }
+}
+
+// Only a version that exists is accepted, so a delivery can't arrive accepted already. No stage is
+// both accepted and cancelled.
+pub fn has_valid_acceptance(work: Work) -> Bool {
+  version = work.stage.accepted_version else return true
+  1 <= version <= work.versions.size and work.stage.cancelled_by is none
 }
 
 // Every note is resolved or waived, every charge is decided, and the latest version is accepted
@@ -126,6 +137,68 @@ pub spec fn approves_nothing(was: Work, now: Work) -> Bool {
 pub spec fn is_fair_step(was: Work, now: Work) -> Bool {
   not has_valid_rounds(was)
     or (has_valid_rounds(now) and keeps_the_deal(was, now) and approves_nothing(was, now))
+}
+
+// ## Who may change a note, and how
+
+// The status that an action leaves a note with. Resolved and waived are final.
+pub spec fn status_after(action: Action, number: Int, note: Note) -> NoteStatus {
+  if note.status is :resolved | :waived { return note.status }
+
+  match action {
+    :deliver(delivery) if delivery.answers.has(number) => :answered
+    :resolve(named) if named == number => :resolved
+    :reopen(named) if named == number => :open
+    :waive(named) if named == number => :waived
+    :decide(round, :declined) if round == note.round and note.kind != :vendor_error => :waived
+    :cancel => :waived
+    else => note.status
+  }
+}
+
+pub spec fn may_move_note(actor: Actor, was: NoteStatus, now: NoteStatus) -> Bool {
+  match now {
+    :answered => was == :open and actor.role == :vendor
+    :open | :resolved => was == :answered and actor.role == :supervisor
+    :waived => was is :open | :answered and actor.role is :supervisor | :producer
+  }
+}
+
+// Each note is left just as it was, unless the action moves it and the actor may do that.
+pub spec fn moves_notes_fairly(was: Work, now: Work, actor: Actor, action: Action) -> Bool {
+  every number, note in was.notes {
+    now.notes.get(number) is some(later)
+      and later.status == status_after(action, number, note)
+      and (later == note or may_move_note(actor, note.status, later.status))
+  }
+}
+
+// These two describe the loops that answer and waive notes.
+
+pub spec fn answers_only(was: Work, now: Work, numbers: [Int]) -> Bool {
+  every number, note in was.notes {
+    now.notes.get(number) is some(later)
+      and if numbers.has(number) {
+        note.status == :open and later.status == :answered
+      } else {
+        later == note
+      }
+  }
+}
+
+pub spec fn waives_only(was: Work, now: Work, numbers: [Int]) -> Bool {
+  every number, note in was.notes {
+    now.notes.get(number) is some(later)
+      and if numbers.has(number) {
+        note.status is :open | :answered and later.status == :waived
+      } else {
+        later == note
+      }
+  }
+}
+
+pub spec fn keeps_notes(was: Work, now: Work) -> Bool {
+  every number, note in was.notes { now.notes.get(number) == some(note) }
 }
 
 // ## Harms
