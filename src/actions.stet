@@ -82,7 +82,35 @@ pub fn apply(edit work: Work, actor: Actor, action: Action) {
     }
   }
 
+  // Nor is one declined in any other way, and a producer's decision is recorded as it was given.
+  claim every number: Int {
+    if succeeds and was_valid {
+      rules.decision_on(work, number) == match action {
+        :decide(named, decision) if named == number => some(decision)
+        else => rules.decision_on(old work, number)
+      }
+    }
+  }
+
+  claim if succeeds and action is :decide(_, _) { actor.role == :producer }
+
   claim if succeeds and was_valid { rules.moves_notes_fairly(old work, work, actor, action) }
+
+  // Notes come only from a supervisor's review, and versions only from a vendor's delivery.
+  claim if succeeds and was_valid {
+    match action {
+      :review(review) =>
+        actor.role == :supervisor and rules.adds_notes(old work, work, review.notes)
+      else => work.notes.size == (old work).notes.size
+    }
+  }
+
+  claim if succeeds and was_valid {
+    match action {
+      :deliver(_) => actor.role == :vendor and work.versions.size == (old work).versions.size + 1
+      else => work.versions.size == (old work).versions.size
+    }
+  }
 
   // A note that's resolved or waived is never opened again, or changed in any other way.
   claim every number, note in (old work).notes {
@@ -97,6 +125,21 @@ pub fn apply(edit work: Work, actor: Actor, action: Action) {
       and action == :accept(work.versions.size)
       and work.stage.accepted_version == work.versions.size
       and every _, note in work.notes { note.status is :resolved | :waived }
+  }
+
+  // A supervisor can always settle a note, and then accept the work, so that it can be paid.
+  claim if actor.role == :supervisor and was_valid and (old work).stage.cancelled_by is none {
+    match action {
+      :resolve(number) => succeeds == ((old work).notes.get(number)?.status == :answered)
+      :waive(number) => succeeds
+        == ((old work).notes.get(number) is some(note) and note.status is :open | :answered)
+      :accept(version) => succeeds
+        == ((old work).invoice is none
+          and 0 < version
+          and version == (old work).versions.size
+          and every _, note in (old work).notes { note.status is :resolved | :waived })
+      else => true
+    }
   }
 
   // A vendor can't make its own work payable, or raise what it's owed.
@@ -196,12 +239,21 @@ fn answer(edit work: Work, number: Int) {
 
 fn add_notes(edit work: Work, actor: Actor, review: Review) {
   claim if succeeds { rules.is_fair_step(old work, work) }
-  claim if succeeds and rules.has_valid_rounds(old work) { rules.keeps_notes(old work, work) }
+  claim if succeeds and rules.has_valid_rounds(old work) {
+    rules.adds_notes(old work, work, review.notes)
+  }
 
   check_latest(work, review.version)
   if work.notes.size + review.notes.size > max_notes { fail Refusal.too_many_notes }
 
-  for new in review.notes { add_note(edit work, actor, new) }
+  for at, new in review.notes {
+    invariant rules.is_fair_step(old work, work)
+    invariant if rules.has_valid_rounds(old work) {
+      rules.adds_notes(old work, work, review.notes[..at])
+    }
+
+    add_note(edit work, actor, new)
+  }
 }
 
 fn add_note(edit work: Work, actor: Actor, new: NewNote) {
@@ -268,9 +320,8 @@ fn waive_all(edit work: Work, actor: Actor, numbers: [Int]) {
 fn decide(edit work: Work, actor: Actor, number: Int, decision: Decision) {
   claim if succeeds and rules.has_valid_rounds(old work) {
     rules.has_valid_rounds(work) and rules.keeps_the_deal(old work, work) and every other: Int {
-      not rules.is_approved(work, other)
-        or rules.is_approved(old work, other)
-        or (other == number and decision == :approved)
+      rules.decision_on(work, other)
+        == if other == number { some(decision) } else { rules.decision_on(old work, other) }
     }
   }
 

@@ -1,8 +1,8 @@
 // What has to be true of every stage. These only describe a stage, and share no code with the
 // actions that change one, so that a slip there can't be repeated here.
 import maps
-import ./actions { Action, Actor }
-import ./work { Kind, Note, NoteStatus, Work }
+import ./actions { Action, Actor, NewNote }
+import ./work { Decision, Kind, Note, NoteStatus, Work }
 
 pub fn is_valid(work: Work) -> Bool {
   has_valid_rounds(work)
@@ -109,6 +109,10 @@ pub fn extras_owed(work: Work) -> i128 {
   maps.count(work.rounds, round => round.decision == :approved) * work.stage.terms.extra_round_cents
 }
 
+pub fn undecided_charges(work: Work) -> i128 {
+  maps.count(work.rounds, round => round.cost == :chargeable and round.decision is none)
+}
+
 // ## How a stage may change
 
 // The terms, a closed round's cost and a decision are final. No note is lost, or changes its round
@@ -129,14 +133,19 @@ pub spec fn is_approved(work: Work, number: Int) -> Bool {
   work.rounds.get(number) is some(round) and round.decision == :approved
 }
 
-pub spec fn approves_nothing(was: Work, now: Work) -> Bool {
-  every number: Int { not is_approved(now, number) or is_approved(was, number) }
+pub spec fn decision_on(work: Work, number: Int) -> Decision? {
+  round = try work.rounds.get(number)
+  round.decision
+}
+
+pub spec fn decides_nothing(was: Work, now: Work) -> Bool {
+  every number: Int { decision_on(now, number) == decision_on(was, number) }
 }
 
 // What each part of an action does, unless it's a decision.
 pub spec fn is_fair_step(was: Work, now: Work) -> Bool {
   not has_valid_rounds(was)
-    or (has_valid_rounds(now) and keeps_the_deal(was, now) and approves_nothing(was, now))
+    or (has_valid_rounds(now) and keeps_the_deal(was, now) and decides_nothing(was, now))
 }
 
 // ## Who may change a note, and how
@@ -173,6 +182,17 @@ pub spec fn moves_notes_fairly(was: Work, now: Work, actor: Actor, action: Actio
   }
 }
 
+// The earlier notes are as they were, and the given ones follow: open, and of the kinds given.
+pub spec fn adds_notes(was: Work, now: Work, given: [NewNote]) -> Bool {
+  now.notes.size == was.notes.size + given.size
+    and (every number, note in was.notes { now.notes.get(number) == some(note) })
+    and (every at in 0..given.size {
+      now.notes.get(was.notes.size + at + 1) is some(note)
+        and note.kind == given[at].kind
+        and note.status == :open
+    })
+}
+
 // These two describe the loops that answer and waive notes.
 
 pub spec fn answers_only(was: Work, now: Work, numbers: [Int]) -> Bool {
@@ -195,10 +215,6 @@ pub spec fn waives_only(was: Work, now: Work, numbers: [Int]) -> Bool {
         later == note
       }
   }
-}
-
-pub spec fn keeps_notes(was: Work, now: Work) -> Bool {
-  every number, note in was.notes { now.notes.get(number) == some(note) }
 }
 
 // ## Harms

@@ -1,6 +1,7 @@
 // Where a stage stands, and what it's likely to cost. This is saved with each change, so that lists
 // and forecasts needn't load every stage's notes.
 import json { Json }
+import maps
 import sql { Row }
 import ./pricing
 import ./rules
@@ -35,6 +36,10 @@ pub fn of(work: Work) -> Standing {
   claim (result.status == :paid) == (work.payment is not none)
   claim result.base_cents == rules.base_owed(work)
   claim result.approved_cents == rules.extras_owed(work)
+  claim result.pending_rounds == rules.undecided_charges(work)
+  claim result.pending_cents == rules.undecided_charges(work) * work.stage.terms.extra_round_cents
+  claim result.open_notes == maps.count(work.notes, note => note.status == :open)
+  claim result.answered_notes == maps.count(work.notes, note => note.status == :answered)
 
   terms = work.stage.terms
   open_notes = work.notes.count((_, note) => note.status == :open)
