@@ -118,11 +118,15 @@ pub fn shots(_: Studio) -> sql.Rows<Shots> { Shots.rows().read_only() }
 
 pub type Stages {}
 
+// No statement may update these. Those after the terms are for store.stet to change, since a bid
+// that cancelled a paid stage by itself would let it be awarded and paid again.
 Stages is tables.Shared {
   name = "stage"
   fixed = [
     "shot_id", "name", "vendor_id", "price_cents", "included_rounds", "extra_round_cents",
     "cancel_percent_before_delivery", "cancel_percent_after_delivery",
+    "accepted_version", "accepted_by", "cancelled_by", "status", "open_notes", "answered_notes",
+    "pending_rounds", "base_cents", "approved_cents", "pending_cents",
   ]
 }
 

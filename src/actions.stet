@@ -159,6 +159,15 @@ pub fn apply(edit work: Work, actor: Actor, action: Action) {
     work.payment == (old work).payment and work.stage.cancelled_by == (old work).stage.cancelled_by
   }
 
+  // Only cancelling cancels a stage, and that's final, so it can't return beside a later award.
+  claim if succeeds {
+    if action is :cancel {
+      (old work).stage.cancelled_by is none and work.stage.cancelled_by == actor.id
+    } else {
+      work.stage.cancelled_by == (old work).stage.cancelled_by
+    }
+  }
+
   // The vendor can't be kept from what it has earned, nor cancelled out of accepted work.
   claim if actor.role == :vendor
       and action is :invoice(total)

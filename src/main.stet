@@ -11,6 +11,7 @@ import server/db { Db }
 import server/http
 import ./access
 import ./accounts
+import ./awards
 import ./bids
 import ./charges
 import ./database
