@@ -1,0 +1,249 @@
+// Plays drawn work on a server, and on the proved model in awards.stet beside it. The two have to
+// take and refuse the same requests.
+import json
+import server/scenarios { Reply, TestClient }
+import ./actions { Action, Actor, Delivery, NewNote, Review }
+import ./awards { Awards }
+import ./helpers { add_staff, add_vendor, with_server }
+import ./pricing { Terms }
+import ./work { Decision, Kind, NoteStatus, Work }
+
+// A third sequence has no shots.
+pub table Shot | sequence_id: Int {
+  ch_010       | 1
+  ch_020       | 1
+  fi_010       | 2
+  fi_020       | 2
+}
+
+pub const sequences: List<Text> = ["Chase", "Finale", "Credits"]
+
+pub type StageName = animation | comp
+
+pub table Vendor | id: Int | account_id: Int {
+  kite           | 1       | 4
+  rival          | 2       | 5
+}
+
+// Each acts on the oldest note or round that it can, and is refused if there's none.
+pub type Move =
+  | give(Kind)
+  | answer
+  | answer_nothing
+  | resolve
+  | reopen
+  | waive
+  | decide(Decision)
+  | accept
+  | cancel
+
+// Drawn moves seldom finish a stage, so this says how far to take it after them.
+pub type Ending = unfinished | closed | payable | invoiced | paid
+
+pub type Moves = List<Move> where it.size <= 12
+
+// A bid, and the work that follows. If that vendor has the stage already, its work goes on.
+pub data Story {
+  shot: Shot,
+  name: StageName,
+  terms: Terms,
+  moves: Moves = [],
+  ending: Ending = :unfinished,
+  ends_by_cancelling: Bool = false,
+}
+
+// `at` is its place among the awards of its stage.
+pub data Award { id: Int, shot: Shot, name: StageName, vendor: Vendor, at: Int }
+
+pub data Film {
+  producer: TestClient,
+  supervisor: TestClient,
+  vendors: List<TestClient>,
+  awards: List<Award> = [],
+  model: Map<(Shot, StageName), Awards> = Map(),
+}
+
+pub fn with_film(scene: fn(edit Film)) {
+  with_server(() => {
+    var film = new_film()
+    scene(edit film)
+  })
+}
+
+pub fn new_film() -> Film {
+  (producer, supervisor) = (add_staff("pat", "producer"), add_staff("sue", "supervisor"))
+  vendors = Vendor.all.map(vendor => add_vendor(vendor.name).1)
+  for name in sequences {
+    expect producer.post("/sequences", json.object().put("name", name).finish()).status() == 201
+  }
+
+  for shot in Shot.all {
+    body = json.object().put("code", shot.name).finish()
+    expect producer.post("/sequences/{shot.sequence_id}/shots", body).status() == 201
+  }
+
+  Film { producer, supervisor, vendors }
+}
+
+pub fn Film.client(self, vendor: Vendor) -> TestClient { @vendors[Int(vendor)] }
+
+pub fn Film.work(self, award: Award) -> Work { @model[(award.shot, award.name)].all[award.at] }
+
+pub fn Film.play(edit self, vendor: Vendor, story: Story) {
+  award = @bid(vendor, story)
+  if award.vendor != vendor { return }
+
+  for move in story.moves { @make(award, move) }
+
+  if story.ending == :unfinished { return }
+  if story.ends_by_cancelling { @make(award, :cancel) } else { @finish(award) }
+  if story.ending == :closed { return }
+
+  for _ in 0..@work(award).stage.standing.pending_rounds { @make(award, :decide(:approved)) }
+  if story.ending == :payable { return }
+
+  standing = @work(award).stage.standing
+  @act(award, :invoice(standing.base_cents + standing.approved_cents))
+  if story.ending == :paid { @act(award, :pay("wire {award.id}")) }
+}
+
+// Returns the stage's latest award, which is an earlier one if the bid is refused.
+fn Film.bid(edit self, vendor: Vendor, story: Story) -> Award {
+  Story { shot, name, terms, .. } = story
+  stage = json.object().put("name", name.name).put("terms", terms).finish()
+  body = "\{\"shot\":\"{shot.name}\",\"vendor_id\":{vendor.id},\"stages\":[{stage}]}"
+  reply = @producer.post("/bids", body)
+
+  edit awards = @model.get_or_insert((shot, name), Awards.new())
+  (is_awarded, at) = (awards.award(terms), awards.all.size - 1)
+  expect reply.status() == if is_awarded { 201 } else { 409 }
+  if is_awarded {
+    @awards.push(Award { id: reply.int_at("stage_ids.0"), shot, name, vendor, at })
+  }
+
+  @awards.last_where(award => award.shot == shot and award.name == name)
+    else panic("the stage has been awarded")
+}
+
+fn Film.finish(edit self, award: Award) {
+  @make(award, :answer)
+  for _ in 0..@work(award).stage.standing.answered_notes { @make(award, :resolve) }
+  @make(award, :accept)
+}
+
+fn notes_that_are(work: Work, statuses: [NoteStatus]) -> List<Int> {
+  work.notes.keys().filter(number => statuses.has(work.notes[number].status))
+}
+
+fn Film.make(edit self, award: Award, move: Move) {
+  if move is :give(_) and @work(award).versions.is_empty() { @make(award, :answer_nothing) }
+
+  work = @work(award)
+  version = work.versions.size
+  media = "{award.vendor.name}_{award.id}.mov"
+  @act(award, match move {
+    :give(kind) => {
+      :review(Review { version, notes: [NewNote { kind, text: "{kind} on {award.id}" }] })
+    }
+    :answer => :deliver(Delivery { media, answers: notes_that_are(work, [:open]) })
+    :answer_nothing => :deliver(Delivery { media, answers: [] })
+    :resolve => :resolve(notes_that_are(work, [:answered]).first() else 1)
+    :reopen => :reopen(notes_that_are(work, [:answered]).first() else 1)
+    :waive => :waive(notes_that_are(work, [:open, :answered]).first() else 1)
+    :decide(decision) => {
+      pending = work.rounds.keys().first_where(number => {
+        work.rounds[number].cost == :chargeable and work.rounds[number].decision is none
+      })
+
+      :decide(pending else 1, decision)
+    }
+    :accept => :accept(version)
+    :cancel => :cancel
+  })
+}
+
+// Whoever's job the action is sends it.
+fn Film.act(edit self, award: Award, action: Action) {
+  (client, actor) = match action {
+    :deliver(_) | :invoice(_) =>
+      (@client(award.vendor), Actor { id: award.vendor.account_id, role: :vendor })
+    :decide(_, _) | :cancel | :pay(_) => (@producer, Actor { id: 2, role: :producer })
+    else => (@supervisor, Actor { id: 3, role: :supervisor })
+  }
+
+  status = send(client, award.id, award.shot, award.name, action).status()
+  if @model[(award.shot, award.name)].act(award.at, actor, action) {
+    expect status is 200 | 201 | 204
+  } else {
+    expect status is 404 | 409
+  }
+}
+
+// A delivery names its shot and stage, and the other actions the stage's id.
+pub fn send(client: TestClient, id: Int, shot: Shot, name: StageName, action: Action) -> Reply {
+  (path, body) = ("/stages/{id}", json.object())
+  match action {
+    :deliver(Delivery { media, answers }) => {
+      named = body.put("shot", shot.name).put("stage", name.name)
+      client.post("/deliveries", named.put("media", media).put("answers", answers).finish())
+    }
+    :review(review) => client.post("{path}/notes", json.encode(review))
+    :resolve(note) => client.post("{path}/notes/{note}/resolve", "")
+    :reopen(note) => client.post("{path}/notes/{note}/reopen", "")
+    :waive(note) => client.post("{path}/notes/{note}/waive", "")
+    :decide(round, :approved) => client.post("{path}/rounds/{round}/approve", "")
+    :decide(round, :declined) => client.post("{path}/rounds/{round}/decline", "")
+    :accept(version) => client.post("{path}/accept", body.put("version", version).finish())
+    :cancel => client.post("{path}/cancel", "")
+    :invoice(cents) => client.post("{path}/invoice", body.put("total_cents", cents).finish())
+    :pay(reference) => client.post("{path}/payment", body.put("reference", reference).finish())
+  }
+}
+
+// Returns every page of a list. The pages are small, so that a little work fills several.
+pub fn pages(client: TestClient, path: Str, query: [Text] = []) -> List<Reply> {
+  first = "{path}?{(["limit=3"] + query).join("&")}"
+  var replies = List<Reply>(), next = copy first
+  loop {
+    reply = client.get(next)
+    after = json.parse(reply.body).at("next").opt_text()
+    replies.push(reply)
+    next = "{first}&after={after else return replies}"
+  }
+}
+
+// Prices that differ in every story, so that a sum of the wrong ones can't come out right.
+fn priced(scale: Int) -> Terms {
+  Terms {
+    price_cents: 100_003 * scale,
+    included_rounds: 1,
+    extra_round_cents: 7_001 * scale,
+    cancel_percent_before_delivery: 10,
+    cancel_percent_after_delivery: 55,
+  }
+}
+
+// Has a stage of every status, stages that change vendors, and a shot with only a cancelled one.
+pub fn busy_stories() -> List<(Vendor, Story)> {
+  charge: Moves = [:give(:change_of_direction), :answer]
+  declined: Moves = charge + [:decide(:declined)] + charge
+  reopened: Moves = [:give(:refinement), :answer, :reopen, :give(:refinement), :give(:vendor_error)]
+  rows: List<(Vendor, Shot, StageName, Moves, Ending, Bool)> = [
+    (:kite, :ch_010, :animation, charge, :paid, true),
+    (:rival, :ch_010, :animation, declined, :paid, false),
+    (:kite, :ch_010, :comp, reopened + [:waive] + reopened, :unfinished, false),
+    (:rival, :ch_020, :animation, [], :payable, true),
+    (:kite, :ch_020, :animation, charge, :closed, false),
+    (:rival, :ch_020, :comp, charge, :invoiced, false),
+    (:rival, :fi_010, :animation, reopened + [:answer], :unfinished, false),
+    (:kite, :fi_010, :comp, charge, :invoiced, true),
+    (:kite, :fi_010, :comp, [], :unfinished, false),
+    (:rival, :fi_010, :comp, [], :paid, false),
+    (:rival, :fi_020, :animation, charge, :payable, true),
+  ]
+
+  List.filled_by(rows.size, at => {
+    (vendor, shot, name, moves, ending, ends_by_cancelling) = rows[at]
+    (vendor, Story { shot, name, terms: priced(1 << at), moves, ending, ends_by_cancelling })
+  })
+}
