@@ -154,20 +154,181 @@ fn checked_books(film: Film) -> List<Book> {
   books
 }
 
-type Stories = List<(Vendor, Story)> where it.size <= 10
+// ## Forecasts
 
-test "the books agree on drawn work" (drawn: Stories) {
-  set_time_limit(2m)
-  with_film(film => {
-    for (vendor, story) in drawn { film.play(vendor, story) }
-    _ = checked_books(film)
+data Forecast is Json {
+  id: Int,
+  name: Text,
+  unawarded_shots: Int,
+  open_notes: Int,
+  answered_notes: Int,
+  payable_stages: Int,
+  bid_cents: Int,
+  cancellation_cents: Int,
+  approved_cents: Int,
+  pending_cents: Int,
+  likely_final_cents: Int,
+  payable_cents: Int,
+  invoiced_cents: Int,
+  paid_cents: Int,
+}
+
+fn expected_forecast(all: [Book], id: Int) -> Forecast {
+  books = all.filter(book => book.stage.sequence_id == id)
+  live = books.filter(book => not book.is_cancelled())
+  payable = books.filter(book => book.status() == :payable)
+  invoices = books.filter_map(book => book.invoice)
+  Forecast {
+    id,
+    name: stories.sequences[id - 1],
+    unawarded_shots: Shot.all.count(
+      shot => shot.sequence_id == id and not live.any(book => book.stage.shot == shot.name)
+    ),
+    open_notes: books.sum(book => book.notes_that_are(:open)),
+    answered_notes: books.sum(book => book.notes_that_are(:answered)),
+    payable_stages: payable.size,
+    bid_cents: live.sum(book => book.base_cents()),
+    cancellation_cents: books.filter(book => book.is_cancelled()).sum(book => book.base_cents()),
+    approved_cents: books.sum(book => book.approved_cents()),
+    pending_cents: books.sum(book => book.pending_cents()),
+    likely_final_cents: books.sum(
+      book => book.base_cents() + book.approved_cents() + book.pending_cents()
+    ),
+    payable_cents: payable.sum(book => book.base_cents() + book.approved_cents()),
+    invoiced_cents: invoices.filter(each => each.paid_by is none).sum(each => each.total_cents),
+    paid_cents: invoices.filter(each => each.paid_by is not none).sum(each => each.total_cents),
+  }
+}
+
+fn check_forecasts(producer: TestClient, books: [Book]) {
+  expected = List.filled_by(stories.sequences.size, at => expected_forecast(books, at + 1))
+  expect listed<Forecast>(producer, "/forecasts") == expected
+  for forecast in expected {
+    expect json.decode<Forecast>(producer.get("/sequences/{forecast.id}/forecast").body) == forecast
+  }
+}
+
+// ## Lists
+
+type SequenceId = Int where 1 <= it <= 3
+type Statuses = List<Status> where it.size <= 3
+
+data Filter {
+  sequence_id: SequenceId? = none,
+  vendor: Vendor? = none,
+  shot: Shot? = none,
+  statuses: Statuses = [],
+  has_pending_charge: Bool? = none,
+}
+
+fn Filter.query(self) -> List<Text> {
+  var query = @statuses.map(status => "status={status.name}")
+  if @sequence_id is some(id) { query.push("sequence_id={id}") }
+  if @vendor is some(vendor) { query.push("vendor_id={vendor.id}") }
+  if @shot is some(shot) { query.push("shot={shot.name.upper_ascii()}") }
+  if @has_pending_charge is some(wanted) { query.push("has_pending_charge={wanted}") }
+  query
+}
+
+fn Filter.keeps(self, book: Book) -> Bool {
+  (@sequence_id is none or @sequence_id == book.stage.sequence_id)
+    and (@vendor is none or @vendor?.id == book.stage.vendor_id)
+    and (@shot is not some(shot) or shot.name == book.stage.shot)
+    and (@statuses.is_empty() or @statuses.has(book.status()))
+    and (@has_pending_charge is none or @has_pending_charge == (book.pending_rounds() > 0))
+}
+
+fn single_filters() -> List<Filter> {
+  [Filter {}]
+    + List.filled_by(3, at => Filter { sequence_id: at + 1 })
+    + Vendor.all.map(vendor => Filter { vendor })
+    + Shot.all.map(shot => Filter { shot })
+    + Status.all.map(status => Filter { statuses: [status] })
+    + [true, false].map(wanted => Filter { has_pending_charge: wanted })
+}
+
+data OpenNote is Json {
+  stage_id: Int,
+  sequence_id: Int,
+  shot: Text,
+  stage: Text,
+  vendor_id: Int,
+  number: Int,
+  round: Int,
+  kind: Kind,
+  status: NoteStatus,
+  text: Text,
+}
+
+fn Book.open_notes(self) -> List<OpenNote> {
+  SeenStage { id, sequence_id, shot, name, vendor_id, .. } = @stage
+  @notes.filter(note => note.status is :open | :answered).map(note => {
+    SeenNote { number, round, kind, status, text, .. } = note
+    OpenNote {
+      stage_id: id,
+      sequence_id,
+      shot,
+      stage: name,
+      vendor_id,
+      number,
+      round,
+      kind,
+      status,
+      text,
+    }
   })
 }
 
-test "the books agree on a film that has a stage of every status" {
+// `books` are those that the client may see.
+fn check_lists(client: TestClient, books: [Book], filter: Filter) {
+  kept = books.filter(book => filter.keeps(book))
+  expect listed<SeenStage>(client, "/stages", filter.query()) == kept.map(book => book.stage)
+
+  // The open notes have only two of the filters.
+  shorter = Filter { sequence_id: filter.sequence_id, vendor: filter.vendor }
+  expect listed<OpenNote>(client, "/open-notes", shorter.query())
+    == books.filter(book => shorter.keeps(book)).flat_map(book => book.open_notes())
+}
+
+fn check_reports(film: Film, books: [Book], filters: [Filter]) {
+  check_forecasts(film.producer, books)
+  check_lists(film.supervisor, books, Filter {})
+  for filter in filters {
+    check_lists(film.producer, books, filter)
+    for vendor in Vendor.all {
+      check_lists(
+        film.client(vendor),
+        books.filter(book => book.stage.vendor_id == vendor.id),
+        filter,
+      )
+    }
+  }
+}
+
+type Stories = List<(Vendor, Story)> where it.size <= 10
+type Filters = List<Filter> where it.size <= 6
+
+test "the stages, lists and forecasts agree on drawn work" (drawn: Stories, filters: Filters) {
+  set_time_limit(2m)
+  with_film(film => {
+    for (vendor, story) in drawn { film.play(vendor, story) }
+    check_reports(film, checked_books(film), single_filters() + filters)
+  })
+}
+
+test "they agree on a film that has a stage of every status, with filters alone and in pairs" {
+  set_time_limit(2m)
   with_film(film => {
     for (vendor, story) in stories.busy_stories() { film.play(vendor, story) }
     books = checked_books(film)
     expect Status.all.all(status => books.any(book => book.status() == status))
+
+    pairs = [
+      Filter { sequence_id: 1, vendor: :rival },
+      Filter { sequence_id: 2, statuses: [:payable, :invoiced] },
+      Filter { shot: :ch_020, has_pending_charge: true },
+      Filter { vendor: :kite, statuses: [:paid] },
+    ]
+    check_reports(film, books, single_filters() + pairs)
   })
 }
