@@ -1,13 +1,10 @@
-// These find each route by themselves, including any that's added later.
+// This finds each route by itself, including any that's added later.
 import json
 import server/access_test { Customer }
-import server/request_search
-import server/scenarios { Reply, TestClient }
-import ./helpers { add_staff, add_vendor, bid, with_server }
+import server/scenarios
+import ./helpers { add_staff, add_vendor, bid, succeed, with_server }
 
 with scenarios
-
-fn succeed(reply: Reply) { expect reply.status() < 300 }
 
 // Gives the vendor a stage at each point in its life, so that every route has one to work on.
 fn set_up_vendor(name: Str) -> Customer {
@@ -49,7 +46,7 @@ fn set_up_vendor(name: Str) -> Customer {
 
   Customer {
     people: [vendor],
-    staff: [producer, supervisor, helpers.admin()],
+    staff: [producer, supervisor, helpers.admin(), add_staff("admin of {name}", "admin")],
     staff_only: [
       "/accounts/*",
       "/vendors",
@@ -68,10 +65,4 @@ fn set_up_vendor(name: Str) -> Customer {
 test "each route keeps vendors apart" {
   set_time_limit(10m)
   access_test.run(with_server, set_up_vendor)
-}
-
-// A search takes most of a minute, so this has one seed and not all 128.
-test "no request breaks a rule or gets a 500" {
-  set_time_limit(10m)
-  request_search.run(with_server, 0, set_up_vendor, requests: 300)
 }

@@ -1,6 +1,7 @@
 // What the scenes share. A scene runs the real server beside an empty database, on a simulated
 // network and clock.
 import json
+import sql
 import server/db { Schema }
 import server/scenarios { Reply, TestClient, as_user }
 import server/test_db
@@ -9,8 +10,12 @@ import ./main
 
 const admin_token: Str = "the admin's token for tests"
 
-pub fn with_server(scene: fn()) {
-  test_db.run(main.main, database.Migrations.steps, settings: ["ADMIN_TOKEN={admin_token}"], scene)
+pub fn with_server(scene: fn()) { with_server_after([], scene) }
+
+// Sends these statements to the database before the server starts.
+pub fn with_server_after(inserts: [Sql], scene: fn()) {
+  settings = ["ADMIN_TOKEN={admin_token}"]
+  test_db.run(main.main, database.Migrations.steps, settings: settings, inserts: inserts, scene)
 }
 
 pub fn with_token(name: Str, token: Str) -> TestClient {
@@ -34,6 +39,8 @@ pub fn add_vendor(name: Str) -> (Int, TestClient) {
   body = json.object().put("name", name).put("role", "vendor").put("vendor_id", id).finish()
   (id, sign_up(name, body))
 }
+
+pub fn succeed(reply: Reply) { expect reply.status() < 300 }
 
 // The code of a 409.
 pub fn conflict(reply: Reply) -> Text {

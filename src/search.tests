@@ -1,0 +1,122 @@
+// Sends generated requests to every route, including any that's added later, and audits the tables.
+import json
+import sql
+import server/access_test { Customer }
+import server/request_search
+import server/scenarios { Reply, TestClient }
+import server/test_db
+import ./helpers { add_staff, add_vendor, bid, succeed, with_server_after }
+
+with scenarios
+
+fn award(producer: TestClient, shot: Str, vendor_id: Int, stage: Str) -> Text {
+  "/stages/{producer.post("/bids", bid(shot, vendor_id, [stage])).int_at("stage_ids.0")}"
+}
+
+fn deliver(vendor: TestClient, shot: Str, stage: Str, answers: List<Int>) -> Reply {
+  body = json.object().put("shot", shot).put("stage", stage).put("media", "a.mov")
+  vendor.post("/deliveries", body.put("answers", answers).finish())
+}
+
+fn review(version: Int, kinds: [Str]) -> Text {
+  notes = kinds.map(kind => json.object().put("kind", kind).put("text", "Fix it").finish())
+  "\{\"version\":{version},\"notes\":[{notes.join(",")}]}"
+}
+
+// Sends each route of a stage a request that works, and leaves a stage that's ready for another.
+fn set_up(name: Str) -> Customer {
+  (vendor_id, vendor) = add_vendor(name)
+  producer = add_staff("producer of {name}", "producer")
+  supervisor = add_staff("supervisor of {name}", "supervisor")
+  sequence = producer.post("/sequences", json.object().put("name", name).finish()).int_at("id")
+  succeed(producer.post("/sequences/{sequence}/shots", json.object().put("code", name).finish()))
+
+  // The first stage stops with answered notes and undecided charges. The second goes on, and ends
+  // cancelled, so that the search can replay its whole life from the bid.
+  for stage in ["layout", "animation"] {
+    path = award(producer, name, vendor_id, stage)
+    succeed(deliver(vendor, name, stage, []))
+    if stage == "layout" { succeed(supervisor.post("{path}/accept", `{"version":1}`)) }
+    succeed(supervisor.post("{path}/notes", review(1, ["change_of_direction", "vendor_error"])))
+    succeed(deliver(vendor, name, stage, [1, 2]))
+    succeed(supervisor.post("{path}/notes", review(2, ["change_of_direction"])))
+    if stage == "layout" { continue }
+
+    succeed(supervisor.post("{path}/notes/1/resolve", ""))
+    succeed(supervisor.post("{path}/notes/2/reopen", ""))
+    succeed(supervisor.post("{path}/notes/2/waive", ""))
+    succeed(producer.post("{path}/rounds/1/approve", ""))
+    succeed(producer.post("{path}/rounds/2/decline", ""))
+    succeed(producer.post("{path}/cancel", ""))
+    succeed(vendor.post("{path}/invoice", `{"total_cents":65000}`))
+    succeed(producer.post("{path}/payment", `{"reference":"wire"}`))
+  }
+
+  // These leave one stage invoiced, and one that's ready to be.
+  for stage in ["comp", "grade"] {
+    path = award(producer, name, vendor_id, stage)
+    succeed(deliver(vendor, name, stage, []))
+    succeed(supervisor.post("{path}/accept", `{"version":1}`))
+    if stage == "comp" {
+      succeed(vendor.post("{path}/invoice", `{"total_cents":100000}`))
+    }
+  }
+
+  Customer { people: [producer, supervisor, vendor], staff: [helpers.admin()] }
+}
+
+// The search only notices a 500, so each of these looks for rows that should never exist.
+fn audit() {
+  // The price paid twice for one stage of a shot.
+  expect test_db.rows("""
+    select shot_id, name from stage join invoice on stage_id = id
+    where cancelled_by is null group by shot_id, name having count(*) > 1
+    """)
+    .is_empty()
+
+  // An invoice while a note is unsettled, or with a charge that wasn't approved.
+  expect test_db.rows("""
+    select id from stage join invoice on stage_id = id
+    where (exists (select 1 from note where note.stage_id = id and note.status in ('open', 'answered'))
+      or extra_cents <> extra_round_cents
+        * (select count(*) from round where round.stage_id = id and decision = 'approved'))
+    """)
+    .is_empty()
+
+  // Something done by a person whose job it isn't, or by another vendor.
+  expect test_db.rows("""
+    select deed.* from (
+      select stage_id, given_by as doer, '\{supervisor}'::text[] as roles from note
+      union all select stage_id, settled_by, '\{supervisor}' from note where status = 'resolved'
+      union all select stage_id, settled_by, '\{supervisor,producer}' from note where status = 'waived'
+      union all select id, accepted_by, '\{supervisor}' from stage where accepted_version is not null
+      union all select id, cancelled_by, '\{producer}' from stage where cancelled_by is not null
+      union all select stage_id, decided_by, '\{producer}' from round where decision is not null
+      union all select stage_id, paid_by, '\{producer}' from payment
+      union all select stage_id, delivered_by, '\{vendor}' from version
+      union all select stage_id, invoiced_by, '\{vendor}' from invoice) deed
+    join stage on stage.id = deed.stage_id left join account on account.id = deed.doer
+    where (account.id is null or account.role <> all(deed.roles)
+      or account.vendor_id <> stage.vendor_id)
+    """)
+    .is_empty()
+}
+
+// A replay has to tell an id from the number of a note or a version, so the ids start far apart.
+const distinct_ids: Sql = """
+  select setval('account_id_seq', 1000), setval('vendor_id_seq', 2000),
+    setval('sequence_id_seq', 3000), setval('shot_id_seq', 4000), setval('stage_id_seq', 5000)
+  """
+
+fn with_audited_server(scene: fn()) {
+  with_server_after([distinct_ids], () => {
+    scene()
+    audit()
+  })
+}
+
+// A search can take a minute, so this has four seeds and not all 128.
+test "no request breaks a rule, gets a 500, or leaves a row that the audit finds" {
+  set_time_limit(10m)
+  request_search.run(with_audited_server, each(0, 1, 2, 3), set_up)
+}
