@@ -62,7 +62,7 @@ fn set_up(name: Str) -> Customer {
     }
   }
 
-  Customer { people: [producer, supervisor, vendor], staff: [helpers.admin()] }
+  Customer { people: [producer, supervisor, vendor] }
 }
 
 // The search only notices a 500, so each of these looks for rows that should never exist.
@@ -115,8 +115,23 @@ fn with_audited_server(scene: fn()) {
   })
 }
 
-// A search can take a minute, so this has four seeds and not all 128.
+// A search can take a minute, so these have a few seeds and not all 128.
 test "no request breaks a rule, gets a 500, or leaves a row that the audit finds" {
   set_time_limit(10m)
-  request_search.run(with_audited_server, each(0, 1, 2, 3), set_up)
+  request_search.run(with_audited_server, each(0, 1, 2, 3), name => Customer {
+    ..set_up(name),
+    staff: [helpers.admin()],
+  })
+}
+
+// With no admin to add accounts and revoke tokens, more of the requests reach a stage.
+test "nor does any when only a vendor, a supervisor and a producer act" {
+  set_time_limit(10m)
+  admin_routes: List<Str> = [
+    "POST /vendors",
+    "POST /accounts",
+    "POST /accounts/:id/token",
+    "DELETE /accounts/:id/token",
+  ]
+  request_search.run(with_audited_server, each(0, 1), set_up, except: admin_routes, requests: 300)
 }
