@@ -9,13 +9,14 @@ SPEC.md leaves these open. Each has the answer that the service gives today.
 - **What if a producer won't approve a charge?** They decline it, and it's never invoiced, even if the vendor went ahead. Its unsettled refinements and changes of direction are waived, so that they can't hold up payment.
 - **Is a stage payable just because nobody has given a note yet?** No. A supervisor also has to accept its latest version.
 - **How large is a cancellation fee?** The bid gives two percentages of the stage's price: one before the first delivery, and one after. The fee is rounded down to a cent.
-- **May a cancelled stage be given to a vendor again?** Yes, by a new bid. The cancelled one is paid its fee and approved charges, and the new one its price.
+- **May a cancelled stage be given to a vendor again?** Yes, by a new bid. The cancelled one is paid its fee and approved charges, and the new one its price. A bid may set its fee at 100%, so the studio can pay as much as the price more than once.
+- **May a vendor tell how many stages other vendors were awarded?** Today it can estimate that. All stages are numbered from one counter, so the gaps between its own ids show it, though not whose they are, for which shots or at what price. Ids of accounts, vendors and sequences are counters too. Hiding that would take random ids, which changes the API.
 
 ## Rules that must always hold
 1. A round of only vendor errors is free, and never uses up an included revision.
 2. The studio gets the rounds that the bid includes, and no more: refinements are charged only once those are used up.
-3. Each stage of a shot is invoiced once and paid once.
-4. Nothing is invoiced or paid until every note of the stage is resolved or waived.
+3. Each stage of a shot is paid its price once. Each award of it is invoiced once and paid once, and a cancelled one gets only its fee and approved charges.
+4. Nothing is invoiced or paid until every note of the stage is resolved or waived. Only the studio settles a note or accepts a version.
 5. An invoice has the bid's price, or the cancellation fee, and the charges that a producer approved. It has nothing else, and leaves none of those out.
 6. Nobody changes the deal afterward: a bid's terms, a closed round's cost and a producer's decision are final.
 7. A vendor never sees or touches another vendor's work or prices.

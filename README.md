@@ -82,10 +82,25 @@ A list has up to 100 `items`, and a `next` to pass as `?after=`. An action that 
 - A round of only vendor errors is free, and so uses no included round. A change of direction is chargeable, unless it was withdrawn. No more rounds are included than the bid says, and refinements are charged only once those are used up.
 - A stage is invoiced at most once, and paid at most once, after its invoice.
 - It's invoiced only when every note is resolved or waived, every charge is decided, and its latest version is accepted or it's cancelled. Just then is its status `payable`, and its vendor's invoice for the right total is never refused.
-- An invoice is the bid's price or cancellation fee, plus the price of each approved round. A round is approved only by a producer's approval of it, and only a producer pays or cancels.
+- An invoice is the bid's price or cancellation fee, plus the price of each approved round. A round is approved or declined only by a producer's decision on it, and only a producer pays or cancels.
+- Only a supervisor gives notes, which start open and have the kinds given. Only a vendor's delivery answers an open note, and only a supervisor resolves or reopens an answered one. A note is waived only by a supervisor or a producer who waives it, or a producer who cancels its stage or declines its round. No other note changes, and a resolved or waived one never changes again.
+- Only a supervisor accepts, and only the latest version, with every note settled. A vendor can't make its own stage payable.
+- A supervisor is never refused when resolving an answered note, waiving an unsettled one, or accepting such a version, unless the stage is cancelled or invoiced.
 - The terms, a closed round's cost and a decision never change, and no note is lost or changes its kind or round.
-- A cancellation fee is never more than the price, and a stage that has been accepted can't be cancelled.
+- A cancellation is final, its fee is never more than the price, and a stage that has been accepted can't be cancelled.
+- The amounts and the counts of notes and pending rounds in a stage's `standing` agree with its notes and rounds.
 
-The proofs are about a stage as a value, and trust the caller's role. The rules about rounds and invoices are also checked before each save, and the database's keys refuse a second invoice, a second payment, or a second live award of a stage.
+**Proved,** of all the awards of one stage of a shot (src/awards.stet): only the latest can be invoiced or paid its price. Each earlier one is cancelled, and gets only its fee and its approved charges. A stage that has been accepted is never awarded again. This proof is of a model, which runs the real actions, and supposes that a bid is refused while the stage has a live award. A unique index does that, and is tested.
 
-**Only tested:** sign-in, the other roles' limits, and that vendors can't reach each other's data; matching a delivery to its bid; which round a note joins, and when a note is answered, waived or withdrawn (against a plain model); lists and forecasts; and loading, locking and saving, with races, a lost reply, and the largest stage on two real servers.
+**Where the proofs stop.** They're about a stage as a value. They trust the caller's role, and say nothing of which vendor it is, of routes or of SQL.
+
+**Checked at run time.** Before each save, the server checks the stage's rounds, acceptance and invoice against `rules.is_valid`. The database's keys refuse a second invoice, a second payment, a payment with no invoice, and a second live award. `stet test` refuses a statement that updates a stage's terms, acceptance, cancellation or standing outside src/store.stet.
+
+**Only tested:**
+- Sign-in, and the roles' limits on routes that don't act on a stage.
+- That vendors are kept apart. Each route is tried as another vendor (src/access.tests). A vendor's lists, pages and refusals are compared with and without another's work, on every route and on drawn work (src/privacy.tests). That doesn't cover timing, and gaps in the ids do show how many stages others were awarded (NOTES.md).
+- Which round a note joins, and when a waived note is withdrawn, against a plain model (src/actions.tests).
+- Matching a delivery to its bid, and that each route saves what the proved actions would. Drawn work is played on the server and on the model (src/stories.tests).
+- The statuses before `payable`, and the lists, filters and forecasts. They're compared with each stage's own notes, rounds and invoice, on drawn work in several sequences (src/books.tests).
+- That no request gets a 500 or leaves a bad row, by a search of six fixed seeds that saves on every route that writes (src/search.tests).
+- Loading, locking and saving, with races, a lost reply, and the largest stage on two real servers.
