@@ -56,3 +56,11 @@ test "a token stops working once it's replaced or revoked" {
     expect admin().post("/accounts/9/token", "").status() == 404
   })
 }
+
+test "account 1's token is the setting, so the routes can't replace or revoke it" {
+  with_server(() => {
+    expect conflict(admin().post("/accounts/1/token", "")) == "token_is_a_setting"
+    expect conflict(admin().delete("/accounts/1/token")) == "token_is_a_setting"
+    expect admin().get("/accounts").status() == 200
+  })
+}
