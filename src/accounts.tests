@@ -1,5 +1,5 @@
-import server/scenarios { anonymous }
-import ./helpers { add_staff, admin, conflict, with_server, with_token }
+import server/scenarios { anonymous, start }
+import ./helpers { add_staff, admin, admin_token, conflict, with_server, with_token }
 
 with scenarios
 
@@ -62,5 +62,49 @@ test "account 1's token is the setting, so the routes can't replace or revoke it
     expect conflict(admin().post("/accounts/1/token", "")) == "token_is_a_setting"
     expect conflict(admin().delete("/accounts/1/token")) == "token_is_a_setting"
     expect admin().get("/accounts").status() == 200
+  })
+}
+
+// Account 1 comes with the database, and the test adds one of each role.
+type AccountId = Int where 1 <= it <= 5
+type TokenChange = replace(AccountId) | revoke(AccountId) | change_setting
+type TokenChanges = List<TokenChange> where it.size <= 8
+
+test "an account has only its latest token, and none once that's revoked" (changes: TokenChanges) {
+  set_time_limit(2m)
+  with_server(() => {
+    expect admin().post("/vendors", `{"name":"Kite"}`).status() == 201
+    for role in [`"vendor","vendor_id":1`, `"supervisor"`, `"producer"`, `"admin"`] {
+      expect admin().post("/accounts", "\{\"name\":\"Al\",\"role\":{role}}").status() == 201
+    }
+
+    var setting: Text = admin_token
+    var latest = Map.of_pairs([(1, copy setting)]), issued = Set.of([copy setting])
+    for at, change in changes {
+      operator = with_token("admin", setting)
+      match change {
+        :replace(id) => {
+          reply = operator.post("/accounts/{id}/token", "")
+          expect reply.status() == 201 or id == 1
+          if reply.status() == 201 { latest[id] = reply.text_at("token") }
+        }
+        :revoke(id) => {
+          status = operator.delete("/accounts/{id}/token").status()
+          expect status == 204 or id == 1
+          if status == 204 { _ = latest.swap_remove(id) }
+        }
+        :change_setting => {
+          setting = "the admin's token after change {at}"
+          start(["ADMIN_TOKEN={setting}"])
+          latest[1] = setting
+        }
+      }
+
+      issued.extend(latest.values())
+      for token in issued {
+        is_known = with_token("holder", token).get("/vendors").status() != 401
+        expect is_known == latest.values().has(token)
+      }
+    }
   })
 }
