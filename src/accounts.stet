@@ -61,6 +61,7 @@ fn list_accounts(admin: Admin, edit tx: Tx, paging: Paging) -> Page<Account> {
 
 // The account's last token stops working.
 fn replace_token(admin: Admin, edit tx: Tx, id: Int) -> http.Response {
+  check_token_is_stored(id)
   token = auth.new_token()
   tx.must_change("update {access.accounts(admin)} set token_hash = {token.hash} where id = {id}")
   http.json_with_token(201, "token", token)
@@ -68,5 +69,15 @@ fn replace_token(admin: Admin, edit tx: Tx, id: Int) -> http.Response {
 
 // The account stays, since notes and decisions name it.
 fn revoke_token(admin: Admin, edit tx: Tx, id: Int) {
+  check_token_is_stored(id)
   tx.must_change("update {access.accounts(admin)} set token_hash = null where id = {id}")
+}
+
+fn check_token_is_stored(id: Int) {
+  if id == access.admin_id {
+    fail error.conflict(
+      "This account's token is ADMIN_TOKEN. Change that setting, and restart the server.",
+      code: "token_is_a_setting",
+    )
+  }
 }

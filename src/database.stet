@@ -146,5 +146,14 @@ pub Migrations is db.Schema {
           paid_at timestamptz not null default now())
         """,
     ),
+    // A token that was stored for account 1 would outlast a change of ADMIN_TOKEN.
+    db.step(
+      "store_no_admin_token",
+      """
+        update account set token_hash = null where id = 1;
+        alter table account add constraint admin_token_is_a_setting
+          check (id <> 1 or token_hash is null)
+        """,
+    ).ignorable(),
   ]
 }
