@@ -1,6 +1,7 @@
 import sql
+import tasks
 import server/db { Schema }
-import server/scenarios { anonymous, start }
+import server/scenarios { anonymous, start, wait }
 import server/test_db
 import ./database
 import ./helpers { add_staff, admin, admin_token, conflict, with_server, with_token }
@@ -59,6 +60,20 @@ test "a token stops working once it's replaced or revoked" {
     expect admin().delete("/accounts/2/token").status() == 204
     expect second.get("/vendors").status() == 401
     expect admin().post("/accounts/9/token", "").status() == 404
+  })
+}
+
+test "an admin who is revoked can't get a new token by a request that was already on its way" {
+  with_server(() => {
+    al = add_staff("al", "admin").with_slow_body(1s)
+    statuses = tasks.all(
+      () => al.post("/accounts/2/token", "    ").status(),
+      () => {
+        wait(300ms)
+        admin().delete("/accounts/2/token").status()
+      },
+    )
+    expect statuses == (401, 204)
   })
 }
 
