@@ -10,3 +10,6 @@ limits src/main.stet
 
   // This is for the key of a stage's group of rows.
   only src/store may use db.unchecked
+
+  // The library's own callers don't check the token again in the request's transaction.
+  only src/access may use http.SignedIn.admit, http.Staff.admit, http.MaybeStaff.admit

@@ -1,7 +1,8 @@
-// This finds each route by itself, including any that's added later.
+// These find each route by themselves, including any that's added later.
 import json
+import tasks
 import server/access_test { Customer }
-import server/scenarios
+import server/scenarios { fill_in_path, served_routes, wait }
 import ./helpers { add_staff, add_vendor, bid, succeed, with_server }
 
 with scenarios
@@ -65,4 +66,35 @@ fn set_up_vendor(name: Str) -> Customer {
 test "each route keeps vendors apart" {
   set_time_limit(10m)
   access_test.run(with_server, set_up_vendor)
+}
+
+test "no route takes a token that was replaced or revoked while its request was arriving" {
+  method_that_ends_it = each("POST", "DELETE")
+  with_server(() => {
+    // These are accounts 2 to 5.
+    people = [
+      add_vendor("kite").1,
+      add_staff("sue", "supervisor"),
+      add_staff("pat", "producer"),
+      add_staff("al", "admin"),
+    ]
+    routes = served_routes().filter(((_, pattern)) => pattern != "/healthz")
+    (statuses, _) = tasks.all(
+      () => tasks.map(routes, ((method, pattern)) => tasks.map(people, person => {
+        person.with_slow_body(1s).call(method, fill_in_path(pattern, ["9"])[0], "\{  }").status()
+      })),
+      () => {
+        wait(300ms)
+        for id in 2..=5 {
+          succeed(helpers.admin().call(method_that_ends_it, "/accounts/{id}/token", ""))
+        }
+      },
+    )
+
+    // A role that may never use a route can be turned away before its token ends.
+    expect not routes.is_empty()
+    for by_role in statuses {
+      expect by_role.has(401) and by_role.all(status => status is 401 | 403)
+    }
+  })
 }
