@@ -30,6 +30,7 @@ SPEC.md leaves these open. Each has the answer that the service gives today.
 - A bid can't be edited. To change its terms, cancel the stage, which owes the fee, and award it again.
 - The likely final cost supposes that pending charges are approved and that no more notes come. It leaves out shots with no stage awarded, and counts them as `unawarded_shots`.
 - Supervisors see prices and charges, but not forecasts. A vendor's people see and act on that vendor's stages alone. An admin only manages vendors and accounts.
+- Once a token is replaced or revoked, a request that's still arriving with it is refused too. One whose transaction has already begun may finish.
 - Amounts are whole cents in one currency, with no tax. A payment is only recorded, and no money moves.
 - A shot's code is unique across sequences. Codes and stage names have up to 64 ASCII letters, digits, `_`, `-` or `.`, and are kept in lower case.
 - A bid has up to 100 stages, each with prices of up to 10,000,000,000 cents and up to 1,000 included rounds. A stage holds 500 versions and 1,000 notes. A request gives up to 100 notes, of 2,000 bytes each.

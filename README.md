@@ -97,7 +97,7 @@ A list has up to 100 `items`, and a `next` to pass as `?after=`. An action that 
 **Checked at run time.** Before each save, the server checks the stage's rounds, acceptance and invoice against `rules.is_valid`. The database's keys refuse a second invoice, a second payment, a payment with no invoice, and a second live award. `stet test` refuses a statement that updates a stage's terms, acceptance, cancellation or standing outside src/store.stet.
 
 **Only tested:**
-- Sign-in, and the roles' limits on routes that don't act on a stage.
+- Sign-in, and the roles' limits on routes that don't act on a stage. Every route is tried with a token that ends while the request is arriving.
 - That vendors are kept apart. Each route is tried as another vendor (src/access.tests). A vendor's lists, pages and refusals are compared with and without another's work, on every route and on drawn work (src/privacy.tests). That doesn't cover timing, and gaps in the ids do show how many stages others were awarded (NOTES.md).
 - Which round a note joins, and when a waived note is withdrawn, against a plain model (src/actions.tests).
 - Matching a delivery to its bid, and that each route saves what the proved actions would. Drawn work is played on the server and on the model (src/stories.tests).

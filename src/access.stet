@@ -7,7 +7,6 @@ import sql { Row }
 import server/auth
 import server/db { Tx }
 import server/http { SignedIn, Staff }
-import server/row
 import server/tables
 import server/verbs
 import ./actions { Actor }
@@ -20,50 +19,68 @@ pub const admin_id = 1
 
 data TokenOwner is Row { id: Int, role: Role }
 
+// Who sent a request, and with which token. No hash is stored for ADMIN_TOKEN.
+pub type Login { account_id: Int, token_hash: [u8; 32]? }
+
 // The admin's token is a setting. Every other is stored, as its hash.
-pub fn sign_in(request: http.SignInRequest, admin_token: keys.Key) -> auth.SignIn<Text> {
+pub fn sign_in(request: http.SignInRequest, admin_token: keys.Key) -> auth.SignIn<Login> {
   proof = auth.verify_key("ADMIN_TOKEN", request.bearer(), admin_token) catch e {
     return auth.key_unavailable(e)
   }
 
   if proof is not none {
-    return auth.by_proof_lookup(proof, _ => :found("{admin_id}", Int(Role.admin)))
+    admin = Login { account_id: admin_id, token_hash: none }
+    return auth.by_proof_lookup_with_id(proof, _ => :found(admin, Int(Role.admin)), account_of)
   }
 
-  auth.by_hash(request.bearer(), hash => {
-    owner = Accounts.whole().find_by_token<TokenOwner>("token_hash", hash) else return :unknown
-    :found("{owner.id}", Int(owner.role))
-  })
+  auth.by_hash_with_id(request.bearer(), find_login, account_of)
 }
 
-pub type Admin = Staff<Text>
+fn find_login(take hash: [u8; 32]) -> auth.LookupResult<Login> {
+  owner = Accounts.whole().find_by_token<TokenOwner>("token_hash", hash) else return :unknown
+  :found(Login { account_id: owner.id, token_hash: hash }, Int(owner.role))
+}
+
+fn account_of(login: Login) -> Text { "{login.account_id}" }
 
 // An account's role and vendor never change.
 data Person is Row { id: Int, role: Role, vendor_id: Int? }
 
-fn admit_any_of(allowed: [Role], by: SignedIn<Text>, edit tx: Tx) -> Person {
-  id = by.id.to_int() else panic("sign_in gives an account's id")
-  person = row.required(tx.find<Person>(Accounts.rows(), id))
+// `sign_in` ran before the request's body arrived, so the token may have ended since. This runs in
+// the request's transaction.
+fn admit_any_of(allowed: [Role], login: Login, edit tx: Tx) -> Person {
+  holders = Accounts.rows().where("token_hash is not distinct from {login.token_hash}")
+  person = tx.find<Person>(holders, login.account_id) else fail error.new(401)
   if not allowed.has(person.role) { fail error.forbidden() }
   person
 }
 
+pub check Admin {}
+
+pub Admin is verbs.Caller<Login> {
+  checks = ["not vendor", "not supervisor", "not producer"]
+  fn admit(take by: Staff<Login>, _given: (), edit tx: Tx) -> Admin {
+    _ = admit_any_of([:admin], by.id, edit tx)
+    Admin {}
+  }
+}
+
 pub check Producer { pub readonly id: Int }
 
-pub Producer is verbs.Caller<Text> {
+pub Producer is verbs.Caller<Login> {
   checks = ["not vendor", "not supervisor", "not admin"]
-  fn admit(take by: SignedIn<Text>, _given: (), edit tx: Tx) -> Producer {
-    Producer { id: admit_any_of([:producer], by, edit tx).id }
+  fn admit(take by: SignedIn<Login>, _given: (), edit tx: Tx) -> Producer {
+    Producer { id: admit_any_of([:producer], by.id, edit tx).id }
   }
 }
 
 // A producer or a supervisor.
 pub check Studio {}
 
-pub Studio is verbs.Caller<Text> {
+pub Studio is verbs.Caller<Login> {
   checks = ["not vendor", "not admin"]
-  fn admit(take by: SignedIn<Text>, _given: (), edit tx: Tx) -> Studio {
-    _ = admit_any_of([:producer, :supervisor], by, edit tx)
+  fn admit(take by: SignedIn<Login>, _given: (), edit tx: Tx) -> Studio {
+    _ = admit_any_of([:producer, :supervisor], by.id, edit tx)
     Studio {}
   }
 }
@@ -71,10 +88,10 @@ pub Studio is verbs.Caller<Text> {
 // Either side of a bid: a producer, a supervisor, or someone who works for a vendor.
 pub check Party { person: Person }
 
-pub Party is verbs.Caller<Text> {
+pub Party is verbs.Caller<Login> {
   checks = ["not admin"]
-  fn admit(take by: SignedIn<Text>, _given: (), edit tx: Tx) -> Party {
-    Party { person: admit_any_of([:producer, :supervisor, :vendor], by, edit tx) }
+  fn admit(take by: SignedIn<Login>, _given: (), edit tx: Tx) -> Party {
+    Party { person: admit_any_of([:producer, :supervisor, :vendor], by.id, edit tx) }
   }
 }
 

@@ -7,11 +7,11 @@ import server/db { Page, Tx }
 import server/http { Created }
 import server/row
 import server/verbs { Verbs }
-import ./access { Admin, Producer }
+import ./access { Admin, Login, Producer }
 import ./roles { Role }
 import ./wire { Added, Name, Paging }
 
-pub fn add_routes(edit router: http.Router<Text>) {
+pub fn add_routes(edit router: http.Router<Login>) {
   router.change("POST /vendors", add_vendor)
   router.query("GET /vendors", list_vendors)
   router.change("POST /accounts", add_account)

@@ -4,12 +4,12 @@ import json { Json }
 import server/db { Tx }
 import server/http { Created }
 import server/verbs { Verbs }
-import ./access { Producer }
+import ./access { Login, Producer }
 import ./pricing { Terms }
 import ./wire { Added, Code }
 import ./work { Stage, Work }
 
-pub fn add_routes(edit router: http.Router<Text>) { router.change("POST /bids", award) }
+pub fn add_routes(edit router: http.Router<Login>) { router.change("POST /bids", award) }
 
 data BidStage { name: Code, terms: Terms }
 type BidStages = List<BidStage> where 1 <= it.size <= 100

@@ -2,10 +2,10 @@
 import server/db { Tx }
 import server/http
 import server/verbs { Verbs }
-import ./access { Party }
+import ./access { Login, Party }
 import ./store
 
-pub fn add_routes(edit router: http.Router<Text>) {
+pub fn add_routes(edit router: http.Router<Login>) {
   router.change("POST /stages/:id/rounds/:round/approve", approve)
   router.change("POST /stages/:id/rounds/:round/decline", decline)
 }

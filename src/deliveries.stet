@@ -5,12 +5,12 @@ import sql { Row }
 import server/db { Page, Tx }
 import server/http { Created }
 import server/verbs { Verbs }
-import ./access { Party }
+import ./access { Login, Party }
 import ./actions { Delivery }
 import ./store
 import ./wire { Code, Paging }
 
-pub fn add_routes(edit router: http.Router<Text>) {
+pub fn add_routes(edit router: http.Router<Login>) {
   router.change("POST /deliveries", add_version)
   router.query("GET /stages/:id/versions", list_versions)
 }

@@ -5,12 +5,12 @@ import sql { Row }
 import server/db { Tx }
 import server/http { Created }
 import server/verbs { Verbs }
-import ./access { Party }
+import ./access { Login, Party }
 import ./store
 import ./wire { Name }
 import ./work { Invoice }
 
-pub fn add_routes(edit router: http.Router<Text>) {
+pub fn add_routes(edit router: http.Router<Login>) {
   router.change("POST /stages/:id/invoice", add_invoice)
   router.query("GET /stages/:id/invoice", show_invoice)
   router.change("POST /stages/:id/payment", add_payment)

@@ -9,7 +9,7 @@ import system
 import server/config
 import server/db { Db }
 import server/http
-import ./access
+import ./access { Login }
 import ./accounts
 import ./awards
 import ./bids
@@ -27,7 +27,7 @@ import ./store
 // Nothing else writes, so a stage's work only changes by `actions.apply`, whose rules are proved.
 claim never uses Db.write except [store.act, accounts.add_routes, shots.add_routes, bids.add_routes]
 
-fn add_routes(edit router: http.Router<Text>) {
+fn add_routes(edit router: http.Router<Login>) {
   accounts.add_routes(edit router)
   shots.add_routes(edit router)
   bids.add_routes(edit router)

@@ -4,14 +4,14 @@ import sql { Row }
 import server/db { Page, Tx }
 import server/http { Created }
 import server/verbs { Verbs }
-import ./access { Party }
+import ./access { Login, Party }
 import ./actions { Review }
 import ./pricing { Cost }
 import ./store
 import ./wire { Paging }
 import ./work { Decision, Kind, NoteStatus }
 
-pub fn add_routes(edit router: http.Router<Text>) {
+pub fn add_routes(edit router: http.Router<Login>) {
   // The largest review takes 1.2 MB if JSON escapes all of its text.
   router.with(
     http.Options { max_body: 2 << 20 },

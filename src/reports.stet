@@ -5,11 +5,11 @@ import sql { Row }
 import server/db { Page, Tx }
 import server/http
 import server/verbs { Verbs }
-import ./access { Party, Producer }
+import ./access { Login, Party, Producer }
 import ./wire { Paging }
 import ./work { Kind, NoteStatus }
 
-pub fn add_routes(edit router: http.Router<Text>) {
+pub fn add_routes(edit router: http.Router<Login>) {
   router.query("GET /open-notes", list_open_notes)
   router.query("GET /forecasts", list_forecasts)
   router.query("GET /sequences/:id/forecast", show_forecast)

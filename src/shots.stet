@@ -5,10 +5,10 @@ import sql { Row }
 import server/db { Page, Tx }
 import server/http { Created }
 import server/verbs { Verbs }
-import ./access { Producer, Studio }
+import ./access { Login, Producer, Studio }
 import ./wire { Added, Code, Name, Paging }
 
-pub fn add_routes(edit router: http.Router<Text>) {
+pub fn add_routes(edit router: http.Router<Login>) {
   router.change("POST /sequences", add_sequence)
   router.query("GET /sequences", list_sequences)
   router.change("POST /sequences/:id/shots", add_shot)

@@ -5,13 +5,13 @@ import sql { Row }
 import server/db { Page, Tx }
 import server/http
 import server/verbs { Verbs }
-import ./access { Party }
+import ./access { Login, Party }
 import ./pricing { Terms }
 import ./standing { Standing, Status }
 import ./store
 import ./wire { Code, Paging }
 
-pub fn add_routes(edit router: http.Router<Text>) {
+pub fn add_routes(edit router: http.Router<Login>) {
   router.query("GET /stages", list_stages)
   router.query("GET /stages/:id", show_stage)
   router.change("POST /stages/:id/accept", accept_version)
