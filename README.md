@@ -80,9 +80,9 @@ A list has up to 100 `items`, and a `next` to pass as `?after=`. An action that 
 ## What's proved, and what's tested
 **Proved,** of every action on a stage (src/actions.stet, src/rules.stet):
 - A round of only vendor errors is free, and so uses no included round. A change of direction is chargeable, unless it was withdrawn. No more rounds are included than the bid says, and refinements are charged only once those are used up.
-- A stage is invoiced at most once, and paid at most once, after its invoice.
+- A stage is invoiced at most once, by a vendor and for the total that it states. It's paid at most once, by a producer's payment after that.
 - It's invoiced only when every note is resolved or waived, every charge is decided, and its latest version is accepted or it's cancelled. Just then is its status `payable`, and its vendor's invoice for the right total is never refused.
-- An invoice is the bid's price or cancellation fee, plus the price of each approved round. A round is approved or declined only by a producer's decision on it, and only a producer pays or cancels.
+- An invoice is the bid's price or cancellation fee, plus the price of each approved round. A round is approved or declined only by a producer's decision on it, and only a producer cancels. A producer can always approve a charge that's undecided.
 - Only a supervisor gives notes, which start open and have the kinds given. Only a vendor's delivery answers an open note, and only a supervisor resolves or reopens an answered one. A note is waived only by a supervisor or a producer who waives it, or a producer who cancels its stage or declines its round. No other note changes, and a resolved or waived one never changes again.
 - Only a supervisor accepts, and only the latest version, with every note settled. A vendor can't make its own stage payable.
 - A supervisor is never refused when resolving an answered note, waiving an unsettled one, or accepting such a version, unless the stage is cancelled or invoiced.
@@ -99,7 +99,7 @@ A list has up to 100 `items`, and a `next` to pass as `?after=`. An action that 
 **Only tested:**
 - Sign-in, and the roles' limits on routes that don't act on a stage. Every route is tried with a token that ends while the request is arriving.
 - That vendors are kept apart. Each route is tried as another vendor (src/access.tests). A vendor's lists, pages and refusals are compared with and without another's work, on every route and on drawn work (src/privacy.tests). That doesn't cover timing, and gaps in the ids do show how many stages others were awarded (NOTES.md).
-- Which round a note joins, and when a waived note is withdrawn, against a plain model (src/actions.tests).
+- Which round a note joins, when a waived note is withdrawn, and that a delivery, a review, a reopening, a decline or a cancellation is taken when it should be, against a plain model (src/actions.tests).
 - Matching a delivery to its bid, and that each route saves what the proved actions would. Drawn work is played on the server and on the model (src/stories.tests).
 - The statuses before `payable`, and the lists, filters and forecasts. They're compared with each stage's own notes, rounds and invoice, on drawn work in several sequences (src/books.tests).
 - That no request gets a 500 or leaves a bad row, by a search of six fixed seeds that saves on every route that writes (src/search.tests).

@@ -94,6 +94,16 @@ pub fn apply(edit work: Work, actor: Actor, action: Action) {
 
   claim if succeeds and action is :decide(_, _) { actor.role == :producer }
 
+  // A producer can always approve a charge, so it can't hold up the invoice for good.
+  claim if actor.role == :producer
+      and action is :decide(number, :approved)
+      and was_valid
+      and (old work).rounds.get(number) is some(round)
+      and round.cost == :chargeable
+      and round.decision is none {
+    succeeds
+  }
+
   claim if succeeds and was_valid { rules.moves_notes_fairly(old work, work, actor, action) }
 
   // Notes come only from a supervisor's review, and versions only from a vendor's delivery.
@@ -154,6 +164,11 @@ pub fn apply(edit work: Work, actor: Actor, action: Action) {
     action is :pay(_) and work.invoice == (old work).invoice
   }
 
+  claim if succeeds and work.invoice != (old work).invoice {
+    actor.role == :vendor and action is :invoice(total) and work.invoice?.total_cents == total
+  }
+
+  claim if succeeds and work.payment != (old work).payment { action is :pay(_) }
   claim if was_valid and (old work).payment is not none { fails }
   claim if succeeds and actor.role != :producer {
     work.payment == (old work).payment and work.stage.cancelled_by == (old work).stage.cancelled_by
