@@ -83,10 +83,11 @@ A list has up to 100 `items`, and a `next` to pass as `?after=`. An action that 
 - A stage is invoiced at most once, by a vendor and for the total that it states. It's paid at most once, by a producer's payment after that.
 - It's invoiced only when every note is resolved or waived, every charge is decided, and its latest version is accepted or it's cancelled. Just then is its status `payable`, and its vendor's invoice for the right total is never refused.
 - An invoice is the bid's price or cancellation fee, plus the price of each approved round. A round is approved or declined only by a producer's decision on it, and only a producer cancels. A producer can always approve a charge that's undecided.
-- Only a supervisor gives notes, which start open and have the kinds given. Only a vendor's delivery answers an open note, and only a supervisor resolves or reopens an answered one. A note is waived only by a supervisor or a producer who waives it, or a producer who cancels its stage or declines its round. No other note changes, and a resolved or waived one never changes again.
+- Only a supervisor gives notes, which start open and have the kinds and words given. Only a vendor's delivery answers an open note, and only a supervisor resolves or reopens an answered one. A note is waived only by a supervisor or a producer who waives it, or a producer who cancels its stage or declines its round. No other note changes, and a resolved or waived one never changes again.
 - Only a supervisor accepts, and only the latest version, with every note settled. A vendor can't make its own stage payable.
 - A supervisor is never refused when resolving an answered note, waiving an unsettled one, or accepting such a version, unless the stage is cancelled or invoiced.
-- The terms, a closed round's cost and a decision never change, and no note is lost or changes its kind or round.
+- The terms, a closed round's cost and a decision never change, and no note is lost or changes its kind, words or round.
+- A version lists just the notes that it answered, closes their rounds, and never changes.
 - A cancellation is final, its fee is never more than the price, and a stage that has been accepted can't be cancelled.
 - The amounts and the counts of notes and pending rounds in a stage's `standing` agree with its notes and rounds.
 

@@ -122,6 +122,23 @@ pub fn apply(edit work: Work, actor: Actor, action: Action) {
     }
   }
 
+  // A version lists just the notes that it answered, and never changes.
+  claim if succeeds and was_valid and action is :deliver(delivery) {
+    work.versions.get(work.versions.size) is some(version)
+      and version.answers.value == delivery.answers
+  }
+
+  claim every number, version in (old work).versions {
+    if succeeds and was_valid { work.versions.get(number) == some(version) }
+  }
+
+  // Once the vendor has answered a note, its round's cost is final.
+  claim every number, note in (old work).notes {
+    if succeeds and was_valid and action is :deliver(delivery) and delivery.answers.has(number) {
+      rules.is_closed(work, note.round)
+    }
+  }
+
   // A note that's resolved or waived is never opened again, or changed in any other way.
   claim every number, note in (old work).notes {
     if succeeds and was_valid and note.status is :resolved | :waived {
@@ -152,7 +169,8 @@ pub fn apply(edit work: Work, actor: Actor, action: Action) {
     }
   }
 
-  // A vendor can't make its own work payable, or raise what it's owed.
+  // A vendor can't make its own work payable, or raise what it's owed now. Its first delivery does
+  // change the fee for cancelling later.
   claim if succeeds and was_valid and actor.role == :vendor {
     (rules.is_done(old work) or not rules.is_done(work))
       and rules.base_owed(work) == rules.base_owed(old work)

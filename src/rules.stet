@@ -115,8 +115,8 @@ pub fn undecided_charges(work: Work) -> i128 {
 
 // ## How a stage may change
 
-// The terms, a closed round's cost and a decision are final. No note is lost, or changes its round
-// or its kind.
+// The terms, a closed round's cost and a decision are final. No note is lost, or changes its round,
+// its kind or its words.
 pub spec fn keeps_the_deal(was: Work, now: Work) -> Bool {
   now.stage.terms == was.stage.terms
     and (every number, round in was.rounds {
@@ -125,12 +125,19 @@ pub spec fn keeps_the_deal(was: Work, now: Work) -> Bool {
         and (round.decision is none or later.decision == round.decision)
     })
     and (every number, note in was.notes {
-      now.notes.get(number) is some(later) and later.round == note.round and later.kind == note.kind
+      now.notes.get(number) is some(later)
+        and later.round == note.round
+        and later.kind == note.kind
+        and later.text == note.text
     })
 }
 
 pub spec fn is_approved(work: Work, number: Int) -> Bool {
   work.rounds.get(number) is some(round) and round.decision == :approved
+}
+
+pub spec fn is_closed(work: Work, number: Int) -> Bool {
+  work.rounds.get(number) is some(round) and round.is_closed
 }
 
 pub spec fn decision_on(work: Work, number: Int) -> Decision? {
@@ -182,13 +189,14 @@ pub spec fn moves_notes_fairly(was: Work, now: Work, actor: Actor, action: Actio
   }
 }
 
-// The earlier notes are as they were, and the given ones follow: open, and of the kinds given.
+// The earlier notes are as they were, and the given ones follow: open, and as they were given.
 pub spec fn adds_notes(was: Work, now: Work, given: [NewNote]) -> Bool {
   now.notes.size == was.notes.size + given.size
     and (every number, note in was.notes { now.notes.get(number) == some(note) })
     and (every at in 0..given.size {
       now.notes.get(was.notes.size + at + 1) is some(note)
         and note.kind == given[at].kind
+        and note.text == given[at].text
         and note.status == :open
     })
 }
@@ -199,7 +207,7 @@ pub spec fn answers_only(was: Work, now: Work, numbers: [Int]) -> Bool {
   every number, note in was.notes {
     now.notes.get(number) is some(later)
       and if numbers.has(number) {
-        note.status == :open and later.status == :answered
+        note.status == :open and later.status == :answered and is_closed(now, note.round)
       } else {
         later == note
       }
