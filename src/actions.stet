@@ -249,6 +249,7 @@ pub fn apply(edit work: Work, actor: Actor, action: Action) {
 fn deliver(edit work: Work, actor: Actor, delivery: Delivery) {
   claim if succeeds { rules.is_fair_step(old work, work) }
   claim if succeeds { rules.answers_only(old work, work, delivery.answers) }
+  claim rules.extras_owed(work) == rules.extras_owed(old work)
 
   if work.versions.size >= max_versions { fail Refusal.too_many_versions }
 
