@@ -79,7 +79,7 @@ A list has up to 100 `items`, and a `next` to pass as `?after=`. An action that 
 
 ## What's proved, and what's tested
 **Proved,** of every action on a stage (src/actions.stet, src/rules.stet):
-- A round of only vendor errors is free, and so uses no included round. A change of direction is chargeable, unless it was withdrawn. No more rounds are included than the bid says, and refinements are charged only once those are used up.
+- A round of only vendor errors is free, and so uses no included round. A change of direction is chargeable, unless it was withdrawn. No more rounds are included than the bid says, and a round with no change of direction is charged only once those are used up.
 - A stage is invoiced at most once, by a vendor and for the total that it states. It's paid at most once, by a producer's payment after that.
 - It's invoiced only when every note is resolved or waived, every charge is decided, and its latest version is accepted or it's cancelled. Just then is its status `payable`, and its vendor's invoice for the right total is never refused.
 - An invoice is the bid's price or cancellation fee, plus the price of each approved round. A round is approved or declined only by a producer's decision on it, and only a producer cancels. A producer can always approve a charge that's undecided.
