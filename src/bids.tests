@@ -1,3 +1,4 @@
+import json
 import tasks
 import server/scenarios
 import ./helpers { add_vendor, bid, conflict, usual_terms, with_cast }
@@ -13,7 +14,7 @@ test "a bid's stages keep its terms, and only its vendor and the studio see them
     for client in [cast.producer, cast.supervisor, cast.vendor] {
       stage = client.get("/stages/2")
       expect stage.text_at("shot") == "ch_010" and stage.text_at("name") == "layout"
-      expect stage.json_at("terms") == usual_terms
+      expect stage.json_at("terms") == json.encode(usual_terms)
       expect client.get("/stages?shot=CH_010&sequence_id=1&vendor_id=1").int_at("items.size") == 3
     }
 

@@ -7,6 +7,7 @@ import server/scenarios { Reply, TestClient, as_user }
 import server/test_db
 import ./database
 import ./main
+import ./pricing { Terms }
 
 pub const admin_token: Str = "the admin's token for tests"
 
@@ -49,24 +50,33 @@ pub fn conflict(reply: Reply) -> Text {
 }
 
 // A stage costs $1,000 with two rounds included, and $150 for each extra one.
-pub const usual_terms: Text = `{"price_cents":100000,"included_rounds":2,"extra_round_cents":15000,`
-  + `"cancel_percent_before_delivery":10,"cancel_percent_after_delivery":50}`
+pub const usual_terms = Terms {
+  price_cents: 100_000,
+  included_rounds: 2,
+  extra_round_cents: 15_000,
+  cancel_percent_before_delivery: 10,
+  cancel_percent_after_delivery: 50,
+}
 
-pub fn bid(shot: Str, vendor_id: Int, names: [Str]) -> Text {
-  stages = names.map(name => "\{\"name\":\"{name}\",\"terms\":{usual_terms}}")
+pub const one_round_terms = Terms { ..usual_terms, included_rounds: 1 }
+
+pub fn bid(shot: Str, vendor_id: Int, names: [Str], terms: Terms = usual_terms) -> Text {
+  stages = names.map(name => json.object().put("name", name).put("terms", terms).finish())
   "\{\"shot\":\"{shot}\",\"vendor_id\":{vendor_id},\"stages\":[{stages.join(",")}]}"
 }
 
 pub data Cast { producer: TestClient, supervisor: TestClient, vendor: TestClient, vendor_id: Int }
 
 // Starts with stage 1, the animation of shot ch_010 in sequence 1, awarded to the cast's vendor.
-pub fn with_cast(scene: fn(Cast)) {
+pub fn with_cast(scene: fn(Cast)) { with_cast_on(usual_terms, scene) }
+
+pub fn with_cast_on(terms: Terms, scene: fn(Cast)) {
   with_server(() => {
     (producer, supervisor) = (add_staff("pat", "producer"), add_staff("sue", "supervisor"))
     (vendor_id, vendor) = add_vendor("kite")
     expect producer.post("/sequences", `{"name":"Chase"}`).status() == 201
     expect producer.post("/sequences/1/shots", `{"code":"ch_010"}`).status() == 201
-    expect producer.post("/bids", bid("ch_010", vendor_id, ["animation"])).status() == 201
+    expect producer.post("/bids", bid("ch_010", vendor_id, ["animation"], terms)).status() == 201
     scene(Cast { producer, supervisor, vendor, vendor_id })
   })
 }
@@ -98,6 +108,11 @@ pub fn accept(client: TestClient, version: Int) -> Reply {
 }
 
 pub fn status(cast: Cast) -> Text { cast.producer.get("/stages/1").text_at("standing.status") }
+
+// An amount in the forecast for sequence 1.
+pub fn forecast_of(cast: Cast, amount: Str) -> Int {
+  cast.producer.get("/sequences/1/forecast").int_at(amount)
+}
 
 pub fn invoice(client: TestClient, total_cents: Int) -> Reply {
   client.post("/stages/1/invoice", json.object().put("total_cents", total_cents).finish())

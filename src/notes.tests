@@ -1,7 +1,10 @@
 import json
 import tasks
 import server/scenarios
-import ./helpers { add_vendor, conflict, deliver, give_notes, on_note, with_cast }
+import ./helpers {
+  Cast, add_vendor, conflict, deliver, forecast_of, give_notes, on_note, on_round, one_round_terms,
+  with_cast, with_cast_on,
+}
 
 with scenarios
 
@@ -130,5 +133,71 @@ test "waiving a note lowers its round's cost only while the round is open" {
     expect deliver(cast.vendor, [4]).status() == 201
     expect on_note(cast.supervisor, "waive", 4).status() == 204
     expect cast.vendor.get("/stages/1/rounds").text_at("items.0.cost") == "chargeable"
+  })
+}
+
+// ## Giving a round back
+
+fn costs(cast: Cast) -> List<Text> {
+  rounds = cast.producer.get("/stages/1/rounds")
+  List.filled_by(rounds.int_at("items.size"), at => rounds.text_at("items.{at}.cost"))
+}
+
+fn is_withdrawn(cast: Cast, note: Int) -> Bool {
+  notes = cast.producer.get("/stages/1/notes")
+  expect notes.text_at("items.{note - 1}.status") == "waived"
+  notes.json_at("items.{note - 1}.is_withdrawn") == "true"
+}
+
+// The one included round is closed by a version that fixes only the vendor's error, and leaves the
+// refinement in note 2 open. Note 3 has this kind, and starts a chargeable round.
+fn with_unanswered_refinement(next_kind: Str, scene: fn(Cast)) {
+  with_cast_on(one_round_terms, cast => {
+    expect deliver(cast.vendor).status() == 201
+    expect give_notes(cast.supervisor, 1, ["vendor_error", "refinement"]).status() == 201
+    expect deliver(cast.vendor, [1]).status() == 201
+    expect on_note(cast.supervisor, "resolve", 1).status() == 204
+    expect give_notes(cast.supervisor, 2, [next_kind]).status() == 201
+    expect costs(cast) == ["included", "chargeable"]
+      and forecast_of(cast, "pending_cents") == 15_000
+    scene(cast)
+  })
+}
+
+test "a round in which the vendor only fixed its own error is given back" {
+  with_unanswered_refinement("refinement", cast => {
+    expect on_note(cast.supervisor, "waive", 2).status() == 204
+    expect costs(cast) == ["free", "included"] and is_withdrawn(cast, 2)
+    expect forecast_of(cast, "pending_cents") == 0
+    expect forecast_of(cast, "likely_final_cents") == 100_000
+  })
+}
+
+test "a round isn't given back once a later one's refinement has been charged" {
+  with_unanswered_refinement("refinement", cast => {
+    expect on_round(cast.producer, "approve", 2).status() == 204
+    expect on_note(cast.supervisor, "waive", 2).status() == 204
+    expect costs(cast) == ["included", "chargeable"] and not is_withdrawn(cast, 2)
+    expect forecast_of(cast, "approved_cents") == 15_000
+  })
+}
+
+test "a charge for a change of direction doesn't keep a round from being given back" {
+  with_unanswered_refinement("change_of_direction", cast => {
+    expect on_round(cast.producer, "approve", 2).status() == 204
+    expect on_note(cast.supervisor, "waive", 2).status() == 204
+    expect costs(cast) == ["free", "chargeable"] and forecast_of(cast, "approved_cents") == 15_000
+    expect give_notes(cast.supervisor, 2, ["refinement"]).body
+      == `{"round":3,"cost":"included","notes":[4]}`
+  })
+}
+
+test "a refinement that was answered keeps its round, even if it's reopened and waived" {
+  with_cast_on(one_round_terms, cast => {
+    expect deliver(cast.vendor).status() == 201
+    expect give_notes(cast.supervisor, 1, ["vendor_error", "refinement"]).status() == 201
+    expect deliver(cast.vendor, [1, 2]).status() == 201
+    for verb in ["reopen", "waive"] { expect on_note(cast.supervisor, verb, 2).status() == 204 }
+    expect costs(cast) == ["included"] and not is_withdrawn(cast, 2)
   })
 }
