@@ -106,6 +106,17 @@ pub fn apply(edit work: Work, actor: Actor, action: Action) {
 
   claim if succeeds and was_valid { rules.moves_notes_fairly(old work, work, actor, action) }
 
+  // A note stops counting only as it's waived, and then just if the studio has had nothing for it.
+  // Declining closes its round as chargeable first, so that withdraws nothing.
+  claim every number, note in (old work).notes {
+    if succeeds and was_valid and note.status is :open | :answered {
+      work.notes.get(number)?.is_withdrawn
+        == (work.notes.get(number)?.status == :waived
+          and action is not :decide(_, _)
+          and rules.may_be_withdrawn(old work, number, note))
+    }
+  }
+
   // Notes come only from a supervisor's review, and versions only from a vendor's delivery.
   claim if succeeds and was_valid {
     match action {

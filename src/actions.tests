@@ -19,7 +19,14 @@ type Step =
   | invoice
   | pay
 
-data ModelNote { round: Size, kind: Kind, status: NoteStatus = :open, counts: Bool = true }
+data ModelNote {
+  round: Size,
+  kind: Kind,
+  status: NoteStatus = :open,
+  counts: Bool = true,
+  was_answered: Bool = false,
+}
+
 data ModelRound { is_closed: Bool = false, decision: Decision? = none }
 
 data Model {
@@ -43,10 +50,14 @@ fn terms_including(included_rounds: Small) -> Terms {
   }
 }
 
+fn Model.kinds_in(self, round: Int) -> List<Kind> {
+  @notes.filter(note => note.round == round and note.counts).map(note => note.kind)
+}
+
 fn Model.costs(self) -> List<Cost> {
   var costs = List<Cost>(), left = @included
   for at in 0..@rounds.size {
-    kinds = @notes.filter(note => note.round == at and note.counts).map(note => note.kind)
+    kinds = @kinds_in(at)
     if kinds.all(kind => kind == :vendor_error) {
       costs.push(:free)
     } else if kinds.has(:change_of_direction) or left == 0 {
@@ -82,8 +93,17 @@ fn Model.is_payable(self) -> Bool {
 
 fn Model.waive(edit self, at: Int) {
   if not @has_status(at, [:open, :answered]) { return }
+
+  (ModelNote { round, kind, was_answered, .. }, costs) = (@notes[at], @costs())
+  is_too_late = any later in round + 1..@rounds.size {
+    @rounds[later].is_closed
+      and costs[later] == :chargeable
+      and not @kinds_in(later).has(:change_of_direction)
+  }
+
+  is_unused = kind == :refinement and not was_answered and costs[round] == :included
   @notes[at].status = :waived
-  @notes[at].counts = @rounds[@notes[at].round].is_closed
+  @notes[at].counts = @rounds[round].is_closed and (is_too_late or not is_unused)
 }
 
 // Returns whether the action is allowed, and makes its change if so.
@@ -94,6 +114,7 @@ fn Model.attempt(edit self, action: Action) -> Bool {
       @versions += 1
       for n in delivery.answers {
         @notes[n - 1].status = :answered
+        @notes[n - 1].was_answered = true
         @rounds[@notes[n - 1].round].is_closed = true
       }
     }
@@ -163,9 +184,15 @@ fn attempt(edit work: Work, role: Role, action: Action) -> Refusal? {
 
 fn take_step(edit work: Work, edit model: Model, step: Step) {
   (role, action) = model.plan(step)
+  act_on_both(edit work, edit model, role, action)
+}
+
+fn act_on_both(edit work: Work, edit model: Model, role: Role, action: Action) {
   expect (attempt(edit work, role, action) is none) == model.attempt(action)
+  expect wastes_no_round(work)
   expect work.rounds.map((_, round) => round.cost) == model.costs()
   expect work.notes.map((_, note) => note.status) == model.notes.map(note => note.status)
+  expect work.notes.map((_, note) => note.is_withdrawn) == model.notes.map(note => not note.counts)
 
   now = work.stage.standing
   expect now.base_cents + now.approved_cents == model.total()
@@ -193,6 +220,54 @@ test "a stage agrees with the model, and can always be finished and paid" (
 
   for step in [Step.accept, :invoice, :pay] { take_step(edit work, edit model, step) }
   expect work.stage.standing.status == :paid and work.invoice?.total_cents == model.total()
+}
+
+// Each included round has a refinement that the studio still wants or that a version has answered,
+// unless a charge for later refinements has closed.
+fn wastes_no_round(work: Work) -> Bool {
+  worked_on = work.versions.values().flat_map(version => version.answers.value)
+  last_charged = work.rounds.keys().last_where(number => {
+    work.rounds[number].is_closed
+      and work.rounds[number].cost == :chargeable
+      and work.notes.all(
+        (_, note) => note.round != number or note.kind != :change_of_direction or note.is_withdrawn
+      )
+  }) else 0
+
+  work.rounds.all((at, round) => {
+    round.cost != :included or at < last_charged or work.notes.any((number, note) => {
+      is_wanted_or_made = note.status != :waived or worked_on.has(number)
+      note.round == at and note.kind == :refinement and is_wanted_or_made
+    })
+  })
+}
+
+// Drawn steps seldom answer just part of a round, so each of these gives a refinement and some
+// other notes, answers one, and then takes a few steps.
+data Pass { kinds: OtherKinds, answered: Small, steps: FewSteps }
+type OtherKinds = List<Kind> where it.size <= 2
+type FewSteps = List<Step> where it.size <= 4
+
+test "an included round is never spent on refinements that nobody made" (
+  included: Small,
+  passes: List<Pass>,
+  ends_by_cancelling: Bool,
+) {
+  var steps: List<Step> = [:deliver_nothing]
+  for pass in passes {
+    steps.push(:give(:refinement))
+    for kind in pass.kinds { steps.push(:give(kind)) }
+    steps.push(:answer_one(pass.answered))
+    steps.extend(pass.steps)
+  }
+
+  if ends_by_cancelling { steps.push(:cancel) }
+
+  var work = Work(terms_including(included)), model = Model { included }
+  for step in steps { take_step(edit work, edit model, step) }
+  for number in 1..=model.notes.size {
+    act_on_both(edit work, edit model, :supervisor, :waive(number))
+  }
 }
 
 test "a stage that's full refuses more versions and notes, and can still be finished" {

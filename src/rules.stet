@@ -189,6 +189,24 @@ pub spec fn moves_notes_fairly(was: Work, now: Work, actor: Actor, action: Actio
   }
 }
 
+// Its round is still open, or it's a refinement in an included round that no version has answered.
+// The second is too late once a round with no change of direction has closed as chargeable.
+pub spec fn may_be_withdrawn(work: Work, number: Int, note: Note) -> Bool {
+  not is_closed(work, note.round)
+    or (work.rounds.get(note.round)?.cost == :included
+      and note.kind == :refinement
+      and (every _, version in work.versions { not version.answers.value.has(number) })
+      and not has_charged_for_refinements(work))
+}
+
+pub spec fn has_charged_for_refinements(work: Work) -> Bool {
+  any number, round in work.rounds {
+    round.is_closed
+      and round.cost == :chargeable
+      and not has_note(work, number, :change_of_direction)
+  }
+}
+
 // The earlier notes are as they were, and the given ones follow: open, and as they were given.
 pub spec fn adds_notes(was: Work, now: Work, given: [NewNote]) -> Bool {
   now.notes.size == was.notes.size + given.size
