@@ -3,23 +3,24 @@
 ## Open questions
 SPEC.md leaves these open. Each has the answer that the service gives today.
 
-- **Does a refinement that's waived without being answered still use an included round?** Yes, if the vendor had answered another note of its round. So a round in which the vendor only fixed its own error can use one up, and a later refinement is charged. The alternative is to give that round back, which changes a closed round's cost.
 - **What if a vendor replaces accepted work with a bad version, and then walks away?** The stage is stuck. It can't be cancelled or awarded again, and only its latest version can be accepted. The alternative is to let a supervisor go back to the accepted version.
 
 ## Rules that must always hold
-1. A round of only vendor errors is free, and never uses up an included revision.
+1. A round whose only notes that count are vendor errors is free, and never uses up an included revision. Giving a round back never raises what the studio owes, or changes a producer's decision.
 2. The studio gets the rounds that the bid includes, and no more: a round with no change of direction is charged only once those are used up.
 3. Each stage of a shot is paid its price once. Each award of it is invoiced once and paid once, and a cancelled one gets only its fee and approved charges.
 4. Nothing is invoiced or paid until every note of the stage is resolved or waived. Only the studio settles a note or accepts a version.
 5. An invoice has the bid's price, or the cancellation fee, and the charges that a producer approved. It has nothing else, and leaves none of those out.
-6. Nobody changes the deal afterward: a bid's terms, a closed round's cost and a producer's decision are final.
+6. Nobody changes the deal afterward: a bid's terms and a producer's decision are final. So is a closed round's cost, unless an included round is given back.
 7. A vendor never sees or touches another vendor's work or prices.
 8. Only the vendor can give up its fee, and doing so changes no other sum.
 
 ## Other rules
 - A change of direction is chargeable even while included rounds remain, and even if its round has refinements too.
 - A round closes when a version answers one of its notes, or a producer decides on its charge. The next note starts a new round, even on the same version, so one delivery can answer two chargeable rounds.
-- A note that's waived while its round is still open is withdrawn, and no longer counts toward the round's cost. After the round closes, waiving changes no cost.
+- A note that's waived while its round is still open is withdrawn, and no longer counts toward the round's cost. After the round closes, only an included round's unanswered refinement can be, as README.md says. That goes for the notes that cancelling waives too.
+- The later round that stops a round from being given back may be approved, declined or undecided. A change of direction that was withdrawn from it doesn't count as one.
+- A note that was waived and not withdrawn counts for good, even if an earlier build waived it.
 - A reopened note stays in its round. A resolved or waived one is final, and a note's kind can't be changed: waive it and give another.
 - A version can only answer notes that are open. One that answers none closes no round.
 - An approved charge is owed even if its notes are waived, or the stage is cancelled.

@@ -8,7 +8,9 @@ An animation studio's HTTP service, on Postgres. It matches outside vendors' sho
 | A refinement, but no change of direction | `included` while the bid has rounds left, and then `chargeable` |
 | A change of direction | `chargeable`, and uses no included round |
 
-A chargeable round costs the bid's `extra_round_cents`, if a producer approves it. A stage is payable once its notes are resolved or waived, its charges are decided, and it's accepted or cancelled. NOTES.md has the finer rules, and the questions that the spec leaves open.
+A chargeable round costs the bid's `extra_round_cents`, if a producer approves it. A stage is payable once its notes are resolved or waived, its charges are decided, and it's accepted or cancelled. NOTES.md has the finer rules.
+
+**An included round can be given back** after it has closed. A refinement in it that no version has ever answered is withdrawn when it's waived. If that leaves only vendor errors, the round becomes `free`, and any open round is priced again. There's one limit: once a later round with no change of direction has closed as `chargeable`, such a note is waived but not withdrawn, and its round stays `included`.
 
 ## Running it
 It needs Postgres 14 or later. `stet build` writes the program to tmp/main, and `stet release` writes one to ship to out/.
@@ -86,7 +88,8 @@ A list has up to 100 `items`, and a `next` to pass as `?after=`. An action that 
 - Only a supervisor gives notes, which start open and have the kinds and words given. Only a vendor's delivery answers an open note, and only a supervisor resolves or reopens an answered one. A note is waived only by a supervisor or a producer who waives it, or a producer who cancels its stage or declines its round. No other note changes, and a resolved or waived one never changes again.
 - Only a supervisor accepts, and only the latest version, with every note settled. A vendor can't make its own stage payable.
 - A supervisor is never refused when resolving an answered note, waiving an unsettled one, or accepting such a version, unless the stage is cancelled or invoiced.
-- The terms, a closed round's cost and a decision never change, and no note is lost or changes its kind, words or round.
+- A note is withdrawn only as it's waived, and then just if its round is open, or if it's an unanswered refinement in an included round and no round without a change of direction has closed as chargeable. Declining withdraws nothing. Waiving a note never raises what's owed or pending.
+- The terms and a decision never change. Nor does a closed round's cost, except from `included` to `free`. No note is lost or changes its kind, words or round.
 - A version lists just the notes that it answered, closes their rounds, and never changes.
 - A cancellation is final, its fee is never more than the price, and a stage that has been accepted can't be cancelled.
 - The amounts and the counts of notes and pending rounds in a stage's `standing` agree with its notes and rounds.
@@ -100,7 +103,7 @@ A list has up to 100 `items`, and a `next` to pass as `?after=`. An action that 
 **Only tested:**
 - Sign-in, and the roles' limits on routes that don't act on a stage. Every route is tried with a token that ends while the request is arriving.
 - That vendors are kept apart. Each route is tried as another vendor (src/access.tests). A vendor's lists, pages and refusals are compared with and without another's work, on every route and on drawn work (src/privacy.tests). That doesn't cover timing, and gaps in the ids do show how many stages others were awarded (NOTES.md).
-- Which round a note joins, when a waived note is withdrawn, and that a delivery, a review, a reopening, a decline or a cancellation is taken when it should be, against a plain model (src/actions.tests).
+- Which round a note joins, and that a delivery, a review, a reopening, a decline or a cancellation is taken when it should be, against a plain model (src/actions.tests).
 - Matching a delivery to its bid, and that each route saves what the proved actions would. Drawn work is played on the server and on the model (src/stories.tests).
 - The statuses before `payable`, and the lists, filters and forecasts. They're compared with each stage's own notes, rounds and invoice, on drawn work in several sequences (src/books.tests).
 - That no request gets a 500 or leaves a bad row, by a search of six fixed seeds that saves on every route that writes (src/search.tests).

@@ -117,6 +117,13 @@ pub fn apply(edit work: Work, actor: Actor, action: Action) {
     }
   }
 
+  // Waiving a note, and so giving a round back, never raises what the studio owes or may owe.
+  claim if succeeds and was_valid and action is :waive(_) {
+    rules.base_owed(work) == rules.base_owed(old work)
+      and rules.extras_owed(work) == rules.extras_owed(old work)
+      and rules.undecided_charges(work) <= rules.undecided_charges(old work)
+  }
+
   // Notes come only from a supervisor's review, and versions only from a vendor's delivery.
   claim if succeeds and was_valid {
     match action {
@@ -143,7 +150,7 @@ pub fn apply(edit work: Work, actor: Actor, action: Action) {
     if succeeds and was_valid { work.versions.get(number) == some(version) }
   }
 
-  // Once the vendor has answered a note, its round's cost is final.
+  // Once the vendor has answered a note, its round is closed.
   claim every number, note in (old work).notes {
     if succeeds and was_valid and action is :deliver(delivery) and delivery.answers.has(number) {
       rules.is_closed(work, note.round)
@@ -350,14 +357,40 @@ fn reopen(edit work: Work, number: Int) {
 fn waive(edit work: Work, actor: Actor, number: Int) {
   claim if succeeds { rules.is_fair_step(old work, work) }
 
-  edit note = work.notes.get(number) else fail Refusal.no_such_note
+  note = work.notes.get(number) else fail Refusal.no_such_note
   if note.is_settled() { fail Refusal.note_settled }
 
-  round = work.rounds.get(note.round) else panic("every note is in a round")
-  note.status = :waived
-  note.is_withdrawn = not round.is_closed
-  note.settled_by = actor.id
+  (round, is_withdrawn) = (note.round, can_withdraw(work, number, note))
+  work.notes[number] = Note { ..note, status: :waived, is_withdrawn, settled_by: actor.id }
+  if is_withdrawn { give_back_if_unused(edit work, round) }
   price_open_round(edit work)
+}
+
+fn can_withdraw(work: Work, number: Int, note: Note) -> Bool {
+  round = work.rounds.get(note.round) else panic("every note is in a round")
+  if not round.is_closed { return true }
+
+  round.cost == :included
+    and note.kind == :refinement
+    and not work.versions.any((_, version) => version.answers.value.has(number))
+    and not has_closed_charge_for_refinements(work)
+}
+
+// Such a round comes after all of the included ones, and its charge depends on their being used up.
+fn has_closed_charge_for_refinements(work: Work) -> Bool {
+  var redirected = Set<Int>()
+  for _, note in work.notes {
+    if note.kind == :change_of_direction and not note.is_withdrawn { redirected.add(note.round) }
+  }
+
+  work.rounds.any(
+    (number, round) => round.is_closed and round.cost == :chargeable and not redirected.has(number)
+  )
+}
+
+fn give_back_if_unused(edit work: Work, number: Int) {
+  if asks_for(work, number, :refinement) { return }
+  if edit work.rounds.get(number) is some(round) and round.cost == :included { round.cost = :free }
 }
 
 fn waive_all(edit work: Work, actor: Actor, numbers: [Int]) {

@@ -118,7 +118,7 @@ test "a supervisor reopens or resolves an answered note, and that costs no new r
   })
 }
 
-test "waiving a note lowers its round's cost only while the round is open" {
+test "waiving a note lowers a chargeable round's cost only while the round is open" {
   with_cast(cast => {
     expect deliver(cast.vendor).status() == 201
     kinds = ["change_of_direction", "refinement", "vendor_error"]
@@ -199,5 +199,28 @@ test "a refinement that was answered keeps its round, even if it's reopened and 
     expect deliver(cast.vendor, [1, 2]).status() == 201
     for verb in ["reopen", "waive"] { expect on_note(cast.supervisor, verb, 2).status() == 204 }
     expect costs(cast) == ["included"] and not is_withdrawn(cast, 2)
+  })
+}
+
+test "cancelling gives back a round whose refinement was never answered" {
+  with_unanswered_refinement("refinement", cast => {
+    expect cast.producer.post("/stages/1/cancel", "").int_at("pending_cents") == 0
+    expect costs(cast) == ["free", "free"] and is_withdrawn(cast, 2)
+  })
+}
+
+test "when a waiver races the approval of the next round, that round is included or it's owed" {
+  with_unanswered_refinement("refinement", cast => {
+    (waived, approved) = simulate(
+      only: [],
+      () => tasks.all(
+        () => on_note(cast.supervisor, "waive", 2).status(),
+        () => on_round(cast.producer, "approve", 2).status(),
+      ),
+    )
+    expect (waived, approved, forecast_of(cast, "likely_final_cents")) is (204, 409, 100_000)
+      | (204, 204, 115_000)
+    expect costs(cast)
+      == if approved == 204 { ["included", "chargeable"] } else { ["free", "included"] }
   })
 }

@@ -115,13 +115,16 @@ pub fn undecided_charges(work: Work) -> i128 {
 
 // ## How a stage may change
 
-// The terms, a closed round's cost and a decision are final. No note is lost, or changes its round,
-// its kind or its words.
+// The terms and a decision are final. So is a closed round's cost, unless an included round is
+// given back. No note is lost, or changes its round, its kind or its words.
 pub spec fn keeps_the_deal(was: Work, now: Work) -> Bool {
   now.stage.terms == was.stage.terms
     and (every number, round in was.rounds {
       now.rounds.get(number) is some(later)
-        and (not round.is_closed or (later.is_closed and later.cost == round.cost))
+        and (not round.is_closed or later.is_closed)
+        and (not round.is_closed
+          or later.cost == round.cost
+          or (round.cost == :included and later.cost == :free))
         and (round.decision is none or later.decision == round.decision)
     })
     and (every number, note in was.notes {

@@ -31,7 +31,8 @@ pub Decision is Json
 pub Decision is Row
 
 // Only the last round can be open. It takes each new note, and its cost follows them. It closes
-// when a version answers one of them or a producer decides on it, and then its cost is final.
+// when a version answers one of them or a producer decides on it. Then its cost is final, except
+// that an included round becomes free if all of its refinements are withdrawn.
 pub data Round is Row {
   cost: Cost = :free,
   is_closed: Bool = false,
@@ -55,7 +56,8 @@ pub data Note is Row {
   text: Text,
   given_by: Int,
   status: NoteStatus = :open,
-  is_withdrawn: Bool = false,  // It was waived while its round was open, so it costs nothing.
+  // It was waived in time, so it doesn't count toward its round's cost.
+  is_withdrawn: Bool = false,
   settled_by: Int? = none,
 }
 
