@@ -107,6 +107,11 @@ pub fn accept(client: TestClient, version: Int) -> Reply {
   client.post("/stages/1/accept", json.object().put("version", version).finish())
 }
 
+pub fn go_back(client: TestClient, version: Int, instead_of: Int) -> Reply {
+  body = json.object().put("version", version).put("instead_of", instead_of)
+  client.post("/stages/1/accept", body.finish())
+}
+
 pub fn status(cast: Cast) -> Text { cast.producer.get("/stages/1").text_at("standing.status") }
 
 // An amount in the forecast for sequence 1.

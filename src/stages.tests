@@ -1,6 +1,7 @@
 import server/scenarios
 import ./helpers {
-  accept, add_vendor, bid, conflict, deliver, give_notes, on_note, on_round, status, with_cast,
+  accept, add_vendor, bid, conflict, deliver, give_notes, go_back, invoice, on_note, on_round,
+  status, with_cast,
 }
 
 with scenarios
@@ -48,6 +49,23 @@ test "a late note or a new version takes an accepted stage back" {
     expect status(cast) == "in_revision"
     expect on_note(cast.producer, "waive", 1).status() == 204 and status(cast) == "payable"
     expect deliver(cast.vendor).status() == 201 and status(cast) == "in_review"
+  })
+}
+
+test "a supervisor goes back to the accepted version, when a vendor leaves after a bad one" {
+  with_cast(cast => {
+    sue = cast.supervisor
+    expect deliver(cast.vendor).status() == 201 and accept(sue, 1).status() == 204
+    expect deliver(cast.vendor).status() == 201
+    expect conflict(accept(sue, 1)) == "not_latest_version"
+    expect go_back(sue, 1, instead_of: 2).status() == 204 and status(cast) == "payable"
+    expect cast.vendor.get("/stages/1").int_at("accepted_version") == 1
+
+    expect deliver(cast.vendor).status() == 201 and status(cast) == "in_review"
+    expect conflict(go_back(sue, 1, instead_of: 2)) == "not_latest_version"
+    expect conflict(go_back(sue, 2, instead_of: 3)) == "not_last_accepted"
+    expect go_back(sue, 1, instead_of: 3).status() == 204 and status(cast) == "payable"
+    expect invoice(cast.vendor, 100_000).status() == 201
   })
 }
 
