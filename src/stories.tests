@@ -4,7 +4,7 @@ import json
 import server/scenarios { Reply, TestClient }
 import ./actions { Action, Actor, Delivery, NewNote, Review }
 import ./awards { Awards }
-import ./helpers { add_staff, add_vendor, with_server }
+import ./helpers { add_staff, add_vendor, succeed, with_server }
 import ./pricing { Terms }
 import ./work { Decision, Kind, NoteStatus, Work }
 
@@ -245,5 +245,41 @@ pub fn busy_stories() -> List<(Vendor, Story)> {
   List.filled_by(rows.size, at => {
     (vendor, shot, name, moves, ending, ends_by_cancelling) = rows[at]
     (vendor, Story { shot, name, terms: priced(1 << at), moves, ending, ends_by_cancelling })
+  })
+}
+
+// After drawn work the vendor leaves, and the studio wants nothing that it hasn't accepted already.
+test "the studio can always close a stage without its vendor, on the work that it accepted" (
+  first: Moves,
+  then: Moves,
+) with scenarios {
+  set_time_limit(2m)
+  (ending, delivers_once_more) = (each(Ending.closed, Ending.unfinished), each(true, false))
+  with_film(film => {
+    film.play(:kite, Story {
+      shot: :ch_010,
+      name: :animation,
+      terms: priced(1),
+      moves: first,
+      ending,
+    })
+
+    award = film.awards[0]
+    for move in then { film.make(award, move) }
+    if delivers_once_more { film.make(award, :answer) }
+
+    for _ in 0..film.work(award).notes.size { film.make(award, :waive) }
+    for _ in 0..film.work(award).rounds.size { film.make(award, :decide(:declined)) }
+
+    work = film.work(award)
+    if work.stage.accepted_version is some(version) and version < work.versions.size {
+      succeed(helpers.go_back(film.supervisor, version, instead_of: work.versions.size))
+    } else {
+      film.make(award, :cancel)
+    }
+
+    stage = json.parse(film.producer.get("/stages/1").body)
+    expect stage.at("standing").at("status").text() == "payable"
+    expect stage.at("accepted_version").opt_int() == work.stage.accepted_version
   })
 }
