@@ -1,15 +1,13 @@
 # Notes
 
 ## Open questions
-SPEC.md leaves these open. Each has the answer that the service gives today.
-
-- **What if a vendor replaces accepted work with a bad version, and then walks away?** The stage is stuck. It can't be cancelled or awarded again, and only its latest version can be accepted. The alternative is to let a supervisor go back to the accepted version.
+None.
 
 ## Rules that must always hold
 1. A round whose only notes that count are vendor errors is free, and never uses up an included revision. Giving a round back never raises what the studio owes, or changes a producer's decision.
 2. The studio gets the rounds that the bid includes, and no more: a round with no change of direction is charged only once those are used up.
 3. Each stage of a shot is paid its price once. Each award of it is invoiced once and paid once, and a cancelled one gets only its fee and approved charges.
-4. Nothing is invoiced or paid until every note of the stage is resolved or waived. Only the studio settles a note or accepts a version.
+4. Nothing is invoiced or paid until every note of the stage is resolved or waived. Only the studio settles a note or accepts a version. A stage is paid its price only for a version that a supervisor accepted, with no version delivered since that acceptance.
 5. An invoice has the bid's price, or the cancellation fee, and the charges that a producer approved. It has nothing else, and leaves none of those out.
 6. Nobody changes the deal afterward: a bid's terms and a producer's decision are final. So is a closed round's cost, unless an included round is given back.
 7. A vendor never sees or touches another vendor's work or prices.
@@ -27,6 +25,7 @@ SPEC.md leaves these open. Each has the answer that the service gives today.
 - A declined charge is never paid, even if the vendor went ahead. Declining waives the round's unsettled refinements and changes of direction.
 - A stage that has no notes still isn't payable until a supervisor accepts it.
 - A note or a new version takes an accepted stage back, until it's invoiced. A new version has to be accepted again. After the invoice, a retake needs a new stage under another name.
+- Going back counts as any acceptance does, and can be repeated. Notes still name the latest version. If `instead_of` isn't the latest, it gets 409 `not_latest_version`, and if `version` isn't an earlier one that was last accepted, `not_last_accepted`.
 - Cancelling waives every unsettled note. A chargeable round that a version has answered still needs a producer's decision.
 - A cancellation fee is one of the bid's two percentages of the price, rounded down to a cent. Any delivery earns the second, even a placeholder that nobody has looked at.
 - A producer who cancels may state the fee as `fee_cents`, which leaves out any charges. If the fee would be another sum, that gets 409 `wrong_fee`, and nothing changes.

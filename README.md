@@ -18,7 +18,7 @@ It needs Postgres 14 or later. `stet build` writes the program to tmp/main, and 
     export ADMIN_TOKEN=$(openssl rand -hex 16)
     DATABASE_URL=postgres://app@127.0.0.1/retakes tmp/main
 
-It creates its tables, and listens on `HOST` and `PORT`, or 127.0.0.1:8080. `HOSTS` lists the names that it answers to. Several copies can share a database.
+It creates its tables, and listens on `HOST` and `PORT`, or 127.0.0.1:8080. `HOSTS` lists the names that it answers to. Several copies can share a database. Stop them all before you start a build with a new migration, since an older one may misread the stages that it saves.
 
 This takes one stage from its bid to its payment, on a new database:
 
@@ -64,7 +64,7 @@ get "$pat" /sequences/1/forecast
 | | `POST /stages/:id/rounds/:round/approve`, `/decline` | Decides on a charge |
 | | `POST /stages/:id/cancel`, `/payment` | |
 | | `GET /forecasts`, `GET /sequences/:id/forecast` | The likely final cost, and what's payable, invoiced and paid |
-| Supervisor | `POST /stages/:id/notes`, `/accept` | Both name the latest version |
+| Supervisor | `POST /stages/:id/notes`, `/accept` | Both name the latest version. To go back to the one last accepted, accept `{"version": 1, "instead_of": 2}`, where 2 is the latest |
 | | `POST /stages/:id/notes/:note/resolve`, `/reopen` | For a note that a version has answered |
 | Producer or supervisor | `POST /stages/:id/notes/:note/waive` | |
 | | `GET /sequences`, `GET /sequences/:id/shots` | |
@@ -83,10 +83,10 @@ A list has up to 100 `items`, and a `next` to pass as `?after=`. An action that 
 **Proved,** of every action on a stage (src/actions.stet, src/rules.stet):
 - A round of only vendor errors is free, and so uses no included round. A change of direction is chargeable, unless it was withdrawn. No more rounds are included than the bid says, and a round with no change of direction is charged only once those are used up.
 - A stage is invoiced at most once, by a vendor and for the total that it states. It's paid at most once, by a producer's payment after that.
-- It's invoiced only when every note is resolved or waived, every charge is decided, and its latest version is accepted or it's cancelled. Just then is its status `payable`, and its vendor's invoice for the right total is never refused.
+- It's invoiced only when every note is resolved or waived, every charge is decided, and it's cancelled, or accepted with no version delivered since. Just then is its status `payable`, and its vendor's invoice for the right total is never refused.
 - An invoice is the bid's price or cancellation fee, plus the price of each approved round. A round is approved or declined only by a producer's decision on it, and only a producer cancels. A producer can always approve a charge that's undecided.
 - Only a supervisor gives notes, which start open and have the kinds and words given. Only a vendor's delivery answers an open note, and only a supervisor resolves or reopens an answered one. A note is waived only by a supervisor or a producer who waives it, or a producer who cancels its stage or declines its round. No other note changes, and a resolved or waived one never changes again.
-- Only a supervisor accepts, and only the latest version, with every note settled. A vendor can't make its own stage payable.
+- Only a supervisor accepts, with every note settled, and only the latest version or the one last accepted instead of it. A vendor can't make its own stage payable.
 - A supervisor is never refused when resolving an answered note, waiving an unsettled one, or accepting such a version, unless the stage is cancelled or invoiced.
 - A note is withdrawn only as it's waived, and then just if its round is open, or if it's an unanswered refinement in an included round and no round without a change of direction has closed as chargeable. Declining withdraws nothing. Waiving a note never raises what's owed or pending.
 - The terms and a decision never change. Nor does a closed round's cost, except from `included` to `free`. No note is lost or changes its kind, words or round.

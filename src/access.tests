@@ -23,6 +23,11 @@ fn set_up_vendor(name: Str) -> Customer {
     delivery = json.object().put("shot", shot).put("stage", stage).put("media", "{name}.mov")
     succeed(vendor.post("/deliveries", (copy delivery).finish()))
     if at >= 1 { succeed(supervisor.post("{path}/accept", `{"version":1}`)) }
+    if stage == "payable" {
+      succeed(vendor.post("/deliveries", (copy delivery).finish()))
+      succeed(supervisor.post("{path}/accept", `{"version":1,"instead_of":2}`))
+    }
+
     if at >= 2 {
       succeed(vendor.post("{path}/invoice", `{"total_cents":100000}`))
     }

@@ -21,6 +21,9 @@ pub type NewNotes = List<NewNote> where 1 <= it.size <= 100
 // It names its version, so that a supervisor can't open a round on work that they haven't seen.
 pub data Review is Json { version: Int, notes: NewNotes }
 
+// To go back to the version that was last accepted, `instead_of` names the latest one.
+pub data Acceptance is Json { version: Int, instead_of: Int? = none }
+
 pub type Action =
   | deliver(Delivery)
   | review(Review)
@@ -28,7 +31,7 @@ pub type Action =
   | reopen(Int)
   | waive(Int)
   | decide(Int, Decision)
-  | accept(Int)
+  | accept(Acceptance)
   | cancel
   | invoice(Int)
   | pay(Text)
@@ -38,6 +41,7 @@ pub type Refusal =
   | too_many_versions
   | too_many_notes
   | not_latest_version
+  | not_last_accepted
   | no_such_note
   | note_not_open
   | note_not_answered
@@ -164,12 +168,22 @@ pub fn apply(edit work: Work, actor: Actor, action: Action) {
     }
   }
 
-  // Only a supervisor accepts, and only the latest version, once every note is settled.
-  claim if succeeds and work.stage.accepted_version != (old work).stage.accepted_version {
-    actor.role == :supervisor
-      and action == :accept(work.versions.size)
-      and work.stage.accepted_version == work.versions.size
-      and every _, note in work.notes { note.status is :resolved | :waived }
+  // Only a supervisor accepts, once every note is settled, and only the latest version or the one
+  // last accepted instead of it.
+  claim if succeeds {
+    match action {
+      :accept(acceptance) => actor.role == :supervisor
+        and rules.may_accept(old work, acceptance)
+        and work.stage.accepted_version == acceptance.version
+        and rules.is_accepted(work)
+      else => work.stage.accepted_version == (old work).stage.accepted_version
+    }
+  }
+
+  // Any delivery ends an acceptance, and only another acceptance brings one back. So the price is
+  // never paid with a version delivered since.
+  claim if succeeds and was_valid and action is not :accept(_) {
+    rules.is_accepted(work) == (rules.is_accepted(old work) and action is not :deliver(_))
   }
 
   // A supervisor can always settle a note, and then accept the work, so that it can be paid.
@@ -178,11 +192,8 @@ pub fn apply(edit work: Work, actor: Actor, action: Action) {
       :resolve(number) => succeeds == ((old work).notes.get(number)?.status == :answered)
       :waive(number) => succeeds
         == ((old work).notes.get(number) is some(note) and note.status is :open | :answered)
-      :accept(version) => succeeds
-        == ((old work).invoice is none
-          and 0 < version
-          and version == (old work).versions.size
-          and every _, note in (old work).notes { note.status is :resolved | :waived })
+      :accept(acceptance) =>
+        succeeds == ((old work).invoice is none and rules.may_accept(old work, acceptance))
       else => true
     }
   }
@@ -255,7 +266,7 @@ pub fn apply(edit work: Work, actor: Actor, action: Action) {
     :reopen(number) => reopen(edit work, number)
     :waive(number) => waive(edit work, actor, number)
     :decide(number, decision) => decide(edit work, actor, number, decision)
-    :accept(version) => accept(edit work, actor, version)
+    :accept(acceptance) => accept(edit work, actor, acceptance)
     :cancel => cancel(edit work, actor)
     :invoice(total_cents) => invoice(edit work, actor, total_cents)
     :pay(reference) => pay(edit work, actor, reference)
@@ -426,11 +437,17 @@ fn decide(edit work: Work, actor: Actor, number: Int, decision: Decision) {
   waive_all(edit work, actor, unpaid)
 }
 
-fn accept(edit work: Work, actor: Actor, version: Int) {
-  check_latest(work, version)
+fn accept(edit work: Work, actor: Actor, acceptance: Acceptance) {
+  Acceptance { version, instead_of } = acceptance
+  check_latest(work, instead_of else version)
+  if instead_of is some(latest) and (work.stage.accepted_version != version or version >= latest) {
+    fail Refusal.not_last_accepted
+  }
+
   if work.notes.any((_, note) => not note.is_settled()) { fail Refusal.notes_unsettled }
 
   work.stage.accepted_version = version
+  work.stage.accepted_instead_of = instead_of
   work.stage.accepted_by = actor.id
 }
 

@@ -4,7 +4,8 @@ import ./work { NoteStatus }
 
 type Small = Int where 0 <= it <= 3
 
-// A Small picks a note or a round, counting back from the latest, so that most steps find one.
+// A Small picks a note, a round or a version, counting back from the latest, so that most steps
+// find one.
 type Step =
   | deliver_nothing
   | answer_one(Small)
@@ -15,6 +16,7 @@ type Step =
   | waive(Small)
   | decide(Small, Decision)
   | accept
+  | go_back(Small, Small)
   | cancel
   | invoice
   | pay
@@ -35,6 +37,7 @@ data Model {
   notes: List<ModelNote> = [],
   rounds: List<ModelRound> = [],
   accepted: Int? = none,
+  has_delivered_since: Bool = false,
   is_cancelled: Bool = false,
   is_invoiced: Bool = false,
   is_paid: Bool = false,
@@ -87,7 +90,7 @@ fn Model.has_status(self, at: Int, statuses: [NoteStatus]) -> Bool {
 fn Model.is_settled(self) -> Bool { @notes.all(note => note.status is :resolved | :waived) }
 
 fn Model.is_payable(self) -> Bool {
-  is_finished = @is_cancelled or @accepted == @versions
+  is_finished = @is_cancelled or (@accepted is not none and not @has_delivered_since)
   is_finished and @is_settled() and @pending() == 0 and not @is_invoiced
 }
 
@@ -106,12 +109,18 @@ fn Model.waive(edit self, at: Int) {
   @notes[at].counts = @rounds[round].is_closed and (is_too_late or not is_unused)
 }
 
+fn Model.names_versions_rightly(self, acceptance: Acceptance) -> Bool {
+  later = acceptance.instead_of else return @versions > 0 and acceptance.version == @versions
+  @accepted == acceptance.version and later == @versions and later > acceptance.version
+}
+
 // Returns whether the action is allowed, and makes its change if so.
 fn Model.attempt(edit self, action: Action) -> Bool {
   is_live = not @is_cancelled and not @is_invoiced
   match action {
     :deliver(delivery) if is_live and delivery.answers.all(n => @has_status(n - 1, [:open])) => {
       @versions += 1
+      @has_delivered_since = true
       for n in delivery.answers {
         @notes[n - 1].status = :answered
         @notes[n - 1].was_answered = true
@@ -135,7 +144,10 @@ fn Model.attempt(edit self, action: Action) -> Bool {
         if decision == :declined and is_unpaid { @waive(at) }
       }
     }
-    :accept(_) if is_live and @versions > 0 and @is_settled() => @accepted = @versions
+    :accept(acceptance) if is_live and @is_settled() and @names_versions_rightly(acceptance) => {
+      @accepted = acceptance.version
+      @has_delivered_since = false
+    }
     :cancel if is_live and @accepted is none => {
       @is_cancelled = true
       for at in 0..@notes.size { @waive(at) }
@@ -167,7 +179,9 @@ fn Model.plan(self, step: Step) -> (Role, Action) {
     :reopen(back) => (:supervisor, :reopen(@notes.size - back))
     :waive(back) => (:producer, :waive(@notes.size - back))
     :decide(back, decision) => (:producer, :decide(@rounds.size - back, decision))
-    :accept => (:supervisor, :accept(@versions))
+    :accept => (:supervisor, :accept(Acceptance { version: @versions }))
+    :go_back(to, from) =>
+      (:supervisor, :accept(Acceptance { version: @versions - to, instead_of: @versions - from }))
     :cancel => (:producer, :cancel)
     :invoice => (:vendor, :invoice(@total()))
     :pay => (:producer, :pay("wire"))
@@ -193,6 +207,8 @@ fn act_on_both(edit work: Work, edit model: Model, role: Role, action: Action) {
   expect work.rounds.map((_, round) => round.cost) == model.costs()
   expect work.notes.map((_, note) => note.status) == model.notes.map(note => note.status)
   expect work.notes.map((_, note) => note.is_withdrawn) == model.notes.map(note => not note.counts)
+
+  expect work.stage.accepted_version == model.accepted
 
   now = work.stage.standing
   expect now.base_cents + now.approved_cents == model.total()

@@ -41,6 +41,7 @@ data Book {
   rounds: List<SeenRound>,
   notes: List<SeenNote>,
   invoice: SeenInvoice?,
+  accepted_instead_of: Int?,  // No route shows this, so it comes from what was played.
 }
 
 fn listed<T: Json + Owned>(client: TestClient, path: Str, query: [Text] = []) -> List<T> {
@@ -52,8 +53,8 @@ fn listed<T: Json + Owned>(client: TestClient, path: Str, query: [Text] = []) ->
   items
 }
 
-fn read_book(client: TestClient, id: Int) -> Book {
-  path = "/stages/{id}"
+fn read_book(film: Film, award: Award) -> Book {
+  (client, path) = (film.producer, "/stages/{award.id}")
   invoice = client.get("{path}/invoice")
   Book {
     stage: json.decode<SeenStage>(client.get(path).body),
@@ -61,6 +62,7 @@ fn read_book(client: TestClient, id: Int) -> Book {
     rounds: listed<SeenRound>(client, "{path}/rounds"),
     notes: listed<SeenNote>(client, "{path}/notes"),
     invoice: if invoice.status() == 404 { none } else { json.decode<SeenInvoice>(invoice.body) },
+    accepted_instead_of: film.work(award).stage.accepted_instead_of,
   }
 }
 
@@ -99,7 +101,7 @@ fn Book.status(self) -> Status {
   if @notes_that_are(:answered) > 0 { return :in_review }
   if not @is_cancelled() {
     if @versions.is_empty() { return :awaiting_delivery }
-    if @stage.accepted_version != @versions.size { return :in_review }
+    if not [@stage.accepted_version, @accepted_instead_of].has(@versions.size) { return :in_review }
   }
 
   if @pending_rounds() > 0 { :awaiting_approval } else { :payable }
@@ -149,7 +151,7 @@ fn check_book(film: Film, award: Award, book: Book) {
 }
 
 fn checked_books(film: Film) -> List<Book> {
-  books = film.awards.map(award => read_book(film.producer, award.id))
+  books = film.awards.map(award => read_book(film, award))
   for at, book in books { check_book(film, film.awards[at], book) }
   books
 }

@@ -155,5 +155,8 @@ pub Migrations is db.Schema {
           check (id <> 1 or token_hash is null)
         """,
     ).ignorable(),
+    // An older build would take a stage that has gone back for one that isn't accepted.
+    db.step("add_accepted_instead_of", "alter table stage add column accepted_instead_of bigint")
+      .block_rollback(),
   ]
 }

@@ -2,7 +2,7 @@
 // exception is that all stages are numbered from one counter (NOTES.md).
 import server/scenarios { Reply, TestClient }
 import server/two_worlds
-import ./actions { Action, Delivery, NewNote, Review }
+import ./actions { Acceptance, Action, Delivery, NewNote, Review }
 import ./helpers { add_staff, add_vendor, bid, conflict, deliver, with_server }
 import ./standing { Status }
 import ./stories { Film, Shot, StageName, Story, Vendor, pages, send, with_film }
@@ -74,7 +74,8 @@ fn action_replies(kite: TestClient, id: Int) -> List<Reply> {
     :waive(1),
     :decide(1, :approved),
     :decide(1, :declined),
-    :accept(1),
+    :accept(Acceptance { version: 1 }),
+    :accept(Acceptance { version: 1, instead_of: 2 }),
     :cancel,
     :invoice(-1),
     :pay("wire"),

@@ -1,7 +1,7 @@
 // What has to be true of every stage. These only describe a stage, and share no code with the
 // actions that change one, so that a slip there can't be repeated here.
 import maps
-import ./actions { Action, Actor, NewNote }
+import ./actions { Acceptance, Action, Actor, NewNote }
 import ./work { Decision, Kind, Note, NoteStatus, Work }
 
 pub fn is_valid(work: Work) -> Bool {
@@ -70,17 +70,25 @@ pub fn only_charges_are_decided(work: Work) -> Bool {
 // Only a version that exists is accepted, so a delivery can't arrive accepted already. No stage is
 // both accepted and cancelled.
 pub fn has_valid_acceptance(work: Work) -> Bool {
-  version = work.stage.accepted_version else return true
-  1 <= version <= work.versions.size and work.stage.cancelled_by is none
+  version = work.stage.accepted_version else return work.stage.accepted_instead_of is none
+  1 <= version <= work.versions.size
+    and work.stage.cancelled_by is none
+    and (work.stage.accepted_instead_of is not some(later) or version < later <= work.versions.size)
 }
 
-// Every note is resolved or waived, every charge is decided, and the latest version is accepted
-// unless the stage is cancelled.
+// A supervisor has accepted the latest version, or an earlier one instead of it.
+pub fn is_accepted(work: Work) -> Bool {
+  if work.versions.size == 0 { return false }
+  if work.stage.accepted_instead_of is some(later) { return later == work.versions.size }
+  work.stage.accepted_version == work.versions.size
+}
+
+// Every note is resolved or waived, every charge is decided, and the stage is accepted or
+// cancelled.
 pub fn is_done(work: Work) -> Bool {
   (every _, note in work.notes { note.status is :resolved | :waived })
     and (every _, round in work.rounds { round.cost != :chargeable or round.decision is not none })
-    and (work.stage.cancelled_by is not none
-      or (work.versions.size > 0 and work.stage.accepted_version == work.versions.size))
+    and (work.stage.cancelled_by is not none or is_accepted(work))
 }
 
 pub fn is_invoiced_only_when_done(work: Work) -> Bool {
@@ -156,6 +164,18 @@ pub spec fn decides_nothing(was: Work, now: Work) -> Bool {
 pub spec fn is_fair_step(was: Work, now: Work) -> Bool {
   not has_valid_rounds(was)
     or (has_valid_rounds(now) and keeps_the_deal(was, now) and decides_nothing(was, now))
+}
+
+pub spec fn may_accept(work: Work, acceptance: Acceptance) -> Bool {
+  (version, latest) = (acceptance.version, work.versions.size)
+  (every _, note in work.notes { note.status is :resolved | :waived })
+    and if acceptance.instead_of is none {
+      0 < version and version == latest
+    } else {
+      acceptance.instead_of == latest
+        and work.stage.accepted_version == version
+        and version < latest
+    }
 }
 
 // ## Who may change a note, and how

@@ -52,12 +52,14 @@ fn set_up(name: Str) -> Customer {
     succeed(producer.post("{path}/payment", `{"reference":"wire"}`))
   }
 
-  // These leave one stage invoiced, and one that's ready to be.
+  // These leave one stage invoiced after going back to a version, and one that's ready to be.
   for stage in ["comp", "grade"] {
     path = award(producer, name, vendor_id, stage)
     succeed(deliver(vendor, name, stage, []))
     succeed(supervisor.post("{path}/accept", `{"version":1}`))
     if stage == "comp" {
+      succeed(deliver(vendor, name, stage, []))
+      succeed(supervisor.post("{path}/accept", `{"version":1,"instead_of":2}`))
       succeed(vendor.post("{path}/invoice", `{"total_cents":100000}`))
     }
   }
@@ -80,6 +82,14 @@ fn audit() {
     where (exists (select 1 from note where note.stage_id = id and note.status in ('open', 'answered'))
       or extra_cents <> extra_round_cents
         * (select count(*) from round where round.stage_id = id and decision = 'approved'))
+    """)
+    .is_empty()
+
+  // The price invoiced with a version delivered since the acceptance.
+  expect test_db.rows("""
+    select id from stage join invoice on stage_id = id
+    where cancelled_by is null and coalesce(accepted_instead_of, accepted_version, 0)
+      <> (select coalesce(max(number), -1) from version where version.stage_id = id)
     """)
     .is_empty()
 

@@ -6,6 +6,7 @@ import server/db { Page, Tx }
 import server/http
 import server/verbs { Verbs }
 import ./access { Login, Party }
+import ./actions { Acceptance }
 import ./pricing { Terms }
 import ./standing { Standing, Status }
 import ./store
@@ -63,10 +64,8 @@ fn show_stage(party: Party, edit tx: Tx, id: Int) -> Summary {
   error.found(tx.find<Summary>(summaries(party), id))
 }
 
-data Acceptance is Json { version: Int }
-
 fn accept_version(party: Party, edit tx: Tx, id: Int, acceptance: Acceptance) {
-  _ = store.act(edit tx, party, id, :accept(acceptance.version))
+  _ = store.act(edit tx, party, id, :accept(acceptance))
 }
 
 fn cancel(party: Party, edit tx: Tx, id: Int) -> Standing {

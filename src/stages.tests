@@ -1,3 +1,4 @@
+import tasks
 import server/scenarios
 import ./helpers {
   accept, add_vendor, bid, conflict, deliver, give_notes, go_back, invoice, on_note, on_round,
@@ -32,7 +33,7 @@ test "a stage is payable once its notes are settled, it's accepted and its charg
   })
 }
 
-test "only a supervisor accepts, and only the latest version" {
+test "only a supervisor accepts, and only the latest version unless they go back" {
   with_cast(cast => {
     expect conflict(accept(cast.supervisor, 0)) == "not_latest_version"
     expect deliver(cast.vendor).status() == 201 and deliver(cast.vendor).status() == 201
@@ -66,6 +67,57 @@ test "a supervisor goes back to the accepted version, when a vendor leaves after
     expect conflict(go_back(sue, 2, instead_of: 3)) == "not_last_accepted"
     expect go_back(sue, 1, instead_of: 3).status() == 204 and status(cast) == "payable"
     expect invoice(cast.vendor, 100_000).status() == 201
+  })
+}
+
+test "only a supervisor goes back, and only from a later version to the one last accepted" {
+  with_cast(cast => {
+    sue = cast.supervisor
+    expect deliver(cast.vendor).status() == 201 and deliver(cast.vendor).status() == 201
+    expect conflict(go_back(sue, 1, instead_of: 2)) == "not_last_accepted"
+    expect accept(sue, 2).status() == 204
+    expect conflict(go_back(sue, 2, instead_of: 2)) == "not_last_accepted"
+    expect deliver(cast.vendor).status() == 201 and accept(sue, 3).status() == 204
+    expect deliver(cast.vendor).status() == 201
+    expect conflict(go_back(sue, 2, instead_of: 4)) == "not_last_accepted"
+    expect conflict(go_back(sue, 3, instead_of: 5)) == "not_latest_version"
+    expect [cast.vendor, cast.producer].all(client => go_back(client, 3, 4).status() == 403)
+    expect status(cast) == "in_review"
+  })
+}
+
+test "going back counts as any acceptance does" {
+  with_cast(cast => {
+    sue = cast.supervisor
+    expect deliver(cast.vendor).status() == 201 and accept(sue, 1).status() == 204
+    expect give_notes(sue, 1, ["change_of_direction"]).status() == 201
+    expect deliver(cast.vendor, [1]).status() == 201
+    expect conflict(go_back(sue, 1, instead_of: 2)) == "notes_unsettled"
+    expect on_note(sue, "waive", 1).status() == 204
+    expect go_back(sue, 1, instead_of: 2).status() == 204 and status(cast) == "awaiting_approval"
+    expect on_round(cast.producer, "approve", 1).status() == 204 and status(cast) == "payable"
+
+    expect conflict(give_notes(sue, 1, ["vendor_error"])) == "not_latest_version"
+    expect give_notes(sue, 2, ["vendor_error"]).status() == 201 and status(cast) == "in_revision"
+    expect on_note(sue, "waive", 2).status() == 204 and status(cast) == "payable"
+    expect conflict(cast.producer.post("/stages/1/cancel", "")) == "already_accepted"
+    expect invoice(cast.vendor, 115_000).status() == 201
+  })
+}
+
+test "when going back races another version, the stage isn't left payable" {
+  with_cast(cast => {
+    expect deliver(cast.vendor).status() == 201 and accept(cast.supervisor, 1).status() == 204
+    expect deliver(cast.vendor).status() == 201
+    statuses = simulate(
+      only: [],
+      () => tasks.all(
+        () => go_back(cast.supervisor, 1, instead_of: 2).status(),
+        () => deliver(cast.vendor).status(),
+      ),
+    )
+    expect statuses is (204, 201) | (409, 201)
+    expect conflict(invoice(cast.vendor, 100_000)) == "not_accepted"
   })
 }
 

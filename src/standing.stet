@@ -48,7 +48,8 @@ pub fn of(work: Work) -> Standing {
   pending = work.rounds.count((_, round) => round.cost == :chargeable and round.decision is none)
 
   has_delivered = not work.versions.is_empty()
-  is_finished = work.is_cancelled() or work.stage.accepted_version == work.versions.size
+  latest_when_accepted = work.stage.accepted_instead_of else work.stage.accepted_version
+  is_finished = work.is_cancelled() or latest_when_accepted == work.versions.size
 
   status: Status = if work.payment is not none {
     :paid

@@ -53,6 +53,10 @@ fn explain(refusal: Refusal) -> error.Error {
     :too_many_notes => error.conflict("The stage can't hold more notes.", code: "too_many_notes")
     :not_latest_version =>
       error.conflict("That isn't the latest version.", code: "not_latest_version")
+    :not_last_accepted => error.conflict(
+      "Only the version that was last accepted can be accepted instead of a later one.",
+      code: "not_last_accepted",
+    )
     :no_such_note => error.not_found("The stage has no such note.")
     :note_not_open => error.conflict("Only an open note can be answered.", code: "note_not_open")
     :note_not_answered =>

@@ -2,9 +2,9 @@
 // take and refuse the same requests.
 import json
 import server/scenarios { Reply, TestClient }
-import ./actions { Action, Actor, Delivery, NewNote, Review }
+import ./actions { Acceptance, Action, Actor, Delivery, NewNote, Review }
 import ./awards { Awards }
-import ./helpers { add_staff, add_vendor, succeed, with_server }
+import ./helpers { add_staff, add_vendor, with_server }
 import ./pricing { Terms }
 import ./work { Decision, Kind, NoteStatus, Work }
 
@@ -35,6 +35,7 @@ pub type Move =
   | waive
   | decide(Decision)
   | accept
+  | go_back
   | cancel
 
 // Drawn moves seldom finish a stage, so this says how far to take it after them.
@@ -157,7 +158,9 @@ fn Film.make(edit self, award: Award, move: Move) {
 
       :decide(pending else 1, decision)
     }
-    :accept => :accept(version)
+    :accept => :accept(Acceptance { version })
+    :go_back =>
+      :accept(Acceptance { version: work.stage.accepted_version else 1, instead_of: version })
     :cancel => :cancel
   })
 }
@@ -193,7 +196,7 @@ pub fn send(client: TestClient, id: Int, shot: Shot, name: StageName, action: Ac
     :waive(note) => client.post("{path}/notes/{note}/waive", "")
     :decide(round, :approved) => client.post("{path}/rounds/{round}/approve", "")
     :decide(round, :declined) => client.post("{path}/rounds/{round}/decline", "")
-    :accept(version) => client.post("{path}/accept", body.put("version", version).finish())
+    :accept(acceptance) => client.post("{path}/accept", json.encode(acceptance))
     :cancel => client.post("{path}/cancel", "")
     :invoice(cents) => client.post("{path}/invoice", body.put("total_cents", cents).finish())
     :pay(reference) => client.post("{path}/payment", body.put("reference", reference).finish())
@@ -240,6 +243,7 @@ pub fn busy_stories() -> List<(Vendor, Story)> {
     (:kite, :fi_010, :comp, [], :unfinished, false),
     (:rival, :fi_010, :comp, [], :paid, false),
     (:rival, :fi_020, :animation, charge, :payable, true),
+    (:kite, :ch_020, :animation, [:answer_nothing, :go_back], :unfinished, false),
   ]
 
   List.filled_by(rows.size, at => {
@@ -273,7 +277,7 @@ test "the studio can always close a stage without its vendor, on the work that i
 
     work = film.work(award)
     if work.stage.accepted_version is some(version) and version < work.versions.size {
-      succeed(helpers.go_back(film.supervisor, version, instead_of: work.versions.size))
+      film.make(award, :go_back)
     } else {
       film.make(award, :cancel)
     }

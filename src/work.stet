@@ -18,6 +18,7 @@ pub data Work {
 pub data Stage is Row {
   terms: Terms,
   accepted_version: Int? = none,
+  accepted_instead_of: Int? = none,  // the latest version then, if a supervisor went back from it
   accepted_by: Int? = none,
   cancelled_by: Int? = none,
   standing: Standing,
