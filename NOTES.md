@@ -8,7 +8,7 @@ None.
 2. The studio gets the rounds that the bid includes, and no more: a round with no change of direction is charged only once those are used up.
 3. Each stage of a shot is paid its price once. Each award of it is invoiced once and paid once, and a cancelled one gets only its fee and approved charges.
 4. Nothing is invoiced or paid until every note of the stage is resolved or waived. Only the studio settles a note or accepts a version. A stage is paid its price only for a version that a supervisor accepted, with no version delivered since that acceptance.
-5. An invoice has the bid's price, or the cancellation fee, and the charges that a producer approved. It has nothing else, and leaves none of those out.
+5. An invoice has the bid's price, or the cancellation fee unless that's waived, and the charges that a producer approved. It has nothing else, and leaves none of those out.
 6. Nobody changes the deal afterward: a bid's terms and a producer's decision are final. So is a closed round's cost, unless an included round is given back.
 7. A vendor never sees or touches another vendor's work or prices.
 8. Only the vendor can give up its fee, and doing so changes no other sum.

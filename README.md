@@ -69,6 +69,7 @@ get "$pat" /sequences/1/forecast
 | Producer or supervisor | `POST /stages/:id/notes/:note/waive` | |
 | | `GET /sequences`, `GET /sequences/:id/shots` | |
 | Vendor | `POST /deliveries` | `answers` lists the notes that it answers |
+| | `POST /stages/:id/waive-fee` | Gives up a cancelled stage's fee, and returns its standing |
 | | `POST /stages/:id/invoice` | The total is the stage's `base_cents` plus its `approved_cents` |
 | All but the admin | `GET /stages` | Filters: `status`, `has_pending_charge`, `sequence_id`, `shot`, `vendor_id` |
 | | `GET /stages/:id`, and its `/versions`, `/rounds`, `/notes`, `/invoice` | |
@@ -84,7 +85,7 @@ A list has up to 100 `items`, and a `next` to pass as `?after=`. An action that 
 - A round of only vendor errors is free, and so uses no included round. A change of direction is chargeable, unless it was withdrawn. No more rounds are included than the bid says, and a round with no change of direction is charged only once those are used up.
 - A stage is invoiced at most once, by a vendor and for the total that it states. It's paid at most once, by a producer's payment after that.
 - It's invoiced only when every note is resolved or waived, every charge is decided, and it's cancelled, or accepted with no version delivered since. Just then is its status `payable`, and its vendor's invoice for the right total is never refused.
-- An invoice is the bid's price or cancellation fee, plus the price of each approved round. A round is approved or declined only by a producer's decision on it, and only a producer cancels. A producer can always approve a charge that's undecided.
+- An invoice is the bid's price, or its cancellation fee unless that's waived, plus the price of each approved round. A round is approved or declined only by a producer's decision on it, and only a producer cancels. A producer can always approve a charge that's undecided.
 - Only a supervisor gives notes, which start open and have the kinds and words given. Only a vendor's delivery answers an open note, and only a supervisor resolves or reopens an answered one. A note is waived only by a supervisor or a producer who waives it, or a producer who cancels its stage or declines its round. No other note changes, and a resolved or waived one never changes again.
 - Only a supervisor accepts, with every note settled, and only the latest version or the one last accepted instead of it. A vendor can't make its own stage payable.
 - A supervisor is never refused when resolving an answered note, waiving an unsettled one, or accepting such a version, unless the stage is cancelled or invoiced.
@@ -92,9 +93,10 @@ A list has up to 100 `items`, and a `next` to pass as `?after=`. An action that 
 - The terms and a decision never change. Nor does a closed round's cost, except from `included` to `free`. No note is lost or changes its kind, words or round.
 - A version lists just the notes that it answered, closes their rounds, and never changes.
 - A cancellation is final, its fee is never more than the price, and a stage that has been accepted can't be cancelled.
+- Only a vendor waives a fee, and it can just when the stage is cancelled, isn't invoiced and hasn't had its fee waived. That's final, makes the fee 0, and changes no other sum. Nothing else changes a cancelled stage's fee.
 - The amounts and the counts of notes and pending rounds in a stage's `standing` agree with its notes and rounds.
 
-**Proved,** of all the awards of one stage of a shot (src/awards.stet): only the latest can be invoiced or paid its price. Each earlier one is cancelled, and gets only its fee and its approved charges. A stage that has been accepted is never awarded again. This proof is of a model, which runs the real actions, and supposes that a bid is refused while the stage has a live award. A unique index does that, and is tested.
+**Proved,** of all the awards of one stage of a shot (src/awards.stet): only the latest can be invoiced or paid its price. Each earlier one is cancelled, and gets only its fee, unless that's waived, and its approved charges. A stage that has been accepted is never awarded again. This proof is of a model, which runs the real actions, and supposes that a bid is refused while the stage has a live award. A unique index does that, and is tested.
 
 **Where the proofs stop.** They're about a stage as a value. They trust the caller's role, and say nothing of which vendor it is, of routes or of SQL.
 

@@ -50,6 +50,13 @@ fn set_up_vendor(name: Str) -> Customer {
     succeed(supervisor.post("{path}/notes/3/reopen", ""))
   }
 
+  // One fee is waived, and the other still can be.
+  for stage in ["waived", "cancelled"] {
+    id = producer.post("/bids", bid(shot, vendor_id, [stage])).int_at("stage_ids.0")
+    succeed(producer.post("/stages/{id}/cancel", ""))
+    if stage == "waived" { succeed(vendor.post("/stages/{id}/waive-fee", "")) }
+  }
+
   Customer {
     people: [vendor],
     staff: [producer, supervisor, helpers.admin(), add_staff("admin of {name}", "admin")],

@@ -33,6 +33,7 @@ pub type Action =
   | decide(Int, Decision)
   | accept(Acceptance)
   | cancel
+  | waive_fee
   | invoice(Int)
   | pay(Text)
 
@@ -51,6 +52,8 @@ pub type Refusal =
   | already_decided
   | notes_unsettled
   | cancelled
+  | not_cancelled
+  | fee_already_waived
   | already_accepted
   | not_accepted
   | charges_undecided
@@ -60,11 +63,11 @@ pub type Refusal =
   | already_paid
 
 table may(role: Role, action: Action) -> Bool {
-  :vendor                  | :deliver(_) or :invoice(_)          => true
+  :vendor                  | :deliver(_) or :waive_fee or :invoice(_) => true
   :supervisor              | :review(_) or :resolve(_) or :reopen(_) or :accept(_) => true
-  :supervisor or :producer | :waive(_)                           => true
-  :producer                | :decide(_, _) or :cancel or :pay(_) => true
-  _                        | _                                   => false
+  :supervisor or :producer | :waive(_)                                => true
+  :producer                | :decide(_, _) or :cancel or :pay(_)      => true
+  _                        | _                                        => false
 }
 
 // After a refusal, `work` may be partly changed, and mustn't be saved.
@@ -202,8 +205,32 @@ pub fn apply(edit work: Work, actor: Actor, action: Action) {
   // change the fee for cancelling later.
   claim if succeeds and was_valid and actor.role == :vendor {
     (rules.is_done(old work) or not rules.is_done(work))
-      and rules.base_owed(work) == rules.base_owed(old work)
+      and rules.base_owed(work) == if action is :waive_fee { 0 } else { rules.base_owed(old work) }
       and rules.extras_owed(work) == rules.extras_owed(old work)
+  }
+
+  // Only a vendor gives up its fee. That's final, and changes no other sum.
+  claim if succeeds and was_valid {
+    if action is :waive_fee {
+      actor.role == :vendor
+        and work.stage.fee_waived_by == actor.id
+        and rules.extras_owed(work) == rules.extras_owed(old work)
+        and rules.undecided_charges(work) == rules.undecided_charges(old work)
+    } else {
+      work.stage.fee_waived_by == (old work).stage.fee_waived_by
+    }
+  }
+
+  claim if actor.role == :vendor and action is :waive_fee {
+    succeeds
+      == ((old work).stage.cancelled_by is not none
+        and (old work).invoice is none
+        and (old work).stage.fee_waived_by is none)
+  }
+
+  // Once a stage is cancelled, nothing else changes its fee.
+  claim if succeeds and (old work).stage.cancelled_by is not none and action is not :waive_fee {
+    rules.base_owed(work) == rules.base_owed(old work)
   }
 
   // A stage is invoiced once and paid once, and only a producer pays or cancels.
@@ -255,7 +282,7 @@ pub fn apply(edit work: Work, actor: Actor, action: Action) {
 
   if not may(actor.role, action) { fail Refusal.wrong_role }
   if work.invoice is not none and action is not :pay(_) { fail Refusal.already_invoiced }
-  if work.is_cancelled() and not (action is :decide(_, _) | :invoice(_) | :pay(_)) {
+  if work.is_cancelled() and not (action is :decide(_, _) | :waive_fee | :invoice(_) | :pay(_)) {
     fail Refusal.cancelled
   }
 
@@ -268,6 +295,7 @@ pub fn apply(edit work: Work, actor: Actor, action: Action) {
     :decide(number, decision) => decide(edit work, actor, number, decision)
     :accept(acceptance) => accept(edit work, actor, acceptance)
     :cancel => cancel(edit work, actor)
+    :waive_fee => waive_fee(edit work, actor)
     :invoice(total_cents) => invoice(edit work, actor, total_cents)
     :pay(reference) => pay(edit work, actor, reference)
   }
@@ -459,6 +487,13 @@ fn cancel(edit work: Work, actor: Actor) {
 
   work.stage.cancelled_by = actor.id
   waive_all(edit work, actor, unsettled_notes(work, _ => true))
+}
+
+fn waive_fee(edit work: Work, actor: Actor) {
+  if not work.is_cancelled() { fail Refusal.not_cancelled }
+  if work.stage.fee_waived_by is not none { fail Refusal.fee_already_waived }
+
+  work.stage.fee_waived_by = actor.id
 }
 
 fn invoice(edit work: Work, actor: Actor, total_cents: Int) {

@@ -18,6 +18,7 @@ type Step =
   | accept
   | go_back(Small, Small)
   | cancel
+  | waive_fee
   | invoice
   | pay
 
@@ -39,6 +40,7 @@ data Model {
   accepted: Int? = none,
   has_delivered_since: Bool = false,
   is_cancelled: Bool = false,
+  is_fee_waived: Bool = false,
   is_invoiced: Bool = false,
   is_paid: Bool = false,
 }
@@ -74,8 +76,12 @@ fn Model.costs(self) -> List<Cost> {
   costs
 }
 
+fn Model.fee(self) -> Int {
+  if @versions == 0 { 100 } else { 500 }
+}
+
 fn Model.total(self) -> Int {
-  base = if not @is_cancelled { 1_001 } else if @versions == 0 { 100 } else { 500 }
+  base = if not @is_cancelled { 1_001 } else if @is_fee_waived { 0 } else { @fee() }
   base + 70 * @rounds.count(round => round.decision == :approved)
 }
 
@@ -152,6 +158,7 @@ fn Model.attempt(edit self, action: Action) -> Bool {
       @is_cancelled = true
       for at in 0..@notes.size { @waive(at) }
     }
+    :waive_fee if @is_cancelled and not @is_invoiced and not @is_fee_waived => @is_fee_waived = true
     :invoice(_) if @is_payable() => @is_invoiced = true
     :pay(_) if @is_invoiced and not @is_paid => @is_paid = true
     else => return false
@@ -183,6 +190,7 @@ fn Model.plan(self, step: Step) -> (Role, Action) {
     :go_back(to, from) =>
       (:supervisor, :accept(Acceptance { version: @versions - to, instead_of: @versions - from }))
     :cancel => (:producer, :cancel)
+    :waive_fee => (:vendor, :waive_fee)
     :invoice => (:vendor, :invoice(@total()))
     :pay => (:producer, :pay("wire"))
   }

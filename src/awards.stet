@@ -40,11 +40,14 @@ pub fn Awards.act(edit self, at: Int, actor: Actor, action: Action) -> Bool {
   true
 }
 
-// The bid's percentage of its price, and the charges that a producer approved.
+// The bid's percentage of its price unless the vendor waived that, and the charges that a producer
+// approved.
 pub spec fn is_invoiced_only_its_fee(work: Work) -> Bool {
   invoice = work.invoice else return true
   terms = work.stage.terms
-  percent = if work.versions.size == 0 {
+  percent = if work.stage.fee_waived_by is not none {
+    0
+  } else if work.versions.size == 0 {
     terms.cancel_percent_before_delivery
   } else {
     terms.cancel_percent_after_delivery

@@ -18,6 +18,7 @@ data SeenStage is Json {
   terms: Terms,
   accepted_version: Int?,
   cancelled_by: Int?,
+  fee_waived_by: Int?,
   standing: Standing,
 }
 
@@ -79,6 +80,7 @@ fn Book.pending_rounds(self) -> Int {
 fn Book.base_cents(self) -> Int {
   terms = @stage.terms
   if not @is_cancelled() { return terms.price_cents }
+  if @stage.fee_waived_by is not none { return 0 }
   if @versions.is_empty() {
     return terms.price_cents * terms.cancel_percent_before_delivery / 100
   }
@@ -114,6 +116,7 @@ fn check_book(film: Film, award: Award, book: Book) {
   expect stage.name == award.name.name and stage.vendor_id == award.vendor.id
   expect stage.terms == work.stage.terms and stage.cancelled_by == work.stage.cancelled_by
   expect stage.accepted_version == work.stage.accepted_version
+  expect stage.fee_waived_by == work.stage.fee_waived_by
   expect book.versions.map(version => version.answers)
     == work.versions.map((_, version) => version.answers.value)
   expect book.rounds == work.rounds.map((_, round) => {

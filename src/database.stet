@@ -158,5 +158,10 @@ pub Migrations is db.Schema {
     // An older build would take a stage that has gone back for one that isn't accepted.
     db.step("add_accepted_instead_of", "alter table stage add column accepted_instead_of bigint")
       .block_rollback(),
+    // An older build would invoice a fee that has been waived.
+    db.step(
+      "add_fee_waived_by",
+      "alter table stage add column fee_waived_by bigint references account",
+    ).block_rollback(),
   ]
 }

@@ -112,6 +112,8 @@ pub fn go_back(client: TestClient, version: Int, instead_of: Int) -> Reply {
   client.post("/stages/1/accept", body.finish())
 }
 
+pub fn give_up_fee(client: TestClient) -> Reply { client.post("/stages/1/waive-fee", "") }
+
 pub fn status(cast: Cast) -> Text { cast.producer.get("/stages/1").text_at("standing.status") }
 
 // An amount in the forecast for sequence 1.

@@ -98,6 +98,10 @@ fn seen_by_kite(film: Film, last_id: Int) -> List<(Int, Text)> {
     if not film.awards.any(award => award.id == id and award.vendor == :kite) {
       // Another vendor's stage looks just like one that doesn't exist.
       expect about_it.all(reply => reply.status() == 404 and reply.body == about_it[0].body)
+
+      // This isn't tried on Kite's own stages, since it would change them.
+      waiver = send(kite, id, :ch_010, :animation, :waive_fee)
+      expect waiver.status() == 404 and waiver.body == about_it[0].body
     }
 
     replies.append(about_it)

@@ -7,6 +7,7 @@ import ./work { Decision, Kind, Note, NoteStatus, Work }
 pub fn is_valid(work: Work) -> Bool {
   has_valid_rounds(work)
     and has_valid_acceptance(work)
+    and only_a_fee_is_waived(work)
     and is_invoiced_only_when_done(work)
     and invoice_adds_up(work)
 }
@@ -83,6 +84,10 @@ pub fn is_accepted(work: Work) -> Bool {
   work.stage.accepted_version == work.versions.size
 }
 
+pub fn only_a_fee_is_waived(work: Work) -> Bool {
+  work.stage.fee_waived_by is none or work.stage.cancelled_by is not none
+}
+
 // Every note is resolved or waived, every charge is decided, and the stage is accepted or
 // cancelled.
 pub fn is_done(work: Work) -> Bool {
@@ -102,10 +107,11 @@ pub fn invoice_adds_up(work: Work) -> Bool {
     and invoice.total_cents == base_owed(work) + extras_owed(work)
 }
 
-// The bid's price, or its percentage of that if the stage is cancelled.
+// The bid's price, or its percentage of that if the stage is cancelled and the fee isn't waived.
 pub fn base_owed(work: Work) -> Int {
   terms = work.stage.terms
   if work.stage.cancelled_by is none { return terms.price_cents }
+  if work.stage.fee_waived_by is not none { return 0 }
   if work.versions.size == 0 {
     return terms.price_cents * terms.cancel_percent_before_delivery / 100
   }

@@ -48,7 +48,8 @@ fn set_up(name: Str) -> Customer {
     succeed(producer.post("{path}/rounds/1/approve", ""))
     succeed(producer.post("{path}/rounds/2/decline", ""))
     succeed(producer.post("{path}/cancel", ""))
-    succeed(vendor.post("{path}/invoice", `{"total_cents":65000}`))
+    succeed(vendor.post("{path}/waive-fee", ""))
+    succeed(vendor.post("{path}/invoice", `{"total_cents":15000}`))
     succeed(producer.post("{path}/payment", `{"reference":"wire"}`))
   }
 
@@ -103,6 +104,7 @@ fn audit() {
       union all select id, cancelled_by, '\{producer}' from stage where cancelled_by is not null
       union all select stage_id, decided_by, '\{producer}' from round where decision is not null
       union all select stage_id, paid_by, '\{producer}' from payment
+      union all select id, fee_waived_by, '\{vendor}' from stage where fee_waived_by is not null
       union all select stage_id, delivered_by, '\{vendor}' from version
       union all select stage_id, invoiced_by, '\{vendor}' from invoice) deed
     join stage on stage.id = deed.stage_id left join account on account.id = deed.doer

@@ -1,4 +1,5 @@
-// Reading, accepting and cancelling stages. The studio sees them all, and a vendor only its own.
+// Reading, accepting and cancelling stages, and waiving their fees. The studio sees them all, and a
+// vendor only its own.
 import error
 import json { Json }
 import sql { Row }
@@ -17,6 +18,7 @@ pub fn add_routes(edit router: http.Router<Login>) {
   router.query("GET /stages/:id", show_stage)
   router.change("POST /stages/:id/accept", accept_version)
   router.change("POST /stages/:id/cancel", cancel)
+  router.change("POST /stages/:id/waive-fee", waive_fee)
 }
 
 data Summary is Json, Row {
@@ -29,6 +31,7 @@ data Summary is Json, Row {
   accepted_version: Int?,
   accepted_by: Int?,
   cancelled_by: Int?,
+  fee_waived_by: Int?,
   standing: Standing,
 }
 
@@ -70,4 +73,8 @@ fn accept_version(party: Party, edit tx: Tx, id: Int, acceptance: Acceptance) {
 
 fn cancel(party: Party, edit tx: Tx, id: Int) -> Standing {
   store.act(edit tx, party, id, :cancel).stage.standing
+}
+
+fn waive_fee(party: Party, edit tx: Tx, id: Int) -> Standing {
+  store.act(edit tx, party, id, :waive_fee).stage.standing
 }

@@ -1,9 +1,10 @@
 import tasks
 import server/scenarios
 import ./helpers {
-  accept, add_vendor, bid, conflict, deliver, give_notes, go_back, invoice, on_note, on_round,
-  status, with_cast,
+  accept, add_vendor, bid, conflict, deliver, forecast_of, give_notes, go_back, invoice, on_note,
+  on_round, status, usual_terms, give_up_fee, with_cast, with_cast_on,
 }
+import ./pricing { Terms }
 
 with scenarios
 
@@ -169,5 +170,62 @@ test "a cancelled stage can be awarded again, and deliveries go to the new award
     expect cast.producer.post("/stages/2/cancel", "").status() == 200
     expect cast.producer.post("/bids", bid("ch_010", cast.vendor_id, ["animation"])).status() == 201
     expect deliver(cast.vendor).int_at("stage_id") == 3
+  })
+}
+
+test "the vendor, and nobody else, waives the fee for a mistyped bid" {
+  with_cast_on(Terms { ..usual_terms, price_cents: 10_000_000 }, cast => {
+    expect conflict(give_up_fee(cast.vendor)) == "not_cancelled"
+    expect cast.producer.post("/stages/1/cancel", "").int_at("base_cents") == 1_000_000
+    for client in [cast.producer, cast.supervisor, helpers.admin()] {
+      expect give_up_fee(client).status() == 403
+    }
+
+    expect give_up_fee(add_vendor("rival").1).status() == 404
+    expect not cast.producer.get("/stages/1").contains("fee_waived_by")
+
+    waived = give_up_fee(cast.vendor)
+    expect waived.status() == 200 and waived.int_at("base_cents") == 0
+    expect forecast_of(cast, "cancellation_cents") == 0
+    expect forecast_of(cast, "likely_final_cents") == 0
+    expect cast.producer.get("/stages/1").int_at("fee_waived_by") == 4
+    expect conflict(give_up_fee(cast.vendor)) == "fee_already_waived"
+    expect conflict(invoice(cast.vendor, 1_000_000)) == "wrong_total"
+    expect invoice(cast.vendor, 0).status() == 201
+  })
+}
+
+test "waiving the fee leaves approved charges owed, and the others to be decided" {
+  with_cast(cast => {
+    expect deliver(cast.vendor).status() == 201
+    expect give_notes(cast.supervisor, 1, ["change_of_direction"]).status() == 201
+    expect on_round(cast.producer, "approve", 1).status() == 204
+    expect give_notes(cast.supervisor, 1, ["change_of_direction"]).status() == 201
+    expect deliver(cast.vendor, [2]).status() == 201
+    expect cast.producer.post("/stages/1/cancel", "").status() == 200
+
+    expect give_up_fee(cast.vendor).body
+      == `{"status":"awaiting_approval","open_notes":0,"answered_notes":0,"pending_rounds":1,`
+        + `"base_cents":0,"approved_cents":15000,"pending_cents":15000}`
+    expect conflict(invoice(cast.vendor, 15_000)) == "charges_undecided"
+    expect on_round(cast.producer, "approve", 2).status() == 204
+    expect invoice(cast.vendor, 30_000).int_at("base_cents") == 0
+  })
+}
+
+test "when waiving the fee races its invoice, only one of them is taken" {
+  with_cast(cast => {
+    expect cast.producer.post("/stages/1/cancel", "").status() == 200
+    (waived, invoiced) = simulate(
+      only: [],
+      () => tasks.all(
+        () => give_up_fee(cast.vendor).status(),
+        () => invoice(cast.vendor, 10_000).status(),
+      ),
+    )
+    expect (waived, invoiced, forecast_of(cast, "likely_final_cents")) is (200, 409, 0)
+      | (409, 201, 10_000)
+    expect conflict(give_up_fee(cast.vendor))
+      == if waived == 200 { "fee_already_waived" } else { "already_invoiced" }
   })
 }

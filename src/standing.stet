@@ -24,7 +24,7 @@ pub data Standing is Json, Row {
   open_notes: Int = 0,
   answered_notes: Int = 0,
   pending_rounds: Int = 0,  // chargeable, and no producer has decided on them
-  base_cents: Int,          // the bid's price, or the fee if the stage is cancelled
+  base_cents: Int,          // the bid's price, or the fee that's owed if the stage is cancelled
   approved_cents: Int = 0,
   pending_cents: Int = 0,
 }
@@ -72,10 +72,12 @@ pub fn of(work: Work) -> Standing {
     open_notes,
     answered_notes,
     pending_rounds: pending,
-    base_cents: if work.is_cancelled() {
+    base_cents: if not work.is_cancelled() {
+      terms.price_cents
+    } else if work.stage.fee_waived_by is none {
       pricing.cancellation_fee(terms, has_delivered)
     } else {
-      terms.price_cents
+      0
     },
     approved_cents: approved * terms.extra_round_cents,
     pending_cents: pending * terms.extra_round_cents,

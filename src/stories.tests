@@ -37,6 +37,7 @@ pub type Move =
   | accept
   | go_back
   | cancel
+  | waive_fee
 
 // Drawn moves seldom finish a stage, so this says how far to take it after them.
 pub type Ending = unfinished | closed | payable | invoiced | paid
@@ -162,13 +163,14 @@ fn Film.make(edit self, award: Award, move: Move) {
     :go_back =>
       :accept(Acceptance { version: work.stage.accepted_version else 1, instead_of: version })
     :cancel => :cancel
+    :waive_fee => :waive_fee
   })
 }
 
 // Whoever's job the action is sends it.
 fn Film.act(edit self, award: Award, action: Action) {
   (client, actor) = match action {
-    :deliver(_) | :invoice(_) =>
+    :deliver(_) | :waive_fee | :invoice(_) =>
       (@client(award.vendor), Actor { id: award.vendor.account_id, role: :vendor })
     :decide(_, _) | :cancel | :pay(_) => (@producer, Actor { id: 2, role: :producer })
     else => (@supervisor, Actor { id: 3, role: :supervisor })
@@ -198,6 +200,7 @@ pub fn send(client: TestClient, id: Int, shot: Shot, name: StageName, action: Ac
     :decide(round, :declined) => client.post("{path}/rounds/{round}/decline", "")
     :accept(acceptance) => client.post("{path}/accept", json.encode(acceptance))
     :cancel => client.post("{path}/cancel", "")
+    :waive_fee => client.post("{path}/waive-fee", "")
     :invoice(cents) => client.post("{path}/invoice", body.put("total_cents", cents).finish())
     :pay(reference) => client.post("{path}/payment", body.put("reference", reference).finish())
   }
@@ -244,6 +247,7 @@ pub fn busy_stories() -> List<(Vendor, Story)> {
     (:rival, :fi_010, :comp, [], :paid, false),
     (:rival, :fi_020, :animation, charge, :payable, true),
     (:kite, :ch_020, :animation, [:answer_nothing, :go_back], :unfinished, false),
+    (:kite, :fi_020, :comp, charge + [:cancel, :waive_fee], :invoiced, true),
   ]
 
   List.filled_by(rows.size, at => {

@@ -21,6 +21,7 @@ pub data Stage is Row {
   accepted_instead_of: Int? = none,  // the latest version then, if a supervisor went back from it
   accepted_by: Int? = none,
   cancelled_by: Int? = none,
+  fee_waived_by: Int? = none,
   standing: Standing,
 }
 
