@@ -124,6 +124,8 @@ fn Model.names_versions_rightly(self, acceptance: Acceptance) -> Bool {
 fn Model.attempt(edit self, action: Action) -> Bool {
   is_live = not @is_cancelled and not @is_invoiced
   match action {
+    :deliver(_) if @versions == 500 => return false
+    :review(review) if @notes.size + review.notes.size > 1_000 => return false
     :deliver(delivery) if is_live and delivery.answers.all(n => @has_status(n - 1, [:open])) => {
       @versions += 1
       @has_delivered_since = true
@@ -224,10 +226,7 @@ fn act_on_both(edit work: Work, edit model: Model, role: Role, action: Action) {
   expect (now.status == :payable) == model.is_payable()
 }
 
-test "a stage agrees with the model, and can always be finished and paid" (
-  included: Small,
-  steps: List<Step>,
-) {
+fn play_and_finish(included: Small, steps: [Step]) {
   var work = Work(terms_including(included)), model = Model { included }
   for step in steps { take_step(edit work, edit model, step) }
 
@@ -235,6 +234,11 @@ test "a stage agrees with the model, and can always be finished and paid" (
   for number in 1..=model.notes.size {
     expect (attempt(edit work, :supervisor, :resolve(number)) is none)
       == model.attempt(:resolve(number))
+
+    // No version could answer it.
+    if model.versions == 500 {
+      act_on_both(edit work, edit model, :supervisor, :waive(number))
+    }
   }
 
   for number in 1..=model.rounds.size {
@@ -244,6 +248,18 @@ test "a stage agrees with the model, and can always be finished and paid" (
 
   for step in [Step.accept, :invoice, :pay] { take_step(edit work, edit model, step) }
   expect work.stage.standing.status == :paid and work.invoice?.total_cents == model.total()
+}
+
+test "a stage agrees with the model, and can always be finished and paid" (
+  included: Small,
+  steps: List<Step>,
+) {
+  play_and_finish(included, steps)
+}
+
+test "so does one that has all the versions that it can hold, with or without an open note" {
+  last: List<Step> = each([], [:give(:refinement)])
+  play_and_finish(0, List.filled(500, Step.deliver_nothing) + last)
 }
 
 // Each included round has a refinement that the studio still wants or that a version has answered,
@@ -269,12 +285,13 @@ fn wastes_no_round(work: Work) -> Bool {
 // Drawn steps seldom answer just part of a round, so each of these gives a refinement and some
 // other notes, answers one, and then takes a few steps.
 data Pass { kinds: OtherKinds, answered: Small, steps: FewSteps }
+type Passes = List<Pass> where it.size <= 20
 type OtherKinds = List<Kind> where it.size <= 2
 type FewSteps = List<Step> where it.size <= 4
 
 test "an included round is never spent on refinements that nobody made" (
   included: Small,
-  passes: List<Pass>,
+  passes: Passes,
   ends_by_cancelling: Bool,
 ) {
   var steps: List<Step> = [:deliver_nothing]
