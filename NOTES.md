@@ -1,7 +1,7 @@
 # Notes
 
 ## Open questions
-None.
+- **Should cancelling refuse a field that it doesn't know, as the other routes do?** Today it ignores one, since a body with no `fee_cents` has to cancel as it always has. So a misspelled `fee_cents` cancels at any fee.
 
 ## Rules that must always hold
 1. A round whose only notes that count are vendor errors is free, and never uses up an included revision. Giving a round back never raises what the studio owes, or changes a producer's decision.
@@ -28,7 +28,7 @@ None.
 - Going back counts as any acceptance does, and can be repeated. Notes still name the latest version. If `instead_of` isn't the latest, it gets 409 `not_latest_version`, and if `version` isn't an earlier one that was last accepted, `not_last_accepted`.
 - Cancelling waives every unsettled note. A chargeable round that a version has answered still needs a producer's decision.
 - A cancellation fee is one of the bid's two percentages of the price, rounded down to a cent. Any delivery earns the second, even a placeholder that nobody has looked at.
-- A producer who cancels may state the fee as `fee_cents`, which leaves out any charges. If the fee would be another sum, that gets 409 `wrong_fee`, and nothing changes.
+- A producer who cancels may state the fee as `fee_cents`, which leaves out any charges. If the fee would be another sum, that gets 409 `wrong_fee`, and nothing changes. A null `fee_cents` states no fee, and a body that isn't empty or a JSON object gets 400.
 - A cancelled stage's vendor may waive its fee, until the stage is invoiced. That's final, and the stage shows the account as `fee_waived_by`. Approved charges are still owed, and undecided ones still need a decision.
 - A bid can't be edited. To change its terms, cancel the stage, which owes the fee unless the vendor waives it, and award it again.
 - A cancelled stage may be awarded again, by a new bid. A fee may be 100%, so the studio can pay as much as the price more than once.

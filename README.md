@@ -62,7 +62,8 @@ get "$pat" /sequences/1/forecast
 | Producer | `GET /vendors`, `POST /sequences`, `POST /sequences/:id/shots` | |
 | | `POST /bids` | Awards stages of a shot to a vendor |
 | | `POST /stages/:id/rounds/:round/approve`, `/decline` | Decides on a charge |
-| | `POST /stages/:id/cancel`, `/payment` | |
+| | `POST /stages/:id/cancel` | With `{"fee_cents": N}`, it's refused if the fee would be any other sum |
+| | `POST /stages/:id/payment` | |
 | | `GET /forecasts`, `GET /sequences/:id/forecast` | The likely final cost, and what's payable, invoiced and paid |
 | Supervisor | `POST /stages/:id/notes`, `/accept` | Both name the latest version. To go back to the one last accepted, accept `{"version": 1, "instead_of": 2}`, where 2 is the latest |
 | | `POST /stages/:id/notes/:note/resolve`, `/reopen` | For a note that a version has answered |
@@ -92,7 +93,7 @@ A list has up to 100 `items`, and a `next` to pass as `?after=`. An action that 
 - A note is withdrawn only as it's waived, and then just if its round is open, or if it's an unanswered refinement in an included round and no round without a change of direction has closed as chargeable. Declining withdraws nothing. Waiving a note never raises what's owed or pending.
 - The terms and a decision never change. Nor does a closed round's cost, except from `included` to `free`. No note is lost or changes its kind, words or round.
 - A version lists just the notes that it answered, closes their rounds, and never changes.
-- A cancellation is final, its fee is never more than the price, and a stage that has been accepted can't be cancelled.
+- A cancellation is final, its fee is never more than the price or other than the producer stated, and a stage that has been accepted can't be cancelled.
 - Only a vendor waives a fee, and it can just when the stage is cancelled, isn't invoiced and hasn't had its fee waived. That's final, makes the fee 0, and changes no other sum. Nothing else changes a cancelled stage's fee.
 - The amounts and the counts of notes and pending rounds in a stage's `standing` agree with its notes and rounds.
 

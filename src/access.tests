@@ -53,7 +53,7 @@ fn set_up_vendor(name: Str) -> Customer {
   // One fee is waived, and the other still can be.
   for stage in ["waived", "cancelled"] {
     id = producer.post("/bids", bid(shot, vendor_id, [stage])).int_at("stage_ids.0")
-    succeed(producer.post("/stages/{id}/cancel", ""))
+    succeed(producer.post("/stages/{id}/cancel", `{"fee_cents":10000}`))
     if stage == "waived" { succeed(vendor.post("/stages/{id}/waive-fee", "")) }
   }
 

@@ -32,7 +32,7 @@ pub type Action =
   | waive(Int)
   | decide(Int, Decision)
   | accept(Acceptance)
-  | cancel
+  | cancel(Int?)  // the fee that the producer expects, if they state one
   | waive_fee
   | invoice(Int)
   | pay(Text)
@@ -52,6 +52,7 @@ pub type Refusal =
   | already_decided
   | notes_unsettled
   | cancelled
+  | wrong_fee
   | not_cancelled
   | fee_already_waived
   | already_accepted
@@ -66,7 +67,7 @@ table may(role: Role, action: Action) -> Bool {
   :vendor                  | :deliver(_) or :waive_fee or :invoice(_) => true
   :supervisor              | :review(_) or :resolve(_) or :reopen(_) or :accept(_) => true
   :supervisor or :producer | :waive(_)                                => true
-  :producer                | :decide(_, _) or :cancel or :pay(_)      => true
+  :producer                | :decide(_, _) or :cancel(_) or :pay(_)   => true
   _                        | _                                        => false
 }
 
@@ -250,11 +251,16 @@ pub fn apply(edit work: Work, actor: Actor, action: Action) {
 
   // Only cancelling cancels a stage, and that's final, so it can't return beside a later award.
   claim if succeeds {
-    if action is :cancel {
+    if action is :cancel(_) {
       (old work).stage.cancelled_by is none and work.stage.cancelled_by == actor.id
     } else {
       work.stage.cancelled_by == (old work).stage.cancelled_by
     }
+  }
+
+  // A producer who states the fee never owes another.
+  claim if succeeds and was_valid and action is :cancel(some(fee_cents)) {
+    rules.base_owed(work) == fee_cents
   }
 
   // The vendor can't be kept from what it has earned, nor cancelled out of accepted work.
@@ -277,7 +283,7 @@ pub fn apply(edit work: Work, actor: Actor, action: Action) {
   claim if succeeds and (old work).stage.accepted_version is not none {
     work.stage.accepted_version is not none
       and work.stage.cancelled_by == (old work).stage.cancelled_by
-      and action is not :cancel
+      and action is not :cancel(_)
   }
 
   if not may(actor.role, action) { fail Refusal.wrong_role }
@@ -294,7 +300,7 @@ pub fn apply(edit work: Work, actor: Actor, action: Action) {
     :waive(number) => waive(edit work, actor, number)
     :decide(number, decision) => decide(edit work, actor, number, decision)
     :accept(acceptance) => accept(edit work, actor, acceptance)
-    :cancel => cancel(edit work, actor)
+    :cancel(fee_cents) => cancel(edit work, actor, fee_cents)
     :waive_fee => waive_fee(edit work, actor)
     :invoice(total_cents) => invoice(edit work, actor, total_cents)
     :pay(reference) => pay(edit work, actor, reference)
@@ -480,10 +486,13 @@ fn accept(edit work: Work, actor: Actor, acceptance: Acceptance) {
 }
 
 // Work that has ever been accepted has earned its full price.
-fn cancel(edit work: Work, actor: Actor) {
+fn cancel(edit work: Work, actor: Actor, fee_cents: Int?) {
   claim if succeeds { rules.is_fair_step(old work, work) }
 
   if work.stage.accepted_version is not none { fail Refusal.already_accepted }
+
+  fee = pricing.cancellation_fee(work.stage.terms, has_delivered: not work.versions.is_empty())
+  if fee_cents is some(stated) and stated != fee { fail Refusal.wrong_fee }
 
   work.stage.cancelled_by = actor.id
   waive_all(edit work, actor, unsettled_notes(work, _ => true))

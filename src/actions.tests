@@ -4,6 +4,13 @@ import ./work { NoteStatus }
 
 type Small = Int where 0 <= it <= 3
 
+// The fees before and after a delivery, and a sum that's neither.
+table Fee | cents: Int {
+  smaller | 100
+  larger  | 500
+  wrong   | 0
+}
+
 // A Small picks a note, a round or a version, counting back from the latest, so that most steps
 // find one.
 type Step =
@@ -18,6 +25,7 @@ type Step =
   | accept
   | go_back(Small, Small)
   | cancel
+  | cancel_for(Fee)
   | waive_fee
   | invoice
   | pay
@@ -156,7 +164,7 @@ fn Model.attempt(edit self, action: Action) -> Bool {
       @accepted = acceptance.version
       @has_delivered_since = false
     }
-    :cancel if is_live and @accepted is none => {
+    :cancel(stated) if is_live and @accepted is none and (stated is none or stated == @fee()) => {
       @is_cancelled = true
       for at in 0..@notes.size { @waive(at) }
     }
@@ -191,7 +199,8 @@ fn Model.plan(self, step: Step) -> (Role, Action) {
     :accept => (:supervisor, :accept(Acceptance { version: @versions }))
     :go_back(to, from) =>
       (:supervisor, :accept(Acceptance { version: @versions - to, instead_of: @versions - from }))
-    :cancel => (:producer, :cancel)
+    :cancel => (:producer, :cancel(none))
+    :cancel_for(fee) => (:producer, :cancel(fee.cents))
     :waive_fee => (:vendor, :waive_fee)
     :invoice => (:vendor, :invoice(@total()))
     :pay => (:producer, :pay("wire"))
@@ -321,6 +330,6 @@ test "a stage that's full refuses more versions and notes, and can still be fini
   for _ in 0..max_notes / 100 { expect attempt(edit work, :supervisor, review) is none }
   expect attempt(edit work, :supervisor, noting(max_versions, :refinement)) == :too_many_notes
 
-  expect attempt(edit work, :producer, :cancel) is none
+  expect attempt(edit work, :producer, :cancel(none)) is none
   expect attempt(edit work, :vendor, :invoice(500)) is none
 }

@@ -112,6 +112,10 @@ pub fn go_back(client: TestClient, version: Int, instead_of: Int) -> Reply {
   client.post("/stages/1/accept", body.finish())
 }
 
+pub fn cancel_for(client: TestClient, fee_cents: Int) -> Reply {
+  client.post("/stages/1/cancel", json.object().put("fee_cents", fee_cents).finish())
+}
+
 pub fn give_up_fee(client: TestClient) -> Reply { client.post("/stages/1/waive-fee", "") }
 
 pub fn status(cast: Cast) -> Text { cast.producer.get("/stages/1").text_at("standing.status") }

@@ -76,7 +76,8 @@ fn action_replies(kite: TestClient, id: Int) -> List<Reply> {
     :decide(1, :declined),
     :accept(Acceptance { version: 1 }),
     :accept(Acceptance { version: 1, instead_of: 2 }),
-    :cancel,
+    :cancel(none),
+    :cancel(10_000),
     :invoice(-1),
     :pay("wire"),
   ]

@@ -196,7 +196,7 @@ pub spec fn status_after(action: Action, number: Int, note: Note) -> NoteStatus 
     :reopen(named) if named == number => :open
     :waive(named) if named == number => :waived
     :decide(round, :declined) if round == note.round and note.kind != :vendor_error => :waived
-    :cancel => :waived
+    :cancel(_) => :waived
     else => note.status
   }
 }

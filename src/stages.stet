@@ -17,7 +17,13 @@ pub fn add_routes(edit router: http.Router<Login>) {
   router.query("GET /stages", list_stages)
   router.query("GET /stages/:id", show_stage)
   router.change("POST /stages/:id/accept", accept_version)
-  router.change("POST /stages/:id/cancel", cancel)
+
+  // A body with no `fee_cents` cancels at any fee, whatever else it has.
+  router.with(
+    http.Options { ignores_unknown_names: true },
+    group => group.change("POST /stages/:id/cancel", cancel),
+  )
+
   router.change("POST /stages/:id/waive-fee", waive_fee)
 }
 
@@ -71,8 +77,18 @@ fn accept_version(party: Party, edit tx: Tx, id: Int, acceptance: Acceptance) {
   _ = store.act(edit tx, party, id, :accept(acceptance))
 }
 
-fn cancel(party: Party, edit tx: Tx, id: Int) -> Standing {
-  store.act(edit tx, party, id, :cancel).stage.standing
+// The producer may state the fee, since a delivery that has just arrived can change it.
+data Cancellation is Json { fee_cents: Int? = none }
+
+fn cancel(
+  party: Party,
+  edit tx: Tx,
+  id: Int,
+  body: http.Body,
+  sent: http.Later<Cancellation>,
+) -> Standing {
+  fee_cents = if body.bytes.trim().is_empty() { none } else { sent.read().fee_cents }
+  store.act(edit tx, party, id, :cancel(fee_cents)).stage.standing
 }
 
 fn waive_fee(party: Party, edit tx: Tx, id: Int) -> Standing {

@@ -1,8 +1,8 @@
 import tasks
 import server/scenarios
 import ./helpers {
-  accept, add_vendor, bid, conflict, deliver, forecast_of, give_notes, go_back, invoice, on_note,
-  on_round, status, usual_terms, give_up_fee, with_cast, with_cast_on,
+  accept, add_vendor, bid, cancel_for, conflict, deliver, forecast_of, give_notes, go_back, invoice,
+  on_note, on_round, status, usual_terms, give_up_fee, with_cast, with_cast_on,
 }
 import ./pricing { Terms }
 
@@ -227,5 +227,54 @@ test "when waiving the fee races its invoice, only one of them is taken" {
       | (409, 201, 10_000)
     expect conflict(give_up_fee(cast.vendor))
       == if waived == 200 { "fee_already_waived" } else { "already_invoiced" }
+  })
+}
+
+test "cancelling for another fee than the real one changes nothing" {
+  with_cast(cast => {
+    expect deliver(cast.vendor).status() == 201
+    expect give_notes(cast.supervisor, 1, ["change_of_direction"]).status() == 201
+    expect on_round(cast.producer, "approve", 1).status() == 204
+    before = cast.producer.get("/stages/1").body
+    for fee in [10_000, 65_000, 0, -1] {
+      expect conflict(cancel_for(cast.producer, fee)) == "wrong_fee"
+    }
+
+    expect cast.producer.get("/stages/1").body == before
+    expect cast.producer.get("/stages/1/notes").text_at("items.0.status") == "open"
+
+    expect cancel_for(cast.producer, 50_000).int_at("base_cents") == 50_000
+    expect conflict(cancel_for(cast.producer, 10_000)) == "cancelled"
+    expect give_up_fee(cast.vendor).status() == 200
+    invoiced = invoice(cast.vendor, 15_000)
+    expect invoiced.int_at("base_cents") == 0 and invoiced.int_at("extra_cents") == 15_000
+  })
+}
+
+test "a body with no fee cancels as an empty one does, and one that can't be read doesn't" {
+  with_cast(cast => {
+    for body in [`{"fee_cents":1`, `{"fee_cents":"1"}`, `{"fee_cents":1.5}`, "fee_cents=1"] {
+      expect cast.producer.post("/stages/1/cancel", body).status() == 400
+    }
+
+    for at, body in ["", "\n", `{}`, `{"fee_cents":null}`, `{"reason":"Cut"}`] {
+      expect cast.producer.post("/stages/{at + 1}/cancel", body).int_at("base_cents") == 10_000
+      expect cast.producer.post("/bids", bid("ch_010", cast.vendor_id, ["animation"])).status()
+        == 201
+    }
+  })
+}
+
+test "when a delivery races a cancellation, the producer owes the fee that they stated or none" {
+  with_cast(cast => {
+    (delivered, cancelled) = simulate(
+      only: [],
+      () => tasks.all(
+        () => deliver(cast.vendor).status(),
+        () => cancel_for(cast.producer, 10_000).status(),
+      ),
+    )
+    expect (delivered, cancelled, forecast_of(cast, "cancellation_cents")) is (201, 409, 0)
+      | (409, 200, 10_000)
   })
 }

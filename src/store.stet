@@ -68,6 +68,7 @@ fn explain(refusal: Refusal) -> error.Error {
     :notes_unsettled =>
       error.conflict("Every note has to be resolved or waived first.", code: "notes_unsettled")
     :cancelled => error.conflict("The stage is cancelled.", code: "cancelled")
+    :wrong_fee => error.conflict("The fee for cancelling would be another sum.", code: "wrong_fee")
     :not_cancelled => error.conflict("Only a cancelled stage has a fee.", code: "not_cancelled")
     :fee_already_waived => error.conflict("The fee is already waived.", code: "fee_already_waived")
     :already_accepted =>

@@ -37,6 +37,7 @@ pub type Move =
   | accept
   | go_back
   | cancel
+  | cancel_for_smaller_fee
   | waive_fee
 
 // Drawn moves seldom finish a stage, so this says how far to take it after them.
@@ -162,7 +163,10 @@ fn Film.make(edit self, award: Award, move: Move) {
     :accept => :accept(Acceptance { version })
     :go_back =>
       :accept(Acceptance { version: work.stage.accepted_version else 1, instead_of: version })
-    :cancel => :cancel
+    :cancel => :cancel(none)
+    :cancel_for_smaller_fee => {
+      :cancel(work.stage.terms.price_cents * work.stage.terms.cancel_percent_before_delivery / 100)
+    }
     :waive_fee => :waive_fee
   })
 }
@@ -172,7 +176,7 @@ fn Film.act(edit self, award: Award, action: Action) {
   (client, actor) = match action {
     :deliver(_) | :waive_fee | :invoice(_) =>
       (@client(award.vendor), Actor { id: award.vendor.account_id, role: :vendor })
-    :decide(_, _) | :cancel | :pay(_) => (@producer, Actor { id: 2, role: :producer })
+    :decide(_, _) | :cancel(_) | :pay(_) => (@producer, Actor { id: 2, role: :producer })
     else => (@supervisor, Actor { id: 3, role: :supervisor })
   }
 
@@ -199,7 +203,8 @@ pub fn send(client: TestClient, id: Int, shot: Shot, name: StageName, action: Ac
     :decide(round, :approved) => client.post("{path}/rounds/{round}/approve", "")
     :decide(round, :declined) => client.post("{path}/rounds/{round}/decline", "")
     :accept(acceptance) => client.post("{path}/accept", json.encode(acceptance))
-    :cancel => client.post("{path}/cancel", "")
+    :cancel(none) => client.post("{path}/cancel", "")
+    :cancel(some(fee)) => client.post("{path}/cancel", body.put("fee_cents", fee).finish())
     :waive_fee => client.post("{path}/waive-fee", "")
     :invoice(cents) => client.post("{path}/invoice", body.put("total_cents", cents).finish())
     :pay(reference) => client.post("{path}/payment", body.put("reference", reference).finish())
