@@ -59,7 +59,8 @@ get "$pat" /sequences/1/forecast
 |-|-|-|
 | Admin | `POST /vendors`, `POST /accounts`, `GET /accounts` | An account is a `producer`, `supervisor`, `vendor` or `admin` |
 | | `POST`, `DELETE /accounts/:id/token` | Replaces or revokes its token. Account 1's is `ADMIN_TOKEN`, so change that setting instead |
-| Producer | `GET /vendors`, `POST /sequences`, `POST /sequences/:id/shots` | |
+| Admin or producer | `GET /vendors` | |
+| Producer | `POST /sequences`, `POST /sequences/:id/shots` | |
 | | `POST /bids` | Awards stages of a shot to a vendor |
 | | `POST /stages/:id/rounds/:round/approve`, `/decline` | Decides on a charge |
 | | `POST /stages/:id/cancel` | With `{"fee_cents": N}`, it's refused if the fee would be any other sum |

@@ -85,6 +85,16 @@ pub Studio is verbs.Caller<Login> {
   }
 }
 
+pub check ProducerOrAdmin {}
+
+pub ProducerOrAdmin is verbs.Caller<Login> {
+  checks = ["not vendor", "not supervisor"]
+  fn admit(take by: SignedIn<Login>, _given: (), edit tx: Tx) -> ProducerOrAdmin {
+    _ = admit_any_of([:producer, :admin], by.id, edit tx)
+    ProducerOrAdmin {}
+  }
+}
+
 // Either side of a bid: a producer, a supervisor, or someone who works for a vendor.
 pub check Party { person: Person }
 
@@ -113,6 +123,7 @@ Vendors is tables.Shared { name = "vendor" }
 
 pub fn vendors_for_admin(_: Admin) -> sql.Writable<Vendors, sql.Everyone> { Vendors.rows() }
 pub fn vendors(_: Producer) -> sql.Rows<Vendors> { Vendors.rows().read_only() }
+pub fn vendors_to_list(_: ProducerOrAdmin) -> sql.Rows<Vendors> { Vendors.rows().read_only() }
 
 pub type Sequences {}
 Sequences is tables.Shared { name = "sequence" }

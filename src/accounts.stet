@@ -7,7 +7,7 @@ import server/db { Page, Tx }
 import server/http { Created }
 import server/row
 import server/verbs { Verbs }
-import ./access { Admin, Login, Producer }
+import ./access { Admin, Login, ProducerOrAdmin }
 import ./roles { Role }
 import ./wire { Added, Name, Paging }
 
@@ -33,8 +33,8 @@ fn add_vendor(admin: Admin, edit tx: Tx, new: NewVendor) -> Created<Added> {
   Created(added else fail error.conflict("A vendor has that name.", code: "name_taken"))
 }
 
-fn list_vendors(producer: Producer, edit tx: Tx, paging: Paging) -> Page<Vendor> {
-  tx.page<Vendor>(access.vendors(producer), "id", paging.page())
+fn list_vendors(caller: ProducerOrAdmin, edit tx: Tx, paging: Paging) -> Page<Vendor> {
+  tx.page<Vendor>(access.vendors_to_list(caller), "id", paging.page())
 }
 
 data NewAccount is Json { name: Name, role: Role, vendor_id: Int? = none }

@@ -35,7 +35,7 @@ test "a vendor's account, and no other, belongs to a vendor" {
   })
 }
 
-test "only an admin hands out tokens, and only producers list the vendors" {
+test "only an admin hands out tokens, and only producers and admins list the vendors" {
   with_server(() => {
     (pat, sue) = (add_staff("pat", "producer"), add_staff("sue", "supervisor"))
     (_, kite) = helpers.add_vendor("kite")
@@ -48,6 +48,10 @@ test "only an admin hands out tokens, and only producers list the vendors" {
     }
 
     expect pat.get("/vendors").text_at("items.0.name") == "kite"
+    for client in [admin(), add_staff("al", "admin")] {
+      expect client.get("/vendors").body == pat.get("/vendors").body
+    }
+
     expect [sue, kite].all(client => client.get("/vendors").status() == 403)
   })
 }
