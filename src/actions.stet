@@ -376,6 +376,7 @@ fn add_note(edit work: Work, actor: Actor, new: NewNote) {
     given_by: actor.id,
   }
 
+  prove if rules.has_valid_rounds(old work) { rules.has_valid_closed_rounds(work) }
   price_open_round(edit work)
 }
 
@@ -401,6 +402,11 @@ fn reopen(edit work: Work, number: Int) {
 
 fn waive(edit work: Work, actor: Actor, number: Int) {
   claim if succeeds { rules.is_fair_step(old work, work) }
+  claim if succeeds { rules.withdraws_fairly(old work, work) }
+  claim if succeeds and rules.has_valid_rounds(old work) {
+    rules.extras_owed(work) == rules.extras_owed(old work)
+      and rules.undecided_charges(work) <= rules.undecided_charges(old work)
+  }
 
   note = work.notes.get(number) else fail Refusal.no_such_note
   if note.is_settled() { fail Refusal.note_settled }
@@ -408,10 +414,35 @@ fn waive(edit work: Work, actor: Actor, number: Int) {
   (round, is_withdrawn) = (note.round, can_withdraw(work, number, note))
   work.notes[number] = Note { ..note, status: :waived, is_withdrawn, settled_by: actor.id }
   if is_withdrawn { give_back_if_unused(edit work, round) }
+
+  spec was_valid = rules.has_valid_rounds(old work)
+  prove if was_valid { rules.is_well_formed(work) }
+  prove if was_valid { rules.only_charges_are_decided(work) }
+  prove every other: Int, kind: Kind {
+    if was_valid and (other != round or not is_withdrawn or kind != (old work).notes[number].kind) {
+      rules.has_note(work, other, kind) == rules.has_note(old work, other, kind)
+    }
+  }
+
+  prove if was_valid {
+    rules.has_charged_for_refinements(work) == rules.has_charged_for_refinements(old work)
+  }
+
+  prove if was_valid { rules.has_valid_closed_rounds(work) }
+  prove if was_valid { rules.extras_owed(work) == rules.extras_owed(old work) }
+  prove if was_valid {
+    rules.undecided_charges(work) == rules.undecided_charges(old work)
+  }
+
+  prove if was_valid { rules.rounds_used(work) <= rules.rounds_used(old work) }
+  proof rules.open_round_is_within_the_bid(old work)
+  prove if was_valid { rules.would_not_be_charged(work) }
   price_open_round(edit work)
 }
 
 fn can_withdraw(work: Work, number: Int, note: Note) -> Bool {
+  claim result == rules.may_be_withdrawn(work, number, note)
+
   round = work.rounds.get(note.round) else panic("every note is in a round")
   if not round.is_closed { return true }
 
@@ -423,8 +454,18 @@ fn can_withdraw(work: Work, number: Int, note: Note) -> Bool {
 
 // Such a round comes after all of the included ones, and its charge depends on their being used up.
 fn has_closed_charge_for_refinements(work: Work) -> Bool {
+  claim result == rules.has_charged_for_refinements(work)
+
   var redirected = Set<Int>()
   for _, note in work.notes {
+    invariant every round in redirected { rules.has_note(work, round, :change_of_direction) }
+    invariant every number, seen in work.notes {
+      _rest.has(number)
+        or seen.kind != :change_of_direction
+        or seen.is_withdrawn
+        or redirected.has(seen.round)
+    }
+
     if note.kind == :change_of_direction and not note.is_withdrawn { redirected.add(note.round) }
   }
 
@@ -441,9 +482,14 @@ fn give_back_if_unused(edit work: Work, number: Int) {
 fn waive_all(edit work: Work, actor: Actor, numbers: [Int]) {
   claim if succeeds { rules.is_fair_step(old work, work) }
   claim if succeeds { rules.waives_only(old work, work, numbers) }
+  claim work.notes.size == (old work).notes.size
+  claim if succeeds { rules.withdraws_fairly(old work, work) }
 
   for at, number in numbers {
+    invariant rules.is_fair_step(old work, work)
     invariant rules.waives_only(old work, work, numbers[..at])
+    invariant rules.withdraws_fairly(old work, work)
+    invariant work.notes.size == (old work).notes.size
 
     waive(edit work, actor, number)
   }
@@ -454,6 +500,12 @@ fn decide(edit work: Work, actor: Actor, number: Int, decision: Decision) {
     rules.has_valid_rounds(work) and rules.keeps_the_deal(old work, work) and every other: Int {
       rules.decision_on(work, other)
         == if other == number { some(decision) } else { rules.decision_on(old work, other) }
+    }
+  }
+
+  claim every other, note in (old work).notes {
+    if succeeds and rules.has_valid_rounds(old work) {
+      work.notes.get(other)?.is_withdrawn == note.is_withdrawn
     }
   }
 
@@ -544,6 +596,12 @@ fn check_latest(work: Work, version: Int) {
 }
 
 fn price_open_round(edit work: Work) {
+  claim if rules.has_valid_closed_rounds(old work) { rules.has_valid_rounds(work) }
+  claim rules.extras_owed(work) == rules.extras_owed(old work)
+  claim if rules.would_not_be_charged(old work) {
+    rules.undecided_charges(work) <= rules.undecided_charges(old work)
+  }
+
   number = work.rounds.size
   used = work.rounds.count((_, round) => round.is_closed and round.cost == :included)
   cost = pricing.round_cost(

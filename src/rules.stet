@@ -33,7 +33,7 @@ pub fn is_well_formed(work: Work) -> Bool {
     })
 }
 
-fn has_note(work: Work, round: Int, kind: Kind) -> Bool {
+pub fn has_note(work: Work, round: Int, kind: Kind) -> Bool {
   any _, note in work.notes {
     note.round == round and note.kind == kind and not note.is_withdrawn
   }
@@ -248,7 +248,7 @@ pub spec fn adds_notes(was: Work, now: Work, given: [NewNote]) -> Bool {
     })
 }
 
-// These two describe the loops that answer and waive notes.
+// These describe the loops that answer and waive notes.
 
 pub spec fn answers_only(was: Work, now: Work, numbers: [Int]) -> Bool {
   every number, note in was.notes {
@@ -270,6 +270,57 @@ pub spec fn waives_only(was: Work, now: Work, numbers: [Int]) -> Bool {
         later == note
       }
   }
+}
+
+// Waiving one note doesn't change whether another may be withdrawn, so their order doesn't matter.
+pub spec fn withdraws_fairly(was: Work, now: Work) -> Bool {
+  not has_valid_rounds(was) or every number, note in was.notes {
+    now.notes.get(number) is some(later)
+      and (note.status is :resolved | :waived
+        or may_be_withdrawn(was, number, note)
+          == if later.status == :waived {
+            later.is_withdrawn
+          } else {
+            may_be_withdrawn(now, number, later)
+          })
+  }
+}
+
+// All of `has_valid_rounds`, except for the open round's cost.
+pub spec fn has_valid_closed_rounds(work: Work) -> Bool {
+  allowed = work.stage.terms.included_rounds
+  used = maps.count(work.rounds, round => round.is_closed and round.cost == :included)
+  is_well_formed(work)
+    and only_charges_are_decided(work)
+    and used <= allowed
+    and every number, round in work.rounds {
+      not round.is_closed
+        or if has_note(work, number, :change_of_direction) {
+          round.cost == :chargeable
+        } else {
+          (round.cost == :free) == not has_note(work, number, :refinement)
+            and (round.cost != :chargeable or used >= allowed)
+        }
+    }
+}
+
+pub spec fn rounds_used(work: Work) -> Int {
+  maps.count(work.rounds, round => round.is_closed and round.cost == :included)
+}
+
+// If there's an open round that isn't chargeable, pricing it again leaves it so.
+pub spec fn would_not_be_charged(work: Work) -> Bool {
+  number = work.rounds.size
+  round = work.rounds.get(number) else return true
+  round.is_closed
+    or round.cost == :chargeable
+    or (not has_note(work, number, :change_of_direction)
+      and (not has_note(work, number, :refinement)
+        or rounds_used(work) < work.stage.terms.included_rounds))
+}
+
+pub proof fn open_round_is_within_the_bid(work: Work) {
+  claim if has_valid_rounds(work) { would_not_be_charged(work) }
 }
 
 // ## Harms
