@@ -1,0 +1,43 @@
+// Starts the server on rows that an earlier build saved.
+import sql
+import server/scenarios
+import server/test_db
+import ./helpers { admin_token, give_notes, go_back, invoice, on_note, with_token }
+import ./main
+
+with scenarios
+
+// Version 2 fixed only the vendor's error, and was accepted once the refinement had been waived.
+// Version 3 followed. Stage 2 is cancelled.
+const saved_before_going_back: Sql = """
+  insert into vendor (name) values ('Kite');
+  insert into account (name, role, vendor_id, token_hash) values
+    ('Pat', 'producer', null, sha256('token for Pat')),
+    ('Sue', 'supervisor', null, sha256('token for Sue')),
+    ('Vi', 'vendor', 1, sha256('token for Vi'));
+  insert into sequence (name) values ('Chase');
+  insert into shot (sequence_id, code) values (1, 'ch_010');
+  insert into stage values
+    (1, 1, 'animation', 1, 2, now(), 100000, 1, 15000, 10, 50, 2, 3, null, 'in_review', 0, 0, 0, 100000, 0, 0),
+    (2, 1, 'comp', 1, 2, now(), 100000, 1, 15000, 10, 50, null, null, 2, 'payable', 0, 0, 0, 10000, 0, 0);
+  insert into version values (1, 1, 'a.mov', '[]', 4), (1, 2, 'b.mov', '[1]', 4), (1, 3, 'c.mov', '[]', 4);
+  insert into round values (1, 1, 'included', true);
+  insert into note values
+    (1, 1, 1, 1, 'vendor_error', 'Fix it', 'resolved', false, 3, 3),
+    (1, 2, 1, 1, 'refinement', 'Fix it', 'waived', false, 3, 3)
+  """
+
+test "an earlier build's stages can go back or waive a fee, and their waived notes still count" {
+  (steps, settings) = (Migrations.steps[..14], ["ADMIN_TOKEN={admin_token}"])
+  test_db.run(main.main, steps, settings: settings, inserts: [saved_before_going_back], () => {
+    (sue, vi) = (with_token("sue", "token for Sue"), with_token("vi", "token for Vi"))
+    expect give_notes(sue, 3, ["refinement"]).text_at("cost") == "chargeable"
+    expect on_note(sue, "waive", 3).status() == 204
+    expect vi.get("/stages/1/rounds").text_at("items.0.cost") == "included"
+    expect vi.get("/stages/1/notes").json_at("items.1.is_withdrawn") == "false"
+    expect go_back(sue, 2, instead_of: 3).status() == 204 and invoice(vi, 100_000).status() == 201
+
+    expect vi.get("/stages/2").int_at("standing.base_cents") == 10_000
+    expect vi.post("/stages/2/waive-fee", "").int_at("base_cents") == 0
+  })
+}
