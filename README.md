@@ -111,4 +111,4 @@ A list has up to 100 `items`, and a `next` to pass as `?after=`. An action that 
 - Matching a delivery to its bid, and that each route saves what the proved actions would. Drawn work is played on the server and on the model (src/stories.tests).
 - The statuses before `payable`, and the lists, filters and forecasts. They're compared with each stage's own notes, rounds and invoice, on drawn work in several sequences (src/books.tests).
 - That no request gets a 500 or leaves a bad row, by a search of six fixed seeds that saves on every route that writes (src/search.tests).
-- Loading, locking and saving, with races, a lost reply, and the largest stage on two real servers.
+- Loading, locking and saving, with races, a lost reply, rows that an earlier build saved, and the largest stage on two real servers.

@@ -1,6 +1,7 @@
 #!/usr/bin/env python3
 """Runs two copies of the built server on one database, and takes the largest stage that the limits
-allow from its bid to its payment. At the end, the copies race to invoice and to pay it."""
+allow from its bid to its payment. At the end, the copies race to invoice and to pay it. Two more
+full stages give a round back and go back to their first version."""
 import json
 import os
 import subprocess
@@ -68,6 +69,36 @@ def race(token, path, body):
     assert statuses == [201] + [409] * 5, (path, statuses)
 
 
+def give_back(producer, supervisor, vendor, delivery):
+    """Cancelling checks each of 500 refinements against every version and every later round."""
+    def give(version, kind, count):
+        notes = [{"kind": kind, "text": "Fix it"}] * count
+        return call(supervisor, "/stages/2/notes", {"version": version, "notes": notes})
+
+    call(vendor, "/deliveries", delivery)
+    give(1, "vendor_error", 1)
+    for _ in range(5):
+        give(1, "refinement", 100)
+    call(vendor, "/deliveries", {**delivery, "answers": [1]})
+    for version in range(2, 500):
+        answers = give(version, "change_of_direction", 1)["notes"]
+        call(vendor, "/deliveries", {**delivery, "answers": answers})
+
+    call(producer, "/stages/2/cancel", {"fee_cents": MOST_CENTS})
+    assert call(vendor, "/stages/2/rounds")["items"][0]["cost"] == "free"
+    standing = call(vendor, "/stages/2/waive-fee", {})
+    assert (standing["base_cents"], standing["pending_rounds"]) == (0, 498), standing
+
+
+def go_back(supervisor, vendor, delivery):
+    call(vendor, "/deliveries", delivery)
+    call(supervisor, "/stages/3/accept", {"version": 1})
+    for _ in range(499):
+        call(vendor, "/deliveries", delivery)
+    call(supervisor, "/stages/3/accept", {"version": 1, "instead_of": 500})
+    call(vendor, "/stages/3/invoice", {"total_cents": MOST_CENTS})
+
+
 def play():
     vendor_id = call(ADMIN, "/vendors", {"name": "Kite"})["id"]
     producer, supervisor = sign_up("producer"), sign_up("supervisor")
@@ -109,6 +140,9 @@ def play():
     forecast = call(producer, "/sequences/1/forecast")
     assert forecast["paid_cents"] == 10 * MOST_CENTS, forecast
     assert forecast["likely_final_cents"] == 109 * MOST_CENTS, forecast
+
+    give_back(producer, supervisor, vendor, {**delivery, "stage": stages[1]["name"]})
+    go_back(supervisor, vendor, {**delivery, "stage": stages[2]["name"]})
 
 
 servers = [
