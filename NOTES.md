@@ -24,7 +24,7 @@
 - An approved charge is owed even if its notes are waived, or the stage is cancelled.
 - A declined charge is never paid, even if the vendor went ahead. Declining waives the round's unsettled refinements and changes of direction.
 - A stage that has no notes still isn't payable until a supervisor accepts it.
-- A note or a new version takes an accepted stage back, until it's invoiced. A new version has to be accepted again. After the invoice, a retake needs a new stage under another name.
+- A note or a new version takes an accepted stage back, until it's invoiced. After a new version, it has to be accepted again. After the invoice, a retake needs a new stage under another name.
 - Going back counts as any acceptance does, and can be repeated. Notes still name the latest version. If `instead_of` isn't the latest, it gets 409 `not_latest_version`, and if `version` isn't an earlier one that was last accepted, `not_last_accepted`.
 - Cancelling waives every unsettled note. A chargeable round that a version has answered still needs a producer's decision.
 - A cancellation fee is one of the bid's two percentages of the price, rounded down to a cent. Any delivery earns the second, even a placeholder that nobody has looked at.

@@ -8,7 +8,7 @@ An animation studio's HTTP service, on Postgres. It matches outside vendors' sho
 | A refinement, but no change of direction | `included` while the bid has rounds left, and then `chargeable` |
 | A change of direction | `chargeable`, and uses no included round |
 
-A chargeable round costs the bid's `extra_round_cents`, if a producer approves it. A stage is payable once its notes are resolved or waived, its charges are decided, and it's accepted or cancelled. NOTES.md has the finer rules.
+A chargeable round costs the bid's `extra_round_cents`, if a producer approves it. A stage is payable once its notes are resolved or waived, its charges are decided, and it's accepted or cancelled. NOTES.md has the finer rules, and any question that's still open.
 
 **An included round can be given back** after it has closed. A refinement in it that no version has ever answered is withdrawn when it's waived. If that leaves only vendor errors, the round becomes `free`, and any open round is priced again. There's one limit: once a later round with no change of direction has closed as `chargeable`, such a note is waived but not withdrawn, and its round stays `included`.
 
@@ -91,7 +91,7 @@ A list has up to 100 `items`, and a `next` to pass as `?after=`. An action that 
 - Only a supervisor gives notes, which start open and have the kinds and words given. Only a vendor's delivery answers an open note, and only a supervisor resolves or reopens an answered one. A note is waived only by a supervisor or a producer who waives it, or a producer who cancels its stage or declines its round. No other note changes, and a resolved or waived one never changes again.
 - Only a supervisor accepts, with every note settled, and only the latest version or the one last accepted instead of it. A vendor can't make its own stage payable.
 - A supervisor is never refused when resolving an answered note, waiving an unsettled one, or accepting such a version, unless the stage is cancelled or invoiced.
-- A note is withdrawn only as it's waived, and then just if its round is open, or if it's an unanswered refinement in an included round and no round without a change of direction has closed as chargeable. Declining withdraws nothing. Waiving a note never raises what's owed or pending.
+- A note is withdrawn only as it's waived, and then just if its round is open, or if it's an unanswered refinement in an included round and no round without a change of direction has closed as chargeable. Declining withdraws nothing. Waiving a note never raises what's owed or pending, and cancelling adds no charge but its fee.
 - The terms and a decision never change. Nor does a closed round's cost, except from `included` to `free`. No note is lost or changes its kind, words or round.
 - A version lists just the notes that it answered, closes their rounds, and never changes.
 - A cancellation is final, its fee is never more than the price or other than the producer stated, and a stage that has been accepted can't be cancelled.

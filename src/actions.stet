@@ -125,11 +125,10 @@ pub fn apply(edit work: Work, actor: Actor, action: Action) {
     }
   }
 
-  // Waiving a note, and so giving a round back, never raises what the studio owes or may owe.
-  claim if succeeds and was_valid and action is :waive(_) {
-    rules.base_owed(work) == rules.base_owed(old work)
-      and rules.extras_owed(work) == rules.extras_owed(old work)
-      and rules.undecided_charges(work) <= rules.undecided_charges(old work)
+  // Waiving notes, and so giving a round back, never raises what the studio owes or may owe.
+  claim if succeeds and was_valid and action is :waive(_) | :cancel(_) {
+    (action is :cancel(_) or rules.base_owed(work) == rules.base_owed(old work))
+      and rules.adds_no_charge(old work, work)
   }
 
   // Notes come only from a supervisor's review, and versions only from a vendor's delivery.
@@ -403,10 +402,7 @@ fn reopen(edit work: Work, number: Int) {
 fn waive(edit work: Work, actor: Actor, number: Int) {
   claim if succeeds { rules.is_fair_step(old work, work) }
   claim if succeeds { rules.withdraws_fairly(old work, work) }
-  claim if succeeds and rules.has_valid_rounds(old work) {
-    rules.extras_owed(work) == rules.extras_owed(old work)
-      and rules.undecided_charges(work) <= rules.undecided_charges(old work)
-  }
+  claim if succeeds and rules.has_valid_rounds(old work) { rules.adds_no_charge(old work, work) }
 
   note = work.notes.get(number) else fail Refusal.no_such_note
   if note.is_settled() { fail Refusal.note_settled }
@@ -415,6 +411,7 @@ fn waive(edit work: Work, actor: Actor, number: Int) {
   work.notes[number] = Note { ..note, status: :waived, is_withdrawn, settled_by: actor.id }
   if is_withdrawn { give_back_if_unused(edit work, round) }
 
+  // The closed rounds are right again, and no more are used, so the open one can only get cheaper.
   spec was_valid = rules.has_valid_rounds(old work)
   prove if was_valid { rules.is_well_formed(work) }
   prove if was_valid { rules.only_charges_are_decided(work) }
@@ -484,11 +481,13 @@ fn waive_all(edit work: Work, actor: Actor, numbers: [Int]) {
   claim if succeeds { rules.waives_only(old work, work, numbers) }
   claim work.notes.size == (old work).notes.size
   claim if succeeds { rules.withdraws_fairly(old work, work) }
+  claim if succeeds and rules.has_valid_rounds(old work) { rules.adds_no_charge(old work, work) }
 
   for at, number in numbers {
     invariant rules.is_fair_step(old work, work)
     invariant rules.waives_only(old work, work, numbers[..at])
     invariant rules.withdraws_fairly(old work, work)
+    invariant if rules.has_valid_rounds(old work) { rules.adds_no_charge(old work, work) }
     invariant work.notes.size == (old work).notes.size
 
     waive(edit work, actor, number)

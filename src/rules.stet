@@ -166,6 +166,10 @@ pub spec fn decides_nothing(was: Work, now: Work) -> Bool {
   every number: Int { decision_on(now, number) == decision_on(was, number) }
 }
 
+pub spec fn adds_no_charge(was: Work, now: Work) -> Bool {
+  extras_owed(now) == extras_owed(was) and undecided_charges(now) <= undecided_charges(was)
+}
+
 // What each part of an action does, unless it's a decision.
 pub spec fn is_fair_step(was: Work, now: Work) -> Bool {
   not has_valid_rounds(was)
@@ -285,6 +289,8 @@ pub spec fn withdraws_fairly(was: Work, now: Work) -> Bool {
           })
   }
 }
+
+// ## Pricing the open round again
 
 // All of `has_valid_rounds`, except for the open round's cost.
 pub spec fn has_valid_closed_rounds(work: Work) -> Bool {
