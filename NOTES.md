@@ -1,10 +1,10 @@
 # Notes
 
 ## Open questions
-- **Should cancelling refuse a field that it doesn't know, as the other routes do?** Today it ignores one, since a body with no `fee_cents` has to cancel as it always has. So a misspelled `fee_cents` cancels at any fee.
+- **Should approving a change order name its notes, as quoting does?** Today it states only the sum. So if a quote lapses and the vendor quotes the same sum for other notes, a producer who read the first quote approves the second.
 
 ## Rules that must always hold
-1. A round whose only notes that count are vendor errors is free, and never uses up an included revision. Giving a round back never raises what the studio owes, or changes a producer's decision.
+1. A round whose only notes that count are vendor errors is free, and never uses up an included revision. Waiving a note, or giving a round back, never raises what the studio owes or changes a producer's decision.
 2. The studio gets the rounds that the bid includes, and no more: a round with no change of direction is charged only once those are used up.
 3. Each stage of a shot is paid its price once. Each award of it is invoiced once and paid once, and a cancelled one gets only its fee and approved charges.
 4. Nothing is invoiced or paid until every note of the stage is resolved or waived. Only the studio settles a note or accepts a version. A stage is paid its price only for a version that a supervisor accepted, with no version delivered since that acceptance.
@@ -12,23 +12,31 @@
 6. Nobody changes the deal afterward: a bid's terms and a producer's decision are final. So is a closed round's cost, unless an included round is given back.
 7. A vendor never sees or touches another vendor's work or prices.
 8. Only the vendor can give up its fee, and doing so changes no other sum.
+9. A change order is invoiced only at a sum that its vendor quoted and a producer approved, for just the refinements and changes that it had when quoted. That sum never changes afterward.
+10. No version answers a change order's refinements or changes of direction before it's approved.
+11. A vendor that never quotes can't stop the studio from finishing or cancelling a stage.
 
 ## Other rules
 - A change of direction is chargeable even while included rounds remain, and even if its round has refinements too.
 - A round closes when a version answers one of its notes, or a producer decides on its charge. The next note starts a new round, even on the same version, so one delivery can answer two chargeable rounds.
+- Only a decision closes a change order. If its last change of direction is withdrawn, it stays open until the next answer or decision, even if a version has answered its vendor errors already.
+- A quote lapses only when a refinement or change of direction joins its own round or is withdrawn from it. Giving an earlier round back leaves it standing.
+- A quote's refusals come in the order `not_change_order`, `already_decided`, `wrong_notes`. On a cancelled or invoiced stage, it gets `cancelled` or `already_invoiced` first.
+- A refinement or change of direction that's waiting for a quote or an approval is still open, so its stage is `in_revision`.
 - A note that's waived while its round is still open is withdrawn, and no longer counts toward the round's cost. After the round closes, only an included round's unanswered refinement can be, as README.md says. That goes for the notes that cancelling waives too.
 - The later round that stops a round from being given back may be approved, declined or undecided. A change of direction that was withdrawn from it doesn't count as one.
 - A note that was waived and not withdrawn counts for good, even if an earlier build waived it.
 - A reopened note stays in its round. A resolved or waived one is final, and a note's kind can't be changed: waive it and give another.
-- A version can only answer notes that are open. One that answers none closes no round.
+- A version can only answer notes that are open, so a withdrawn note of a change order gets `note_not_open`. One that answers none closes no round.
 - An approved charge is owed even if its notes are waived, or the stage is cancelled.
 - A declined charge is never paid, even if the vendor went ahead. Declining waives the round's unsettled refinements and changes of direction.
 - A stage that has no notes still isn't payable until a supervisor accepts it.
 - A note or a new version takes an accepted stage back, until it's invoiced. After a new version, it has to be accepted again. After the invoice, a retake needs a new stage under another name.
 - Going back counts as any acceptance does, and can be repeated. Notes still name the latest version. If `instead_of` isn't the latest, it gets 409 `not_latest_version`, and if `version` isn't an earlier one that was last accepted, `not_last_accepted`.
-- Cancelling waives every unsettled note. A chargeable round that a version has answered still needs a producer's decision.
+- Cancelling waives every unsettled note. A chargeable round that a version has closed still needs a producer's decision. An undecided change order is always open, so it becomes free.
 - A cancellation fee is one of the bid's two percentages of the price, rounded down to a cent. Any delivery earns the second, even a placeholder that nobody has looked at.
-- A producer who cancels may state the fee as `fee_cents`, which leaves out any charges. If the fee would be another sum, that gets 409 `wrong_fee`, and nothing changes. A null `fee_cents` states no fee, and a body that isn't empty or a JSON object gets 400.
+- A producer who cancels may state the fee as `fee_cents`, which leaves out any charges. If the fee would be another sum, that gets 409 `wrong_fee`, and nothing changes.
+- Cancelling and approving take an empty body, or a JSON object with no unknown field, and anything else gets 400. A null `fee_cents` or `cents` states no sum. Declining ignores its body.
 - A cancelled stage's vendor may waive its fee, until the stage is invoiced. That's final, and the stage shows the account as `fee_waived_by`. Approved charges are still owed, and undecided ones still need a decision.
 - A bid can't be edited. To change its terms, cancel the stage, which owes the fee unless the vendor waives it, and award it again.
 - A cancelled stage may be awarded again, by a new bid. A fee may be 100%, so the studio can pay as much as the price more than once.
