@@ -17,13 +17,7 @@ pub fn add_routes(edit router: http.Router<Login>) {
   router.query("GET /stages", list_stages)
   router.query("GET /stages/:id", show_stage)
   router.change("POST /stages/:id/accept", accept_version)
-
-  // A body with no `fee_cents` cancels at any fee, whatever else it has.
-  router.with(
-    http.Options { ignores_unknown_names: true },
-    group => group.change("POST /stages/:id/cancel", cancel),
-  )
-
+  router.change("POST /stages/:id/cancel", cancel)
   router.change("POST /stages/:id/waive-fee", waive_fee)
 }
 

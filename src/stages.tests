@@ -251,13 +251,17 @@ test "cancelling for another fee than the real one changes nothing" {
   })
 }
 
-test "a body with no fee cancels as an empty one does, and one that can't be read doesn't" {
+test "a body with no fee cancels as an empty one does, and a bad or unknown field gets 400" {
   with_cast(cast => {
     for body in [`{"fee_cents":1`, `{"fee_cents":"1"}`, `{"fee_cents":1.5}`, "fee_cents=1"] {
       expect cast.producer.post("/stages/1/cancel", body).status() == 400
     }
 
-    for at, body in ["", "\n", `{}`, `{"fee_cents":null}`, `{"reason":"Cut"}`] {
+    for body in [`{"fee_cent":10000}`, `{"reason":"Cut"}`, `{"fee_cents":10000,"reason":"Cut"}`] {
+      expect cast.producer.post("/stages/1/cancel", body).status() == 400
+    }
+
+    for at, body in ["", "\n", `{}`, `{"fee_cents":null}`] {
       expect cast.producer.post("/stages/{at + 1}/cancel", body).int_at("base_cents") == 10_000
       expect cast.producer.post("/bids", bid("ch_010", cast.vendor_id, ["animation"])).status()
         == 201
