@@ -17,6 +17,7 @@ fn set_up_vendor(name: Str) -> Customer {
   succeed(producer.post("/sequences/{sequence}/shots", json.object().put("code", shot).finish()))
   names = ["noted", "payable", "invoiced", "paid"]
   awarded = producer.post("/bids", bid(shot, vendor_id, names))
+  note = json.object().put("kind", "change_of_direction").put("text", "for {name}").finish()
 
   for at, stage in names {
     path = "/stages/{awarded.int_at("stage_ids.{at}")}"
@@ -38,7 +39,6 @@ fn set_up_vendor(name: Str) -> Customer {
 
     if stage != "noted" { continue }
 
-    note = json.object().put("kind", "change_of_direction").put("text", "for {name}").finish()
     succeed(
       supervisor.post(
         "{path}/notes",
@@ -48,6 +48,15 @@ fn set_up_vendor(name: Str) -> Customer {
     succeed(vendor.post("/deliveries", delivery.put("answers", [1, 2, 3]).finish()))
     succeed(supervisor.post("{path}/notes/2/resolve", ""))
     succeed(supervisor.post("{path}/notes/3/reopen", ""))
+  }
+
+  // One charge is approved at its stated sum.
+  for stage in ["approved"] {
+    path = "/stages/{producer.post("/bids", bid(shot, vendor_id, [stage])).int_at("stage_ids.0")}"
+    delivery = json.object().put("shot", shot).put("stage", stage).put("media", "{name}.mov")
+    succeed(vendor.post("/deliveries", delivery.finish()))
+    succeed(supervisor.post("{path}/notes", "\{\"version\":1,\"notes\":[{note}]}"))
+    succeed(producer.post("{path}/rounds/1/approve", `{"cents":15000}`))
   }
 
   // One fee is waived, and the other still can be.

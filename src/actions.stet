@@ -30,7 +30,8 @@ pub type Action =
   | resolve(Int)
   | reopen(Int)
   | waive(Int)
-  | decide(Int, Decision)
+  | approve(Int, Int?)  // a round, and the sum that the producer expects, if they state one
+  | decline(Int)
   | accept(Acceptance)
   | cancel(Int?)  // the fee that the producer expects, if they state one
   | waive_fee
@@ -50,6 +51,7 @@ pub type Refusal =
   | no_such_round
   | not_chargeable
   | already_decided
+  | wrong_amount
   | notes_unsettled
   | cancelled
   | wrong_fee
@@ -67,7 +69,7 @@ table may(role: Role, action: Action) -> Bool {
   :vendor                  | :deliver(_) or :waive_fee or :invoice(_) => true
   :supervisor              | :review(_) or :resolve(_) or :reopen(_) or :accept(_) => true
   :supervisor or :producer | :waive(_)                                => true
-  :producer                | :decide(_, _) or :cancel(_) or :pay(_)   => true
+  :producer                | :approve(_, _) or :decline(_) or :cancel(_) or :pay(_) => true
   _                        | _                                        => false
 }
 
@@ -86,7 +88,7 @@ pub fn apply(edit work: Work, actor: Actor, action: Action) {
         and was_valid
         and rules.is_approved(work, number)
         and not rules.is_approved(old work, number) {
-      actor.role == :producer and action == :decide(number, :approved)
+      actor.role == :producer and action is :approve(named, _) and named == number
     }
   }
 
@@ -94,21 +96,28 @@ pub fn apply(edit work: Work, actor: Actor, action: Action) {
   claim every number: Int {
     if succeeds and was_valid {
       rules.decision_on(work, number) == match action {
-        :decide(named, decision) if named == number => some(decision)
+        :approve(named, _) if named == number => some(Decision.approved)
+        :decline(named) if named == number => some(Decision.declined)
         else => rules.decision_on(old work, number)
       }
     }
   }
 
-  claim if succeeds and action is :decide(_, _) { actor.role == :producer }
+  claim if succeeds and action is :approve(_, _) | :decline(_) { actor.role == :producer }
+
+  // A producer who states the sum never owes another.
+  claim if succeeds and action is :approve(_, some(cents)) {
+    cents == work.stage.terms.extra_round_cents
+  }
 
   // A producer can always approve a charge, so it can't hold up the invoice for good.
   claim if actor.role == :producer
-      and action is :decide(number, :approved)
+      and action is :approve(number, stated)
       and was_valid
       and (old work).rounds.get(number) is some(round)
       and round.cost == :chargeable
-      and round.decision is none {
+      and round.decision is none
+      and (stated is none or stated == (old work).stage.terms.extra_round_cents) {
     succeeds
   }
 
@@ -120,7 +129,7 @@ pub fn apply(edit work: Work, actor: Actor, action: Action) {
     if succeeds and was_valid and note.status is :open | :answered {
       work.notes.get(number)?.is_withdrawn
         == (work.notes.get(number)?.status == :waived
-          and action is not :decide(_, _)
+          and action is not :decline(_)
           and rules.may_be_withdrawn(old work, number, note))
     }
   }
@@ -287,7 +296,8 @@ pub fn apply(edit work: Work, actor: Actor, action: Action) {
 
   if not may(actor.role, action) { fail Refusal.wrong_role }
   if work.invoice is not none and action is not :pay(_) { fail Refusal.already_invoiced }
-  if work.is_cancelled() and not (action is :decide(_, _) | :waive_fee | :invoice(_) | :pay(_)) {
+  if work.is_cancelled()
+      and not (action is :approve(_, _) | :decline(_) | :waive_fee | :invoice(_) | :pay(_)) {
     fail Refusal.cancelled
   }
 
@@ -297,7 +307,8 @@ pub fn apply(edit work: Work, actor: Actor, action: Action) {
     :resolve(number) => resolve(edit work, actor, number)
     :reopen(number) => reopen(edit work, number)
     :waive(number) => waive(edit work, actor, number)
-    :decide(number, decision) => decide(edit work, actor, number, decision)
+    :approve(number, cents) => approve(edit work, actor, number, cents)
+    :decline(number) => decline(edit work, actor, number)
     :accept(acceptance) => accept(edit work, actor, acceptance)
     :cancel(fee_cents) => cancel(edit work, actor, fee_cents)
     :waive_fee => waive_fee(edit work, actor)
@@ -494,20 +505,31 @@ fn waive_all(edit work: Work, actor: Actor, numbers: [Int]) {
   }
 }
 
-fn decide(edit work: Work, actor: Actor, number: Int, decision: Decision) {
-  claim if succeeds and rules.has_valid_rounds(old work) {
-    rules.has_valid_rounds(work) and rules.keeps_the_deal(old work, work) and every other: Int {
-      rules.decision_on(work, other)
-        == if other == number { some(decision) } else { rules.decision_on(old work, other) }
-    }
-  }
+fn approve(edit work: Work, actor: Actor, number: Int, cents: Int?) {
+  claim if succeeds { rules.is_fair_decision(old work, work, number, :approved) }
 
+  decide(edit work, actor, number, :approved)
+  if cents is some(stated) and stated != work.stage.terms.extra_round_cents {
+    fail Refusal.wrong_amount
+  }
+}
+
+fn decline(edit work: Work, actor: Actor, number: Int) {
+  claim if succeeds { rules.is_fair_decision(old work, work, number, :declined) }
   claim every other, note in (old work).notes {
     if succeeds and rules.has_valid_rounds(old work) {
       work.notes.get(other)?.is_withdrawn == note.is_withdrawn
     }
   }
 
+  decide(edit work, actor, number, :declined)
+
+  // Otherwise the vendor would have to do this work for nothing to get the stage paid.
+  unpaid = unsettled_notes(work, note => note.round == number and note.kind != :vendor_error)
+  waive_all(edit work, actor, unpaid)
+}
+
+fn decide(edit work: Work, actor: Actor, number: Int, decision: Decision) {
   edit round = work.rounds.get(number) else fail Refusal.no_such_round
   if round.cost != :chargeable { fail Refusal.not_chargeable }
   if round.decision is not none { fail Refusal.already_decided }
@@ -515,11 +537,6 @@ fn decide(edit work: Work, actor: Actor, number: Int, decision: Decision) {
   round.is_closed = true
   round.decision = decision
   round.decided_by = actor.id
-  if decision == :approved { return }
-
-  // Otherwise the vendor would have to do this work for nothing to get the stage paid.
-  unpaid = unsettled_notes(work, note => note.round == number and note.kind != :vendor_error)
-  waive_all(edit work, actor, unpaid)
 }
 
 fn accept(edit work: Work, actor: Actor, acceptance: Acceptance) {
@@ -603,13 +620,17 @@ fn price_open_round(edit work: Work) {
 
   number = work.rounds.size
   used = work.rounds.count((_, round) => round.is_closed and round.cost == :included)
+  changes_direction = asks_for(work, number, :change_of_direction)
   cost = pricing.round_cost(
-    changes_direction: asks_for(work, number, :change_of_direction),
+    changes_direction,
     refines: asks_for(work, number, :refinement),
     has_included_left: used < work.stage.terms.included_rounds,
   )
 
-  if edit work.rounds.get(number) is some(round) and not round.is_closed { round.cost = cost }
+  if edit work.rounds.get(number) is some(round) and not round.is_closed {
+    round.cost = cost
+    round.is_change_order = changes_direction and work.stage.terms.change_orders
+  }
 }
 
 fn asks_for(work: Work, round: Int, kind: Kind) -> Bool {

@@ -11,6 +11,14 @@ table Fee | cents: Int {
   wrong   | 0
 }
 
+// What a producer may state when approving.
+table Sum  | cents: Int? {
+  unstated | none
+  flat     | 70
+  low      | 0
+  high     | 900
+}
+
 // A Small picks a note, a round or a version, counting back from the latest, so that most steps
 // find one.
 type Step =
@@ -21,7 +29,8 @@ type Step =
   | resolve(Small)
   | reopen(Small)
   | waive(Small)
-  | decide(Small, Decision)
+  | approve(Small, Sum)
+  | decline(Small)
   | accept
   | go_back(Small, Small)
   | cancel
@@ -42,6 +51,7 @@ data ModelRound { is_closed: Bool = false, decision: Decision? = none }
 
 data Model {
   included: Int,
+  has_change_orders: Bool,
   versions: Int = 0,
   notes: List<ModelNote> = [],
   rounds: List<ModelRound> = [],
@@ -53,18 +63,23 @@ data Model {
   is_paid: Bool = false,
 }
 
-fn terms_including(included_rounds: Small) -> Terms {
+fn terms_including(included_rounds: Small, change_orders: Bool = false) -> Terms {
   Terms {
     price_cents: 1_001,
     included_rounds,
     extra_round_cents: 70,
     cancel_percent_before_delivery: 10,
     cancel_percent_after_delivery: 50,
+    change_orders,
   }
 }
 
 fn Model.kinds_in(self, round: Int) -> List<Kind> {
   @notes.filter(note => note.round == round and note.counts).map(note => note.kind)
+}
+
+fn Model.is_change_order(self, round: Int) -> Bool {
+  @has_change_orders and @kinds_in(round).has(:change_of_direction)
 }
 
 fn Model.costs(self) -> List<Cost> {
@@ -97,6 +112,10 @@ fn Model.pending(self) -> Int {
   @costs().count(cost => cost == :chargeable) - @rounds.count(round => round.decision is not none)
 }
 
+fn Model.is_pending(self, round: Int) -> Bool {
+  @costs().get(round) == :chargeable and @rounds[round].decision is none
+}
+
 fn Model.has_status(self, at: Int, statuses: [NoteStatus]) -> Bool {
   @notes.get(at) is some(note) and statuses.has(note.status)
 }
@@ -121,6 +140,11 @@ fn Model.waive(edit self, at: Int) {
   is_unused = kind == :refinement and not was_answered and costs[round] == :included
   @notes[at].status = :waived
   @notes[at].counts = @rounds[round].is_closed and (is_too_late or not is_unused)
+}
+
+fn Model.decide(edit self, round: Int, decision: Decision) {
+  @rounds[round].is_closed = true
+  @rounds[round].decision = decision
 }
 
 fn Model.names_versions_rightly(self, acceptance: Acceptance) -> Bool {
@@ -152,12 +176,12 @@ fn Model.attempt(edit self, action: Action) -> Bool {
     :resolve(n) if @has_status(n - 1, [:answered]) => @notes[n - 1].status = :resolved
     :reopen(n) if @has_status(n - 1, [:answered]) => @notes[n - 1].status = :open
     :waive(n) if @has_status(n - 1, [:open, :answered]) => @waive(n - 1)
-    :decide(n, decision)
-        if @costs().get(n - 1) == :chargeable and @rounds[n - 1].decision is none => {
-      @rounds[n - 1] = ModelRound { is_closed: true, decision }
+    :approve(n, stated) if @is_pending(n - 1) and (stated is none or stated == 70) =>
+      @decide(n - 1, :approved)
+    :decline(n) if @is_pending(n - 1) => {
+      @decide(n - 1, :declined)
       for at in 0..@notes.size {
-        is_unpaid = @notes[at].round == n - 1 and @notes[at].kind != :vendor_error
-        if decision == :declined and is_unpaid { @waive(at) }
+        if @notes[at].round == n - 1 and @notes[at].kind != :vendor_error { @waive(at) }
       }
     }
     :accept(acceptance) if is_live and @is_settled() and @names_versions_rightly(acceptance) => {
@@ -195,7 +219,8 @@ fn Model.plan(self, step: Step) -> (Role, Action) {
     :resolve(back) => (:supervisor, :resolve(@notes.size - back))
     :reopen(back) => (:supervisor, :reopen(@notes.size - back))
     :waive(back) => (:producer, :waive(@notes.size - back))
-    :decide(back, decision) => (:producer, :decide(@rounds.size - back, decision))
+    :approve(back, sum) => (:producer, :approve(@rounds.size - back, sum.cents))
+    :decline(back) => (:producer, :decline(@rounds.size - back))
     :accept => (:supervisor, :accept(Acceptance { version: @versions }))
     :go_back(to, from) =>
       (:supervisor, :accept(Acceptance { version: @versions - to, instead_of: @versions - from }))
@@ -224,6 +249,9 @@ fn act_on_both(edit work: Work, edit model: Model, role: Role, action: Action) {
   expect (attempt(edit work, role, action) is none) == model.attempt(action)
   expect wastes_no_round(work)
   expect work.rounds.map((_, round) => round.cost) == model.costs()
+  expect work.rounds.all(
+    (number, round) => round.is_change_order == model.is_change_order(number - 1)
+  )
   expect work.notes.map((_, note) => note.status) == model.notes.map(note => note.status)
   expect work.notes.map((_, note) => note.is_withdrawn) == model.notes.map(note => not note.counts)
 
@@ -235,8 +263,9 @@ fn act_on_both(edit work: Work, edit model: Model, role: Role, action: Action) {
   expect (now.status == :payable) == model.is_payable()
 }
 
-fn play_and_finish(included: Small, steps: [Step]) {
-  var work = Work(terms_including(included)), model = Model { included }
+fn play_and_finish(included: Small, has_change_orders: Bool, steps: [Step]) {
+  var work = Work(terms_including(included, has_change_orders))
+  var model = Model { included, has_change_orders }
   for step in steps { take_step(edit work, edit model, step) }
 
   take_step(edit work, edit model, :answer_all)
@@ -251,7 +280,7 @@ fn play_and_finish(included: Small, steps: [Step]) {
   }
 
   for number in 1..=model.rounds.size {
-    approval: Action = :decide(number, :approved)
+    approval: Action = :approve(number, none)
     expect (attempt(edit work, :producer, approval) is none) == model.attempt(approval)
   }
 
@@ -263,12 +292,12 @@ test "a stage agrees with the model, and can always be finished and paid" (
   included: Small,
   steps: List<Step>,
 ) {
-  play_and_finish(included, steps)
+  play_and_finish(included, each(false, true), steps)
 }
 
 test "so does one that has all the versions that it can hold, with or without an open note" {
   last: List<Step> = each([], [:give(:refinement)])
-  play_and_finish(0, List.filled(500, Step.deliver_nothing) + last)
+  play_and_finish(0, has_change_orders: false, List.filled(500, Step.deliver_nothing) + last)
 }
 
 // Each included round has a refinement that the studio still wants or that a version has answered,
@@ -303,6 +332,7 @@ test "an included round is never spent on refinements that nobody made" (
   passes: Passes,
   ends_by_cancelling: Bool,
 ) {
+  has_change_orders = each(false, true)
   var steps: List<Step> = [:deliver_nothing]
   for pass in passes {
     steps.push(:give(:refinement))
@@ -313,7 +343,8 @@ test "an included round is never spent on refinements that nobody made" (
 
   if ends_by_cancelling { steps.push(:cancel) }
 
-  var work = Work(terms_including(included)), model = Model { included }
+  var work = Work(terms_including(included, has_change_orders))
+  var model = Model { included, has_change_orders }
   for step in steps { take_step(edit work, edit model, step) }
   for number in 1..=model.notes.size {
     act_on_both(edit work, edit model, :supervisor, :waive(number))

@@ -1,19 +1,67 @@
-// A producer approves or declines the charge for a round.
-import server/db { Tx }
+// What each round costs. A producer approves or declines its charge.
+import error
+import json { Json }
+import sql { Row }
+import server/db { Page, Tx }
 import server/http
 import server/verbs { Verbs }
 import ./access { Login, Party }
+import ./pricing { Cost, Terms }
 import ./store
+import ./wire { Paging }
+import ./work { Decision, Round }
 
 pub fn add_routes(edit router: http.Router<Login>) {
+  router.query("GET /stages/:id/rounds", list_rounds)
   router.change("POST /stages/:id/rounds/:round/approve", approve)
   router.change("POST /stages/:id/rounds/:round/decline", decline)
 }
 
-fn approve(party: Party, edit tx: Tx, id: Int, round: Int) {
-  _ = store.act(edit tx, party, id, :decide(round, :approved))
+data RoundView is Json {
+  number: Int,
+  cost: Cost,
+  is_change_order: Bool,
+  charge_cents: Int,
+  is_closed: Bool,
+  decision: Decision?,
+  decided_by: Int?,
+}
+
+fn view(number: Int, round: Round, terms: Terms) -> RoundView {
+  RoundView {
+    number,
+    cost: round.cost,
+    is_change_order: round.is_change_order,
+    charge_cents: round.charge_cents(terms),
+    is_closed: round.is_closed,
+    decision: round.decision,
+    decided_by: round.decided_by,
+  }
+}
+
+data NumberedRound is Row { number: Int, round: Round }
+
+fn list_rounds(party: Party, edit tx: Tx, id: Int, paging: Paging) -> Page<RoundView> {
+  terms = error.found(tx.one<Terms>("select * from {access.stages(party)} where id = {id}"))
+  rows = access.rounds(party).where("stage_id = {id}")
+  page = tx.page<NumberedRound>(rows, "number", paging.page())
+  Page { items: page.items.map(row => view(row.number, row.round, terms)), next: page.next }
+}
+
+data Approval is Json { cents: Int? = none }
+
+fn approve(
+  party: Party,
+  edit tx: Tx,
+  id: Int,
+  round: Int,
+  body: http.Body,
+  sent: http.Later<Approval>,
+) {
+  cents = if body.bytes.trim().is_empty() { none } else { sent.read().cents }
+  _ = store.act(edit tx, party, id, :approve(round, cents))
 }
 
 fn decline(party: Party, edit tx: Tx, id: Int, round: Int) {
-  _ = store.act(edit tx, party, id, :decide(round, :declined))
+  _ = store.act(edit tx, party, id, :decline(round))
 }

@@ -1,6 +1,8 @@
 import tasks
 import server/scenarios
-import ./helpers { conflict, deliver, give_notes, on_note, on_round, with_cast }
+import ./helpers {
+  approve_for, conflict, deliver, forecast_of, give_notes, on_note, on_round, with_cast,
+}
 
 with scenarios
 
@@ -20,7 +22,33 @@ test "only a producer decides on a charge, only if there is one, and only once" 
     expect on_round(cast.producer, "approve", 1).status() == 204
     expect conflict(on_round(cast.producer, "decline", 1)) == "already_decided"
     expect cast.vendor.get("/stages/1/rounds").json_at("items.0")
-      == `{"number":1,"cost":"chargeable","is_closed":true,"decision":"approved","decided_by":2}`
+      == `{"number":1,"cost":"chargeable","is_change_order":false,"charge_cents":15000,`
+        + `"is_closed":true,"decision":"approved","decided_by":2}`
+  })
+}
+
+test "an approval may state the flat price, and any other sum or field changes nothing" {
+  with_cast(cast => {
+    (pat, path) = (cast.producer, "/stages/1/rounds/1/approve")
+    expect deliver(cast.vendor).status() == 201
+    expect give_notes(cast.supervisor, 1, ["change_of_direction"]).status() == 201
+    for cents in [1, 0, -1, 15_001] {
+      expect conflict(approve_for(pat, 1, cents)) == "wrong_amount"
+    }
+
+    for body in [`{"cent":1}`, `{"cents":15000,"why":"Yes"}`, `{"cents":"15000"}`, `{"cents":1`] {
+      expect pat.post(path, body).status() == 400
+    }
+
+    expect forecast_of(cast, "approved_cents") == 0
+
+    for at, body in ["", "\n", `{}`, `{"cents":null}`, `{"cents":15000}`] {
+      expect pat.post("/stages/1/rounds/{at + 1}/approve", body).status() == 204
+      expect give_notes(cast.supervisor, 1, ["change_of_direction"]).status() == 201
+    }
+
+    expect conflict(approve_for(pat, 1, 1)) == "already_decided"
+    expect forecast_of(cast, "approved_cents") == 75_000
   })
 }
 
@@ -34,7 +62,9 @@ test "an approval doesn't cover later notes, and outlasts its own" {
 
     rounds = cast.vendor.get("/stages/1/rounds")
     expect rounds.text_at("items.0.cost") == "chargeable"
-    expect rounds.json_at("items.1") == `{"number":2,"cost":"chargeable","is_closed":false}`
+    expect rounds.json_at("items.1")
+      == `{"number":2,"cost":"chargeable","is_change_order":false,"charge_cents":15000,`
+        + `"is_closed":false}`
   })
 }
 

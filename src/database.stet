@@ -163,5 +163,14 @@ pub Migrations is db.Schema {
       "add_fee_waived_by",
       "alter table stage add column fee_waived_by bigint references account",
     ).block_rollback(),
+    // An older build would treat a change order as any other chargeable round.
+    db.step(
+      "add_change_orders",
+      "alter table stage add column change_orders boolean not null default false",
+    ).block_rollback(),
+    db.step(
+      "add_is_change_order",
+      "alter table round add column is_change_order boolean not null default false",
+    ).block_rollback(),
   ]
 }

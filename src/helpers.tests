@@ -103,6 +103,10 @@ pub fn on_round(client: TestClient, verb: Str, round: Int) -> Reply {
   client.post("/stages/1/rounds/{round}/{verb}", "")
 }
 
+pub fn approve_for(client: TestClient, round: Int, cents: Int) -> Reply {
+  client.post("/stages/1/rounds/{round}/approve", json.object().put("cents", cents).finish())
+}
+
 pub fn accept(client: TestClient, version: Int) -> Reply {
   client.post("/stages/1/accept", json.object().put("version", version).finish())
 }

@@ -9,7 +9,7 @@ import ./actions { Review }
 import ./pricing { Cost }
 import ./store
 import ./wire { Paging }
-import ./work { Decision, Kind, NoteStatus }
+import ./work { Kind, NoteStatus }
 
 pub fn add_routes(edit router: http.Router<Login>) {
   // The largest review takes 1.2 MB if JSON escapes all of its text.
@@ -22,7 +22,6 @@ pub fn add_routes(edit router: http.Router<Login>) {
   router.change("POST /stages/:id/notes/:note/resolve", resolve)
   router.change("POST /stages/:id/notes/:note/reopen", reopen)
   router.change("POST /stages/:id/notes/:note/waive", waive)
-  router.query("GET /stages/:id/rounds", list_rounds)
 }
 
 data Reviewed is Json { round: Int, cost: Cost, notes: List<Int> }
@@ -63,17 +62,4 @@ data NoteView is Json, Row {
 fn list_notes(party: Party, edit tx: Tx, id: Int, paging: Paging) -> Page<NoteView> {
   access.check_stage(party, edit tx, id)
   tx.page<NoteView>(access.notes(party).where("stage_id = {id}"), "number", paging.page())
-}
-
-data RoundView is Json, Row {
-  number: Int,
-  cost: Cost,
-  is_closed: Bool,
-  decision: Decision?,
-  decided_by: Int?,
-}
-
-fn list_rounds(party: Party, edit tx: Tx, id: Int, paging: Paging) -> Page<RoundView> {
-  access.check_stage(party, edit tx, id)
-  tx.page<RoundView>(access.rounds(party).where("stage_id = {id}"), "number", paging.page())
 }

@@ -13,6 +13,7 @@ pub data Terms is Json, Row {
   extra_round_cents: Cents,
   cancel_percent_before_delivery: Percent,
   cancel_percent_after_delivery: Percent,
+  change_orders: Bool = false,  // The vendor quotes each change of direction before working on it.
 }
 
 pub type Cost = free | included | chargeable

@@ -72,8 +72,9 @@ fn action_replies(kite: TestClient, id: Int) -> List<Reply> {
     :resolve(1),
     :reopen(1),
     :waive(1),
-    :decide(1, :approved),
-    :decide(1, :declined),
+    :approve(1, none),
+    :approve(1, 15_000),
+    :decline(1),
     :accept(Acceptance { version: 1 }),
     :accept(Acceptance { version: 1, instead_of: 2 }),
     :cancel(none),

@@ -17,6 +17,7 @@ pub fn has_valid_rounds(work: Work) -> Bool {
     and only_errors_are_free(work)
     and keeps_to_included_rounds(work)
     and only_charges_are_decided(work)
+    and knows_its_change_orders(work)
 }
 
 // The next number is always free, every note is in a round, only a waived note is withdrawn, and
@@ -65,6 +66,14 @@ pub fn keeps_to_included_rounds(work: Work) -> Bool {
 pub fn only_charges_are_decided(work: Work) -> Bool {
   every _, round in work.rounds {
     round.decision is none or (round.cost == :chargeable and round.is_closed)
+  }
+}
+
+// A change order is a round with a change of direction that counts, if the terms have them.
+pub fn knows_its_change_orders(work: Work) -> Bool {
+  every number, round in work.rounds {
+    round.is_change_order
+      == (work.stage.terms.change_orders and has_note(work, number, :change_of_direction))
   }
 }
 
@@ -176,6 +185,14 @@ pub spec fn is_fair_step(was: Work, now: Work) -> Bool {
     or (has_valid_rounds(now) and keeps_the_deal(was, now) and decides_nothing(was, now))
 }
 
+pub spec fn is_fair_decision(was: Work, now: Work, number: Int, decision: Decision) -> Bool {
+  not has_valid_rounds(was)
+    or (has_valid_rounds(now) and keeps_the_deal(was, now) and every other: Int {
+      decision_on(now, other)
+        == if other == number { some(decision) } else { decision_on(was, other) }
+    })
+}
+
 pub spec fn may_accept(work: Work, acceptance: Acceptance) -> Bool {
   (version, latest) = (acceptance.version, work.versions.size)
   (every _, note in work.notes { note.status is :resolved | :waived })
@@ -199,7 +216,7 @@ pub spec fn status_after(action: Action, number: Int, note: Note) -> NoteStatus 
     :resolve(named) if named == number => :resolved
     :reopen(named) if named == number => :open
     :waive(named) if named == number => :waived
-    :decide(round, :declined) if round == note.round and note.kind != :vendor_error => :waived
+    :decline(round) if round == note.round and note.kind != :vendor_error => :waived
     :cancel(_) => :waived
     else => note.status
   }

@@ -65,6 +65,7 @@ fn explain(refusal: Refusal) -> error.Error {
     :no_such_round => error.not_found("The stage has no such round.")
     :not_chargeable => error.conflict("That round has no charge.", code: "not_chargeable")
     :already_decided => error.conflict("That charge is already decided.", code: "already_decided")
+    :wrong_amount => error.conflict("That round's charge is another sum.", code: "wrong_amount")
     :notes_unsettled =>
       error.conflict("Every note has to be resolved or waived first.", code: "notes_unsettled")
     :cancelled => error.conflict("The stage is cancelled.", code: "cancelled")

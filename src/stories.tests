@@ -158,7 +158,7 @@ fn Film.make(edit self, award: Award, move: Move) {
         work.rounds[number].cost == :chargeable and work.rounds[number].decision is none
       })
 
-      :decide(pending else 1, decision)
+      if decision == :approved { :approve(pending else 1, none) } else { :decline(pending else 1) }
     }
     :accept => :accept(Acceptance { version })
     :go_back =>
@@ -176,7 +176,8 @@ fn Film.act(edit self, award: Award, action: Action) {
   (client, actor) = match action {
     :deliver(_) | :waive_fee | :invoice(_) =>
       (@client(award.vendor), Actor { id: award.vendor.account_id, role: :vendor })
-    :decide(_, _) | :cancel(_) | :pay(_) => (@producer, Actor { id: 2, role: :producer })
+    :approve(_, _) | :decline(_) | :cancel(_) | :pay(_) =>
+      (@producer, Actor { id: 2, role: :producer })
     else => (@supervisor, Actor { id: 3, role: :supervisor })
   }
 
@@ -200,8 +201,10 @@ pub fn send(client: TestClient, id: Int, shot: Shot, name: StageName, action: Ac
     :resolve(note) => client.post("{path}/notes/{note}/resolve", "")
     :reopen(note) => client.post("{path}/notes/{note}/reopen", "")
     :waive(note) => client.post("{path}/notes/{note}/waive", "")
-    :decide(round, :approved) => client.post("{path}/rounds/{round}/approve", "")
-    :decide(round, :declined) => client.post("{path}/rounds/{round}/decline", "")
+    :approve(round, none) => client.post("{path}/rounds/{round}/approve", "")
+    :approve(round, some(cents)) =>
+      client.post("{path}/rounds/{round}/approve", body.put("cents", cents).finish())
+    :decline(round) => client.post("{path}/rounds/{round}/decline", "")
     :accept(acceptance) => client.post("{path}/accept", json.encode(acceptance))
     :cancel(none) => client.post("{path}/cancel", "")
     :cancel(some(fee)) => client.post("{path}/cancel", body.put("fee_cents", fee).finish())

@@ -1,7 +1,7 @@
 // All that has happened on one stage of a shot, as a plain value.
 import json { Json }
 import sql { Row }
-import ./pricing { Cost, Terms }
+import ./pricing { Cents, Cost, Terms }
 import ./rules
 import ./standing { Standing }
 
@@ -37,9 +37,15 @@ pub Decision is Row
 // that an included round becomes free if all of its refinements are withdrawn.
 pub data Round is Row {
   cost: Cost = :free,
+  is_change_order: Bool = false,
   is_closed: Bool = false,
   decision: Decision? = none,
   decided_by: Int? = none,
+}
+
+// What the round costs, or would if it were approved.
+pub fn Round.charge_cents(self, terms: Terms) -> Cents {
+  if @cost != :chargeable or @decision == :declined { 0 } else { terms.extra_round_cents }
 }
 
 pub type Kind = vendor_error | refinement | change_of_direction
