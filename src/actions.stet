@@ -46,6 +46,7 @@ pub type Refusal =
   | not_last_accepted
   | no_such_note
   | note_not_open
+  | not_approved
   | note_not_answered
   | note_settled
   | no_such_round
@@ -166,10 +167,11 @@ pub fn apply(edit work: Work, actor: Actor, action: Action) {
     if succeeds and was_valid { work.versions.get(number) == some(version) }
   }
 
-  // Once the vendor has answered a note, its round is closed.
+  // Once the vendor has answered a note, its round is closed. A change order instead stays open,
+  // and only its vendor errors are answered until it's approved.
   claim every number, note in (old work).notes {
     if succeeds and was_valid and action is :deliver(delivery) and delivery.answers.has(number) {
-      rules.is_closed(work, note.round)
+      rules.is_answered_fairly(work, note)
     }
   }
 
@@ -348,9 +350,14 @@ fn answer(edit work: Work, number: Int) {
   edit note = work.notes.get(number) else fail Refusal.no_such_note
   if note.status != :open { fail Refusal.note_not_open }
 
-  note.status = :answered
   edit round = work.rounds.get(note.round) else panic("every note is in a round")
-  round.is_closed = true
+  if not round.is_change_order {
+    round.is_closed = true
+  } else if note.kind != :vendor_error and round.decision != :approved {
+    fail Refusal.not_approved
+  }
+
+  note.status = :answered
 }
 
 fn add_notes(edit work: Work, actor: Actor, review: Review) {

@@ -120,6 +120,15 @@ fn Model.has_status(self, at: Int, statuses: [NoteStatus]) -> Bool {
   @notes.get(at) is some(note) and statuses.has(note.status)
 }
 
+fn Model.is_undecided_change_order(self, round: Int) -> Bool {
+  @is_change_order(round) and @rounds[round].decision is none
+}
+
+fn Model.can_answer(self, at: Int) -> Bool {
+  @has_status(at, [:open])
+    and (@notes[at].kind == :vendor_error or not @is_undecided_change_order(@notes[at].round))
+}
+
 fn Model.is_settled(self) -> Bool { @notes.all(note => note.status is :resolved | :waived) }
 
 fn Model.is_payable(self) -> Bool {
@@ -158,13 +167,14 @@ fn Model.attempt(edit self, action: Action) -> Bool {
   match action {
     :deliver(_) if @versions == 500 => return false
     :review(review) if @notes.size + review.notes.size > 1_000 => return false
-    :deliver(delivery) if is_live and delivery.answers.all(n => @has_status(n - 1, [:open])) => {
+    :deliver(delivery) if is_live and delivery.answers.all(n => @can_answer(n - 1)) => {
       @versions += 1
       @has_delivered_since = true
       for n in delivery.answers {
         @notes[n - 1].status = :answered
         @notes[n - 1].was_answered = true
-        @rounds[@notes[n - 1].round].is_closed = true
+        round = @notes[n - 1].round
+        if not @is_undecided_change_order(round) { @rounds[round].is_closed = true }
       }
     }
     :review(review) if is_live and @versions > 0 => {
@@ -249,6 +259,8 @@ fn act_on_both(edit work: Work, edit model: Model, role: Role, action: Action) {
   expect (attempt(edit work, role, action) is none) == model.attempt(action)
   expect wastes_no_round(work)
   expect work.rounds.map((_, round) => round.cost) == model.costs()
+  expect work.rounds.map((_, round) => round.is_closed)
+    == model.rounds.map(round => round.is_closed)
   expect work.rounds.all(
     (number, round) => round.is_change_order == model.is_change_order(number - 1)
   )
@@ -267,6 +279,8 @@ fn play_and_finish(included: Small, has_change_orders: Bool, steps: [Step]) {
   var work = Work(terms_including(included, has_change_orders))
   var model = Model { included, has_change_orders }
   for step in steps { take_step(edit work, edit model, step) }
+
+  if model.has_change_orders { take_step(edit work, edit model, :approve(0, :unstated)) }
 
   take_step(edit work, edit model, :answer_all)
   for number in 1..=model.notes.size {

@@ -69,11 +69,13 @@ pub fn only_charges_are_decided(work: Work) -> Bool {
   }
 }
 
-// A change order is a round with a change of direction that counts, if the terms have them.
+// A change order is a round with a change of direction that counts, if the terms have them. It's
+// open until it's decided.
 pub fn knows_its_change_orders(work: Work) -> Bool {
   every number, round in work.rounds {
     round.is_change_order
-      == (work.stage.terms.change_orders and has_note(work, number, :change_of_direction))
+        == (work.stage.terms.change_orders and has_note(work, number, :change_of_direction))
+      and (not round.is_change_order or round.is_closed == (round.decision is not none))
   }
 }
 
@@ -269,13 +271,22 @@ pub spec fn adds_notes(was: Work, now: Work, given: [NewNote]) -> Bool {
     })
 }
 
+pub spec fn is_answered_fairly(work: Work, note: Note) -> Bool {
+  round = work.rounds.get(note.round) else return false
+  if round.is_change_order {
+    note.kind == :vendor_error or round.decision == :approved
+  } else {
+    round.is_closed
+  }
+}
+
 // These describe the loops that answer and waive notes.
 
 pub spec fn answers_only(was: Work, now: Work, numbers: [Int]) -> Bool {
   every number, note in was.notes {
     now.notes.get(number) is some(later)
       and if numbers.has(number) {
-        note.status == :open and later.status == :answered and is_closed(now, note.round)
+        note.status == :open and later.status == :answered and is_answered_fairly(now, note)
       } else {
         later == note
       }

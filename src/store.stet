@@ -59,6 +59,10 @@ fn explain(refusal: Refusal) -> error.Error {
     )
     :no_such_note => error.not_found("The stage has no such note.")
     :note_not_open => error.conflict("Only an open note can be answered.", code: "note_not_open")
+    :not_approved => error.conflict(
+      "A producer has to approve the change order before that note is answered.",
+      code: "not_approved",
+    )
     :note_not_answered =>
       error.conflict("The note isn't waiting for a supervisor.", code: "note_not_answered")
     :note_settled => error.conflict("The note is already resolved or waived.", code: "note_settled")

@@ -102,7 +102,7 @@ pub fn Film.play(edit self, vendor: Vendor, story: Story) {
   if story.ends_by_cancelling { @make(award, :cancel) } else { @finish(award) }
   if story.ending == :closed { return }
 
-  for _ in 0..@work(award).stage.standing.pending_rounds { @make(award, :decide(:approved)) }
+  @approve_all(award)
   if story.ending == :payable { return }
 
   standing = @work(award).stage.standing
@@ -129,9 +129,15 @@ fn Film.bid(edit self, vendor: Vendor, story: Story) -> Award {
 }
 
 fn Film.finish(edit self, award: Award) {
+  if @work(award).stage.terms.change_orders { @approve_all(award) }
+
   @make(award, :answer)
   for _ in 0..@work(award).stage.standing.answered_notes { @make(award, :resolve) }
   @make(award, :accept)
+}
+
+fn Film.approve_all(edit self, award: Award) {
+  for _ in 0..@work(award).stage.standing.pending_rounds { @make(award, :decide(:approved)) }
 }
 
 fn notes_that_are(work: Work, statuses: [NoteStatus]) -> List<Int> {
