@@ -3,7 +3,8 @@ import json
 import tasks
 import server/access_test { Customer }
 import server/scenarios { fill_in_path, served_routes, wait }
-import ./helpers { add_staff, add_vendor, bid, succeed, with_server }
+import ./helpers { add_staff, add_vendor, bid, succeed, usual_terms, with_server }
+import ./pricing { Terms }
 
 with scenarios
 
@@ -50,13 +51,17 @@ fn set_up_vendor(name: Str) -> Customer {
     succeed(supervisor.post("{path}/notes/3/reopen", ""))
   }
 
-  // One charge is approved at its stated sum.
-  for stage in ["approved"] {
-    path = "/stages/{producer.post("/bids", bid(shot, vendor_id, [stage])).int_at("stage_ids.0")}"
+  // One change order is approved, and the other still can be quoted again or decided.
+  for stage in ["quoted", "approved"] {
+    body = bid(shot, vendor_id, [stage], Terms { ..usual_terms, change_orders: true })
+    path = "/stages/{producer.post("/bids", body).int_at("stage_ids.0")}"
     delivery = json.object().put("shot", shot).put("stage", stage).put("media", "{name}.mov")
     succeed(vendor.post("/deliveries", delivery.finish()))
-    succeed(supervisor.post("{path}/notes", "\{\"version\":1,\"notes\":[{note}]}"))
-    succeed(producer.post("{path}/rounds/1/approve", `{"cents":15000}`))
+    succeed(supervisor.post("{path}/notes", "\{\"version\":1,\"notes\":[{note},{note}]}"))
+    succeed(vendor.post("{path}/rounds/1/quote", `{"cents":30000,"notes":[1,2]}`))
+    if stage == "approved" {
+      succeed(producer.post("{path}/rounds/1/approve", `{"cents":30000}`))
+    }
   }
 
   // One fee is waived, and the other still can be.
@@ -76,7 +81,8 @@ fn set_up_vendor(name: Str) -> Customer {
       "/forecasts",
       "/bids",
       "POST /stages/:id/notes/*",
-      "POST /stages/:id/rounds/*",
+      "/stages/:id/rounds/:round/approve",
+      "/stages/:id/rounds/:round/decline",
       "/stages/:id/accept",
       "/stages/:id/cancel",
       "/stages/:id/payment",

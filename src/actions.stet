@@ -1,6 +1,6 @@
 // What people can do to a stage. Every change to its work is an Action, and goes through `apply`.
 import json { Json }
-import ./pricing
+import ./pricing { Cents }
 import ./roles { Role }
 import ./rules
 import ./standing
@@ -24,12 +24,17 @@ pub data Review is Json { version: Int, notes: NewNotes }
 // To go back to the version that was last accepted, `instead_of` names the latest one.
 pub data Acceptance is Json { version: Int, instead_of: Int? = none }
 
+// It names the refinements and changes that it covers, so that a vendor can't be held to a sum for
+// a note that it hasn't seen.
+pub data Quote is Json { cents: Cents, notes: List<Int> }
+
 pub type Action =
   | deliver(Delivery)
   | review(Review)
   | resolve(Int)
   | reopen(Int)
   | waive(Int)
+  | quote(Int, Quote)
   | approve(Int, Int?)  // a round, and the sum that the producer expects, if they state one
   | decline(Int)
   | accept(Acceptance)
@@ -52,6 +57,9 @@ pub type Refusal =
   | no_such_round
   | not_chargeable
   | already_decided
+  | not_change_order
+  | wrong_notes
+  | not_quoted
   | wrong_amount
   | notes_unsettled
   | cancelled
@@ -67,11 +75,11 @@ pub type Refusal =
   | already_paid
 
 table may(role: Role, action: Action) -> Bool {
-  :vendor                  | :deliver(_) or :waive_fee or :invoice(_) => true
+  :vendor                  | :deliver(_) or :quote(_, _) or :waive_fee or :invoice(_) => true
   :supervisor              | :review(_) or :resolve(_) or :reopen(_) or :accept(_) => true
-  :supervisor or :producer | :waive(_)                                => true
+  :supervisor or :producer | :waive(_) => true
   :producer                | :approve(_, _) or :decline(_) or :cancel(_) or :pay(_) => true
-  _                        | _                                        => false
+  _                        | _         => false
 }
 
 // After a refusal, `work` may be partly changed, and mustn't be saved.
@@ -106,20 +114,10 @@ pub fn apply(edit work: Work, actor: Actor, action: Action) {
 
   claim if succeeds and action is :approve(_, _) | :decline(_) { actor.role == :producer }
 
-  // A producer who states the sum never owes another.
-  claim if succeeds and action is :approve(_, some(cents)) {
-    cents == work.stage.terms.extra_round_cents
-  }
-
-  // A producer can always approve a charge, so it can't hold up the invoice for good.
-  claim if actor.role == :producer
-      and action is :approve(number, stated)
-      and was_valid
-      and (old work).rounds.get(number) is some(round)
-      and round.cost == :chargeable
-      and round.decision is none
-      and (stated is none or stated == (old work).stage.terms.extra_round_cents) {
-    succeeds
+  // A producer can approve an undecided charge just if they state no other sum than its price. For
+  // a change order, they have to state the quote that stands.
+  claim if actor.role == :producer and was_valid and action is :approve(number, stated) {
+    succeeds == rules.may_approve(old work, number, stated)
   }
 
   claim if succeeds and was_valid { rules.moves_notes_fairly(old work, work, actor, action) }
@@ -309,6 +307,7 @@ pub fn apply(edit work: Work, actor: Actor, action: Action) {
     :resolve(number) => resolve(edit work, actor, number)
     :reopen(number) => reopen(edit work, number)
     :waive(number) => waive(edit work, actor, number)
+    :quote(number, quoted) => quote(edit work, actor, number, quoted)
     :approve(number, cents) => approve(edit work, actor, number, cents)
     :decline(number) => decline(edit work, actor, number)
     :accept(acceptance) => accept(edit work, actor, acceptance)
@@ -393,6 +392,8 @@ fn add_note(edit work: Work, actor: Actor, new: NewNote) {
     given_by: actor.id,
   }
 
+  if new.kind != :vendor_error { end_quote(edit work, work.rounds.size) }
+
   prove if rules.has_valid_rounds(old work) { rules.has_valid_closed_rounds(work) }
   price_open_round(edit work)
 }
@@ -426,8 +427,10 @@ fn waive(edit work: Work, actor: Actor, number: Int) {
   if note.is_settled() { fail Refusal.note_settled }
 
   (round, is_withdrawn) = (note.round, can_withdraw(work, number, note))
+  ends_quote = is_withdrawn and note.kind != :vendor_error
   work.notes[number] = Note { ..note, status: :waived, is_withdrawn, settled_by: actor.id }
   if is_withdrawn { give_back_if_unused(edit work, round) }
+  if ends_quote { end_quote(edit work, round) }
 
   // The closed rounds are right again, and no more are used, so the open one can only get cheaper.
   spec was_valid = rules.has_valid_rounds(old work)
@@ -512,11 +515,36 @@ fn waive_all(edit work: Work, actor: Actor, numbers: [Int]) {
   }
 }
 
+fn quote(edit work: Work, actor: Actor, number: Int, quoted: Quote) {
+  claim if succeeds { rules.is_fair_step(old work, work) }
+
+  covered = notes_where(
+    work,
+    note => note.round == number and note.kind != :vendor_error and not note.is_withdrawn,
+  )
+  edit round = work.rounds.get(number) else fail Refusal.no_such_round
+  if not round.is_change_order { fail Refusal.not_change_order }
+  if round.decision is not none { fail Refusal.already_decided }
+  if quoted.notes.sorted() != covered.sorted() { fail Refusal.wrong_notes }
+
+  round.quote_cents = quoted.cents
+  round.quoted_by = actor.id
+}
+
+fn end_quote(edit work: Work, number: Int) {
+  edit round = work.rounds.get(number) else panic("every note is in a round")
+  round.quote_cents = none
+  round.quoted_by = none
+}
+
 fn approve(edit work: Work, actor: Actor, number: Int, cents: Int?) {
   claim if succeeds { rules.is_fair_decision(old work, work, number, :approved) }
 
   decide(edit work, actor, number, :approved)
-  if cents is some(stated) and stated != work.stage.terms.extra_round_cents {
+  round = work.rounds[number]
+  if round.is_change_order and round.quote_cents is none { fail Refusal.not_quoted }
+  if round.is_change_order and cents is none { fail Refusal.wrong_amount }
+  if cents is some(stated) and stated != round.charge_cents(work.stage.terms) {
     fail Refusal.wrong_amount
   }
 }
@@ -532,7 +560,10 @@ fn decline(edit work: Work, actor: Actor, number: Int) {
   decide(edit work, actor, number, :declined)
 
   // Otherwise the vendor would have to do this work for nothing to get the stage paid.
-  unpaid = unsettled_notes(work, note => note.round == number and note.kind != :vendor_error)
+  unpaid = notes_where(
+    work,
+    note => note.round == number and note.kind != :vendor_error and not note.is_settled(),
+  )
   waive_all(edit work, actor, unpaid)
 }
 
@@ -570,7 +601,7 @@ fn cancel(edit work: Work, actor: Actor, fee_cents: Int?) {
   if fee_cents is some(stated) and stated != fee { fail Refusal.wrong_fee }
 
   work.stage.cancelled_by = actor.id
-  waive_all(edit work, actor, unsettled_notes(work, _ => true))
+  waive_all(edit work, actor, notes_where(work, note => not note.is_settled()))
 }
 
 fn waive_fee(edit work: Work, actor: Actor) {
@@ -602,16 +633,12 @@ fn pay(edit work: Work, actor: Actor, reference: Str) {
   work.payment = Payment { reference, paid_by: actor.id }
 }
 
-fn unsettled_notes(work: Work, is_wanted: fn(Note) -> Bool) -> List<Int> {
-  claim every number, note in work.notes {
-    result.has(number) == (note.status is :open | :answered and is_wanted(note))
+fn notes_where(work: Work, is_wanted: fn(Note) -> Bool) -> List<Int> {
+  claim every number: Int {
+    result.has(number) == (work.notes.get(number) is some(note) and is_wanted(note))
   }
 
-  work.notes.filter_map((number, note) => if not note.is_settled() and is_wanted(note) {
-    some(number)
-  } else {
-    none
-  })
+  work.notes.filter_map((number, note) => if is_wanted(note) { some(number) } else { none })
 }
 
 fn check_latest(work: Work, version: Int) {

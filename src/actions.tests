@@ -11,13 +11,16 @@ table Fee | cents: Int {
   wrong   | 0
 }
 
-// What a producer may state when approving.
+// What a vendor may quote, or a producer state when approving.
 table Sum  | cents: Int? {
   unstated | none
   flat     | 70
   low      | 0
   high     | 900
 }
+
+// Which notes a quote names: the right ones in either order, or one too few or too many.
+type Covering = exactly | reversed | one_fewer | also(Small)
 
 // A Small picks a note, a round or a version, counting back from the latest, so that most steps
 // find one.
@@ -29,7 +32,9 @@ type Step =
   | resolve(Small)
   | reopen(Small)
   | waive(Small)
+  | quote(Small, Sum, Covering)
   | approve(Small, Sum)
+  | approve_as_shown(Small)
   | decline(Small)
   | accept
   | go_back(Small, Small)
@@ -47,7 +52,7 @@ data ModelNote {
   was_answered: Bool = false,
 }
 
-data ModelRound { is_closed: Bool = false, decision: Decision? = none }
+data ModelRound { is_closed: Bool = false, decision: Decision? = none, quote: Int? = none }
 
 data Model {
   included: Int,
@@ -105,11 +110,31 @@ fn Model.fee(self) -> Int {
 
 fn Model.total(self) -> Int {
   base = if not @is_cancelled { 1_001 } else if @is_fee_waived { 0 } else { @fee() }
-  base + 70 * @rounds.count(round => round.decision == :approved)
+  base + @rounds.filter(round => round.decision == :approved).sum(round => round.quote else 70)
 }
 
 fn Model.pending(self) -> Int {
   @costs().count(cost => cost == :chargeable) - @rounds.count(round => round.decision is not none)
+}
+
+fn Model.charges(self) -> List<Int> {
+  costs = @costs()
+  List.filled_by(@rounds.size, at => {
+    is_charged = costs[at] == :chargeable and @rounds[at].decision != :declined
+    if is_charged { @rounds[at].quote else 70 } else { 0 }
+  })
+}
+
+// The numbers of a round's refinements and changes of direction that count.
+fn Model.to_quote(self, round: Int) -> List<Int> {
+  List.filled_by(@notes.size, at => at + 1).filter(n => {
+    @notes[n - 1].round == round and @notes[n - 1].kind != :vendor_error and @notes[n - 1].counts
+  })
+}
+
+fn Model.takes_sum(self, round: Int, stated: Int?) -> Bool {
+  if not @is_change_order(round) { return stated is none or stated == 70 }
+  stated is not none and stated == @rounds[round].quote
 }
 
 fn Model.is_pending(self, round: Int) -> Bool {
@@ -161,8 +186,20 @@ fn Model.names_versions_rightly(self, acceptance: Acceptance) -> Bool {
   @accepted == acceptance.version and later == @versions and later > acceptance.version
 }
 
-// Returns whether the action is allowed, and makes its change if so.
+// Returns whether the action is allowed, and makes its change if so. A quote lapses if that changes
+// the notes that it's for.
 fn Model.attempt(edit self, action: Action) -> Bool {
+  quoted_for =
+    List.filled_by(@rounds.size, at => if @rounds[at].quote is none { [] } else { @to_quote(at) })
+  is_taken = @change(action)
+  for at, notes in quoted_for {
+    if not notes.is_empty() and notes != @to_quote(at) { @rounds[at].quote = none }
+  }
+
+  is_taken
+}
+
+fn Model.change(edit self, action: Action) -> Bool {
   is_live = not @is_cancelled and not @is_invoiced
   match action {
     :deliver(_) if @versions == 500 => return false
@@ -186,7 +223,10 @@ fn Model.attempt(edit self, action: Action) -> Bool {
     :resolve(n) if @has_status(n - 1, [:answered]) => @notes[n - 1].status = :resolved
     :reopen(n) if @has_status(n - 1, [:answered]) => @notes[n - 1].status = :open
     :waive(n) if @has_status(n - 1, [:open, :answered]) => @waive(n - 1)
-    :approve(n, stated) if @is_pending(n - 1) and (stated is none or stated == 70) =>
+    :quote(n, Quote { cents, notes })
+      if @is_undecided_change_order(n - 1) and notes.sorted() == @to_quote(n - 1) =>
+        @rounds[n - 1].quote = cents
+    :approve(n, stated) if @is_pending(n - 1) and @takes_sum(n - 1, stated) =>
       @decide(n - 1, :approved)
     :decline(n) if @is_pending(n - 1) => {
       @decide(n - 1, :declined)
@@ -229,6 +269,19 @@ fn Model.plan(self, step: Step) -> (Role, Action) {
     :resolve(back) => (:supervisor, :resolve(@notes.size - back))
     :reopen(back) => (:supervisor, :reopen(@notes.size - back))
     :waive(back) => (:producer, :waive(@notes.size - back))
+    :quote(back, sum, covering) => {
+      right = @to_quote(@rounds.size - back - 1)
+      notes = match covering {
+        :exactly => right
+        :reversed => right.reversed()
+        :one_fewer => copy right.first_items(max(right.size - 1, 0))
+        :also(other) => right + [@notes.size - other]
+      }
+
+      (:vendor, :quote(@rounds.size - back, Quote { cents: sum.cents else 300, notes }))
+    }
+    :approve_as_shown(back) =>
+      (:producer, :approve(@rounds.size - back, @charges().get(@rounds.size - back - 1)))
     :approve(back, sum) => (:producer, :approve(@rounds.size - back, sum.cents))
     :decline(back) => (:producer, :decline(@rounds.size - back))
     :accept => (:supervisor, :accept(Acceptance { version: @versions }))
@@ -271,7 +324,11 @@ fn act_on_both(edit work: Work, edit model: Model, role: Role, action: Action) {
 
   now = work.stage.standing
   expect now.base_cents + now.approved_cents == model.total()
-  expect now.pending_cents == 70 * model.pending()
+  charges = model.charges()
+  expect work.rounds.map((_, round) => Int(round.charge_cents(work.stage.terms))) == charges
+  expect work.rounds.all((number, round) => round.quote_cents == model.rounds[number - 1].quote)
+  expect now.approved_cents + now.pending_cents == charges.sum()
+  expect now.pending_rounds == model.pending()
   expect (now.status == :payable) == model.is_payable()
 }
 
@@ -280,7 +337,11 @@ fn play_and_finish(included: Small, has_change_orders: Bool, steps: [Step]) {
   var model = Model { included, has_change_orders }
   for step in steps { take_step(edit work, edit model, step) }
 
-  if model.has_change_orders { take_step(edit work, edit model, :approve(0, :unstated)) }
+  if model.has_change_orders {
+    for step in [Step.quote(0, :high, :exactly), :approve_as_shown(0)] {
+      take_step(edit work, edit model, step)
+    }
+  }
 
   take_step(edit work, edit model, :answer_all)
   for number in 1..=model.notes.size {
@@ -363,6 +424,26 @@ test "an included round is never spent on refinements that nobody made" (
   for number in 1..=model.notes.size {
     act_on_both(edit work, edit model, :supervisor, :waive(number))
   }
+}
+
+// Drawn steps seldom leave a quote standing, so each of these gives a change of direction among
+// other notes, quotes it, and then takes a few steps.
+data Order { before: OtherKinds, after: OtherKinds, sum: Sum, steps: FewSteps, is_approved: Bool }
+type Orders = List<Order> where it.size <= 12
+
+test "change orders agree with the model, from their quotes to the invoice" (
+  included: Small,
+  orders: Orders,
+) {
+  var steps: List<Step> = [:deliver_nothing]
+  for order in orders {
+    for kind in order.before + [:change_of_direction] + order.after { steps.push(:give(kind)) }
+    steps.push(:quote(0, order.sum, :exactly))
+    steps.extend(order.steps)
+    if order.is_approved { steps.push(:approve_as_shown(0)) }
+  }
+
+  play_and_finish(included, has_change_orders: true, steps)
 }
 
 test "a stage that's full refuses more versions and notes, and can still be finished" {

@@ -23,7 +23,17 @@ data SeenStage is Json {
 }
 
 data SeenVersion is Json { answers: List<Int> }
-data SeenRound is Json { cost: Cost, is_closed: Bool, decision: Decision?, decided_by: Int? }
+
+data SeenRound is Json {
+  cost: Cost,
+  is_change_order: Bool,
+  charge_cents: Int,
+  is_closed: Bool,
+  decision: Decision?,
+  decided_by: Int?,
+  quote_cents: Int?,
+  quoted_by: Int?,
+}
 
 data SeenNote is Json {
   number: Int,
@@ -89,10 +99,12 @@ fn Book.base_cents(self) -> Int {
 }
 
 fn Book.approved_cents(self) -> Int {
-  @rounds.count(round => round.decision == :approved) * @stage.terms.extra_round_cents
+  @rounds.filter(round => round.decision == :approved).sum(round => round.charge_cents)
 }
 
-fn Book.pending_cents(self) -> Int { @pending_rounds() * @stage.terms.extra_round_cents }
+fn Book.pending_cents(self) -> Int {
+  @rounds.filter(round => round.decision is none).sum(round => round.charge_cents)
+}
 
 fn Book.status(self) -> Status {
   if @invoice is some(invoice) {
@@ -120,11 +132,20 @@ fn check_book(film: Film, award: Award, book: Book) {
   expect book.versions.map(version => version.answers)
     == work.versions.map((_, version) => version.answers.value)
   expect book.rounds == work.rounds.map((_, round) => {
+    is_charged = round.cost == :chargeable and round.decision != :declined
     SeenRound {
       cost: round.cost,
+      is_change_order: round.is_change_order,
+      charge_cents: if is_charged {
+        round.quote_cents else stage.terms.extra_round_cents
+      } else {
+        0
+      },
       is_closed: round.is_closed,
       decision: round.decision,
       decided_by: round.decided_by,
+      quote_cents: round.quote_cents,
+      quoted_by: round.quoted_by,
     }
   })
 

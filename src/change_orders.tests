@@ -1,7 +1,8 @@
 // A change order, from its note to its invoice.
 import server/scenarios
 import ./helpers {
-  Cast, bid, conflict, deliver, give_notes, invoice, on_note, on_round, with_cast_on,
+  Cast, add_vendor, approve_for, bid, conflict, deliver, give_notes, invoice, on_note, on_round,
+  quote, with_cast_on,
 }
 import ./pricing { Terms }
 
@@ -27,6 +28,10 @@ fn with_notes(kinds: [Str], scene: fn(Cast)) {
 
 fn round(cast: Cast, number: Int) -> Text {
   cast.vendor.get("/stages/1/rounds").json_at("items.{number - 1}")
+}
+
+fn standing_of(cast: Cast, amount: Str) -> Int {
+  cast.vendor.get("/stages/1").int_at("standing.{amount}")
 }
 
 test "a round is a change order while it has a change of direction that counts" {
@@ -75,5 +80,101 @@ test "cancelling leaves nothing to decide on a change order, even if its errors 
     expect round(cast, 1)
       == `{"number":1,"cost":"free","is_change_order":false,"charge_cents":0,"is_closed":false}`
     expect invoice(cast.vendor, 400_000).status() == 201
+  })
+}
+
+test "only the stage's vendor quotes, and a quote of nothing is a quote" {
+  with_notes(["change_of_direction"], cast => {
+    for client in [cast.producer, cast.supervisor, helpers.admin()] {
+      expect quote(client, 1, 100, [1]).status() == 403
+    }
+
+    expect quote(add_vendor("rival").1, 1, 100, [1]).status() == 404
+    expect quote(cast.vendor, 2, 100, [1]).status() == 404
+    for cents in [-1, 10_000_000_001] { expect quote(cast.vendor, 1, cents, [1]).status() == 400 }
+
+    quoted = quote(cast.vendor, 1, 0, [1])
+    expect quoted.status() == 200 and quoted.body == round(cast, 1)
+    expect quoted.body
+      == `{"number":1,"cost":"chargeable","is_change_order":true,"charge_cents":0,`
+        + `"is_closed":false,"quote_cents":0,"quoted_by":4}`
+    expect approve_for(cast.producer, 1, 0).status() == 204
+    expect standing_of(cast, "approved_cents") == 0 and deliver(cast.vendor, [1]).status() == 201
+  })
+}
+
+test "a new quote replaces the last, and an approved one is final" {
+  with_notes(["change_of_direction"], cast => {
+    for cents in [300_000, 250_000] { expect quote(cast.vendor, 1, cents, [1]).status() == 200 }
+    expect conflict(approve_for(cast.producer, 1, 300_000)) == "wrong_amount"
+    expect conflict(on_round(cast.producer, "approve", 1)) == "wrong_amount"
+    expect approve_for(cast.producer, 1, 250_000).status() == 204
+    expect conflict(quote(cast.vendor, 1, 300_000, [1])) == "already_decided"
+
+    expect on_note(cast.supervisor, "waive", 1).status() == 204
+    expect standing_of(cast, "approved_cents") == 250_000
+    expect cast.vendor.get("/stages/1/rounds").int_at("items.0.quote_cents") == 250_000
+  })
+}
+
+test "a quote lapses for good when a refinement joins its round or is withdrawn" {
+  with_notes(["change_of_direction"], cast => {
+    expect quote(cast.vendor, 1, 10_000, [1]).status() == 200
+    expect give_notes(cast.supervisor, 1, ["vendor_error"]).status() == 201
+    expect standing_of(cast, "pending_cents") == 10_000
+    expect give_notes(cast.supervisor, 1, ["refinement"]).status() == 201
+    expect standing_of(cast, "pending_cents") == 40_000
+    expect conflict(approve_for(cast.producer, 1, 10_000)) == "not_quoted"
+
+    wrong: List<List<Int>> = [[1], [1, 2, 3], [1, 3, 3], [1, 1], [1, 9], []]
+    for notes in wrong {
+      expect conflict(quote(cast.vendor, 1, 20_000, notes)) == "wrong_notes"
+    }
+
+    expect quote(cast.vendor, 1, 20_000, [3, 1]).status() == 200
+    expect on_note(cast.supervisor, "waive", 2).status() == 204
+    expect standing_of(cast, "pending_cents") == 20_000
+
+    expect on_note(cast.supervisor, "waive", 3).status() == 204
+    expect not round(cast, 1).contains("quote") and standing_of(cast, "pending_cents") == 40_000
+    expect conflict(approve_for(cast.producer, 1, 10_000)) == "not_quoted"
+    expect conflict(quote(cast.vendor, 1, 20_000, [3, 1])) == "wrong_notes"
+  })
+}
+
+test "a round whose last change of direction is withdrawn is priced and closed as any other" {
+  with_notes(["vendor_error", "refinement", "change_of_direction"], cast => {
+    expect quote(cast.vendor, 1, 300_000, [2, 3]).status() == 200
+    quoted = round(cast, 1)
+    expect conflict(deliver(cast.vendor, [2])) == "not_approved"
+    expect deliver(cast.vendor, [1]).int_at("version") == 2
+    expect round(cast, 1) == quoted and quoted.contains(`"is_closed":false,"quote_cents":300000`)
+
+    expect on_note(cast.supervisor, "waive", 3).status() == 204
+    expect cast.vendor.get("/stages/1/notes").json_at("items.2.is_withdrawn") == "true"
+    expect round(cast, 1)
+      == `{"number":1,"cost":"included","is_change_order":false,"charge_cents":0,"is_closed":false}`
+    expect standing_of(cast, "pending_cents") == 0
+    expect deliver(cast.vendor, [2]).int_at("version") == 3
+    expect round(cast, 1).contains(`"is_closed":true`)
+  })
+}
+
+test "giving a round back leaves a quote standing, and cancelling withdraws an undecided one" {
+  with_notes(["vendor_error", "refinement"], cast => {
+    expect deliver(cast.vendor, [1]).status() == 201
+    expect give_notes(cast.supervisor, 2, ["change_of_direction"]).int_at("round") == 2
+    expect quote(cast.vendor, 2, 70_000, [3]).status() == 200
+    expect on_note(cast.supervisor, "waive", 2).status() == 204
+    expect round(cast, 1).contains(`"cost":"free"`)
+    expect approve_for(cast.producer, 2, 70_000).status() == 204
+
+    expect give_notes(cast.supervisor, 2, ["change_of_direction"]).int_at("round") == 3
+    expect quote(cast.vendor, 3, 500_000, [4]).status() == 200
+    expect cast.producer.post("/stages/1/cancel", `{"fee_cent":400000}`).status() == 400
+    expect helpers.cancel_for(cast.producer, 400_000).int_at("pending_cents") == 0
+    expect round(cast, 3).contains(`"cost":"free"`)
+    expect conflict(quote(cast.vendor, 3, 500_000, [4])) == "cancelled"
+    expect invoice(cast.vendor, 470_000).status() == 201
   })
 }

@@ -1,4 +1,5 @@
-// What each round costs. A producer approves or declines its charge.
+// What each round costs. A vendor quotes a change order, and a producer approves or declines a
+// charge.
 import error
 import json { Json }
 import sql { Row }
@@ -6,6 +7,7 @@ import server/db { Page, Tx }
 import server/http
 import server/verbs { Verbs }
 import ./access { Login, Party }
+import ./actions { Quote }
 import ./pricing { Cost, Terms }
 import ./store
 import ./wire { Paging }
@@ -13,6 +15,7 @@ import ./work { Decision, Round }
 
 pub fn add_routes(edit router: http.Router<Login>) {
   router.query("GET /stages/:id/rounds", list_rounds)
+  router.change("POST /stages/:id/rounds/:round/quote", add_quote)
   router.change("POST /stages/:id/rounds/:round/approve", approve)
   router.change("POST /stages/:id/rounds/:round/decline", decline)
 }
@@ -25,6 +28,8 @@ data RoundView is Json {
   is_closed: Bool,
   decision: Decision?,
   decided_by: Int?,
+  quote_cents: Int?,
+  quoted_by: Int?,
 }
 
 fn view(number: Int, round: Round, terms: Terms) -> RoundView {
@@ -36,6 +41,8 @@ fn view(number: Int, round: Round, terms: Terms) -> RoundView {
     is_closed: round.is_closed,
     decision: round.decision,
     decided_by: round.decided_by,
+    quote_cents: round.quote_cents,
+    quoted_by: round.quoted_by,
   }
 }
 
@@ -46,6 +53,11 @@ fn list_rounds(party: Party, edit tx: Tx, id: Int, paging: Paging) -> Page<Round
   rows = access.rounds(party).where("stage_id = {id}")
   page = tx.page<NumberedRound>(rows, "number", paging.page())
   Page { items: page.items.map(row => view(row.number, row.round, terms)), next: page.next }
+}
+
+fn add_quote(party: Party, edit tx: Tx, id: Int, round: Int, quote: Quote) -> RoundView {
+  work = store.act(edit tx, party, id, :quote(round, quote))
+  view(round, work.rounds[round], work.stage.terms)
 }
 
 data Approval is Json { cents: Int? = none }

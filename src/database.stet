@@ -172,5 +172,12 @@ pub Migrations is db.Schema {
       "add_is_change_order",
       "alter table round add column is_change_order boolean not null default false",
     ).block_rollback(),
+    // An older build would invoice the flat price for an approved quote.
+    db.step(
+      "add_quote",
+      """
+        alter table round add column quote_cents bigint, add column quoted_by bigint references account
+        """,
+    ).block_rollback(),
   ]
 }

@@ -103,6 +103,11 @@ pub fn on_round(client: TestClient, verb: Str, round: Int) -> Reply {
   client.post("/stages/1/rounds/{round}/{verb}", "")
 }
 
+pub fn quote(client: TestClient, round: Int, cents: Int, notes: List<Int>) -> Reply {
+  body = json.object().put("cents", cents).put("notes", notes)
+  client.post("/stages/1/rounds/{round}/quote", body.finish())
+}
+
 pub fn approve_for(client: TestClient, round: Int, cents: Int) -> Reply {
   client.post("/stages/1/rounds/{round}/approve", json.object().put("cents", cents).finish())
 }

@@ -2,7 +2,7 @@
 // actions that change one, so that a slip there can't be repeated here.
 import maps
 import ./actions { Acceptance, Action, Actor, NewNote }
-import ./work { Decision, Kind, Note, NoteStatus, Work }
+import ./work { Decision, Kind, Note, NoteStatus, Round, Work }
 
 pub fn is_valid(work: Work) -> Bool {
   has_valid_rounds(work)
@@ -18,6 +18,7 @@ pub fn has_valid_rounds(work: Work) -> Bool {
     and keeps_to_included_rounds(work)
     and only_charges_are_decided(work)
     and knows_its_change_orders(work)
+    and only_change_orders_are_quoted(work)
 }
 
 // The next number is always free, every note is in a round, only a waived note is withdrawn, and
@@ -79,6 +80,18 @@ pub fn knows_its_change_orders(work: Work) -> Bool {
   }
 }
 
+// A change order is never approved without a quote, and no other round has one.
+pub fn only_change_orders_are_quoted(work: Work) -> Bool {
+  every _, round in work.rounds {
+    (round.quote_cents is none) == (round.quoted_by is none)
+      and if round.is_change_order {
+        round.decision != :approved or round.quote_cents is not none
+      } else {
+        round.quote_cents is none
+      }
+  }
+}
+
 // Only a version that exists is accepted, so a delivery can't arrive accepted already. No stage is
 // both accepted and cancelled.
 pub fn has_valid_acceptance(work: Work) -> Bool {
@@ -130,8 +143,25 @@ pub fn base_owed(work: Work) -> Int {
   terms.price_cents * terms.cancel_percent_after_delivery / 100
 }
 
+// What a chargeable round costs, if it's approved.
+pub fn price_of(round: Round, flat_cents: Int) -> Int {
+  if round.quote_cents is some(quoted) { quoted } else { flat_cents }
+}
+
+pub fn owed_for(round: Round, flat_cents: Int) -> Int {
+  if round.decision == :approved { price_of(round, flat_cents) } else { 0 }
+}
+
+pub fn pending_for(round: Round, flat_cents: Int) -> Int {
+  if round.cost == :chargeable and round.decision is none { price_of(round, flat_cents) } else { 0 }
+}
+
 pub fn extras_owed(work: Work) -> i128 {
-  maps.count(work.rounds, round => round.decision == :approved) * work.stage.terms.extra_round_cents
+  maps.sum(work.rounds, round => owed_for(round, work.stage.terms.extra_round_cents))
+}
+
+pub fn extras_pending(work: Work) -> i128 {
+  maps.sum(work.rounds, round => pending_for(round, work.stage.terms.extra_round_cents))
 }
 
 pub fn undecided_charges(work: Work) -> i128 {
@@ -193,6 +223,17 @@ pub spec fn is_fair_decision(was: Work, now: Work, number: Int, decision: Decisi
       decision_on(now, other)
         == if other == number { some(decision) } else { decision_on(was, other) }
     })
+}
+
+pub spec fn may_approve(work: Work, number: Int, stated: Int?) -> Bool {
+  round = work.rounds.get(number) else return false
+  round.cost == :chargeable
+    and round.decision is none
+    and if round.is_change_order {
+      round.quote_cents is some(quoted) and stated == quoted
+    } else {
+      stated is none or stated == work.stage.terms.extra_round_cents
+    }
 }
 
 pub spec fn may_accept(work: Work, acceptance: Acceptance) -> Bool {

@@ -5,7 +5,7 @@ import maps
 import sql { Row }
 import ./pricing
 import ./rules
-import ./work { Work }
+import ./work { Round, Work }
 
 pub type Status =
   | awaiting_delivery
@@ -37,15 +37,14 @@ pub fn of(work: Work) -> Standing {
   claim result.base_cents == rules.base_owed(work)
   claim result.approved_cents == rules.extras_owed(work)
   claim result.pending_rounds == rules.undecided_charges(work)
-  claim result.pending_cents == rules.undecided_charges(work) * work.stage.terms.extra_round_cents
+  claim result.pending_cents == rules.extras_pending(work)
   claim result.open_notes == maps.count(work.notes, note => note.status == :open)
   claim result.answered_notes == maps.count(work.notes, note => note.status == :answered)
 
   terms = work.stage.terms
   open_notes = work.notes.count((_, note) => note.status == :open)
   answered_notes = work.notes.count((_, note) => note.status == :answered)
-  approved = work.rounds.count((_, round) => round.decision == :approved)
-  pending = work.rounds.count((_, round) => round.cost == :chargeable and round.decision is none)
+  pending = work.rounds.count((_, round) => round.is_pending())
 
   has_delivered = not work.versions.is_empty()
   latest_when_accepted = work.stage.accepted_instead_of else work.stage.accepted_version
@@ -79,7 +78,12 @@ pub fn of(work: Work) -> Standing {
     } else {
       0
     },
-    approved_cents: approved * terms.extra_round_cents,
-    pending_cents: pending * terms.extra_round_cents,
+    approved_cents: charges(work, round => round.decision == :approved),
+    pending_cents: charges(work, round => round.is_pending()),
   }
+}
+
+fn charges(work: Work, is_wanted: fn(Round) -> Bool) -> Int {
+  terms = work.stage.terms
+  Int(maps.sum(work.rounds, round => if is_wanted(round) { round.charge_cents(terms) } else { 0 }))
 }

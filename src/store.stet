@@ -69,7 +69,14 @@ fn explain(refusal: Refusal) -> error.Error {
     :no_such_round => error.not_found("The stage has no such round.")
     :not_chargeable => error.conflict("That round has no charge.", code: "not_chargeable")
     :already_decided => error.conflict("That charge is already decided.", code: "already_decided")
-    :wrong_amount => error.conflict("That round's charge is another sum.", code: "wrong_amount")
+    :not_change_order => error.conflict("Only a change order is quoted.", code: "not_change_order")
+    :wrong_notes => error.conflict(
+      "A quote names each of its round's refinements and changes of direction that count, once.",
+      code: "wrong_notes",
+    )
+    :not_quoted => error.conflict("No quote stands for that change order.", code: "not_quoted")
+    :wrong_amount =>
+      error.conflict("The sum has to be the round's charge_cents.", code: "wrong_amount")
     :notes_unsettled =>
       error.conflict("Every note has to be resolved or waived first.", code: "notes_unsettled")
     :cancelled => error.conflict("The stage is cancelled.", code: "cancelled")

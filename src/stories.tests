@@ -2,7 +2,7 @@
 // take and refuse the same requests.
 import json
 import server/scenarios { Reply, TestClient }
-import ./actions { Acceptance, Action, Actor, Delivery, NewNote, Review }
+import ./actions { Acceptance, Action, Actor, Delivery, NewNote, Quote, Review }
 import ./awards { Awards }
 import ./helpers { add_staff, add_vendor, with_server }
 import ./pricing { Terms }
@@ -33,6 +33,7 @@ pub type Move =
   | resolve
   | reopen
   | waive
+  | quote
   | decide(Decision)
   | accept
   | go_back
@@ -137,6 +138,7 @@ fn Film.finish(edit self, award: Award) {
 }
 
 fn Film.approve_all(edit self, award: Award) {
+  if @work(award).stage.terms.change_orders { @make(award, :quote) }
   for _ in 0..@work(award).stage.standing.pending_rounds { @make(award, :decide(:approved)) }
 }
 
@@ -159,12 +161,23 @@ fn Film.make(edit self, award: Award, move: Move) {
     :resolve => :resolve(notes_that_are(work, [:answered]).first() else 1)
     :reopen => :reopen(notes_that_are(work, [:answered]).first() else 1)
     :waive => :waive(notes_that_are(work, [:open, :answered]).first() else 1)
+    :quote => {
+      round = work.rounds.size
+      notes = work.notes.keys().filter(number => {
+        note = work.notes[number]
+        note.round == round and note.kind != :vendor_error and not note.is_withdrawn
+      })
+
+      :quote(round, Quote { cents: 30_011 * award.id + 13 * work.notes.size, notes })
+    }
     :decide(decision) => {
       pending = work.rounds.keys().first_where(number => {
         work.rounds[number].cost == :chargeable and work.rounds[number].decision is none
       })
 
-      if decision == :approved { :approve(pending else 1, none) } else { :decline(pending else 1) }
+      round = pending else 1
+      quoted = work.rounds.get(round)?.quote_cents
+      if decision == :approved { :approve(round, quoted) } else { :decline(round) }
     }
     :accept => :accept(Acceptance { version })
     :go_back =>
@@ -180,7 +193,7 @@ fn Film.make(edit self, award: Award, move: Move) {
 // Whoever's job the action is sends it.
 fn Film.act(edit self, award: Award, action: Action) {
   (client, actor) = match action {
-    :deliver(_) | :waive_fee | :invoice(_) =>
+    :deliver(_) | :quote(_, _) | :waive_fee | :invoice(_) =>
       (@client(award.vendor), Actor { id: award.vendor.account_id, role: :vendor })
     :approve(_, _) | :decline(_) | :cancel(_) | :pay(_) =>
       (@producer, Actor { id: 2, role: :producer })
@@ -207,6 +220,7 @@ pub fn send(client: TestClient, id: Int, shot: Shot, name: StageName, action: Ac
     :resolve(note) => client.post("{path}/notes/{note}/resolve", "")
     :reopen(note) => client.post("{path}/notes/{note}/reopen", "")
     :waive(note) => client.post("{path}/notes/{note}/waive", "")
+    :quote(round, quote) => client.post("{path}/rounds/{round}/quote", json.encode(quote))
     :approve(round, none) => client.post("{path}/rounds/{round}/approve", "")
     :approve(round, some(cents)) =>
       client.post("{path}/rounds/{round}/approve", body.put("cents", cents).finish())

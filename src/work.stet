@@ -42,12 +42,17 @@ pub data Round is Row {
   is_closed: Bool = false,
   decision: Decision? = none,
   decided_by: Int? = none,
+  quote_cents: Cents? = none,  // the quote that stands, or stood at the decision
+  quoted_by: Int? = none,
 }
 
-// What the round costs, or would if it were approved.
+// What the round costs, or would if it were approved. The flat price stands in for a missing quote.
 pub fn Round.charge_cents(self, terms: Terms) -> Cents {
-  if @cost != :chargeable or @decision == :declined { 0 } else { terms.extra_round_cents }
+  if @cost != :chargeable or @decision == :declined { return 0 }
+  @quote_cents else terms.extra_round_cents
 }
+
+pub fn Round.is_pending(self) -> Bool { @cost == :chargeable and @decision is none }
 
 pub type Kind = vendor_error | refinement | change_of_direction
 pub Kind is Json
