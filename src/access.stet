@@ -154,8 +154,8 @@ Stages is tables.Shared {
     "shot_id", "name", "vendor_id", "price_cents", "included_rounds", "extra_round_cents",
     "cancel_percent_before_delivery", "cancel_percent_after_delivery", "change_orders",
     "accepted_version", "accepted_instead_of", "accepted_by", "cancelled_by", "fee_waived_by",
-    "status", "open_notes", "answered_notes", "pending_rounds", "base_cents", "approved_cents",
-    "pending_cents",
+    "status", "open_notes", "answered_notes", "pending_rounds", "unquoted_rounds", "base_cents",
+    "approved_cents", "pending_cents",
   ]
 }
 

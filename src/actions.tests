@@ -329,6 +329,10 @@ fn act_on_both(edit work: Work, edit model: Model, role: Role, action: Action) {
   expect work.rounds.all((number, round) => round.quote_cents == model.rounds[number - 1].quote)
   expect now.approved_cents + now.pending_cents == charges.sum()
   expect now.pending_rounds == model.pending()
+  expect now.unquoted_rounds == work.rounds.count((number, _) => {
+    model.is_undecided_change_order(number - 1) and model.rounds[number - 1].quote is none
+  })
+
   expect (now.status == :payable) == model.is_payable()
 }
 

@@ -32,15 +32,16 @@ fn award(producer: Producer, edit tx: Tx, bid: Bid) -> Created<Awarded> {
       insert into {access.stages_for_producer(producer)} (
         shot_id, name, vendor_id, awarded_by, price_cents, included_rounds, extra_round_cents,
         cancel_percent_before_delivery, cancel_percent_after_delivery, change_orders,
-        status, open_notes, answered_notes, pending_rounds, base_cents, approved_cents, pending_cents)
+        status, open_notes, answered_notes, pending_rounds, unquoted_rounds,
+        base_cents, approved_cents, pending_cents)
       values (
         {shot_id}, {stage.name.lower_ascii()}, {vendor.id}, {producer.id}, {terms.price_cents},
         {terms.included_rounds}, {terms.extra_round_cents},
         {terms.cancel_percent_before_delivery}, {terms.cancel_percent_after_delivery},
         {terms.change_orders},
         {standing.status}, {standing.open_notes}, {standing.answered_notes},
-        {standing.pending_rounds}, {standing.base_cents}, {standing.approved_cents},
-        {standing.pending_cents})
+        {standing.pending_rounds}, {standing.unquoted_rounds},
+        {standing.base_cents}, {standing.approved_cents}, {standing.pending_cents})
       on conflict do nothing returning *
       """)
       else fail error.conflict("One of these stages is already awarded.", code: "stage_taken")

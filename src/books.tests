@@ -87,6 +87,12 @@ fn Book.pending_rounds(self) -> Int {
   @rounds.count(round => round.cost == :chargeable and round.decision is none)
 }
 
+fn SeenRound.needs_quote(self) -> Bool {
+  @is_change_order and @decision is none and @quote_cents is none
+}
+
+fn Book.unquoted_rounds(self) -> Int { @rounds.count(round => round.needs_quote()) }
+
 fn Book.base_cents(self) -> Int {
   terms = @stage.terms
   if not @is_cancelled() { return terms.price_cents }
@@ -168,6 +174,7 @@ fn check_book(film: Film, award: Award, book: Book) {
     open_notes: book.notes_that_are(:open),
     answered_notes: book.notes_that_are(:answered),
     pending_rounds: book.pending_rounds(),
+    unquoted_rounds: book.unquoted_rounds(),
     base_cents: book.base_cents(),
     approved_cents: book.approved_cents(),
     pending_cents: book.pending_cents(),
@@ -188,6 +195,7 @@ data Forecast is Json {
   unawarded_shots: Int,
   open_notes: Int,
   answered_notes: Int,
+  unquoted_rounds: Int,
   payable_stages: Int,
   bid_cents: Int,
   cancellation_cents: Int,
@@ -212,6 +220,7 @@ fn expected_forecast(all: [Book], id: Int) -> Forecast {
     ),
     open_notes: books.sum(book => book.notes_that_are(:open)),
     answered_notes: books.sum(book => book.notes_that_are(:answered)),
+    unquoted_rounds: books.sum(book => book.unquoted_rounds()),
     payable_stages: payable.size,
     bid_cents: live.sum(book => book.base_cents()),
     cancellation_cents: books.filter(book => book.is_cancelled()).sum(book => book.base_cents()),
@@ -283,7 +292,15 @@ data OpenNote is Json {
   round: Int,
   kind: Kind,
   status: NoteStatus,
+  waiting_for: Text?,
   text: Text,
+}
+
+fn Book.waiting_for(self, note: SeenNote) -> Text? {
+  round = @rounds[note.round - 1]
+  is_pending = round.cost == :chargeable and round.decision is none
+  if note.kind == :vendor_error or not is_pending { return none }
+  if round.needs_quote() { "quote" } else { "approval" }
 }
 
 fn Book.open_notes(self) -> List<OpenNote> {
@@ -300,6 +317,7 @@ fn Book.open_notes(self) -> List<OpenNote> {
       round,
       kind,
       status,
+      waiting_for: @waiting_for(note),
       text,
     }
   })

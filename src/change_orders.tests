@@ -1,8 +1,9 @@
 // A change order, from its note to its invoice.
+import json
 import server/scenarios
 import ./helpers {
-  Cast, add_vendor, approve_for, bid, conflict, deliver, give_notes, invoice, on_note, on_round,
-  quote, with_cast_on,
+  Cast, accept, forecast_of, add_vendor, approve_for, bid, conflict, deliver, give_notes, invoice,
+  on_note, on_round, quote, with_cast_on,
 }
 import ./pricing { Terms }
 
@@ -34,6 +35,66 @@ fn standing_of(cast: Cast, amount: Str) -> Int {
   cast.vendor.get("/stages/1").int_at("standing.{amount}")
 }
 
+// What each open note is waiting for.
+fn waits(cast: Cast) -> List<Text> {
+  page = json.parse(cast.vendor.get("/open-notes").body)
+  page.at("items").items().map(note => note.at("waiting_for").opt_text() else "nothing")
+}
+
+test "a change order is quoted, approved, made and invoiced at its quote" {
+  with_notes(["vendor_error", "change_of_direction"], cast => {
+    expect standing_of(cast, "pending_cents") == 40_000
+    expect standing_of(cast, "unquoted_rounds") == 1 and forecast_of(cast, "unquoted_rounds") == 1
+    expect waits(cast) == ["nothing", "quote"]
+    expect conflict(approve_for(cast.producer, 1, 40_000)) == "not_quoted"
+
+    expect quote(cast.vendor, 1, 300_000, [2]).status() == 200
+    expect standing_of(cast, "unquoted_rounds") == 0 and forecast_of(cast, "unquoted_rounds") == 0
+    expect forecast_of(cast, "likely_final_cents") == 1_100_000
+    expect waits(cast) == ["nothing", "approval"]
+    expect conflict(deliver(cast.vendor, [1, 2])) == "not_approved"
+    expect cast.vendor.get("/stages/1/versions").int_at("items.size") == 1
+
+    expect approve_for(cast.producer, 1, 300_000).status() == 204
+    expect waits(cast) == ["nothing", "nothing"]
+    expect deliver(cast.vendor, [1, 2]).int_at("version") == 2
+    for note in 1..=2 {
+      expect on_note(cast.supervisor, "resolve", note).status() == 204
+    }
+
+    expect accept(cast.supervisor, 2).status() == 204
+    expect conflict(invoice(cast.vendor, 840_000)) == "wrong_total"
+    expect invoice(cast.vendor, 1_100_000).int_at("extra_cents") == 300_000
+  })
+}
+
+test "other chargeable rounds cost the flat price, and a declined quote costs nothing" {
+  with_notes(["refinement"], cast => {
+    (pat, sue) = (cast.producer, cast.supervisor)
+    expect deliver(cast.vendor, [1]).status() == 201
+    expect give_notes(sue, 2, ["refinement"]).text_at("cost") == "chargeable"
+    expect waits(cast) == ["nothing", "approval"]
+    expect conflict(quote(cast.vendor, 2, 50_000, [2])) == "not_change_order"
+    expect deliver(cast.vendor, [2]).status() == 201 and waits(cast) == ["nothing", "approval"]
+    expect conflict(approve_for(pat, 2, 1)) == "wrong_amount"
+    expect on_round(pat, "approve", 2).status() == 204
+
+    expect give_notes(sue, 3, ["change_of_direction"]).status() == 201
+    expect quote(cast.vendor, 3, 125_000, [3]).status() == 200
+    expect approve_for(pat, 3, 125_000).status() == 204
+    expect give_notes(sue, 3, ["change_of_direction"]).status() == 201
+    expect quote(cast.vendor, 4, 90_000, [4]).status() == 200
+    expect on_round(pat, "decline", 4).status() == 204
+    expect pat.get("/stages/1/notes").text_at("items.3.status") == "waived"
+
+    rounds = pat.get("/stages/1/rounds")
+    expect List.filled_by(4, at => rounds.int_at("items.{at}.charge_cents"))
+      == [0, 40_000, 125_000, 0]
+    expect rounds.int_at("items.3.quote_cents") == 90_000
+    expect standing_of(cast, "approved_cents") == 165_000
+  })
+}
+
 test "a round is a change order while it has a change of direction that counts" {
   with_notes(["refinement", "change_of_direction"], cast => {
     expect cast.vendor.get("/stages/1").json_at("terms.change_orders") == "true"
@@ -49,10 +110,24 @@ test "a round is a change order while it has a change of direction that counts" 
 
 test "a bid that leaves the term out has no change orders" {
   with_cast_on(terms, cast => {
-    expect cast.producer.post("/stages/1/cancel", "").status() == 200
+    (pat, path) = (cast.producer, "/stages/2")
+    expect pat.post("/stages/1/cancel", "").status() == 200
     body = bid("ch_010", cast.vendor_id, ["animation"], terms).replace(`,"change_orders":true`, "")
-    expect cast.producer.post("/bids", body).status() == 201
-    expect cast.vendor.get("/stages/2").json_at("terms.change_orders") == "false"
+    expect pat.post("/bids", body).status() == 201
+    expect pat.get(path).json_at("terms.change_orders") == "false"
+
+    note = `{"version":1,"notes":[{"kind":"change_of_direction","text":"Exit left"}]}`
+    expect deliver(cast.vendor).status() == 201
+    expect cast.supervisor.post("{path}/notes", note).status() == 201
+    expect waits(cast) == ["approval"] and pat.get(path).int_at("standing.unquoted_rounds") == 0
+    expect conflict(cast.vendor.post("{path}/rounds/1/quote", `{"cents":1,"notes":[1]}`))
+      == "not_change_order"
+
+    expect deliver(cast.vendor, [1]).int_at("version") == 2
+    expect pat.get("{path}/rounds").json_at("items.0.is_closed") == "true"
+    expect pat.post("{path}/rounds/1/approve", `{"cent":1}`).status() == 400
+    expect pat.post("{path}/rounds/1/approve", "").status() == 204
+    expect pat.get(path).int_at("standing.approved_cents") == 40_000
   })
 }
 
@@ -98,6 +173,7 @@ test "only the stage's vendor quotes, and a quote of nothing is a quote" {
     expect quoted.body
       == `{"number":1,"cost":"chargeable","is_change_order":true,"charge_cents":0,`
         + `"is_closed":false,"quote_cents":0,"quoted_by":4}`
+    expect standing_of(cast, "unquoted_rounds") == 0
     expect approve_for(cast.producer, 1, 0).status() == 204
     expect standing_of(cast, "approved_cents") == 0 and deliver(cast.vendor, [1]).status() == 201
   })

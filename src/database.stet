@@ -179,5 +179,10 @@ pub Migrations is db.Schema {
         alter table round add column quote_cents bigint, add column quoted_by bigint references account
         """,
     ).block_rollback(),
+    // An older build would leave this count as it was.
+    db.step(
+      "add_unquoted_rounds",
+      "alter table stage add column unquoted_rounds bigint not null default 0",
+    ).block_rollback(),
   ]
 }

@@ -15,6 +15,11 @@ pub fn add_routes(edit router: http.Router<Login>) {
   router.query("GET /sequences/:id/forecast", show_forecast)
 }
 
+// What a refinement or change of direction in an undecided chargeable round is waiting for.
+type Wait = quote | approval
+Wait is Json
+Wait is Row
+
 data OpenNote is Json, Row {
   stage_id: Int,
   number: Int,
@@ -25,6 +30,7 @@ data OpenNote is Json, Row {
   round: Int,
   kind: Kind,
   status: NoteStatus,
+  waiting_for: Wait?,
   text: Text,
   given_at: Moment,
 }
@@ -34,8 +40,13 @@ data Filter is http.Query { sequence_id: Int? = none, vendor_id: Int? = none }
 // The notes that are neither resolved nor waived, since each of those holds up a payment.
 fn list_open_notes(party: Party, edit tx: Tx, filter: Filter, paging: Paging) -> Page<OpenNote> {
   var rows: sql.Rows<OpenNote> = """
-    select note.*, shot.sequence_id, shot.code as shot, stage.name as stage, stage.vendor_id
+    select note.*, shot.sequence_id, shot.code as shot, stage.name as stage, stage.vendor_id,
+      case when note.kind = 'vendor_error' or round.cost <> 'chargeable' or round.decision is not null
+          then null
+        when round.is_change_order and round.quote_cents is null then 'quote'
+        else 'approval' end as waiting_for
     from {access.notes(party)}
+    join {access.rounds(party)} on round.stage_id = note.stage_id and round.number = note.round
     join {access.stages(party)} on stage.id = note.stage_id
     join {access.shots_of_stages(party)} on shot.id = stage.shot_id
     where note.status in ('open', 'answered')
@@ -53,6 +64,7 @@ data Forecast is Json, Row {
   unawarded_shots: Int,  // These have no price yet, so the forecast leaves them out.
   open_notes: Int,
   answered_notes: Int,
+  unquoted_rounds: Int,  // The flat price stands in for each of these.
   payable_stages: Int,
   bid_cents: Int,  // of the stages that aren't cancelled
   cancellation_cents: Int,
@@ -73,6 +85,7 @@ fn forecasts(producer: Producer) -> sql.Rows<Forecast> {
           as unawarded_shots,
         coalesce(sum(open_notes), 0)::bigint as open_notes,
         coalesce(sum(answered_notes), 0)::bigint as answered_notes,
+        coalesce(sum(unquoted_rounds), 0)::bigint as unquoted_rounds,
         count(*) filter (where status = 'payable') as payable_stages,
         coalesce(sum(base_cents) filter (where cancelled_by is null), 0)::bigint as bid_cents,
         coalesce(sum(base_cents) filter (where cancelled_by is not null), 0)::bigint

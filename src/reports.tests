@@ -58,6 +58,7 @@ test "a forecast adds up a sequence's prices, fees and charges" {
       unawarded_shots: 2,
       open_notes: 2,
       answered_notes: 1,
+      unquoted_rounds: 0,
       payable_stages: 1,
       bid_cents: 200_000,
       cancellation_cents: 10_000,

@@ -168,6 +168,13 @@ pub fn undecided_charges(work: Work) -> i128 {
   maps.count(work.rounds, round => round.cost == :chargeable and round.decision is none)
 }
 
+pub spec fn unquoted_change_orders(work: Work) -> Int {
+  maps.count(
+    work.rounds,
+    round => round.is_change_order and round.decision is none and round.quote_cents is none,
+  )
+}
+
 // ## How a stage may change
 
 // The terms and a decision are final. So is a closed round's cost, unless an included round is

@@ -15,7 +15,7 @@ test "a stage is payable once its notes are settled, it's accepted and its charg
     expect give_notes(cast.supervisor, 1, ["change_of_direction"]).status() == 201
     expect cast.vendor.get("/stages/1").json_at("standing")
       == `{"status":"in_revision","open_notes":1,"answered_notes":0,"pending_rounds":1,`
-        + `"base_cents":100000,"approved_cents":0,"pending_cents":15000}`
+        + `"unquoted_rounds":0,"base_cents":100000,"approved_cents":0,"pending_cents":15000}`
     expect conflict(accept(cast.supervisor, 1)) == "notes_unsettled"
 
     expect deliver(cast.vendor, [1]).status() == 201 and status(cast) == "in_review"
@@ -30,7 +30,7 @@ test "a stage is payable once its notes are settled, it's accepted and its charg
     payable = cast.producer.get("/stages?status=payable&status=in_review&has_pending_charge=false")
     expect payable.json_at("items.0.standing")
       == `{"status":"payable","open_notes":0,"answered_notes":0,"pending_rounds":0,`
-        + `"base_cents":100000,"approved_cents":15000,"pending_cents":0}`
+        + `"unquoted_rounds":0,"base_cents":100000,"approved_cents":15000,"pending_cents":0}`
   })
 }
 
@@ -144,7 +144,7 @@ test "cancelling waives the notes, and keeps the charges for work that was appro
 
     expect cast.producer.post("/stages/1/cancel", "").body
       == `{"status":"awaiting_approval","open_notes":0,"answered_notes":0,"pending_rounds":1,`
-        + `"base_cents":50000,"approved_cents":15000,"pending_cents":15000}`
+        + `"unquoted_rounds":0,"base_cents":50000,"approved_cents":15000,"pending_cents":15000}`
     expect conflict(give_notes(cast.supervisor, 2, ["refinement"])) == "cancelled"
     expect conflict(accept(cast.supervisor, 2)) == "cancelled"
     expect on_round(cast.producer, "decline", 2).status() == 204 and status(cast) == "payable"
@@ -206,7 +206,7 @@ test "waiving the fee leaves approved charges owed, and the others to be decided
 
     expect give_up_fee(cast.vendor).body
       == `{"status":"awaiting_approval","open_notes":0,"answered_notes":0,"pending_rounds":1,`
-        + `"base_cents":0,"approved_cents":15000,"pending_cents":15000}`
+        + `"unquoted_rounds":0,"base_cents":0,"approved_cents":15000,"pending_cents":15000}`
     expect conflict(invoice(cast.vendor, 15_000)) == "charges_undecided"
     expect on_round(cast.producer, "approve", 2).status() == 204
     expect invoice(cast.vendor, 30_000).int_at("base_cents") == 0

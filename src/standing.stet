@@ -23,8 +23,9 @@ pub data Standing is Json, Row {
   status: Status = :awaiting_delivery,
   open_notes: Int = 0,
   answered_notes: Int = 0,
-  pending_rounds: Int = 0,  // chargeable, and no producer has decided on them
-  base_cents: Int,          // the bid's price, or the fee that's owed if the stage is cancelled
+  pending_rounds: Int = 0,   // chargeable, and no producer has decided on them
+  unquoted_rounds: Int = 0,  // those of them that are change orders with no quote standing
+  base_cents: Int,           // the bid's price, or the fee that's owed if the stage is cancelled
   approved_cents: Int = 0,
   pending_cents: Int = 0,
 }
@@ -37,6 +38,7 @@ pub fn of(work: Work) -> Standing {
   claim result.base_cents == rules.base_owed(work)
   claim result.approved_cents == rules.extras_owed(work)
   claim result.pending_rounds == rules.undecided_charges(work)
+  claim result.unquoted_rounds == rules.unquoted_change_orders(work)
   claim result.pending_cents == rules.extras_pending(work)
   claim result.open_notes == maps.count(work.notes, note => note.status == :open)
   claim result.answered_notes == maps.count(work.notes, note => note.status == :answered)
@@ -71,6 +73,9 @@ pub fn of(work: Work) -> Standing {
     open_notes,
     answered_notes,
     pending_rounds: pending,
+    unquoted_rounds: work.rounds.count(
+      (_, round) => round.is_change_order and round.decision is none and round.quote_cents is none
+    ),
     base_cents: if not work.is_cancelled() {
       terms.price_cents
     } else if work.stage.fee_waived_by is none {
