@@ -376,3 +376,14 @@ test "they agree on a film that has a stage of every status, with filters alone 
     check_reports(film, books, single_filters() + pairs)
   })
 }
+
+test "they agree on a film that has change orders at each point in their life" {
+  set_time_limit(2m)
+  with_film(film => {
+    for (vendor, story) in stories.change_order_stories() { film.play(vendor, story) }
+    books = checked_books(film)
+    expect books.map(book => book.unquoted_rounds()) == [1, 0, 1, 0, 0, 1]
+    expect books.map(book => book.approved_cents() > 0) == [false, true, false, true, true, false]
+    check_reports(film, books, single_filters())
+  })
+}

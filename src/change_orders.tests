@@ -1,5 +1,6 @@
 // A change order, from its note to its invoice.
 import json
+import tasks
 import server/scenarios
 import ./helpers {
   Cast, accept, forecast_of, add_vendor, approve_for, bid, conflict, deliver, give_notes, invoice,
@@ -252,5 +253,48 @@ test "giving a round back leaves a quote standing, and cancelling withdraws an u
     expect round(cast, 3).contains(`"cost":"free"`)
     expect conflict(quote(cast.vendor, 3, 500_000, [4])) == "cancelled"
     expect invoice(cast.vendor, 470_000).status() == 201
+  })
+}
+
+test "when an approval races a new quote, only the sum that the producer stated is owed" {
+  with_notes(["change_of_direction"], cast => {
+    expect quote(cast.vendor, 1, 100_000, [1]).status() == 200
+    (approved, quoted) = simulate(
+      only: [],
+      () => tasks.all(
+        () => approve_for(cast.producer, 1, 100_000).status(),
+        () => quote(cast.vendor, 1, 900_000, [1]).status(),
+      ),
+    )
+    expect (approved, quoted, standing_of(cast, "approved_cents")) is (204, 409, 100_000)
+      | (409, 200, 0)
+  })
+}
+
+test "when a quote, its approval and a new note race, no quote covers that note" {
+  with_notes(["change_of_direction"], cast => {
+    (quoted, approved, joined) = simulate(
+      only: [],
+      () => tasks.all(
+        () => quote(cast.vendor, 1, 100_000, [1]).status(),
+        () => approve_for(cast.producer, 1, 100_000).status(),
+        () => give_notes(cast.supervisor, 1, ["change_of_direction"]).int_at("round"),
+      ),
+    )
+    expect (quoted, approved, joined) is (200, 204, 2) | (200, 409, 1) | (409, 409, 1)
+    expect waits(cast) == [if approved == 204 { "nothing" } else { "quote" }, "quote"]
+  })
+}
+
+test "when a delivery races a change of direction, it's never an unapproved change order's work" {
+  with_notes(["refinement"], cast => {
+    statuses = simulate(
+      only: [],
+      () => tasks.all(
+        () => deliver(cast.vendor, [1]).status(),
+        () => give_notes(cast.supervisor, 1, ["change_of_direction"]).status(),
+      ),
+    )
+    expect statuses is (201, 409) | (409, 201)
   })
 }

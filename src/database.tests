@@ -2,21 +2,27 @@
 import sql
 import server/scenarios
 import server/test_db
-import ./helpers { admin_token, give_notes, go_back, invoice, on_note, with_token }
+import ./helpers {
+  admin_token, conflict, quote, approve_for, give_notes, go_back, invoice, on_note, with_token,
+}
 import ./main
 
 with scenarios
 
-// Version 2 fixed only the vendor's error, and was accepted once the refinement had been waived.
-// Version 3 followed. Stage 2 is cancelled.
-const saved_before_going_back: Sql = """
+const people_and_shot: Sql = """
   insert into vendor (name) values ('Kite');
   insert into account (name, role, vendor_id, token_hash) values
     ('Pat', 'producer', null, sha256('token for Pat')),
     ('Sue', 'supervisor', null, sha256('token for Sue')),
     ('Vi', 'vendor', 1, sha256('token for Vi'));
   insert into sequence (name) values ('Chase');
-  insert into shot (sequence_id, code) values (1, 'ch_010');
+  insert into shot (sequence_id, code) values (1, 'ch_010')
+  """
+
+// Version 2 fixed only the vendor's error, and was accepted once the refinement had been waived.
+// Version 3 followed. Stage 2 is cancelled.
+const saved_before_going_back: Sql = """
+  {people_and_shot};
   insert into stage values
     (1, 1, 'animation', 1, 2, now(), 100000, 1, 15000, 10, 50, 2, 3, null, 'in_review', 0, 0, 0, 100000, 0, 0),
     (2, 1, 'comp', 1, 2, now(), 100000, 1, 15000, 10, 50, null, null, 2, 'payable', 0, 0, 0, 10000, 0, 0);
@@ -39,5 +45,39 @@ test "an earlier build's stages can go back or waive a fee, and their waived not
 
     expect vi.get("/stages/2").int_at("standing.base_cents") == 10_000
     expect vi.post("/stages/2/waive-fee", "").int_at("base_cents") == 0
+  })
+}
+
+// Round 1 is approved, and round 2 is open. Each has a change of direction.
+const saved_before_change_orders: Sql = """
+  {people_and_shot};
+  insert into stage values
+    (1, 1, 'animation', 1, 2, now(), 800000, 1, 40000, 10, 50, null, null, null, 'in_revision', 2, 0, 1, 800000, 40000, 40000);
+  insert into version values (1, 1, 'a.mov', '[]', 4);
+  insert into round values (1, 1, 'chargeable', true, 'approved', 2), (1, 2, 'chargeable', false, null, null);
+  insert into note values
+    (1, 1, 1, 1, 'change_of_direction', 'Exit left', 'open', false, null, 3),
+    (1, 2, 2, 1, 'change_of_direction', 'Exit right', 'open', false, null, 3)
+  """
+
+test "an earlier build's stage has no change orders, and keeps its rules and sums" {
+  (steps, settings) = (Migrations.steps[..16], ["ADMIN_TOKEN={admin_token}"])
+  test_db.run(main.main, steps, settings: settings, inserts: [saved_before_change_orders], () => {
+    (pat, vi) = (with_token("pat", "token for Pat"), with_token("vi", "token for Vi"))
+    (stage, rounds) = (vi.get("/stages/1"), vi.get("/stages/1/rounds"))
+    expect stage.json_at("terms.change_orders") == "false"
+    expect stage.json_at("standing")
+      == `{"status":"in_revision","open_notes":2,"answered_notes":0,"pending_rounds":1,`
+        + `"unquoted_rounds":0,"base_cents":800000,"approved_cents":40000,"pending_cents":40000}`
+    for at in 0..2 {
+      expect rounds.int_at("items.{at}.charge_cents") == 40_000
+      expect rounds.json_at("items.{at}.is_change_order") == "false"
+    }
+
+    expect vi.get("/open-notes").text_at("items.1.waiting_for") == "approval"
+    expect conflict(quote(vi, 2, 300_000, [2])) == "not_change_order"
+    expect helpers.deliver(vi, [1, 2]).status() == 201
+    expect approve_for(pat, 2, 40_000).status() == 204
+    expect vi.get("/stages/1").int_at("standing.approved_cents") == 80_000
   })
 }

@@ -2,7 +2,7 @@
 // exception is that all stages are numbered from one counter (NOTES.md).
 import server/scenarios { Reply, TestClient }
 import server/two_worlds
-import ./actions { Acceptance, Action, Delivery, NewNote, Review }
+import ./actions { Acceptance, Action, Delivery, NewNote, Quote, Review }
 import ./helpers { add_staff, add_vendor, bid, conflict, deliver, with_server }
 import ./standing { Status }
 import ./stories { Film, Shot, StageName, Story, Vendor, pages, send, with_film }
@@ -64,7 +64,8 @@ fn stage_replies(kite: TestClient, id: Int) -> List<Reply> {
   ["", "/versions", "/rounds", "/notes", "/invoice"].map(part => kite.get("/stages/{id}{part}"))
 }
 
-// Tries each action that names a stage by its id. No total is right, so none changes Kite's own.
+// Tries each action that names a stage by its id. No total or list of notes is right, so none
+// changes Kite's own.
 fn action_replies(kite: TestClient, id: Int) -> List<Reply> {
   review = Review { version: 1, notes: [NewNote { kind: :refinement, text: "More" }] }
   actions: List<Action> = [
@@ -72,6 +73,7 @@ fn action_replies(kite: TestClient, id: Int) -> List<Reply> {
     :resolve(1),
     :reopen(1),
     :waive(1),
+    :quote(1, Quote { cents: 1, notes: [0] }),
     :approve(1, none),
     :approve(1, 15_000),
     :decline(1),

@@ -5,12 +5,19 @@ import server/access_test { Customer }
 import server/request_search
 import server/scenarios { Reply, TestClient }
 import server/test_db
-import ./helpers { add_staff, add_vendor, bid, succeed, with_server_after }
+import ./helpers { add_staff, add_vendor, bid, succeed, usual_terms, with_server_after }
+import ./pricing { Terms }
 
 with scenarios
 
-fn award(producer: TestClient, shot: Str, vendor_id: Int, stage: Str) -> Text {
-  "/stages/{producer.post("/bids", bid(shot, vendor_id, [stage])).int_at("stage_ids.0")}"
+fn award(
+  producer: TestClient,
+  shot: Str,
+  vendor_id: Int,
+  stage: Str,
+  terms: Terms = usual_terms,
+) -> Text {
+  "/stages/{producer.post("/bids", bid(shot, vendor_id, [stage], terms)).int_at("stage_ids.0")}"
 }
 
 fn deliver(vendor: TestClient, shot: Str, stage: Str, answers: List<Int>) -> Reply {
@@ -65,6 +72,20 @@ fn set_up(name: Str) -> Customer {
     }
   }
 
+  // These leave one change order quoted, and one invoiced at its quote.
+  for stage in ["lighting", "effects"] {
+    path = award(producer, name, vendor_id, stage, Terms { ..usual_terms, change_orders: true })
+    succeed(deliver(vendor, name, stage, []))
+    succeed(supervisor.post("{path}/notes", review(1, ["change_of_direction", "vendor_error"])))
+    succeed(vendor.post("{path}/rounds/1/quote", `{"cents":70000,"notes":[1]}`))
+    if stage == "lighting" { continue }
+
+    succeed(producer.post("{path}/rounds/1/approve", `{"cents":70000}`))
+    succeed(deliver(vendor, name, stage, [1]))
+    succeed(producer.post("{path}/cancel", ""))
+    succeed(vendor.post("{path}/invoice", `{"total_cents":120000}`))
+  }
+
   Customer { people: [producer, supervisor, vendor] }
 }
 
@@ -81,8 +102,20 @@ fn audit() {
   expect test_db.rows("""
     select id from stage join invoice on stage_id = id
     where (exists (select 1 from note where note.stage_id = id and note.status in ('open', 'answered'))
-      or extra_cents <> extra_round_cents
-        * (select count(*) from round where round.stage_id = id and decision = 'approved'))
+      or extra_cents <> (
+        select coalesce(sum(case when is_change_order then quote_cents else extra_round_cents end), 0)
+        from round where round.stage_id = id and decision = 'approved'))
+    """)
+    .is_empty()
+
+  // A change order that was approved with no quote, or worked on with no approval.
+  expect test_db.rows("""
+    select note.* from note join round on round.stage_id = note.stage_id and round.number = note.round
+    where is_change_order and kind <> 'vendor_error' and case
+      when decision = 'approved' then quote_cents is null
+      else exists (
+        select 1 from version where version.stage_id = note.stage_id and answers @> to_jsonb(note.number))
+      end
     """)
     .is_empty()
 
@@ -105,6 +138,7 @@ fn audit() {
       union all select stage_id, decided_by, '\{producer}' from round where decision is not null
       union all select stage_id, paid_by, '\{producer}' from payment
       union all select id, fee_waived_by, '\{vendor}' from stage where fee_waived_by is not null
+      union all select stage_id, quoted_by, '\{vendor}' from round where quote_cents is not null
       union all select stage_id, delivered_by, '\{vendor}' from version
       union all select stage_id, invoiced_by, '\{vendor}' from invoice) deed
     join stage on stage.id = deed.stage_id left join account on account.id = deed.doer

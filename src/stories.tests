@@ -257,6 +257,17 @@ fn priced(scale: Int) -> Terms {
   }
 }
 
+fn stories_of(
+  rows: [(Vendor, Shot, StageName, Moves, Ending, Bool)],
+  change_orders: Bool,
+) -> List<(Vendor, Story)> {
+  List.filled_by(rows.size, at => {
+    (vendor, shot, name, moves, ending, ends_by_cancelling) = rows[at]
+    terms = Terms { ..priced(1 << at), change_orders }
+    (vendor, Story { shot, name, terms, moves, ending, ends_by_cancelling })
+  })
+}
+
 // Has a stage of every status, stages that change vendors, and a shot with only a cancelled one.
 pub fn busy_stories() -> List<(Vendor, Story)> {
   charge: Moves = [:give(:change_of_direction), :answer]
@@ -278,16 +289,30 @@ pub fn busy_stories() -> List<(Vendor, Story)> {
     (:kite, :fi_020, :comp, charge + [:cancel, :waive_fee], :invoiced, true),
   ]
 
-  List.filled_by(rows.size, at => {
-    (vendor, shot, name, moves, ending, ends_by_cancelling) = rows[at]
-    (vendor, Story { shot, name, terms: priced(1 << at), moves, ending, ends_by_cancelling })
-  })
+  stories_of(rows, change_orders: false)
+}
+
+// Has change orders that are unquoted, quoted, lapsed, declined, cancelled and paid.
+pub fn change_order_stories() -> List<(Vendor, Story)> {
+  quoted: Moves = [:give(:vendor_error), :give(:refinement), :give(:change_of_direction), :quote]
+  approved: Moves = quoted + [:decide(:approved)]
+  rows: List<(Vendor, Shot, StageName, Moves, Ending, Bool)> = [
+    (:kite, :ch_010, :animation, [:give(:change_of_direction), :answer], :unfinished, false),
+    (:rival, :ch_010, :comp, approved + quoted, :unfinished, false),
+    (:kite, :ch_020, :animation, quoted + [:give(:refinement)], :unfinished, false),
+    (:rival, :ch_020, :comp, quoted + [:decide(:declined)] + quoted, :paid, false),
+    (:kite, :fi_010, :animation, approved + quoted, :invoiced, true),
+    (:rival, :fi_010, :comp, quoted + [:waive, :waive], :unfinished, false),
+  ]
+
+  stories_of(rows, change_orders: true)
 }
 
 // After drawn work the vendor leaves, and the studio wants nothing that it hasn't accepted already.
 test "the studio can always close a stage without its vendor, on the work that it accepted" (
   first: Moves,
   then: Moves,
+  change_orders: Bool,
 ) with scenarios {
   set_time_limit(2m)
   (ending, delivers_once_more) = (each(Ending.closed, Ending.unfinished), each(true, false))
@@ -295,7 +320,7 @@ test "the studio can always close a stage without its vendor, on the work that i
     film.play(:kite, Story {
       shot: :ch_010,
       name: :animation,
-      terms: priced(1),
+      terms: Terms { ..priced(1), change_orders },
       moves: first,
       ending,
     })
