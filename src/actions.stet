@@ -120,6 +120,40 @@ pub fn apply(edit work: Work, actor: Actor, action: Action) {
     succeeds == rules.may_approve(old work, number, stated)
   }
 
+  // A quote comes only from a vendor, and names just its round's refinements and changes. It stands
+  // only while the round has just those.
+  claim every round: Int {
+    if succeeds and was_valid {
+      match action {
+        :quote(named, quoted) if named == round =>
+          actor.role == :vendor and rules.is_quoted_as(work, round, actor, quoted)
+        else => rules.has_no_new_quote(old work, work, round)
+      }
+    }
+  }
+
+  // No version answers a change order's refinements or changes before it's approved.
+  claim if succeeds and was_valid and rules.has_no_unapproved_work(old work) {
+    rules.has_no_unapproved_work(work)
+  }
+
+  // Quoted or not, a producer can always decline an undecided charge, and cancel a stage that
+  // hasn't been accepted. Cancelling leaves no change order to decide.
+  claim if actor.role == :producer and was_valid {
+    match action {
+      :decline(number) => succeeds == rules.is_pending(old work, number)
+      :cancel(none) => succeeds
+        == ((old work).stage.cancelled_by is none and (old work).stage.accepted_version is none)
+      else => true
+    }
+  }
+
+  claim every _, round in work.rounds {
+    if succeeds and was_valid and action is :cancel(_) {
+      not round.is_change_order or round.decision is not none
+    }
+  }
+
   claim if succeeds and was_valid { rules.moves_notes_fairly(old work, work, actor, action) }
 
   // A note stops counting only as it's waived, and then just if the studio has had nothing for it.
@@ -133,10 +167,20 @@ pub fn apply(edit work: Work, actor: Actor, action: Action) {
     }
   }
 
-  // Waiving notes, and so giving a round back, never raises what the studio owes or may owe.
+  // Waiving notes, and so giving a round back, never raises what the studio owes or adds a charge.
   claim if succeeds and was_valid and action is :waive(_) | :cancel(_) {
     (action is :cancel(_) or rules.base_owed(work) == rules.base_owed(old work))
       and rules.adds_no_charge(old work, work)
+  }
+
+  // Nor does it raise a pending charge, except by waiving a note that a quote was for.
+  claim every number, round in (old work).rounds {
+    if succeeds and was_valid and action is :waive(_) | :cancel(_) {
+      rules.costs_no_more(old work, work, number)
+        or (round.quote_cents is not none
+          and action is :waive(note)
+          and rules.is_to_be_quoted(old work, number, note))
+    }
   }
 
   // Notes come only from a supervisor's review, and versions only from a vendor's delivery.
@@ -317,19 +361,32 @@ pub fn apply(edit work: Work, actor: Actor, action: Action) {
     :pay(reference) => pay(edit work, actor, reference)
   }
 
+  prove if was_valid {
+    rules.has_valid_rounds(work) and rules.keeps_the_deal(old work, work)
+  }
+
+  prove if was_valid { rules.is_valid(work) }
+  prove rules.has_only_fair_new_answers(old work, work)
+  proof rules.answers_stay_fair(old work, work)
   work.stage.standing = standing.of(work)
 }
 
 fn deliver(edit work: Work, actor: Actor, delivery: Delivery) {
   claim if succeeds { rules.is_fair_step(old work, work) }
+  claim if succeeds { rules.quotes_nothing(old work, work) }
   claim if succeeds { rules.answers_only(old work, work, delivery.answers) }
+  claim if succeeds { rules.has_only_fair_new_answers(old work, work) }
   claim rules.extras_owed(work) == rules.extras_owed(old work)
 
   if work.versions.size >= max_versions { fail Refusal.too_many_versions }
 
   for at, number in delivery.answers {
     invariant rules.is_fair_step(old work, work)
+    invariant rules.quotes_nothing(old work, work)
     invariant rules.answers_only(old work, work, delivery.answers[..at])
+    invariant every earlier in delivery.answers[..at] {
+      rules.may_have_been_answered(work, earlier)
+    }
 
     answer(edit work, number)
   }
@@ -345,6 +402,7 @@ fn deliver(edit work: Work, actor: Actor, delivery: Delivery) {
 
 fn answer(edit work: Work, number: Int) {
   claim if succeeds { rules.is_fair_step(old work, work) }
+  claim if succeeds { rules.quotes_nothing(old work, work) }
 
   edit note = work.notes.get(number) else fail Refusal.no_such_note
   if note.status != :open { fail Refusal.note_not_open }
@@ -361,6 +419,7 @@ fn answer(edit work: Work, number: Int) {
 
 fn add_notes(edit work: Work, actor: Actor, review: Review) {
   claim if succeeds { rules.is_fair_step(old work, work) }
+  claim if succeeds { rules.quotes_nothing(old work, work) }
   claim if succeeds and rules.has_valid_rounds(old work) {
     rules.adds_notes(old work, work, review.notes)
   }
@@ -370,6 +429,7 @@ fn add_notes(edit work: Work, actor: Actor, review: Review) {
 
   for at, new in review.notes {
     invariant rules.is_fair_step(old work, work)
+    invariant rules.quotes_nothing(old work, work)
     invariant if rules.has_valid_rounds(old work) {
       rules.adds_notes(old work, work, review.notes[..at])
     }
@@ -380,6 +440,7 @@ fn add_notes(edit work: Work, actor: Actor, review: Review) {
 
 fn add_note(edit work: Work, actor: Actor, new: NewNote) {
   claim rules.is_fair_step(old work, work)
+  claim rules.quotes_nothing(old work, work)
 
   has_open_round = work.rounds.get(work.rounds.size) is some(last) and not last.is_closed
   if not has_open_round { work.rounds[work.rounds.size + 1] = Round {} }
@@ -395,11 +456,16 @@ fn add_note(edit work: Work, actor: Actor, new: NewNote) {
   if new.kind != :vendor_error { end_quote(edit work, work.rounds.size) }
 
   prove if rules.has_valid_rounds(old work) { rules.has_valid_closed_rounds(work) }
+  prove if rules.has_valid_rounds(old work) {
+    rules.keeps_the_deal(old work, work) and rules.decides_nothing(old work, work)
+  }
+
   price_open_round(edit work)
 }
 
 fn resolve(edit work: Work, actor: Actor, number: Int) {
   claim if succeeds { rules.is_fair_step(old work, work) }
+  claim if succeeds { rules.quotes_nothing(old work, work) }
 
   edit note = work.notes.get(number) else fail Refusal.no_such_note
   if note.status != :answered { fail Refusal.note_not_answered }
@@ -411,6 +477,7 @@ fn resolve(edit work: Work, actor: Actor, number: Int) {
 // The note stays in its round, so an answer that falls short doesn't cost the studio another.
 fn reopen(edit work: Work, number: Int) {
   claim if succeeds { rules.is_fair_step(old work, work) }
+  claim if succeeds { rules.quotes_nothing(old work, work) }
 
   edit note = work.notes.get(number) else fail Refusal.no_such_note
   if note.status != :answered { fail Refusal.note_not_answered }
@@ -420,8 +487,15 @@ fn reopen(edit work: Work, number: Int) {
 
 fn waive(edit work: Work, actor: Actor, number: Int) {
   claim if succeeds { rules.is_fair_step(old work, work) }
+  claim if succeeds { rules.quotes_nothing(old work, work) }
   claim if succeeds { rules.withdraws_fairly(old work, work) }
   claim if succeeds and rules.has_valid_rounds(old work) { rules.adds_no_charge(old work, work) }
+  claim every other, earlier in (old work).rounds {
+    if succeeds and rules.has_valid_rounds(old work) {
+      rules.costs_no_more(old work, work, other)
+        or (earlier.quote_cents is not none and rules.is_to_be_quoted(old work, other, number))
+    }
+  }
 
   note = work.notes.get(number) else fail Refusal.no_such_note
   if note.is_settled() { fail Refusal.note_settled }
@@ -455,6 +529,23 @@ fn waive(edit work: Work, actor: Actor, number: Int) {
   prove if was_valid { rules.rounds_used(work) <= rules.rounds_used(old work) }
   proof rules.open_round_is_within_the_bid(old work)
   prove if was_valid { rules.would_not_be_charged(work) }
+  prove if was_valid { rules.keeps_the_deal(old work, work) }
+  prove rules.decides_nothing(old work, work)
+  prove rules.quotes_nothing(old work, work)
+  prove every other: Int {
+    if was_valid {
+      rules.is_pending(work, other) == rules.is_pending(old work, other)
+    }
+  }
+
+  prove rules.withdraws_fairly(old work, work)
+  prove if was_valid and ends_quote { rules.is_to_be_quoted(old work, round, number) }
+  prove every other, earlier in (old work).rounds {
+    if other != round or not ends_quote {
+      work.rounds.get(other) is some(later) and rules.has_same_quote(earlier, later)
+    }
+  }
+
   price_open_round(edit work)
 }
 
@@ -499,24 +590,38 @@ fn give_back_if_unused(edit work: Work, number: Int) {
 
 fn waive_all(edit work: Work, actor: Actor, numbers: [Int]) {
   claim if succeeds { rules.is_fair_step(old work, work) }
+  claim if succeeds { rules.quotes_nothing(old work, work) }
   claim if succeeds { rules.waives_only(old work, work, numbers) }
+  claim if rules.has_no_repeats(numbers) and rules.are_unsettled(old work, numbers) { succeeds }
   claim work.notes.size == (old work).notes.size
+  claim every number, _ in work.notes { (old work).notes.has(number) }
   claim if succeeds { rules.withdraws_fairly(old work, work) }
   claim if succeeds and rules.has_valid_rounds(old work) { rules.adds_no_charge(old work, work) }
 
   for at, number in numbers {
     invariant rules.is_fair_step(old work, work)
+    invariant rules.quotes_nothing(old work, work)
     invariant rules.waives_only(old work, work, numbers[..at])
     invariant rules.withdraws_fairly(old work, work)
     invariant if rules.has_valid_rounds(old work) { rules.adds_no_charge(old work, work) }
     invariant work.notes.size == (old work).notes.size
+    invariant every known, _ in work.notes { (old work).notes.has(known) }
 
+    spec between = work
     waive(edit work, actor, number)
+    prove rules.waives_only(between, work, [number])
+    proof rules.withdrawals_follow_on(old work, between, work, numbers[..at], number)
   }
 }
 
 fn quote(edit work: Work, actor: Actor, number: Int, quoted: Quote) {
   claim if succeeds { rules.is_fair_step(old work, work) }
+  claim if succeeds { rules.is_quoted_as(work, number, actor, quoted) }
+  claim every other: Int {
+    other == number or rules.has_no_new_quote(old work, work, other)
+  }
+
+  claim rules.extras_owed(work) == rules.extras_owed(old work)
 
   covered = notes_where(
     work,
@@ -539,18 +644,25 @@ fn end_quote(edit work: Work, number: Int) {
 
 fn approve(edit work: Work, actor: Actor, number: Int, cents: Int?) {
   claim if succeeds { rules.is_fair_decision(old work, work, number, :approved) }
+  claim if succeeds { rules.quotes_nothing(old work, work) }
 
   decide(edit work, actor, number, :approved)
   round = work.rounds[number]
   if round.is_change_order and round.quote_cents is none { fail Refusal.not_quoted }
   if round.is_change_order and cents is none { fail Refusal.wrong_amount }
-  if cents is some(stated) and stated != round.charge_cents(work.stage.terms) {
+  if cents is some(stated) and stated != round.price_cents(work.stage.terms) {
     fail Refusal.wrong_amount
   }
 }
 
 fn decline(edit work: Work, actor: Actor, number: Int) {
+  claim succeeds == rules.is_pending(old work, number)
+  claim if succeeds and actor.role == :producer {
+    rules.moves_notes_fairly(old work, work, actor, :decline(number))
+  }
+
   claim if succeeds { rules.is_fair_decision(old work, work, number, :declined) }
+  claim if succeeds { rules.quotes_nothing(old work, work) }
   claim every other, note in (old work).notes {
     if succeeds and rules.has_valid_rounds(old work) {
       work.notes.get(other)?.is_withdrawn == note.is_withdrawn
@@ -593,7 +705,17 @@ fn accept(edit work: Work, actor: Actor, acceptance: Acceptance) {
 
 // Work that has ever been accepted has earned its full price.
 fn cancel(edit work: Work, actor: Actor, fee_cents: Int?) {
+  claim if fee_cents is none { succeeds == ((old work).stage.accepted_version is none) }
+  claim if succeeds and rules.has_valid_rounds(old work) {
+    rules.frees_the_open_round(old work, work)
+  }
+
+  claim every number, _ in (old work).rounds {
+    if succeeds and rules.has_valid_rounds(old work) { rules.costs_no_more(old work, work, number) }
+  }
+
   claim if succeeds { rules.is_fair_step(old work, work) }
+  claim if succeeds { rules.quotes_nothing(old work, work) }
 
   if work.stage.accepted_version is not none { fail Refusal.already_accepted }
 
@@ -602,6 +724,22 @@ fn cancel(edit work: Work, actor: Actor, fee_cents: Int?) {
 
   work.stage.cancelled_by = actor.id
   waive_all(edit work, actor, notes_where(work, note => not note.is_settled()))
+
+  // Each refinement and change in the open round has now been withdrawn.
+  spec was_valid = rules.has_valid_rounds(old work)
+  prove every number, note in (old work).notes {
+    if was_valid and not rules.is_closed(old work, note.round) and note.kind != :vendor_error {
+      work.notes.get(number)?.is_withdrawn == true
+    }
+  }
+
+  prove if was_valid { work.notes.size == (old work).notes.size }
+  prove every number, _ in work.notes { (old work).notes.has(number) }
+  prove every _, note in work.notes {
+    if rules.has_valid_rounds(old work) and not rules.is_closed(old work, note.round) {
+      note.kind == :vendor_error or note.is_withdrawn
+    }
+  }
 }
 
 fn waive_fee(edit work: Work, actor: Actor) {
@@ -612,6 +750,8 @@ fn waive_fee(edit work: Work, actor: Actor) {
 }
 
 fn invoice(edit work: Work, actor: Actor, total_cents: Int) {
+  claim if succeeds and rules.is_valid(old work) { rules.is_valid(work) }
+
   now = standing.of(work)
   if now.open_notes + now.answered_notes > 0 { fail Refusal.notes_unsettled }
   if now.pending_rounds > 0 { fail Refusal.charges_undecided }
@@ -634,6 +774,7 @@ fn pay(edit work: Work, actor: Actor, reference: Str) {
 }
 
 fn notes_where(work: Work, is_wanted: fn(Note) -> Bool) -> List<Int> {
+  claim rules.has_no_repeats(result)
   claim every number: Int {
     result.has(number) == (work.notes.get(number) is some(note) and is_wanted(note))
   }
@@ -647,9 +788,15 @@ fn check_latest(work: Work, version: Int) {
 
 fn price_open_round(edit work: Work) {
   claim if rules.has_valid_closed_rounds(old work) { rules.has_valid_rounds(work) }
+  claim rules.keeps_the_deal(old work, work) and rules.decides_nothing(old work, work)
+  claim every at, earlier in (old work).rounds {
+    work.rounds.get(at) is some(later) and rules.has_same_quote(earlier, later)
+  }
+
   claim rules.extras_owed(work) == rules.extras_owed(old work)
-  claim if rules.would_not_be_charged(old work) {
-    rules.undecided_charges(work) <= rules.undecided_charges(old work)
+  claim if rules.would_not_be_charged(old work) { rules.adds_no_charge(old work, work) }
+  claim every number, note in work.notes {
+    rules.may_be_withdrawn(work, number, note) == rules.may_be_withdrawn(old work, number, note)
   }
 
   number = work.rounds.size

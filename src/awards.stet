@@ -10,7 +10,7 @@ import ./work { Work }
 
 // Every award of one stage of one shot, oldest first.
 pub type Awards { pub readonly all: List<Work> = [] }
-  claim every work in @all { rules.is_valid(work) }
+  claim every work in @all { rules.is_valid(work) and rules.has_no_unapproved_work(work) }
 
   // Only the latest can be live, which is why a delivery is matched to that one.
   claim every at in 0..@all.size - 1 { @all[at].stage.cancelled_by is not none }

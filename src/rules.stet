@@ -1,7 +1,7 @@
 // What has to be true of every stage. These only describe a stage, and share no code with the
 // actions that change one, so that a slip there can't be repeated here.
 import maps
-import ./actions { Acceptance, Action, Actor, NewNote }
+import ./actions { Acceptance, Action, Actor, NewNote, Quote }
 import ./work { Decision, Kind, Note, NoteStatus, Round, Work }
 
 pub fn is_valid(work: Work) -> Bool {
@@ -22,13 +22,17 @@ pub fn has_valid_rounds(work: Work) -> Bool {
 }
 
 // The next number is always free, every note is in a round, only a waived note is withdrawn, and
-// only the last round is open.
+// only the last round is open. An open round's refinements and changes are open or withdrawn.
 pub fn is_well_formed(work: Work) -> Bool {
   (every number, _ in work.versions { 1 <= number <= work.versions.size })
     and (every number, note in work.notes {
       1 <= number <= work.notes.size
         and work.rounds.has(note.round)
         and (note.status == :waived or not note.is_withdrawn)
+        and (work.rounds.get(note.round)?.is_closed == true
+          or note.kind == :vendor_error
+          or note.status == :open
+          or note.is_withdrawn)
     })
     and (every number, round in work.rounds {
       1 <= number <= work.rounds.size and (round.is_closed or number == work.rounds.size)
@@ -157,7 +161,11 @@ pub fn pending_for(round: Round, flat_cents: Int) -> Int {
 }
 
 pub fn extras_owed(work: Work) -> i128 {
-  maps.sum(work.rounds, round => owed_for(round, work.stage.terms.extra_round_cents))
+  owed_for_all(work.rounds, work.stage.terms.extra_round_cents)
+}
+
+fn owed_for_all(rounds: Map<Int, Round>, flat_cents: Int) -> i128 {
+  maps.sum(rounds, round => owed_for(round, flat_cents))
 }
 
 pub fn extras_pending(work: Work) -> i128 {
@@ -177,8 +185,8 @@ pub spec fn unquoted_change_orders(work: Work) -> Int {
 
 // ## How a stage may change
 
-// The terms and a decision are final. So is a closed round's cost, unless an included round is
-// given back. No note is lost, or changes its round, its kind or its words.
+// The terms and a decision are final. So are a closed round's quote and its cost, unless an
+// included round is given back. No note is lost, or changes its round, its kind or its words.
 pub spec fn keeps_the_deal(was: Work, now: Work) -> Bool {
   now.stage.terms == was.stage.terms
     and (every number, round in was.rounds {
@@ -187,6 +195,8 @@ pub spec fn keeps_the_deal(was: Work, now: Work) -> Bool {
         and (not round.is_closed
           or later.cost == round.cost
           or (round.cost == :included and later.cost == :free))
+        and (not round.is_closed
+          or (later.is_change_order == round.is_change_order and has_same_quote(round, later)))
         and (round.decision is none or later.decision == round.decision)
     })
     and (every number, note in was.notes {
@@ -195,6 +205,10 @@ pub spec fn keeps_the_deal(was: Work, now: Work) -> Bool {
         and later.kind == note.kind
         and later.text == note.text
     })
+}
+
+pub spec fn has_same_quote(was: Round, now: Round) -> Bool {
+  now.quote_cents == was.quote_cents and now.quoted_by == was.quoted_by
 }
 
 pub spec fn is_approved(work: Work, number: Int) -> Bool {
@@ -215,7 +229,24 @@ pub spec fn decides_nothing(was: Work, now: Work) -> Bool {
 }
 
 pub spec fn adds_no_charge(was: Work, now: Work) -> Bool {
-  extras_owed(now) == extras_owed(was) and undecided_charges(now) <= undecided_charges(was)
+  extras_owed(now) == extras_owed(was)
+    and undecided_charges(now) <= undecided_charges(was)
+    and every number: Int { is_pending(was, number) or not is_pending(now, number) }
+}
+
+pub spec fn costs_no_more(was: Work, now: Work, number: Int) -> Bool {
+  flat_cents = was.stage.terms.extra_round_cents
+  was.rounds.get(number) is some(earlier)
+    and now.rounds.get(number) is some(later)
+    and pending_for(later, flat_cents) <= pending_for(earlier, flat_cents)
+}
+
+pub spec fn frees_the_open_round(was: Work, now: Work) -> Bool {
+  every number, round in now.rounds { is_closed(was, number) or round.cost == :free }
+}
+
+pub spec fn is_pending(work: Work, number: Int) -> Bool {
+  work.rounds.get(number) is some(round) and round.cost == :chargeable and round.decision is none
 }
 
 // What each part of an action does, unless it's a decision.
@@ -253,6 +284,78 @@ pub spec fn may_accept(work: Work, acceptance: Acceptance) -> Bool {
         and work.stage.accepted_version == version
         and version < latest
     }
+}
+
+// ## Change orders
+
+// The note is one of that round's refinements and changes of direction that count.
+pub spec fn is_to_be_quoted(work: Work, round: Int, number: Int) -> Bool {
+  work.notes.get(number) is some(note)
+    and note.round == round
+    and note.kind != :vendor_error
+    and not note.is_withdrawn
+}
+
+// If the round has a quote, it had that one before, and for just the same notes.
+pub spec fn has_no_new_quote(was: Work, now: Work, round: Int) -> Bool {
+  later = now.rounds.get(round) else return true
+  later.quote_cents is none
+    or (was.rounds.get(round) is some(earlier)
+      and has_same_quote(earlier, later)
+      and every number: Int {
+        is_to_be_quoted(now, round, number) == is_to_be_quoted(was, round, number)
+      })
+}
+
+pub spec fn quotes_nothing(was: Work, now: Work) -> Bool {
+  not has_valid_rounds(was) or every round: Int { has_no_new_quote(was, now, round) }
+}
+
+pub spec fn is_quoted_as(work: Work, round: Int, actor: Actor, quote: Quote) -> Bool {
+  work.rounds.get(round) is some(quoted)
+    and quoted.quote_cents == quote.cents
+    and quoted.quoted_by == actor.id
+    and every number: Int {
+      quote.notes.has(number) == is_to_be_quoted(work, round, number)
+    }
+}
+
+// Each refinement or change that a version has answered is in a round that's closed, so it can't
+// become a change order later. If it's one now, it's approved.
+pub spec fn has_no_unapproved_work(work: Work) -> Bool {
+  every _, version in work.versions {
+    every number in version.answers.value { may_have_been_answered(work, number) }
+  }
+}
+
+pub spec fn may_have_been_answered(work: Work, number: Int) -> Bool {
+  work.notes.get(number) is some(note)
+    and (note.kind == :vendor_error or is_answered_fairly(work, note))
+}
+
+// What a version could answer once, it always could have, so only a new one needs to be looked at.
+pub proof fn answers_stay_fair(was: Work, now: Work) {
+  claim if only_charges_are_decided(was)
+      and has_no_unapproved_work(was)
+      and keeps_the_deal(was, now)
+      and has_only_fair_new_answers(was, now) {
+    has_no_unapproved_work(now)
+  }
+
+  prove every number: Int {
+    if only_charges_are_decided(was)
+        and keeps_the_deal(was, now)
+        and may_have_been_answered(was, number) {
+      may_have_been_answered(now, number)
+    }
+  }
+}
+
+pub spec fn has_only_fair_new_answers(was: Work, now: Work) -> Bool {
+  every at, version in now.versions {
+    was.versions.get(at) == some(version)
+      or every number in version.answers.value { may_have_been_answered(now, number) }
+  }
 }
 
 // ## Who may change a note, and how
@@ -341,6 +444,18 @@ pub spec fn answers_only(was: Work, now: Work, numbers: [Int]) -> Bool {
   }
 }
 
+pub spec fn has_no_repeats(numbers: [Int]) -> Bool {
+  every at in 0..numbers.size {
+    every earlier in 0..at { numbers[earlier] != numbers[at] }
+  }
+}
+
+pub spec fn are_unsettled(work: Work, numbers: [Int]) -> Bool {
+  every number in numbers {
+    work.notes.get(number) is some(note) and note.status is :open | :answered
+  }
+}
+
 pub spec fn waives_only(was: Work, now: Work, numbers: [Int]) -> Bool {
   every number, note in was.notes {
     now.notes.get(number) is some(later)
@@ -366,15 +481,34 @@ pub spec fn withdraws_fairly(was: Work, now: Work) -> Bool {
   }
 }
 
+pub proof fn withdrawals_follow_on(was: Work, between: Work, now: Work, done: [Int], next: Int) {
+  claim if is_fair_step(was, between)
+      and waives_only(was, between, done)
+      and waives_only(between, now, [next])
+      and withdraws_fairly(was, between)
+      and withdraws_fairly(between, now) {
+    withdraws_fairly(was, now)
+  }
+}
+
 // ## Pricing the open round again
 
-// All of `has_valid_rounds`, except for the open round's cost.
+// All of `has_valid_rounds`, except for the open round's cost and whether it's a change order.
 pub spec fn has_valid_closed_rounds(work: Work) -> Bool {
   allowed = work.stage.terms.included_rounds
   used = maps.count(work.rounds, round => round.is_closed and round.cost == :included)
   is_well_formed(work)
     and only_charges_are_decided(work)
     and used <= allowed
+    and (every number, round in work.rounds {
+      is_change_order =
+        work.stage.terms.change_orders and has_note(work, number, :change_of_direction)
+      (round.quote_cents is none) == (round.quoted_by is none)
+        and (round.quote_cents is none or is_change_order)
+        and (not round.is_closed or round.is_change_order == is_change_order)
+        and (not round.is_closed or not is_change_order or round.decision is not none)
+        and (round.decision != :approved or not is_change_order or round.quote_cents is not none)
+    })
     and every number, round in work.rounds {
       not round.is_closed
         or if has_note(work, number, :change_of_direction) {

@@ -90,5 +90,5 @@ pub fn of(work: Work) -> Standing {
 
 fn charges(work: Work, is_wanted: fn(Round) -> Bool) -> Int {
   terms = work.stage.terms
-  Int(maps.sum(work.rounds, round => if is_wanted(round) { round.charge_cents(terms) } else { 0 }))
+  Int(maps.sum(work.rounds, round => if is_wanted(round) { round.price_cents(terms) } else { 0 }))
 }

@@ -46,10 +46,12 @@ pub data Round is Row {
   quoted_by: Int? = none,
 }
 
-// What the round costs, or would if it were approved. The flat price stands in for a missing quote.
+// What a chargeable round costs if it's approved. The flat price stands in for a missing quote.
+pub fn Round.price_cents(self, terms: Terms) -> Cents { @quote_cents else terms.extra_round_cents }
+
+// What the round adds to its stage's approved or pending sum.
 pub fn Round.charge_cents(self, terms: Terms) -> Cents {
-  if @cost != :chargeable or @decision == :declined { return 0 }
-  @quote_cents else terms.extra_round_cents
+  if @cost == :chargeable and @decision != :declined { @price_cents(terms) } else { 0 }
 }
 
 pub fn Round.is_pending(self) -> Bool { @cost == :chargeable and @decision is none }
@@ -88,7 +90,7 @@ pub data Payment is Row { reference: Text, paid_by: Int }
 
 // A stage that has just been awarded.
 pub fn Work.new(terms: Terms) -> Work {
-  claim rules.is_valid(result)
+  claim rules.is_valid(result) and rules.has_no_unapproved_work(result)
   claim result.stage.terms == terms and result.stage.standing == standing.of(result)
 
   Work { stage: Stage { terms, standing: Standing { base_cents: terms.price_cents } } }
