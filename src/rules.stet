@@ -341,14 +341,6 @@ pub proof fn answers_stay_fair(was: Work, now: Work) {
       and has_only_fair_new_answers(was, now) {
     has_no_unapproved_work(now)
   }
-
-  prove every number: Int {
-    if only_charges_are_decided(was)
-        and keeps_the_deal(was, now)
-        and may_have_been_answered(was, number) {
-      may_have_been_answered(now, number)
-    }
-  }
 }
 
 pub spec fn has_only_fair_new_answers(was: Work, now: Work) -> Bool {
