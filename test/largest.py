@@ -1,7 +1,8 @@
 #!/usr/bin/env python3
 """Runs two copies of the built server on one database, and takes the largest stage that the limits
 allow from its bid to its payment. At the end, the copies race to invoice and to pay it. Two more
-full stages give a round back and go back to their first version."""
+full stages give a round back and go back to their first version, and two have the largest change
+order and many change orders."""
 import json
 import os
 import subprocess
@@ -99,6 +100,41 @@ def go_back(supervisor, vendor, delivery):
     call(vendor, "/stages/3/invoice", {"total_cents": MOST_CENTS})
 
 
+def quote_every_note(producer, supervisor, vendor, delivery):
+    """One change order has all 1,000 notes."""
+    path, numbers = "/stages/101", list(range(1000, 0, -1))
+    call(vendor, "/deliveries", delivery)
+    notes = [{"kind": "change_of_direction", "text": "\x01" * 2000}] * 100
+    for _ in range(10):
+        call(supervisor, f"{path}/notes", {"version": 1, "notes": notes})
+
+    too_many = {"cents": 1, "notes": [1, 2] * 10_000}
+    assert send(vendor, f"{path}/rounds/1/quote", too_many)[1]["code"] == "wrong_notes"
+    call(vendor, f"{path}/rounds/1/quote", {"cents": MOST_CENTS, "notes": numbers})
+    assert call(vendor, "/open-notes")["items"][0]["waiting_for"] == "approval"
+    assert count_items(vendor, "/open-notes") == 1000
+    assert send(vendor, "/deliveries", {**delivery, "answers": numbers})[1]["code"] == "not_approved"
+    call(producer, f"{path}/rounds/1/approve", {"cents": MOST_CENTS})
+    call(vendor, "/deliveries", {**delivery, "answers": numbers})
+    assert call(producer, f"{path}/cancel", {})["approved_cents"] == MOST_CENTS
+
+
+def quote_every_round(producer, supervisor, vendor, delivery):
+    """Each note is a change order of its own, and cancelling withdraws the last."""
+    path, note = "/stages/102", {"kind": "change_of_direction", "text": "Exit left"}
+    call(vendor, "/deliveries", delivery)
+    for number in range(1, 1001):
+        call(supervisor, f"{path}/notes", {"version": 1, "notes": [note]})
+        call(vendor, f"{path}/rounds/{number}/quote", {"cents": MOST_CENTS, "notes": [number]})
+        if number < 1000:
+            call(producer, f"{path}/rounds/{number}/approve", {"cents": MOST_CENTS})
+
+    assert count_items(vendor, f"{path}/rounds") == 1000
+    assert count_items(producer, "/open-notes") == count_items(vendor, "/open-notes") == 1000
+    call(producer, f"{path}/cancel", {})
+    call(vendor, f"{path}/invoice", {"total_cents": 1000 * MOST_CENTS})
+
+
 def play():
     vendor_id = call(ADMIN, "/vendors", {"name": "Kite"})["id"]
     producer, supervisor = sign_up("producer"), sign_up("supervisor")
@@ -143,6 +179,12 @@ def play():
 
     give_back(producer, supervisor, vendor, {**delivery, "stage": stages[1]["name"]})
     go_back(supervisor, vendor, {**delivery, "stage": stages[2]["name"]})
+
+    terms = {**terms, "extra_round_cents": 1, "change_orders": True}
+    stages = [{"name": name, "terms": terms} for name in ["one", "many"]]
+    call(producer, "/bids", {"shot": "ch_010", "vendor_id": vendor_id, "stages": stages})
+    quote_every_note(producer, supervisor, vendor, {**delivery, "stage": "one"})
+    quote_every_round(producer, supervisor, vendor, {**delivery, "stage": "many"})
 
 
 servers = [
