@@ -8,7 +8,7 @@ An animation studio's HTTP service, on Postgres. It matches outside vendors' sho
 | A refinement, but no change of direction | `included` while the bid has rounds left, and then `chargeable` |
 | A change of direction | `chargeable`, and uses no included round |
 
-A chargeable round costs the bid's `extra_round_cents`, if a producer approves it. A stage is payable once its notes are resolved or waived, its charges are decided, and it's accepted or cancelled. NOTES.md has the finer rules, and any question that's still open.
+A chargeable round costs the bid's `extra_round_cents`, or its quote if it's a [change order](#change-orders), once a producer approves it. A stage is payable once its notes are resolved or waived, its charges are decided, and it's accepted or cancelled. NOTES.md has the finer rules, and any question that's still open.
 
 **An included round can be given back** after it has closed. A refinement in it that no version has ever answered is withdrawn when it's waived. If that leaves only vendor errors, the round becomes `free`, and any open round is priced again. There's one limit: once a later round with no change of direction has closed as `chargeable`, such a note is waived but not withdrawn, and its round stays `included`.
 
@@ -54,6 +54,36 @@ post "$pat" /stages/1/payment '{"reference": "wire 17"}'
 get "$pat" /sequences/1/forecast
 ```
 
+## Change orders
+If a stage's terms have `"change_orders": true`, a round with a change of direction that counts is a *change order*. The vendor quotes it, and a producer approves that sum, before any version may answer its refinements or changes. Its vendor errors can be answered at any time. Other chargeable rounds still cost the flat price.
+
+This goes on from the example above, and takes a change order from its note to its invoice:
+
+```sh
+post "$pat" /bids '{"shot": "ch_010", "vendor_id": 1, "stages": [{"name": "lighting", "terms": {
+  "price_cents": 800000, "included_rounds": 1, "extra_round_cents": 40000, "change_orders": true,
+  "cancel_percent_before_delivery": 10, "cancel_percent_after_delivery": 50}}]}'
+post "$vi" /deliveries '{"shot": "ch_010", "stage": "lighting", "media": "light_v1.mov"}'
+post "$sue" /stages/2/notes '{"version": 1, "notes": [
+  {"kind": "change_of_direction", "text": "Restage it at night"}]}'
+get "$vi" /open-notes  # Note 1 is waiting for a quote.
+
+post "$vi" /stages/2/rounds/1/quote '{"cents": 300000, "notes": [1]}'
+post "$pat" /stages/2/rounds/1/approve '{"cents": 300000}'
+
+post "$vi" /deliveries '{"shot": "ch_010", "stage": "lighting", "media": "light_v2.mov", "answers": [1]}'
+post "$sue" /stages/2/notes/1/resolve
+post "$sue" /stages/2/accept '{"version": 2}'
+post "$vi" /stages/2/invoice '{"total_cents": 1100000}'
+```
+
+- **A quote** is 0 to 10,000,000,000 cents, and names each of the round's refinements and changes of direction that count, or gets 409 `wrong_notes`. A new one replaces the last.
+- **It lapses** for good if, before the decision, a refinement or change joins the round or is withdrawn from it. If the last change is withdrawn, the round is priced as any other.
+- **Approving** gets 409 `not_quoted` if no quote stands, and `wrong_amount` unless it states the quote's sum. Declining needs no quote.
+- **Until it's decided,** a change order stays open and takes new notes, and a delivery that answers one of its refinements or changes gets 409 `not_approved`. Cancelling the stage withdraws its unsettled notes.
+- **A round shows** `is_change_order` and `charge_cents`, which is its quote, or else the flat price, or 0 if it's free, included or declined. It has `quote_cents` and `quoted_by` if a quote stands, or stood at the decision.
+- **The flat price stands in** for a missing quote in `pending_cents`. The standing and the forecasts count those rounds as `unquoted_rounds`.
+
 ## Routes
 | Who | Route | |
 |-|-|-|
@@ -62,7 +92,7 @@ get "$pat" /sequences/1/forecast
 | Admin or producer | `GET /vendors` | |
 | Producer | `POST /sequences`, `POST /sequences/:id/shots` | |
 | | `POST /bids` | Awards stages of a shot to a vendor |
-| | `POST /stages/:id/rounds/:round/approve`, `/decline` | Decides on a charge |
+| | `POST /stages/:id/rounds/:round/approve`, `/decline` | Decides on a charge. Approving may state the sum as `{"cents": N}`, and for a change order it has to |
 | | `POST /stages/:id/cancel` | With `{"fee_cents": N}`, it's refused if the fee would be any other sum |
 | | `POST /stages/:id/payment` | |
 | | `GET /forecasts`, `GET /sequences/:id/forecast` | The likely final cost, and what's payable, invoiced and paid |
@@ -71,11 +101,12 @@ get "$pat" /sequences/1/forecast
 | Producer or supervisor | `POST /stages/:id/notes/:note/waive` | |
 | | `GET /sequences`, `GET /sequences/:id/shots` | |
 | Vendor | `POST /deliveries` | `answers` lists the notes that it answers |
+| | `POST /stages/:id/rounds/:round/quote` | Quotes a change order, and returns the round |
 | | `POST /stages/:id/waive-fee` | Gives up a cancelled stage's fee, and returns its standing |
 | | `POST /stages/:id/invoice` | The total is the stage's `base_cents` plus its `approved_cents` |
 | All but the admin | `GET /stages` | Filters: `status`, `has_pending_charge`, `sequence_id`, `shot`, `vendor_id` |
 | | `GET /stages/:id`, and its `/versions`, `/rounds`, `/notes`, `/invoice` | |
-| | `GET /open-notes` | Those not yet resolved or waived. Filters: `sequence_id`, `vendor_id` |
+| | `GET /open-notes` | Those not yet resolved or waived. A refinement or change in an undecided chargeable round is `waiting_for` a `quote` or `approval`. Filters: `sequence_id`, `vendor_id` |
 | Anyone | `GET /healthz` | |
 
 A stage's `status` is `awaiting_delivery`, `in_revision`, `in_review`, `awaiting_approval`, `payable`, `invoiced` or `paid`, so `GET /stages?status=payable` lists the payable ones. Its versions, rounds and notes are each numbered from 1.
@@ -87,16 +118,19 @@ A list has up to 100 `items`, and a `next` to pass as `?after=`. An action that 
 - A round of only vendor errors is free, and so uses no included round. A change of direction is chargeable, unless it was withdrawn. No more rounds are included than the bid says, and a round with no change of direction is charged only once those are used up.
 - A stage is invoiced at most once, by a vendor and for the total that it states. It's paid at most once, by a producer's payment after that.
 - It's invoiced only when every note is resolved or waived, every charge is decided, and it's cancelled, or accepted with no version delivered since. Just then is its status `payable`, and its vendor's invoice for the right total is never refused.
-- An invoice is the bid's price, or its cancellation fee unless that's waived, plus the price of each approved round. A round is approved or declined only by a producer's decision on it, and only a producer cancels. A producer can always approve a charge that's undecided.
+- An invoice is the bid's price, or its cancellation fee unless that's waived, plus the price of each approved round: its quote if it's a change order, and else the flat price. A round is approved or declined only by a producer's decision on it, and only a producer cancels. A producer can approve an undecided charge just if they state no other sum than its price, and for a change order, just if they state the quote that stands.
+- A round is a change order just if the terms have them and it has a change of direction that counts. Only a vendor quotes one, for just its refinements and changes that count, and the quote stands only while it has just those. Once it's decided, its quote never changes, and nor does which notes that's for.
+- No version answers a change order's refinements or changes before it's approved, and it's open until it's decided.
+- With or without a quote, a producer can always decline an undecided charge, and cancel a stage that isn't cancelled and has never been accepted. Cancelling leaves no change order to decide.
 - Only a supervisor gives notes, which start open and have the kinds and words given. Only a vendor's delivery answers an open note, and only a supervisor resolves or reopens an answered one. A note is waived only by a supervisor or a producer who waives it, or a producer who cancels its stage or declines its round. No other note changes, and a resolved or waived one never changes again.
 - Only a supervisor accepts, with every note settled, and only the latest version or the one last accepted instead of it. A vendor can't make its own stage payable.
 - A supervisor is never refused when resolving an answered note, waiving an unsettled one, or accepting such a version, unless the stage is cancelled or invoiced.
-- A note is withdrawn only as it's waived, and then just if its round is open, or if it's an unanswered refinement in an included round and no round without a change of direction has closed as chargeable. Declining withdraws nothing. Waiving a note never raises what's owed or pending, and cancelling adds no charge but its fee.
+- A note is withdrawn only as it's waived, and then just if its round is open, or if it's an unanswered refinement in an included round and no round without a change of direction has closed as chargeable. Declining withdraws nothing. Waiving a note never raises what's owed, and raises a round's pending charge only if its quote was for that note. Cancelling adds or raises no charge but its fee.
 - The terms and a decision never change. Nor does a closed round's cost, except from `included` to `free`. No note is lost or changes its kind, words or round.
-- A version lists just the notes that it answered, closes their rounds, and never changes.
+- A version lists just the notes that it answered, closes their rounds unless those are change orders, and never changes.
 - A cancellation is final, its fee is never more than the price or other than the producer stated, and a stage that has been accepted can't be cancelled.
 - Only a vendor waives a fee, and it can just when the stage is cancelled, isn't invoiced and hasn't had its fee waived. That's final, makes the fee 0, and changes no other sum. Nothing else changes a cancelled stage's fee.
-- The amounts and the counts of notes and pending rounds in a stage's `standing` agree with its notes and rounds.
+- The amounts and the counts of notes, pending rounds and unquoted rounds in a stage's `standing` agree with its notes and rounds.
 
 **Proved,** of all the awards of one stage of a shot (src/awards.stet): only the latest can be invoiced or paid its price. Each earlier one is cancelled, and gets only its fee, unless that's waived, and its approved charges. A stage that has been accepted is never awarded again. This proof is of a model, which runs the real actions, and supposes that a bid is refused while the stage has a live award. A unique index does that, and is tested.
 
@@ -107,8 +141,8 @@ A list has up to 100 `items`, and a `next` to pass as `?after=`. An action that 
 **Only tested:**
 - Sign-in, and the roles' limits on routes that don't act on a stage. Every route is tried with a token that ends while the request is arriving.
 - That vendors are kept apart. Each route is tried as another vendor (src/access.tests). A vendor's lists, pages and refusals are compared with and without another's work, on every route and on drawn work (src/privacy.tests). That doesn't cover timing, and gaps in the ids do show how many stages others were awarded (NOTES.md).
-- Which round a note joins, and that a delivery, a review, a reopening, a decline or a cancellation is taken when it should be, against a plain model (src/actions.tests).
+- Which round a note joins, that a quote lapses only when it should, a round's `charge_cents`, and that a delivery, a review, a reopening, a quote or a cancellation at a stated fee is taken when it should be, against a plain model (src/actions.tests).
 - Matching a delivery to its bid, and that each route saves what the proved actions would. Drawn work is played on the server and on the model (src/stories.tests).
-- The statuses before `payable`, and the lists, filters and forecasts. They're compared with each stage's own notes, rounds and invoice, on drawn work in several sequences (src/books.tests).
+- The statuses before `payable`, and the lists, filters, forecasts and `waiting_for`. They're compared with each stage's own notes, rounds and invoice, on drawn work in several sequences (src/books.tests).
 - That no request gets a 500 or leaves a bad row, by a search of six fixed seeds that saves on every route that writes (src/search.tests).
 - Loading, locking and saving, with races, a lost reply, rows that an earlier build saved, and the largest stage on two real servers.
