@@ -41,12 +41,11 @@ data Filter is http.Query { sequence_id: Int? = none, vendor_id: Int? = none }
 fn list_open_notes(party: Party, edit tx: Tx, filter: Filter, paging: Paging) -> Page<OpenNote> {
   var rows: sql.Rows<OpenNote> = """
     select note.*, shot.sequence_id, shot.code as shot, stage.name as stage, stage.vendor_id,
-      case when note.kind = 'vendor_error' or round.cost <> 'chargeable' or round.decision is not null
-          then null
-        when round.is_change_order and round.quote_cents is null then 'quote'
-        else 'approval' end as waiting_for
+      (select case when is_change_order and quote_cents is null then 'quote' else 'approval' end
+        from {access.rounds(party)}
+        where round.stage_id = note.stage_id and round.number = note.round
+          and cost = 'chargeable' and decision is null and note.kind <> 'vendor_error') as waiting_for
     from {access.notes(party)}
-    join {access.rounds(party)} on round.stage_id = note.stage_id and round.number = note.round
     join {access.stages(party)} on stage.id = note.stage_id
     join {access.shots_of_stages(party)} on shot.id = stage.shot_id
     where note.status in ('open', 'answered')
