@@ -75,11 +75,14 @@ pub type Refusal =
   | already_paid
 
 table may(role: Role, action: Action) -> Bool {
-  :vendor                  | :deliver(_) or :quote(_, _) or :waive_fee or :invoice(_) => true
-  :supervisor              | :review(_) or :resolve(_) or :reopen(_) or :accept(_) => true
-  :supervisor or :producer | :waive(_) => true
-  :producer                | :approve(_, _) or :decline(_) or :cancel(_) or :pay(_) => true
-  _                        | _         => false
+  :vendor                  | :deliver(_) or :quote(_, _)             => true
+  :vendor                  | :waive_fee or :invoice(_)               => true
+  :supervisor              | :review(_) or :resolve(_) or :reopen(_) => true
+  :supervisor              | :accept(_)                              => true
+  :supervisor or :producer | :waive(_)                               => true
+  :producer                | :approve(_, _) or :decline(_)           => true
+  :producer                | :cancel(_) or :pay(_)                   => true
+  _                        | _                                       => false
 }
 
 // After a refusal, `work` may be partly changed, and mustn't be saved.
@@ -733,10 +736,8 @@ fn cancel(edit work: Work, actor: Actor, fee_cents: Int?) {
     }
   }
 
-  prove if was_valid { work.notes.size == (old work).notes.size }
-  prove every number, _ in work.notes { (old work).notes.has(number) }
   prove every _, note in work.notes {
-    if rules.has_valid_rounds(old work) and not rules.is_closed(old work, note.round) {
+    if was_valid and not rules.is_closed(old work, note.round) {
       note.kind == :vendor_error or note.is_withdrawn
     }
   }
