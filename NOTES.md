@@ -1,7 +1,7 @@
 # Notes
 
 ## Open questions
-- **Should approving a change order name its notes, as quoting does?** Today it states only the sum. So if a quote lapses and the vendor quotes the same sum for other notes, a producer who read the first quote approves the second.
+- **Should re-marking a note ever change a closed round's cost?** The ticket has its round priced again, but rule 6 makes that cost final, so today it gets 409 `round_closed`. A wrong kind that's noticed after the vendor's answer may therefore be past mending. The one exception is giving an included round back, which goes by the kinds that its notes show now. So if an answered refinement is re-marked as a vendor error while an unanswered one keeps the round included, waiving or re-marking that one then frees the round.
 
 ## Rules that must always hold
 1. A round whose only notes that count are vendor errors is free, and never uses up an included revision. Waiving a note, or giving a round back, never raises what the studio owes or changes a producer's decision.
@@ -15,18 +15,24 @@
 9. A change order is invoiced only at a sum that its vendor quoted and a producer approved, for just the refinements and changes that it had when quoted. That sum never changes afterward.
 10. No version answers a change order's refinements or changes of direction before it's approved.
 11. A vendor that never quotes can't stop the studio from finishing or cancelling a stage.
+12. Only a supervisor changes a note's kind. Doing so settles no note, and changes no other note.
+13. A round's cost agrees with the kinds that its notes show, leaving out withdrawn ones.
 
 ## Other rules
 - A change of direction is chargeable even while included rounds remain, and even if its round has refinements too.
 - A round closes when a version answers one of its notes, or a producer decides on its charge. The next note starts a new round, even on the same version, so one delivery can answer two chargeable rounds.
 - Only a decision closes a change order. If its last change of direction is withdrawn, it stays open until the next answer or decision, even if a version has answered its vendor errors already.
-- A quote lapses only when a refinement or change of direction joins its own round or is withdrawn from it. Giving an earlier round back leaves it standing.
+- A quote lapses only when a refinement or change of direction joins its own round or is withdrawn from it, a note there is re-marked to or from a vendor error, or the round stops being a change order. Any other re-marking leaves it standing, as does giving an earlier round back.
+- Approving a change order states only the sum and names no notes, since only the studio can change a round's notes. It takes whichever quote stands at that sum.
 - A quote's refusals come in the order `not_change_order`, `already_decided`, `wrong_notes`. On a cancelled or invoiced stage, it gets `cancelled` or `already_invoiced` first.
 - A refinement or change of direction that's waiting for a quote or an approval is still open, so its stage is `in_revision`.
 - A note that's waived while its round is still open is withdrawn, and no longer counts toward the round's cost. After the round closes, only an included round's unanswered refinement can be, as README.md says. That goes for the notes that cancelling waives too.
 - The later round that stops a round from being given back may be approved, declined or undecided. A change of direction that was withdrawn from it doesn't count as one.
 - A note that was waived and not withdrawn counts for good, even if an earlier build waived it.
-- A reopened note stays in its round. A resolved or waived one is final, and a note's kind can't be changed: waive it and give another.
+- A reopened note stays in its round. A resolved or waived one is final.
+- Re-marking prices a closed round by the included rounds that came before it, whatever later ones have used.
+- Re-marking a vendor error that a version has answered as a refinement closes its round, if that's still open and no change order, as the answer would have.
+- A vendor error in a declined round that's re-marked as another kind stays unsettled, and unpaid. If the round is a change order, no version can answer it, so the studio waives it or re-marks it again.
 - A version can only answer notes that are open, so a withdrawn note of a change order gets `note_not_open`. One that answers none closes no round.
 - An approved charge is owed even if its notes are waived, or the stage is cancelled.
 - A declined charge is never paid, even if the vendor went ahead. Declining waives the round's unsettled refinements and changes of direction.
