@@ -79,7 +79,7 @@ post "$vi" /stages/2/invoice '{"total_cents": 1100000}'
 
 - **A quote** is 0 to 10,000,000,000 cents, and names each of the round's refinements and changes of direction that count, or gets 409 `wrong_notes`. A new one replaces the last.
 - **It lapses** for good if, before the decision, a refinement or change joins the round or is withdrawn from it. If the last change is withdrawn, the round is priced as any other.
-- **Approving** gets 409 `not_quoted` if no quote stands, and `wrong_amount` unless it states the quote's sum. Declining needs no quote.
+- **Approving** gets 409 `not_quoted` if no quote stands, and `wrong_amount` unless it states the quote's sum. It names no notes, so it takes whichever quote stands at that sum, even one that has replaced the quote that the producer read. Declining needs no quote.
 - **Until it's decided,** a change order stays open and takes new notes, and a delivery that answers one of its refinements or changes gets 409 `not_approved`. Cancelling the stage withdraws its unsettled notes.
 - **A round shows** `is_change_order` and `charge_cents`, which is its quote, or else the flat price, or 0 if it's free, included or declined. It has `quote_cents` and `quoted_by` if a quote stands, or stood at the decision.
 - **The flat price stands in** for a missing quote in `pending_cents`. The standing and the forecasts count those rounds as `unquoted_rounds`.
