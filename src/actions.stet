@@ -34,6 +34,7 @@ pub type Action =
   | resolve(Int)
   | reopen(Int)
   | waive(Int)
+  | mark(Int, Kind)
   | quote(Int, Quote)
   | approve(Int, Int?)  // a round, and the sum that the producer expects, if they state one
   | decline(Int)
@@ -54,6 +55,8 @@ pub type Refusal =
   | not_approved
   | note_not_answered
   | note_settled
+  | round_closed
+  | already_answered
   | no_such_round
   | not_chargeable
   | already_decided
@@ -78,7 +81,7 @@ table may(role: Role, action: Action) -> Bool {
   :vendor                  | :deliver(_) or :quote(_, _)             => true
   :vendor                  | :waive_fee or :invoice(_)               => true
   :supervisor              | :review(_) or :resolve(_) or :reopen(_) => true
-  :supervisor              | :accept(_)                              => true
+  :supervisor              | :mark(_, _) or :accept(_)               => true
   :supervisor or :producer | :waive(_)                               => true
   :producer                | :approve(_, _) or :decline(_)           => true
   :producer                | :cancel(_) or :pay(_)                   => true
@@ -354,6 +357,7 @@ pub fn apply(edit work: Work, actor: Actor, action: Action) {
     :resolve(number) => resolve(edit work, actor, number)
     :reopen(number) => reopen(edit work, number)
     :waive(number) => waive(edit work, actor, number)
+    :mark(number, kind) => mark(edit work, actor, number, kind)
     :quote(number, quoted) => quote(edit work, actor, number, quoted)
     :approve(number, cents) => approve(edit work, actor, number, cents)
     :decline(number) => decline(edit work, actor, number)
@@ -560,8 +564,12 @@ fn can_withdraw(work: Work, number: Int, note: Note) -> Bool {
 
   round.cost == :included
     and note.kind == :refinement
-    and not work.versions.any((_, version) => version.answers.value.has(number))
+    and not was_ever_answered(work, number)
     and not has_closed_charge_for_refinements(work)
+}
+
+fn was_ever_answered(work: Work, number: Int) -> Bool {
+  work.versions.any((_, version) => version.answers.value.has(number))
 }
 
 // Such a round comes after all of the included ones, and its charge depends on their being used up.
@@ -614,6 +622,28 @@ fn waive_all(edit work: Work, actor: Actor, numbers: [Int]) {
     waive(edit work, actor, number)
     prove rules.waives_only(between, work, [number])
     proof rules.withdrawals_follow_on(old work, between, work, numbers[..at], number)
+  }
+}
+
+fn mark(edit work: Work, actor: Actor, number: Int, kind: Kind) {
+  note = work.notes.get(number) else fail Refusal.no_such_note
+  if note.is_settled() { fail Refusal.note_settled }
+  if note.kind == kind { return }
+  if work.rounds[note.round].is_closed { fail Refusal.round_closed }
+
+  original_kind = note.original_kind else note.kind
+  work.notes[number] = Note { ..note, kind, original_kind, marked_by: actor.id }
+  price_open_round(edit work)
+
+  is_change_order = work.rounds[note.round].is_change_order
+  if note.kind == :vendor_error or kind == :vendor_error or not is_change_order {
+    end_quote(edit work, note.round)
+  }
+
+  // Its answer left a change order open. An answer to any other kind is refused, or closes a round.
+  if note.kind == :vendor_error and was_ever_answered(work, number) {
+    if is_change_order { fail Refusal.already_answered }
+    work.rounds[note.round].is_closed = true
   }
 }
 

@@ -1,10 +1,9 @@
 // A change order, from its note to its invoice.
-import json
 import tasks
 import server/scenarios
 import ./helpers {
   Cast, accept, forecast_of, add_vendor, approve_for, bid, conflict, deliver, give_notes, invoice,
-  on_note, on_round, quote, with_cast_on,
+  on_note, on_round, quote, round, standing_of, waits, with_cast_on,
 }
 import ./pricing { Terms }
 
@@ -26,20 +25,6 @@ fn with_notes(kinds: [Str], scene: fn(Cast)) {
     expect give_notes(cast.supervisor, 1, kinds).status() == 201
     scene(cast)
   })
-}
-
-fn round(cast: Cast, number: Int) -> Text {
-  cast.vendor.get("/stages/1/rounds").json_at("items.{number - 1}")
-}
-
-fn standing_of(cast: Cast, amount: Str) -> Int {
-  cast.vendor.get("/stages/1").int_at("standing.{amount}")
-}
-
-// What each open note is waiting for.
-fn waits(cast: Cast) -> List<Text> {
-  page = json.parse(cast.vendor.get("/open-notes").body)
-  page.at("items").items().map(note => note.at("waiting_for").opt_text() else "nothing")
 }
 
 test "a change order is quoted, approved, made and invoiced at its quote" {

@@ -20,7 +20,7 @@ pub fn add_routes(edit router: http.Router<Login>) {
   router.change("POST /stages/:id/rounds/:round/decline", decline)
 }
 
-data RoundView is Json {
+pub data RoundView is Json {
   number: Int,
   cost: Cost,
   is_change_order: Bool,
@@ -32,7 +32,7 @@ data RoundView is Json {
   quoted_by: Int?,
 }
 
-fn view(number: Int, round: Round, terms: Terms) -> RoundView {
+pub fn view(number: Int, round: Round, terms: Terms) -> RoundView {
   RoundView {
     number,
     cost: round.cost,

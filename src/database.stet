@@ -184,5 +184,12 @@ pub Migrations is db.Schema {
       "add_unquoted_rounds",
       "alter table stage add column unquoted_rounds bigint not null default 0",
     ).block_rollback(),
+    // An older build would hide from the vendor that a note was re-marked.
+    db.step(
+      "add_marking",
+      """
+        alter table note add column original_kind text, add column marked_by bigint references account
+        """,
+    ).block_rollback(),
   ]
 }

@@ -98,6 +98,10 @@ pub fn on_note(client: TestClient, verb: Str, note: Int) -> Reply {
   client.post("/stages/1/notes/{note}/{verb}", "")
 }
 
+pub fn mark(client: TestClient, note: Int, kind: Str) -> Reply {
+  client.post("/stages/1/notes/{note}/kind", json.object().put("kind", kind).finish())
+}
+
 // Approves or declines a round of stage 1.
 pub fn on_round(client: TestClient, verb: Str, round: Int) -> Reply {
   client.post("/stages/1/rounds/{round}/{verb}", "")
@@ -128,6 +132,20 @@ pub fn cancel_for(client: TestClient, fee_cents: Int) -> Reply {
 pub fn give_up_fee(client: TestClient) -> Reply { client.post("/stages/1/waive-fee", "") }
 
 pub fn status(cast: Cast) -> Text { cast.producer.get("/stages/1").text_at("standing.status") }
+
+pub fn round(cast: Cast, number: Int) -> Text {
+  cast.vendor.get("/stages/1/rounds").json_at("items.{number - 1}")
+}
+
+pub fn standing_of(cast: Cast, amount: Str) -> Int {
+  cast.vendor.get("/stages/1").int_at("standing.{amount}")
+}
+
+// What each open note is waiting for.
+pub fn waits(cast: Cast) -> List<Text> {
+  page = json.parse(cast.vendor.get("/open-notes").body)
+  page.at("items").items().map(note => note.at("waiting_for").opt_text() else "nothing")
+}
 
 // An amount in the forecast for sequence 1.
 pub fn forecast_of(cast: Cast, amount: Str) -> Int {

@@ -6,6 +6,7 @@ import server/http { Created }
 import server/verbs { Verbs }
 import ./access { Login, Party }
 import ./actions { Review }
+import ./charges { RoundView }
 import ./pricing { Cost }
 import ./store
 import ./wire { Paging }
@@ -22,6 +23,7 @@ pub fn add_routes(edit router: http.Router<Login>) {
   router.change("POST /stages/:id/notes/:note/resolve", resolve)
   router.change("POST /stages/:id/notes/:note/reopen", reopen)
   router.change("POST /stages/:id/notes/:note/waive", waive)
+  router.change("POST /stages/:id/notes/:note/kind", mark)
 }
 
 data Reviewed is Json { round: Int, cost: Cost, notes: List<Int> }
@@ -46,6 +48,14 @@ fn waive(party: Party, edit tx: Tx, id: Int, note: Int) {
   _ = store.act(edit tx, party, id, :waive(note))
 }
 
+data Marking is Json { kind: Kind }
+
+fn mark(party: Party, edit tx: Tx, id: Int, note: Int, marking: Marking) -> RoundView {
+  work = store.act(edit tx, party, id, :mark(note, marking.kind))
+  round = work.notes[note].round
+  charges.view(round, work.rounds[round], work.stage.terms)
+}
+
 data NoteView is Json, Row {
   number: Int,
   round: Int,
@@ -57,6 +67,8 @@ data NoteView is Json, Row {
   settled_by: Int?,
   given_by: Int,
   given_at: Moment,
+  original_kind: Kind?,
+  marked_by: Int?,
 }
 
 fn list_notes(party: Party, edit tx: Tx, id: Int, paging: Paging) -> Page<NoteView> {

@@ -66,6 +66,14 @@ fn explain(refusal: Refusal) -> error.Error {
     :note_not_answered =>
       error.conflict("The note isn't waiting for a supervisor.", code: "note_not_answered")
     :note_settled => error.conflict("The note is already resolved or waived.", code: "note_settled")
+    :round_closed => error.conflict(
+      "The note's round has closed, and that kind would change what was agreed for it.",
+      code: "round_closed",
+    )
+    :already_answered => error.conflict(
+      "A version has answered that note, so it can't become a change order's work.",
+      code: "already_answered",
+    )
     :no_such_round => error.not_found("The stage has no such round.")
     :not_chargeable => error.conflict("That round has no charge.", code: "not_chargeable")
     :already_decided => error.conflict("That charge is already decided.", code: "already_decided")

@@ -220,6 +220,7 @@ pub fn send(client: TestClient, id: Int, shot: Shot, name: StageName, action: Ac
     :resolve(note) => client.post("{path}/notes/{note}/resolve", "")
     :reopen(note) => client.post("{path}/notes/{note}/reopen", "")
     :waive(note) => client.post("{path}/notes/{note}/waive", "")
+    :mark(note, kind) => client.post("{path}/notes/{note}/kind", body.put("kind", kind).finish())
     :quote(round, quote) => client.post("{path}/rounds/{round}/quote", json.encode(quote))
     :approve(round, none) => client.post("{path}/rounds/{round}/approve", "")
     :approve(round, some(cents)) =>

@@ -75,6 +75,8 @@ pub data Note is Row {
   // It was waived in time, so it doesn't count toward its round's cost.
   is_withdrawn: Bool = false,
   settled_by: Int? = none,
+  original_kind: Kind? = none,  // the kind that it was first given, if it has been re-marked
+  marked_by: Int? = none,
 }
 
 pub fn Note.is_settled(self) -> Bool { @status is :resolved | :waived }
