@@ -629,16 +629,24 @@ fn mark(edit work: Work, actor: Actor, number: Int, kind: Kind) {
   note = work.notes.get(number) else fail Refusal.no_such_note
   if note.is_settled() { fail Refusal.note_settled }
   if note.kind == kind { return }
-  if work.rounds[note.round].is_closed { fail Refusal.round_closed }
 
+  may_give_back = kind == :vendor_error and can_withdraw(work, number, note)
+  changes_what_is_quoted = note.kind == :vendor_error or kind == :vendor_error
   original_kind = note.original_kind else note.kind
   work.notes[number] = Note { ..note, kind, original_kind, marked_by: actor.id }
-  price_open_round(edit work)
 
-  is_change_order = work.rounds[note.round].is_change_order
-  if note.kind == :vendor_error or kind == :vendor_error or not is_change_order {
-    end_quote(edit work, note.round)
+  // A closed round's cost and quote are final, unless waiving this note would have given it back.
+  if work.rounds[note.round].is_closed {
+    if may_give_back { give_back_if_unused(edit work, note.round) }
+
+    round = work.rounds[note.round]
+    if priced_again(work, note.round, round) != round { fail Refusal.round_closed }
+    if changes_what_is_quoted and round.quote_cents is not none { fail Refusal.round_closed }
   }
+
+  price_open_round(edit work)
+  is_change_order = work.rounds[note.round].is_change_order
+  if changes_what_is_quoted or not is_change_order { end_quote(edit work, note.round) }
 
   // Its answer left a change order open. An answer to any other kind is refused, or closes a round.
   if note.kind == :vendor_error and was_ever_answered(work, number) {
@@ -831,7 +839,14 @@ fn price_open_round(edit work: Work) {
   }
 
   number = work.rounds.size
-  used = work.rounds.count((_, round) => round.is_closed and round.cost == :included)
+  if work.rounds.get(number) is some(round) and not round.is_closed {
+    work.rounds[number] = priced_again(work, number, round)
+  }
+}
+
+// The round at the cost that its notes call for, after the included rounds that came before it.
+fn priced_again(work: Work, number: Int, round: Round) -> Round {
+  used = work.rounds.count((at, earlier) => at < number and earlier.cost == :included)
   changes_direction = asks_for(work, number, :change_of_direction)
   cost = pricing.round_cost(
     changes_direction,
@@ -839,10 +854,7 @@ fn price_open_round(edit work: Work) {
     has_included_left: used < work.stage.terms.included_rounds,
   )
 
-  if edit work.rounds.get(number) is some(round) and not round.is_closed {
-    round.cost = cost
-    round.is_change_order = changes_direction and work.stage.terms.change_orders
-  }
+  Round { ..round, cost, is_change_order: changes_direction and work.stage.terms.change_orders }
 }
 
 fn asks_for(work: Work, round: Int, kind: Kind) -> Bool {

@@ -5,6 +5,7 @@ import ./helpers {
   invoice, mark, on_note, on_round, quote, round, standing_of, waits, with_cast_on,
 }
 import ./pricing { Terms }
+import ./work { Kind }
 
 with scenarios
 
@@ -178,5 +179,86 @@ test "an answered vendor error is never re-marked as a change order's work, even
     expect mark(sue, 1, "refinement").body
       == `{"number":1,"cost":"included","is_change_order":false,"charge_cents":0,"is_closed":true}`
     expect give_notes(sue, 2, ["change_of_direction"]).int_at("round") == 2
+  })
+}
+
+// ## Closed rounds
+
+test "re-marking never changes the cost of a round whose notes a version has answered" {
+  (first, second, is_reopened) = (each(Kind.all).name, each(Kind.all).name, each(false, true))
+  with_notes(flat_terms, [first], cast => {
+    expect deliver(cast.vendor, [1]).status() == 201
+    if is_reopened { expect on_note(cast.supervisor, "reopen", 1).status() == 204 }
+    if first == second {
+      expect mark(cast.supervisor, 1, second).body == round(cast, 1) and is_unmarked(cast, 1)
+    } else {
+      expect refusal(cast, 1, second) == "round_closed"
+    }
+  })
+}
+
+test "a decided round's notes are re-marked just while it stays chargeable" {
+  decision = each("approve", "decline")
+  with_notes(flat_terms, ["change_of_direction", "vendor_error"], cast => {
+    expect deliver(cast.vendor, [2]).status() == 201
+    expect on_round(cast.producer, decision, 1).status() == 204
+    expect refusal(cast, 1, "refinement")
+      == if decision == "approve" { "round_closed" } else { "note_settled" }
+
+    decided = round(cast, 1)
+    expect mark(cast.supervisor, 2, "refinement").body == decided
+    expect note(cast, 2).contains(`"kind":"refinement","text":"Fix the tail","status":"answered"`)
+  })
+}
+
+test "an approved change order stays one, for just the notes that were quoted" {
+  with_notes(quoted_terms, ["change_of_direction", "refinement", "vendor_error"], cast => {
+    expect quote(cast.vendor, 1, 9_000, [1, 2]).status() == 200
+    expect approve_for(cast.producer, 1, 9_000).status() == 204
+    for (number, kind) in [(1, "refinement"), (2, "vendor_error"), (3, "refinement")] {
+      expect refusal(cast, number, kind) == "round_closed"
+    }
+
+    approved = round(cast, 1)
+    expect mark(cast.supervisor, 2, "change_of_direction").body == approved
+    expect mark(cast.supervisor, 1, "refinement").body == approved
+  })
+}
+
+test "a round that closed at the flat price never becomes a change order" {
+  with_notes(Terms { ..quoted_terms, included_rounds: 0 }, ["refinement"], cast => {
+    expect on_round(cast.producer, "approve", 1).status() == 204
+    expect refusal(cast, 1, "change_of_direction") == "round_closed"
+  })
+}
+
+test "a closed change of direction becomes a refinement only if earlier rounds used up the bid's" {
+  with_notes(flat_terms, ["change_of_direction"], cast => {
+    for (version, kind) in [(2, "refinement"), (3, "change_of_direction")] {
+      expect deliver(cast.vendor, [version - 1]).status() == 201
+      expect give_notes(cast.supervisor, version, [kind]).status() == 201
+    }
+
+    expect deliver(cast.vendor, [3]).status() == 201
+    expect refusal(cast, 1, "refinement") == "round_closed"
+    expect mark(cast.supervisor, 3, "refinement").text_at("cost") == "chargeable"
+  })
+}
+
+test "re-marking an unanswered refinement gives its round back, unless a later charge has closed" {
+  is_too_late = each(false, true)
+  with_notes(flat_terms, ["vendor_error", "refinement"], cast => {
+    expect deliver(cast.vendor, [1]).status() == 201
+    expect give_notes(cast.supervisor, 2, ["refinement"]).text_at("cost") == "chargeable"
+    expect refusal(cast, 2, "change_of_direction") == "round_closed"
+    if is_too_late {
+      expect deliver(cast.vendor, [3]).status() == 201
+      expect refusal(cast, 2, "vendor_error") == "round_closed"
+    } else {
+      expect mark(cast.supervisor, 2, "vendor_error").body
+        == `{"number":1,"cost":"free","is_change_order":false,"charge_cents":0,"is_closed":true}`
+      expect round(cast, 2).contains(`"cost":"included"`)
+      expect standing_of(cast, "pending_cents") == 0
+    }
   })
 }

@@ -34,8 +34,8 @@ pub Decision is Row
 
 // Only the last round can be open. It takes each new note, and its cost follows them. It closes
 // when a version answers one of them or a producer decides on it. Then its cost is final, except
-// that an included round becomes free if all of its refinements are withdrawn. Only a decision
-// closes a change order.
+// that an included round becomes free if it's left with only vendor errors by losing a refinement
+// that no version has answered. Only a decision closes a change order.
 pub data Round is Row {
   cost: Cost = :free,
   is_change_order: Bool = false,
