@@ -32,6 +32,7 @@ type Step =
   | resolve(Small)
   | reopen(Small)
   | waive(Small)
+  | mark(Small, Kind)
   | quote(Small, Sum, Covering)
   | approve(Small, Sum)
   | approve_as_shown(Small)
@@ -60,6 +61,7 @@ data Model {
   versions: Int = 0,
   notes: List<ModelNote> = [],
   rounds: List<ModelRound> = [],
+  last_charged: Int = 0,  // for refinements, even if one has been re-marked as a change since
   accepted: Int? = none,
   has_delivered_since: Bool = false,
   is_cancelled: Bool = false,
@@ -149,8 +151,15 @@ fn Model.is_undecided_change_order(self, round: Int) -> Bool {
   @is_change_order(round) and @rounds[round].decision is none
 }
 
+// A note is only left unsettled like this if it was re-marked after the decision.
+fn Model.is_declined_work(self, at: Int) -> Bool {
+  ModelNote { round, kind, .. } = @notes[at]
+  kind != :vendor_error and @is_change_order(round) and @rounds[round].decision == :declined
+}
+
 fn Model.can_answer(self, at: Int) -> Bool {
   @has_status(at, [:open])
+    and not @is_declined_work(at)
     and (@notes[at].kind == :vendor_error or not @is_undecided_change_order(@notes[at].round))
 }
 
@@ -174,6 +183,33 @@ fn Model.waive(edit self, at: Int) {
   is_unused = kind == :refinement and not was_answered and costs[round] == :included
   @notes[at].status = :waived
   @notes[at].counts = @rounds[round].is_closed and (is_too_late or not is_unused)
+}
+
+// Tries the new kind on a copy, and keeps it unless that breaks a rule that must always hold.
+fn Model.mark(edit self, at: Int, kind: Kind) -> Bool {
+  ModelNote { round, was_answered, .. } = @notes[at]
+  var marked = copy self, waived = copy self
+  marked.notes[at].kind = kind
+  waived.waive(at)
+
+  if was_answered and kind != :vendor_error {
+    if marked.is_change_order(round) and @rounds[round].decision != :approved { return false }
+    marked.rounds[round].is_closed = true
+  }
+
+  if @rounds[round].is_closed {
+    cost = marked.costs()[round]
+    is_given_back = cost == :free and waived.costs()[round] == :free
+    if cost != @costs()[round] and not is_given_back { return false }
+    if marked.is_change_order(round) != @is_change_order(round) { return false }
+    if @rounds[round].quote is not none and marked.to_quote(round) != @to_quote(round) {
+      return false
+    }
+  }
+
+  if not marked.is_change_order(round) { marked.rounds[round].quote = none }
+  self = marked
+  true
 }
 
 fn Model.decide(edit self, round: Int, decision: Decision) {
@@ -223,6 +259,7 @@ fn Model.change(edit self, action: Action) -> Bool {
     :resolve(n) if @has_status(n - 1, [:answered]) => @notes[n - 1].status = :resolved
     :reopen(n) if @has_status(n - 1, [:answered]) => @notes[n - 1].status = :open
     :waive(n) if @has_status(n - 1, [:open, :answered]) => @waive(n - 1)
+    :mark(n, kind) if @has_status(n - 1, [:open, :answered]) => return @mark(n - 1, kind)
     :quote(n, Quote { cents, notes })
       if @is_undecided_change_order(n - 1) and notes.sorted() == @to_quote(n - 1) =>
         @rounds[n - 1].quote = cents
@@ -269,6 +306,7 @@ fn Model.plan(self, step: Step) -> (Role, Action) {
     :resolve(back) => (:supervisor, :resolve(@notes.size - back))
     :reopen(back) => (:supervisor, :reopen(@notes.size - back))
     :waive(back) => (:producer, :waive(@notes.size - back))
+    :mark(back, kind) => (:supervisor, :mark(@notes.size - back, kind))
     :quote(back, sum, covering) => {
       right = @to_quote(@rounds.size - back - 1)
       notes = match covering {
@@ -310,13 +348,15 @@ fn take_step(edit work: Work, edit model: Model, step: Step) {
 
 fn act_on_both(edit work: Work, edit model: Model, role: Role, action: Action) {
   expect (attempt(edit work, role, action) is none) == model.attempt(action)
-  expect wastes_no_round(work)
+  model.last_charged = max(model.last_charged, last_charged_for_refinements(work))
+  expect wastes_no_round(work, model.last_charged)
   expect work.rounds.map((_, round) => round.cost) == model.costs()
   expect work.rounds.map((_, round) => round.is_closed)
     == model.rounds.map(round => round.is_closed)
   expect work.rounds.all(
     (number, round) => round.is_change_order == model.is_change_order(number - 1)
   )
+  expect work.notes.map((_, note) => note.kind) == model.notes.map(note => note.kind)
   expect work.notes.map((_, note) => note.status) == model.notes.map(note => note.status)
   expect work.notes.map((_, note) => note.is_withdrawn) == model.notes.map(note => not note.counts)
 
@@ -344,6 +384,12 @@ fn play_and_finish(included: Small, has_change_orders: Bool, steps: [Step]) {
   if model.has_change_orders {
     for step in [Step.quote(0, :high, :exactly), :approve_as_shown(0)] {
       take_step(edit work, edit model, step)
+    }
+
+    for at in 0..model.notes.size {
+      if model.is_declined_work(at) {
+        act_on_both(edit work, edit model, :supervisor, :waive(at + 1))
+      }
     }
   }
 
@@ -379,18 +425,20 @@ test "so does one that has all the versions that it can hold, with or without an
   play_and_finish(0, has_change_orders: false, List.filled(500, Step.deliver_nothing) + last)
 }
 
-// Each included round has a refinement that the studio still wants or that a version has answered,
-// unless a charge for later refinements has closed.
-fn wastes_no_round(work: Work) -> Bool {
-  worked_on = work.versions.values().flat_map(version => version.answers.value)
-  last_charged = work.rounds.keys().last_where(number => {
+fn last_charged_for_refinements(work: Work) -> Int {
+  work.rounds.keys().last_where(number => {
     work.rounds[number].is_closed
       and work.rounds[number].cost == :chargeable
       and work.notes.all(
         (_, note) => note.round != number or note.kind != :change_of_direction or note.is_withdrawn
       )
   }) else 0
+}
 
+// Each included round has a refinement that the studio still wants or that a version has answered,
+// unless a charge for later refinements has closed.
+fn wastes_no_round(work: Work, last_charged: Int) -> Bool {
+  worked_on = work.versions.values().flat_map(version => version.answers.value)
   work.rounds.all((at, round) => {
     round.cost != :included or at < last_charged or work.notes.any((number, note) => {
       is_wanted_or_made = note.status != :waived or worked_on.has(number)
@@ -450,6 +498,39 @@ test "change orders agree with the model, from their quotes to the invoice" (
   play_and_finish(included, has_change_orders: true, steps)
 }
 
+// Drawn steps seldom re-mark a note in a closed round. This gives two rounds, leaves the second in
+// each state that it can be in, and then re-marks each note as each kind.
+test "re-marking agrees with the model, however far its round has got" (
+  included: Small,
+  earlier: OtherKinds,
+  kinds: [Kind; 2],
+  then: FewSteps,
+) {
+  quoting: Step = :quote(0, :high, :exactly)
+  states: List<List<Step>> = [
+    [quoting],
+    [:answer_one(0)],
+    [:answer_one(0), :reopen(0), :waive(1)],
+    [:answer_all],
+    [quoting, :approve_as_shown(0)],
+    [quoting, :decline(0)],
+    [:decline(0)],
+  ]
+  var given: List<Step> = [:deliver_nothing]
+  for kind in earlier { given.push(:give(kind)) }
+  given.push(:answer_one(0))
+  for kind in kinds { given.push(:give(kind)) }
+
+  has_change_orders = each(false, true)
+  for state in states {
+    for back in 0..=3 {
+      for kind in Kind.all {
+        play_and_finish(included, has_change_orders, given + state + [:mark(back, kind)] + then)
+      }
+    }
+  }
+}
+
 test "a stage that's full refuses more versions and notes, and can still be finished" {
   var work = Work(terms_including(0))
   for _ in 0..max_versions { expect attempt(edit work, :vendor, answering([])) is none }
@@ -462,4 +543,17 @@ test "a stage that's full refuses more versions and notes, and can still be fini
 
   expect attempt(edit work, :producer, :cancel(none)) is none
   expect attempt(edit work, :vendor, :invoice(500)) is none
+}
+
+test "a refinement that was waived too late still counts once the later charge is re-marked" {
+  play_and_finish(1, has_change_orders: false, [
+    :deliver_nothing,
+    :give(:refinement),
+    :give(:vendor_error),
+    :answer_one(0),
+    :give(:refinement),
+    :answer_one(0),
+    :waive(2),
+    :mark(0, :change_of_direction),
+  ])
 }
