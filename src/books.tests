@@ -42,6 +42,8 @@ data SeenNote is Json {
   text: Text,
   status: NoteStatus,
   settled_by: Int?,
+  original_kind: Kind?,
+  marked_by: Int?,
 }
 
 data SeenInvoice is Json { total_cents: Int, paid_by: Int? }
@@ -163,6 +165,8 @@ fn check_book(film: Film, award: Award, book: Book) {
       text: note.text,
       status: note.status,
       settled_by: note.settled_by,
+      original_kind: note.original_kind,
+      marked_by: note.marked_by,
     }
   })
 
@@ -382,8 +386,9 @@ test "they agree on a film that has change orders at each point in their life" {
   with_film(film => {
     for (vendor, story) in stories.change_order_stories() { film.play(vendor, story) }
     books = checked_books(film)
-    expect books.map(book => book.unquoted_rounds()) == [1, 0, 1, 0, 0, 1]
-    expect books.map(book => book.approved_cents() > 0) == [false, true, false, true, true, false]
+    expect books.map(book => book.unquoted_rounds()) == [1, 0, 1, 0, 0, 1, 1]
+    expect books.map(book => book.approved_cents() > 0)
+      == [false, true, false, true, true, false, false]
     check_reports(film, books, single_filters())
   })
 }

@@ -3,7 +3,8 @@ import sql
 import server/scenarios
 import server/test_db
 import ./helpers {
-  admin_token, conflict, quote, approve_for, give_notes, go_back, invoice, on_note, with_token,
+  admin_token, conflict, quote, approve_for, give_notes, go_back, invoice, mark, on_note,
+  with_token,
 }
 import ./main
 
@@ -79,5 +80,20 @@ test "an earlier build's stage has no change orders, and keeps its rules and sum
     expect helpers.deliver(vi, [1, 2]).status() == 201
     expect approve_for(pat, 2, 40_000).status() == 204
     expect vi.get("/stages/1").int_at("standing.approved_cents") == 80_000
+  })
+}
+
+test "an earlier build's notes show no re-marking, and can be re-marked" {
+  (steps, settings) = (Migrations.steps[..20], ["ADMIN_TOKEN={admin_token}"])
+  test_db.run(main.main, steps, settings: settings, inserts: [saved_before_change_orders], () => {
+    (sue, vi) = (with_token("sue", "token for Sue"), with_token("vi", "token for Vi"))
+    stored = vi.get("/stages/1/notes")
+    expect not stored.contains("original_kind") and not stored.contains("marked_by")
+
+    expect conflict(mark(sue, 1, "vendor_error")) == "round_closed"
+    expect mark(sue, 2, "refinement").text_at("cost") == "included"
+    notes = vi.get("/stages/1/notes")
+    expect notes.json_at("items.0") == stored.json_at("items.0")
+    expect notes.text_at("items.1.original_kind") == "change_of_direction"
   })
 }

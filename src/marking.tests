@@ -1,4 +1,5 @@
 // Re-marking a note's kind.
+import tasks
 import server/scenarios
 import ./helpers {
   Cast, accept, add_staff, add_vendor, approve_for, conflict, deliver, forecast_of, give_notes,
@@ -260,5 +261,37 @@ test "re-marking an unanswered refinement gives its round back, unless a later c
       expect round(cast, 2).contains(`"cost":"included"`)
       expect standing_of(cast, "pending_cents") == 0
     }
+  })
+}
+
+// ## Races
+
+test "when a re-marking races an approval, the quote is owed only for the notes that it named" {
+  with_notes(quoted_terms, ["change_of_direction", "vendor_error"], cast => {
+    expect quote(cast.vendor, 1, 9_000, [1]).status() == 200
+    (marked, approved) = simulate(
+      only: [],
+      () => tasks.all(
+        () => mark(cast.supervisor, 2, "refinement").status(),
+        () => approve_for(cast.producer, 1, 9_000).status(),
+      ),
+    )
+    expect (marked, approved, standing_of(cast, "approved_cents")) is (200, 409, 0)
+      | (409, 204, 9_000)
+  })
+}
+
+test "when two supervisors re-mark a round's notes at once, its cost follows both" {
+  with_notes(flat_terms, ["change_of_direction", "change_of_direction"], cast => {
+    sam = add_staff("sam", "supervisor")
+    costs = simulate(
+      only: [],
+      () => tasks.all(
+        () => mark(cast.supervisor, 1, "vendor_error").text_at("cost"),
+        () => mark(sam, 2, "vendor_error").text_at("cost"),
+      ),
+    )
+    expect costs is ("chargeable", "free") | ("free", "chargeable")
+    expect round(cast, 1).contains(`"cost":"free"`) and standing_of(cast, "pending_cents") == 0
   })
 }

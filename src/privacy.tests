@@ -73,6 +73,7 @@ fn action_replies(kite: TestClient, id: Int) -> List<Reply> {
     :resolve(1),
     :reopen(1),
     :waive(1),
+    :mark(1, :change_of_direction),
     :quote(1, Quote { cents: 1, notes: [0] }),
     :approve(1, none),
     :approve(1, 15_000),

@@ -33,6 +33,7 @@ pub type Move =
   | resolve
   | reopen
   | waive
+  | mark(Kind)
   | quote
   | decide(Decision)
   | accept
@@ -161,6 +162,7 @@ fn Film.make(edit self, award: Award, move: Move) {
     :resolve => :resolve(notes_that_are(work, [:answered]).first() else 1)
     :reopen => :reopen(notes_that_are(work, [:answered]).first() else 1)
     :waive => :waive(notes_that_are(work, [:open, :answered]).first() else 1)
+    :mark(kind) => :mark(notes_that_are(work, [:open, :answered]).first() else 1, kind)
     :quote => {
       round = work.rounds.size
       notes = work.notes.keys().filter(number => {
@@ -293,7 +295,7 @@ pub fn busy_stories() -> List<(Vendor, Story)> {
   stories_of(rows, change_orders: false)
 }
 
-// Has change orders that are unquoted, quoted, lapsed, declined, cancelled and paid.
+// Has change orders that are unquoted, quoted, lapsed, re-marked, declined, cancelled and paid.
 pub fn change_order_stories() -> List<(Vendor, Story)> {
   quoted: Moves = [:give(:vendor_error), :give(:refinement), :give(:change_of_direction), :quote]
   approved: Moves = quoted + [:decide(:approved)]
@@ -304,6 +306,7 @@ pub fn change_order_stories() -> List<(Vendor, Story)> {
     (:rival, :ch_020, :comp, quoted + [:decide(:declined)] + quoted, :paid, false),
     (:kite, :fi_010, :animation, approved + quoted, :invoiced, true),
     (:rival, :fi_010, :comp, quoted + [:waive, :waive], :unfinished, false),
+    (:kite, :fi_020, :comp, quoted + [:mark(:refinement)], :unfinished, false),
   ]
 
   stories_of(rows, change_orders: true)
