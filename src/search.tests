@@ -46,7 +46,8 @@ fn set_up(name: Str) -> Customer {
     if stage == "layout" { succeed(supervisor.post("{path}/accept", `{"version":1}`)) }
     succeed(supervisor.post("{path}/notes", review(1, ["change_of_direction", "vendor_error"])))
     succeed(deliver(vendor, name, stage, [1, 2]))
-    succeed(supervisor.post("{path}/notes", review(2, ["change_of_direction"])))
+    succeed(supervisor.post("{path}/notes", review(2, ["refinement"])))
+    succeed(supervisor.post("{path}/notes/3/kind", `{"kind":"change_of_direction"}`))
     if stage == "layout" { continue }
 
     succeed(supervisor.post("{path}/notes/1/resolve", ""))
@@ -119,6 +120,16 @@ fn audit() {
     """)
     .is_empty()
 
+  // A round whose cost disagrees with its notes' kinds.
+  expect test_db.rows("""
+    select round.* from round, lateral (
+      select count(*) filter (where kind = 'change_of_direction') as changes,
+        count(*) filter (where kind = 'refinement') as refinements
+      from note where note.stage_id = round.stage_id and note.round = round.number and not is_withdrawn) kinds
+    where ((cost = 'free') <> (changes + refinements = 0) or (changes > 0 and cost <> 'chargeable'))
+    """)
+    .is_empty()
+
   // The price invoiced with a version delivered since the acceptance.
   expect test_db.rows("""
     select id from stage join invoice on stage_id = id
@@ -133,6 +144,7 @@ fn audit() {
       select stage_id, given_by as doer, '\{supervisor}'::text[] as roles from note
       union all select stage_id, settled_by, '\{supervisor}' from note where status = 'resolved'
       union all select stage_id, settled_by, '\{supervisor,producer}' from note where status = 'waived'
+      union all select stage_id, marked_by, '\{supervisor}' from note where original_kind is not null
       union all select id, accepted_by, '\{supervisor}' from stage where accepted_version is not null
       union all select id, cancelled_by, '\{producer}' from stage where cancelled_by is not null
       union all select stage_id, decided_by, '\{producer}' from round where decision is not null
