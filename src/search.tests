@@ -46,9 +46,13 @@ fn set_up(name: Str) -> Customer {
     if stage == "layout" { succeed(supervisor.post("{path}/accept", `{"version":1}`)) }
     succeed(supervisor.post("{path}/notes", review(1, ["change_of_direction", "vendor_error"])))
     succeed(deliver(vendor, name, stage, [1, 2]))
-    succeed(supervisor.post("{path}/notes", review(2, ["refinement"])))
-    succeed(supervisor.post("{path}/notes/3/kind", `{"kind":"change_of_direction"}`))
+    succeed(supervisor.post("{path}/notes", review(2, ["change_of_direction"])))
     if stage == "layout" { continue }
+
+    // Without an example of each kind, the search takes several times as long.
+    for kind in ["vendor_error", "refinement", "change_of_direction"] {
+      succeed(supervisor.post("{path}/notes/3/kind", json.object().put("kind", kind).finish()))
+    }
 
     succeed(supervisor.post("{path}/notes/1/resolve", ""))
     succeed(supervisor.post("{path}/notes/2/reopen", ""))
