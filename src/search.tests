@@ -65,17 +65,28 @@ fn set_up(name: Str) -> Customer {
     succeed(producer.post("{path}/payment", `{"reference":"wire"}`))
   }
 
-  // These leave one stage invoiced after going back to a version, and one that's ready to be.
+  // These leave one stage invoiced, and one that's ready to be.
   for stage in ["comp", "grade"] {
     path = award(producer, name, vendor_id, stage)
     succeed(deliver(vendor, name, stage, []))
     succeed(supervisor.post("{path}/accept", `{"version":1}`))
     if stage == "comp" {
-      succeed(deliver(vendor, name, stage, []))
-      succeed(supervisor.post("{path}/accept", `{"version":1,"instead_of":2}`))
       succeed(vendor.post("{path}/invoice", `{"total_cents":100000}`))
     }
   }
+
+  // This one is invoiced after going back to a version. An accepted stage's name can't be awarded
+  // again, so it's named after a cancelled stage's id, which is new each time that it's replayed.
+  spare = award(producer, name, vendor_id, "spare")
+  succeed(producer.post("{spare}/cancel", ""))
+  new_name = spare.trim_prefix("/stages/")
+  going_back = award(producer, name, vendor_id, new_name)
+  for acceptance in [`{"version":1}`, `{"version":1,"instead_of":2}`] {
+    succeed(deliver(vendor, name, new_name, []))
+    succeed(supervisor.post("{going_back}/accept", acceptance))
+  }
+
+  succeed(vendor.post("{going_back}/invoice", `{"total_cents":100000}`))
 
   // These leave one change order quoted, and one invoiced at its quote.
   for stage in ["lighting", "effects"] {
