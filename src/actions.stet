@@ -160,7 +160,30 @@ pub fn apply(edit work: Work, actor: Actor, action: Action) {
     }
   }
 
-  claim if succeeds and was_valid { rules.moves_notes_fairly(old work, work, actor, action) }
+  // Only a supervisor changes a note's kind. That settles no note, and changes no other.
+  claim if succeeds and was_valid and action is :mark(number, kind) {
+    actor.role == :supervisor and rules.marks_only(old work, work, actor, number, kind)
+  }
+
+  claim if succeeds and was_valid and action is not :mark(_, _) {
+    rules.marks_nothing(old work, work) and rules.moves_notes_fairly(old work, work, actor, action)
+  }
+
+  // Re-marking never changes what's owed, and gives a round back only as waiving could.
+  claim if succeeds and was_valid and action is :mark(number, _) {
+    rules.base_owed(work) == rules.base_owed(old work)
+      and rules.extras_owed(work) == rules.extras_owed(old work)
+      and rules.gives_back_only_for(old work, work, number)
+  }
+
+  // A supervisor can always mend a kind before anyone has acted on it.
+  claim if actor.role == :supervisor
+      and was_valid
+      and (old work).stage.cancelled_by is none
+      and action is :mark(number, _)
+      and rules.is_fresh(old work, number) {
+    succeeds
+  }
 
   // A note stops counting only as it's waived, and then just if the studio has had nothing for it.
   // Declining closes its round as chargeable first, so that withdraws nothing.
@@ -342,6 +365,15 @@ pub fn apply(edit work: Work, actor: Actor, action: Action) {
     work.stage.accepted_version is not none
       and work.stage.cancelled_by == (old work).stage.cancelled_by
       and action is not :cancel(_)
+  }
+
+  proof {
+    unfold deliver
+    unfold resolve
+    unfold reopen
+    unfold waive
+    unfold cancel
+    unfold decline
   }
 
   if not may(actor.role, action) { fail Refusal.wrong_role }
@@ -626,33 +658,126 @@ fn waive_all(edit work: Work, actor: Actor, numbers: [Int]) {
 }
 
 fn mark(edit work: Work, actor: Actor, number: Int, kind: Kind) {
+  spec was_valid = rules.has_valid_rounds(old work)
+  claim if succeeds and was_valid {
+    rules.has_valid_rounds(work)
+      and rules.keeps_the_deal(old work, work)
+      and rules.decides_nothing(old work, work)
+      and rules.quotes_nothing(old work, work)
+      and rules.gives_back_only_for(old work, work, number)
+      and rules.extras_owed(work) == rules.extras_owed(old work)
+  }
+
+  claim if succeeds and was_valid and rules.has_no_unapproved_work(old work) {
+    rules.has_no_unapproved_work(work)
+  }
+
+  claim if succeeds { rules.marks_only(old work, work, actor, number, kind) }
+  claim work.notes.size == (old work).notes.size
+  claim if rules.is_fresh(old work, number) { succeeds }
+
   note = work.notes.get(number) else fail Refusal.no_such_note
   if note.is_settled() { fail Refusal.note_settled }
   if note.kind == kind { return }
 
+  (round, was_error) = (note.round, note.kind == :vendor_error)
+  was_answered = note.status == :answered or was_ever_answered(work, number)
   may_give_back = kind == :vendor_error and can_withdraw(work, number, note)
-  changes_what_is_quoted = note.kind == :vendor_error or kind == :vendor_error
   original_kind = note.original_kind else note.kind
   work.notes[number] = Note { ..note, kind, original_kind, marked_by: actor.id }
+  if may_give_back { give_back_if_unused(edit work, round) }
 
-  // A closed round's cost and quote are final, unless waiving this note would have given it back.
-  if work.rounds[note.round].is_closed {
-    if may_give_back { give_back_if_unused(edit work, note.round) }
-
-    round = work.rounds[note.round]
-    if priced_again(work, note.round, round) != round { fail Refusal.round_closed }
-    if changes_what_is_quoted and round.quote_cents is not none { fail Refusal.round_closed }
+  before = work.rounds[round]
+  priced = priced_again(work, round, before)
+  spec unpriced = work
+  spec allowed = work.stage.terms.included_rounds
+  prove if was_valid { rules.rounds_used(old work) <= allowed }
+  prove if was_valid { rules.rounds_used(work) <= allowed }
+  prove if was_valid and not before.is_closed and priced.cost == :included {
+    rules.rounds_used(work) < allowed
   }
 
+  prove if was_valid
+      and priced.cost == :chargeable
+      and not rules.has_note(work, round, :change_of_direction) {
+    rules.rounds_used(work) >= allowed
+  }
+
+  prove rules.extras_owed(work) == rules.extras_owed(old work)
+  work.rounds[round] = priced
+  prove rules.extras_owed(work) == rules.extras_owed(old work)
+  if was_error or kind == :vendor_error or not priced.is_change_order {
+    end_quote(edit work, round)
+  }
+
+  // Apart from being given back, a closed round keeps its cost and its quote.
+  if before.is_closed and work.rounds[round] != before { fail Refusal.round_closed }
+  prove if was_valid {
+    rules.owed_for(work.rounds[round], work.stage.terms.extra_round_cents)
+      == rules.owed_for(priced, work.stage.terms.extra_round_cents)
+  }
+
+  prove if was_valid { rules.extras_owed(work) == rules.extras_owed(old work) }
+
+  // The answer to a vendor error now has to do as an answer to any other note would have.
+  if was_error and was_answered {
+    if priced.is_change_order { fail Refusal.already_answered }
+    work.rounds[round].is_closed = true
+  }
+
+  prove every other: Int, any_kind: Kind {
+    if other != round {
+      rules.has_note(work, other, any_kind) == rules.has_note(old work, other, any_kind)
+    }
+  }
+
+  prove if was_valid { rules.is_well_formed(work) }
+  prove if was_valid { rules.only_charges_are_decided(work) }
+  prove rules.rounds_used(work)
+    == rules.rounds_used(unpriced)
+      + if not before.is_closed and work.rounds[round].is_closed and priced.cost == :included {
+        1
+      } else {
+        0
+      }
+
+  prove if was_valid { rules.rounds_used(work) <= allowed }
+  prove if was_valid and rules.has_charged_for_refinements(old work) {
+    rules.rounds_used(work) >= allowed
+  }
+
+  prove if was_valid { rules.has_valid_closed_rounds(work) }
+  prove if was_valid { rules.keeps_the_deal(old work, work) }
+  prove rules.decides_nothing(old work, work)
+  prove rules.quotes_nothing(old work, work)
+  prove if was_valid { rules.gives_back_only_for(old work, work, number) }
+  prove if was_valid { rules.extras_owed(work) == rules.extras_owed(old work) }
+  prove every _, given in (old work).notes {
+    if was_valid and given.kind != :vendor_error and rules.is_answered_fairly(old work, given) {
+      rules.is_answered_fairly(work, given)
+    }
+  }
+
+  prove every other: Int {
+    if was_valid
+        and rules.may_have_been_answered(old work, other)
+        and was_ever_answered(work, other) {
+      rules.may_have_been_answered(work, other)
+    }
+  }
+
+  prove if was_valid and rules.has_no_unapproved_work(old work) {
+    rules.has_no_unapproved_work(work)
+  }
+
+  spec marked = work
+  proof unfold price_open_round
   price_open_round(edit work)
-  is_change_order = work.rounds[note.round].is_change_order
-  if changes_what_is_quoted or not is_change_order { end_quote(edit work, note.round) }
-
-  // Its answer left a change order open. An answer to any other kind is refused, or closes a round.
-  if note.kind == :vendor_error and was_ever_answered(work, number) {
-    if is_change_order { fail Refusal.already_answered }
-    work.rounds[note.round].is_closed = true
-  }
+  prove rules.marks_nothing(marked, work) and rules.has_only_fair_new_answers(marked, work)
+  proof rules.answers_stay_fair(marked, work)
+  prove if was_valid { rules.keeps_the_deal(old work, work) }
+  prove rules.quotes_nothing(old work, work)
+  prove if was_valid { rules.gives_back_only_for(old work, work, number) }
 }
 
 fn quote(edit work: Work, actor: Actor, number: Int, quoted: Quote) {
@@ -833,7 +958,10 @@ fn price_open_round(edit work: Work) {
   }
 
   claim rules.extras_owed(work) == rules.extras_owed(old work)
-  claim if rules.would_not_be_charged(old work) { rules.adds_no_charge(old work, work) }
+  claim if rules.is_well_formed(old work) and rules.would_not_be_charged(old work) {
+    rules.adds_no_charge(old work, work)
+  }
+
   claim every number, note in work.notes {
     rules.may_be_withdrawn(work, number, note) == rules.may_be_withdrawn(old work, number, note)
   }

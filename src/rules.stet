@@ -186,7 +186,7 @@ pub spec fn unquoted_change_orders(work: Work) -> Int {
 // ## How a stage may change
 
 // The terms and a decision are final. So are a closed round's quote and its cost, unless an
-// included round is given back. No note is lost, or changes its round, its kind or its words.
+// included round is given back. No note is lost, or changes its round or its words.
 pub spec fn keeps_the_deal(was: Work, now: Work) -> Bool {
   now.stage.terms == was.stage.terms
     and (every number, round in was.rounds {
@@ -200,10 +200,7 @@ pub spec fn keeps_the_deal(was: Work, now: Work) -> Bool {
         and (round.decision is none or later.decision == round.decision)
     })
     and (every number, note in was.notes {
-      now.notes.get(number) is some(later)
-        and later.round == note.round
-        and later.kind == note.kind
-        and later.text == note.text
+      now.notes.get(number) is some(later) and later.round == note.round and later.text == note.text
     })
 }
 
@@ -249,18 +246,24 @@ pub spec fn is_pending(work: Work, number: Int) -> Bool {
   work.rounds.get(number) is some(round) and round.cost == :chargeable and round.decision is none
 }
 
-// What each part of an action does, unless it's a decision.
+// What each part of an action does, unless it's a decision or a re-marking.
 pub spec fn is_fair_step(was: Work, now: Work) -> Bool {
   not has_valid_rounds(was)
-    or (has_valid_rounds(now) and keeps_the_deal(was, now) and decides_nothing(was, now))
+    or (has_valid_rounds(now)
+      and keeps_the_deal(was, now)
+      and marks_nothing(was, now)
+      and decides_nothing(was, now))
 }
 
 pub spec fn is_fair_decision(was: Work, now: Work, number: Int, decision: Decision) -> Bool {
   not has_valid_rounds(was)
-    or (has_valid_rounds(now) and keeps_the_deal(was, now) and every other: Int {
-      decision_on(now, other)
-        == if other == number { some(decision) } else { decision_on(was, other) }
-    })
+    or (has_valid_rounds(now)
+      and keeps_the_deal(was, now)
+      and marks_nothing(was, now)
+      and every other: Int {
+        decision_on(now, other)
+          == if other == number { some(decision) } else { decision_on(was, other) }
+      })
 }
 
 pub spec fn may_approve(work: Work, number: Int, stated: Int?) -> Bool {
@@ -338,6 +341,7 @@ pub proof fn answers_stay_fair(was: Work, now: Work) {
   claim if only_charges_are_decided(was)
       and has_no_unapproved_work(was)
       and keeps_the_deal(was, now)
+      and marks_nothing(was, now)
       and has_only_fair_new_answers(was, now) {
     has_no_unapproved_work(now)
   }
@@ -384,6 +388,49 @@ pub spec fn moves_notes_fairly(was: Work, now: Work, actor: Actor, action: Actio
   }
 }
 
+pub spec fn marks_nothing(was: Work, now: Work) -> Bool {
+  every number, note in was.notes {
+    now.notes.get(number) is some(later)
+      and later.kind == note.kind
+      and later.original_kind == note.original_kind
+      and later.marked_by == note.marked_by
+  }
+}
+
+// The named note has that kind, and if it's a new one, says what it first was and who changed it.
+// The rest of it is as it was, and so is every other note.
+pub spec fn marks_only(was: Work, now: Work, actor: Actor, named: Int, kind: Kind) -> Bool {
+  every number, note in was.notes {
+    first = if note.original_kind is some(original) { original } else { note.kind }
+    now.notes.get(number) is some(later)
+      and later
+        == if number == named and kind != note.kind {
+          Note { ..note, kind, original_kind: first, marked_by: actor.id }
+        } else {
+          note
+        }
+  }
+}
+
+// No closed round's cost changes, unless it's this note's and waiving would have withdrawn that.
+pub spec fn gives_back_only_for(was: Work, now: Work, named: Int) -> Bool {
+  every number, round in was.rounds {
+    not round.is_closed
+      or now.rounds.get(number)?.cost == round.cost
+      or (was.notes.get(named) is some(note)
+        and note.round == number
+        and may_be_withdrawn(was, named, note))
+  }
+}
+
+// No version has answered the note, and its round is open.
+pub spec fn is_fresh(work: Work, number: Int) -> Bool {
+  work.notes.get(number) is some(note)
+    and note.status == :open
+    and not is_closed(work, note.round)
+    and every _, version in work.versions { not version.answers.value.has(number) }
+}
+
 // Its round is still open, or it's a refinement in an included round that no version has answered.
 // The second is too late once a round with no change of direction has closed as chargeable.
 pub spec fn may_be_withdrawn(work: Work, number: Int, note: Note) -> Bool {
@@ -411,6 +458,8 @@ pub spec fn adds_notes(was: Work, now: Work, given: [NewNote]) -> Bool {
         and note.kind == given[at].kind
         and note.text == given[at].text
         and note.status == :open
+        and note.original_kind is none
+        and note.marked_by is none
     })
 }
 
