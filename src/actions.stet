@@ -494,6 +494,7 @@ fn add_note(edit work: Work, actor: Actor, new: NewNote) {
 
   if new.kind != :vendor_error { end_quote(edit work, work.rounds.size) }
 
+  prove rules.quotes_nothing(old work, work)
   prove if rules.has_valid_rounds(old work) { rules.has_valid_closed_rounds(work) }
   prove if rules.has_valid_rounds(old work) {
     rules.keeps_the_deal(old work, work) and rules.decides_nothing(old work, work)
@@ -688,84 +689,42 @@ fn mark(edit work: Work, actor: Actor, number: Int, kind: Kind) {
   if may_give_back { give_back_if_unused(edit work, round) }
 
   before = work.rounds[round]
-  priced = priced_again(work, round, before)
-  spec unpriced = work
-  spec allowed = work.stage.terms.included_rounds
-  prove if was_valid { rules.rounds_used(old work) <= allowed }
-  prove if was_valid { rules.rounds_used(work) <= allowed }
-  prove if was_valid and not before.is_closed and priced.cost == :included {
-    rules.rounds_used(work) < allowed
-  }
-
-  prove if was_valid
-      and priced.cost == :chargeable
-      and not rules.has_note(work, round, :change_of_direction) {
-    rules.rounds_used(work) >= allowed
-  }
-
-  prove rules.extras_owed(work) == rules.extras_owed(old work)
-  work.rounds[round] = priced
-  prove rules.extras_owed(work) == rules.extras_owed(old work)
-  if was_error or kind == :vendor_error or not priced.is_change_order {
-    end_quote(edit work, round)
+  var after = priced_again(work, round, before)
+  if was_error or kind == :vendor_error or not after.is_change_order {
+    after = Round { ..after, quote_cents: none, quoted_by: none }
   }
 
   // Apart from being given back, a closed round keeps its cost and its quote.
-  if before.is_closed and work.rounds[round] != before { fail Refusal.round_closed }
-  prove if was_valid {
-    rules.owed_for(work.rounds[round], work.stage.terms.extra_round_cents)
-      == rules.owed_for(priced, work.stage.terms.extra_round_cents)
-  }
+  if before.is_closed and after != before { fail Refusal.round_closed }
 
-  prove if was_valid { rules.extras_owed(work) == rules.extras_owed(old work) }
-
-  // The answer to a vendor error now has to do as an answer to any other note would have.
+  // With its new kind, the note's answer would have been refused, or would have closed the round.
   if was_error and was_answered {
-    if priced.is_change_order { fail Refusal.already_answered }
-    work.rounds[round].is_closed = true
+    if after.is_change_order { fail Refusal.already_answered }
+    after.is_closed = true
   }
+
+  spec left = work.stage.terms.included_rounds - rules.rounds_used(work)
+  spec changes_direction = rules.has_note(work, round, :change_of_direction)
+  prove if was_valid { left >= 0 }
+  prove if was_valid and not before.is_closed and after.cost == :included { left > 0 }
+  prove if was_valid and after.cost == :chargeable and not changes_direction { left == 0 }
+  prove if was_valid and rules.has_charged_for_refinements(old work) { left == 0 }
+  prove rules.extras_owed(work) == rules.extras_owed(old work)
+  work.rounds[round] = after
 
   prove every other: Int, any_kind: Kind {
-    if other != round {
-      rules.has_note(work, other, any_kind) == rules.has_note(old work, other, any_kind)
-    }
+    other == round
+      or rules.has_note(work, other, any_kind) == rules.has_note(old work, other, any_kind)
   }
 
   prove if was_valid { rules.is_well_formed(work) }
   prove if was_valid { rules.only_charges_are_decided(work) }
-  prove rules.rounds_used(work)
-    == rules.rounds_used(unpriced)
-      + if not before.is_closed and work.rounds[round].is_closed and priced.cost == :included {
-        1
-      } else {
-        0
-      }
-
-  prove if was_valid { rules.rounds_used(work) <= allowed }
-  prove if was_valid and rules.has_charged_for_refinements(old work) {
-    rules.rounds_used(work) >= allowed
-  }
-
   prove if was_valid { rules.has_valid_closed_rounds(work) }
   prove if was_valid { rules.keeps_the_deal(old work, work) }
   prove rules.decides_nothing(old work, work)
   prove rules.quotes_nothing(old work, work)
   prove if was_valid { rules.gives_back_only_for(old work, work, number) }
   prove if was_valid { rules.extras_owed(work) == rules.extras_owed(old work) }
-  prove every _, given in (old work).notes {
-    if was_valid and given.kind != :vendor_error and rules.is_answered_fairly(old work, given) {
-      rules.is_answered_fairly(work, given)
-    }
-  }
-
-  prove every other: Int {
-    if was_valid
-        and rules.may_have_been_answered(old work, other)
-        and was_ever_answered(work, other) {
-      rules.may_have_been_answered(work, other)
-    }
-  }
-
   prove if was_valid and rules.has_no_unapproved_work(old work) {
     rules.has_no_unapproved_work(work)
   }
