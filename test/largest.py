@@ -2,7 +2,7 @@
 """Runs two copies of the built server on one database, and takes the largest stage that the limits
 allow from its bid to its payment. At the end, the copies race to invoice and to pay it. Two more
 full stages give a round back and go back to their first version, and two have the largest change
-order and many change orders."""
+order and many change orders. Notes are re-marked along the way."""
 import json
 import os
 import subprocess
@@ -70,6 +70,10 @@ def race(token, path, body):
     assert statuses == [201] + [409] * 5, (path, statuses)
 
 
+def mark(supervisor, path, note, kind):
+    return call(supervisor, f"{path}/notes/{note}/kind", {"kind": kind})
+
+
 def give_back(producer, supervisor, vendor, delivery):
     """Cancelling checks each of 500 refinements against every version and every later round."""
     def give(version, kind, count):
@@ -85,6 +89,7 @@ def give_back(producer, supervisor, vendor, delivery):
         answers = give(version, "change_of_direction", 1)["notes"]
         call(vendor, "/deliveries", {**delivery, "answers": answers})
 
+    assert mark(supervisor, "/stages/2", 501, "vendor_error")["cost"] == "included"
     call(producer, "/stages/2/cancel", {"fee_cents": MOST_CENTS})
     assert call(vendor, "/stages/2/rounds")["items"][0]["cost"] == "free"
     standing = call(vendor, "/stages/2/waive-fee", {})
@@ -111,6 +116,7 @@ def quote_every_note(producer, supervisor, vendor, delivery):
     too_many = {"cents": 1, "notes": [1, 2] * 10_000}
     assert send(vendor, f"{path}/rounds/1/quote", too_many)[1]["code"] == "wrong_notes"
     call(vendor, f"{path}/rounds/1/quote", {"cents": MOST_CENTS, "notes": numbers})
+    assert mark(supervisor, path, 1000, "refinement")["quote_cents"] == MOST_CENTS
     assert call(vendor, "/open-notes")["items"][0]["waiting_for"] == "approval"
     assert count_items(vendor, "/open-notes") == 1000
     assert send(vendor, "/deliveries", {**delivery, "answers": numbers})[1]["code"] == "not_approved"
@@ -128,6 +134,10 @@ def quote_every_round(producer, supervisor, vendor, delivery):
         call(vendor, f"{path}/rounds/{number}/quote", {"cents": MOST_CENTS, "notes": [number]})
         if number < 1000:
             call(producer, f"{path}/rounds/{number}/approve", {"cents": MOST_CENTS})
+
+    assert mark(supervisor, path, 1000, "refinement")["cost"] == "included"
+    assert mark(supervisor, path, 1000, "change_of_direction")["charge_cents"] == 1
+    call(vendor, f"{path}/rounds/1000/quote", {"cents": MOST_CENTS, "notes": [1000]})
 
     assert count_items(vendor, f"{path}/rounds") == 1000
     assert count_items(producer, "/open-notes") == count_items(vendor, "/open-notes") == 1000
@@ -163,6 +173,7 @@ def play():
             call(producer, f"/stages/1/rounds/{number}/approve", {})
     call(vendor, "/deliveries", {**delivery, "answers": list(range(1, 1001))})
     assert send(vendor, "/deliveries", delivery)[1]["code"] == "too_many_versions"
+    assert mark(supervisor, "/stages/1", 1000, "vendor_error")["cost"] == "chargeable"
 
     assert count_items(producer, "/open-notes") == 1000
     assert count_items(vendor, "/stages/1/notes") == 1000
