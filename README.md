@@ -78,11 +78,18 @@ post "$vi" /stages/2/invoice '{"total_cents": 1100000}'
 ```
 
 - **A quote** is 0 to 10,000,000,000 cents, and names each of the round's refinements and changes of direction that count, or gets 409 `wrong_notes`. A new one replaces the last.
-- **It lapses** for good if, before the decision, a refinement or change joins the round or is withdrawn from it. If the last change is withdrawn, the round is priced as any other.
+- **It lapses** for good if, before the decision, a refinement or change joins the round or is withdrawn from it, or a note is re-marked to or from a vendor error. If the last change is withdrawn or re-marked, the quote ends and the round is priced as any other.
 - **Approving** gets 409 `not_quoted` if no quote stands, and `wrong_amount` unless it states the quote's sum. It names no notes, so it takes whichever quote stands at that sum, even one that has replaced the quote that the producer read. Declining needs no quote.
 - **Until it's decided,** a change order stays open and takes new notes, and a delivery that answers one of its refinements or changes gets 409 `not_approved`. Cancelling the stage withdraws its unsettled notes.
 - **A round shows** `is_change_order` and `charge_cents`, which is its quote, or else the flat price, or 0 if it's free, included or declined. It has `quote_cents` and `quoted_by` if a quote stands, or stood at the decision.
 - **The flat price stands in** for a missing quote in `pending_cents`. The standing and the forecasts count those rounds as `unquoted_rounds`.
+
+## Re-marking a note
+A supervisor can change the kind of a note that isn't resolved or waived. It keeps its number, words, round and status, and its round is priced again. In `/stages/:id/notes` it then shows `original_kind`, the kind that it was first given, and `marked_by`, the account that last re-marked it. Asking for the kind that it has changes nothing.
+
+Re-marking can't change a deal that's been made, so it gets 409:
+- **`round_closed`** if it would change a closed round's cost, whether that round is a change order, or which notes its quote was for. But an included round is given back if its last refinement is re-marked as a vendor error, where waiving that note would have given it back.
+- **`already_answered`** if a vendor error that a version has answered would become a change order's refinement or change.
 
 ## Routes
 | Who | Route | |
@@ -98,6 +105,7 @@ post "$vi" /stages/2/invoice '{"total_cents": 1100000}'
 | | `GET /forecasts`, `GET /sequences/:id/forecast` | The likely final cost, and what's payable, invoiced and paid |
 | Supervisor | `POST /stages/:id/notes`, `/accept` | Both name the latest version. To go back to the one last accepted, accept `{"version": 1, "instead_of": 2}`, where 2 is the latest |
 | | `POST /stages/:id/notes/:note/resolve`, `/reopen` | For a note that a version has answered |
+| | `POST /stages/:id/notes/:note/kind` | [Re-marks](#re-marking-a-note) a note, as with `{"kind": "refinement"}`, and returns its round |
 | Producer or supervisor | `POST /stages/:id/notes/:note/waive` | |
 | | `GET /sequences`, `GET /sequences/:id/shots` | |
 | Vendor | `POST /deliveries` | `answers` lists the notes that it answers |
@@ -122,11 +130,12 @@ A list has up to 100 `items`, and a `next` to pass as `?after=`. An action that 
 - A round is a change order just if the terms have them and it has a change of direction that counts. Only a vendor quotes one, for just its refinements and changes that count, and the quote stands only while it has just those. Once it's decided, its quote never changes, and nor does which notes that's for.
 - No version answers a change order's refinements or changes before it's approved, and it's open until it's decided.
 - With or without a quote, a producer can always decline an undecided charge, and cancel a stage that isn't cancelled and has never been accepted. Cancelling leaves no change order to decide.
-- Only a supervisor gives notes, which start open and have the kinds and words given. Only a vendor's delivery answers an open note, and only a supervisor resolves or reopens an answered one. A note is waived only by a supervisor or a producer who waives it, or a producer who cancels its stage or declines its round. No other note changes, and a resolved or waived one never changes again.
+- Only a supervisor gives notes, which start open and have the kinds and words given. Only a vendor's delivery answers an open note, and only a supervisor resolves or reopens an answered one. A note is waived only by a supervisor or a producer who waives it, or a producer who cancels its stage or declines its round. No other note changes unless it's re-marked, and a resolved or waived one never changes again.
+- Only a supervisor's re-marking changes a note's kind. It records the first kind and the supervisor, and changes nothing else of that note or any other. It never changes the price or the approved sum, and gives a round back only if waiving that note would have withdrawn it. On a stage that isn't cancelled, it's never refused for an open note in an open round that no version has answered.
 - Only a supervisor accepts, with every note settled, and only the latest version or the one last accepted instead of it. A vendor can't make its own stage payable.
 - A supervisor is never refused when resolving an answered note, waiving an unsettled one, or accepting such a version, unless the stage is cancelled or invoiced.
 - A note is withdrawn only as it's waived, and then just if its round is open, or if it's an unanswered refinement in an included round and no round without a change of direction has closed as chargeable. Declining withdraws nothing. Waiving a note never raises what's owed, and raises a round's pending charge only if its quote was for that note. Cancelling adds or raises no charge but its fee.
-- The terms and a decision never change. Nor does a closed round's cost, except from `included` to `free`. No note is lost or changes its kind, words or round.
+- The terms and a decision never change. Nor does a closed round's cost, except from `included` to `free`. No note is lost or changes its words or round.
 - A version lists just the notes that it answered, closes their rounds unless those are change orders, and never changes.
 - A cancellation is final, its fee is never more than the price or other than the producer stated, and a stage that has been accepted can't be cancelled.
 - Only a vendor waives a fee, and it can just when the stage is cancelled, isn't invoiced and hasn't had its fee waived. That's final, makes the fee 0, and changes no other sum. Nothing else changes a cancelled stage's fee.
@@ -141,8 +150,8 @@ A list has up to 100 `items`, and a `next` to pass as `?after=`. An action that 
 **Only tested:**
 - Sign-in, and the roles' limits on routes that don't act on a stage. Every route is tried with a token that ends while the request is arriving.
 - That vendors are kept apart. Each route is tried as another vendor (src/access.tests). A vendor's lists, pages and refusals are compared with and without another's work, on every route and on drawn work (src/privacy.tests). That doesn't cover timing, and gaps in the ids do show how many stages others were awarded (NOTES.md).
-- Which round a note joins, that a quote lapses only when it should, a round's `charge_cents`, and that a delivery, a review, a reopening, a quote or a cancellation at a stated fee is taken when it should be, against a plain model (src/actions.tests).
+- Which round a note joins, that a closed round is priced by the rounds before it, that a quote lapses only when it should, a round's `charge_cents`, and that a delivery, a review, a reopening, a quote, any other re-marking or a cancellation at a stated fee is taken when it should be, against a plain model (src/actions.tests).
 - Matching a delivery to its bid, and that each route saves what the proved actions would. Drawn work is played on the server and on the model (src/stories.tests).
 - The statuses before `payable`, and the lists, filters, forecasts and `waiting_for`. They're compared with each stage's own notes, rounds and invoice, on drawn work in several sequences (src/books.tests).
-- That no request gets a 500 or leaves a bad row, by a search of six fixed seeds that saves on every route that writes (src/search.tests).
+- That no request gets a 500 or leaves a bad row, by a search of six fixed seeds that saves on every route that writes, and goes back to an accepted version (src/search.tests).
 - Loading, locking and saving, with races, a lost reply, rows that an earlier build saved, and the largest stage on two real servers.
