@@ -122,35 +122,58 @@ A stage's `status` is `awaiting_delivery`, `in_revision`, `in_review`, `awaiting
 A list has up to 100 `items`, and a `next` to pass as `?after=`. An action that a stage's state rules out gets 409, with a `code` such as `notes_unsettled`. To retry a write safely, send an `Idempotency-Key` header.
 
 ## What's proved, and what's tested
-**Proved,** of every action on a stage (src/actions.stet, src/rules.stet):
-- A round of only vendor errors is free, and so uses no included round. A change of direction is chargeable, unless it was withdrawn. No more rounds are included than the bid says, and a round with no change of direction is charged only once those are used up.
-- A stage is invoiced at most once, by a vendor and for the total that it states. It's paid at most once, by a producer's payment after that.
-- It's invoiced only when every note is resolved or waived, every charge is decided, and it's cancelled, or accepted with no version delivered since. Just then is its status `payable`, and its vendor's invoice for the right total is never refused.
-- An invoice is the bid's price, or its cancellation fee unless that's waived, plus the price of each approved round: its quote if it's a change order, and else the flat price. A round is approved or declined only by a producer's decision on it, and only a producer cancels. A producer can approve an undecided charge just if they state no other sum than its price, and for a change order, just if they state the quote that stands.
-- A round is a change order just if the terms have them and it has a change of direction that counts. Only a vendor quotes one, for just its refinements and changes that count, and the quote stands only while it has just those. Once it's decided, its quote never changes, and nor does which notes that's for.
-- No version answers a change order's refinements or changes before it's approved, and it's open until it's decided.
-- With or without a quote, a producer can always decline an undecided charge, and cancel a stage that isn't cancelled and has never been accepted. Cancelling leaves no change order to decide.
-- Only a supervisor gives notes, which start open and have the kinds and words given. Only a vendor's delivery answers an open note, and only a supervisor resolves or reopens an answered one. A note is waived only by a supervisor or a producer who waives it, or a producer who cancels its stage or declines its round. No other note changes unless it's re-marked, and a resolved or waived one never changes again.
-- Only a supervisor's re-marking changes a note's kind. It records the first kind and the supervisor, and changes nothing else of that note or any other. It never changes the price or the approved sum, and gives a round back only if waiving that note would have withdrawn it. On a stage that isn't cancelled, it's never refused for an open note in an open round that no version has answered.
-- Only a supervisor accepts, with every note settled, and only the latest version or the one last accepted instead of it. A vendor can't make its own stage payable.
-- A supervisor is never refused when resolving an answered note, waiving an unsettled one, or accepting such a version, unless the stage is cancelled or invoiced.
-- A note is withdrawn only as it's waived, and then just if its round is open, or if it's an unanswered refinement in an included round and no round without a change of direction has closed as chargeable. Declining withdraws nothing. Waiving a note never raises what's owed, and raises a round's pending charge only if its quote was for that note. Cancelling adds or raises no charge but its fee.
-- The terms and a decision never change. Nor does a closed round's cost, except from `included` to `free`. No note is lost or changes its words or round.
-- A version lists just the notes that it answered, closes their rounds unless those are change orders, and never changes.
-- A cancellation is final, its fee is never more than the price or other than the producer stated, and a stage that has been accepted can't be cancelled.
-- Only a vendor waives a fee, and it can just when the stage is cancelled, isn't invoiced and hasn't had its fee waived. That's final, makes the fee 0, and changes no other sum. Nothing else changes a cancelled stage's fee.
-- The amounts and the counts of notes, pending rounds and unquoted rounds in a stage's `standing` agree with its notes and rounds.
+**Proved,** of every action on a stage (src/actions.stet, src/rules.stet). A round's notes here are those that haven't been withdrawn, with the kinds that they have now.
 
-**Proved,** of all the awards of one stage of a shot (src/awards.stet): only the latest can be invoiced or paid its price. Each earlier one is cancelled, and gets only its fee, unless that's waived, and its approved charges. A stage that has been accepted is never awarded again. This proof is of a model, which runs the real actions, and supposes that a bid is refused while the stage has a live award. A unique index does that, and is tested.
+*What a round costs*
+- A round of only vendor errors is free, and uses no included round. A round with a change of direction is chargeable.
+- No more rounds are included than the bid says. A round with no change of direction is charged only once those are used up.
+- Answering a note closes its round, unless that's a change order. A closed round's cost never changes, except from `included` to `free`.
+- Only a producer approves or declines a charge. That decision never changes, and nor do the bid's terms.
+- A producer can always decline an undecided charge. They can approve one at the flat price unless they state another sum, and a change order exactly when they state the quote that stands.
 
-**Where the proofs stop.** They're about a stage as a value. They trust the caller's role, and say nothing of which vendor it is, of routes or of SQL.
+*Change orders*
+- A round is a change order exactly when the terms allow them and it has a change of direction. It stays open until it's decided, and no version answers its refinements or changes before it's approved.
+- Only a vendor quotes one. The quote is for all of the round's refinements and changes, and stands only while the round has exactly those. After the decision, neither the quote nor which notes it's for can change.
 
-**Checked at run time.** Before each save, the server checks the stage's rounds, acceptance and invoice against `rules.is_valid`. The database's keys refuse a second invoice, a second payment, a payment with no invoice, and a second live award. `stet test` refuses a statement that updates a stage's terms, acceptance, cancellation or standing outside src/store.stet.
+*Notes and versions*
+- Only a supervisor gives notes. They start open, with the kinds and words given. No note is lost, or changes its words or round.
+- Only a vendor's delivery answers a note, and only an open one. A version lists exactly the notes that it answered, and never changes.
+- Only a supervisor resolves or reopens a note, and only an answered one. A note is waived only when a supervisor or a producer waives it, or a producer cancels its stage or declines its round.
+- Nothing else changes a note but re-marking, and a resolved or waived one never changes again.
+- Only a waived note is withdrawn. Waiving or cancelling withdraws it in two cases: its round is open, or it's a refinement in an included round and no version has ever answered it. The second doesn't apply while a closed chargeable round has no change of direction. Declining withdraws nothing.
+- Waiving a note never raises what's owed. It raises a pending charge only if that round's quote was for the note.
+
+*Re-marking*
+- Only a supervisor changes a note's kind. That records the first kind and the supervisor, and changes nothing else about any note.
+- It never changes the stage's price or its approved charges, though it can add, change or remove a pending one.
+- It gives a round back only if waiving the note at that moment would have withdrawn it. But several re-markings can give back a round whose refinement the vendor has already made (REVIEWS.md).
+- It's never refused for an open note that no version has answered, if its round is open and the stage isn't cancelled.
+
+*Accepting and cancelling*
+- Only a supervisor accepts, and only once every note is resolved or waived. They accept the latest version, or go back to the one last accepted. A vendor can't make its own stage payable.
+- A supervisor can always resolve an answered note, waive an open or answered one, and accept once none is left, unless the stage is cancelled or invoiced.
+- Only a producer cancels a stage, and that's final. If they state no fee, they always can until it's first accepted. After that, nobody can.
+- Cancelling adds or raises no charge but its fee, and leaves no change order to decide. The fee is never more than the price, and if the producer states a fee, it's that sum.
+- Only a vendor waives the fee, which it can do once, at any time between the cancellation and the invoice. That makes the fee 0, and changes no other sum. Nothing else changes the fee.
+
+*Invoices and payments*
+- A stage is `payable` exactly when it has no invoice yet, every note is resolved or waived, every charge is decided, and it's either cancelled or accepted with no version delivered since.
+- Only a payable stage is invoiced, by a vendor and for the total that it states. An invoice for the right total is then never refused.
+- That total is the price, or for a cancelled stage its fee, plus each approved charge. A change order is charged at its quote, and any other round at the flat price.
+- A stage is invoiced at most once. It's paid at most once, by a producer and after the invoice.
+- The sums and counts in a stage's `standing` agree with its notes and rounds.
+
+**Proved,** of a stage of a shot that's cancelled and awarded again (src/awards.stet): only the latest award can be invoiced or paid its price. Each earlier one gets only its approved charges and its fee, though a bid may set that fee at 100%. A stage that has been accepted is never awarded again. This proof is of a model that runs the real actions. It supposes that a bid is refused while the stage has an award that isn't cancelled. A unique index does that, and is only tested.
+
+**Where the proofs stop.** They cover what an action does to a stage that has been loaded. They trust the caller's role, and say nothing of which vendor is calling, of routes or of SQL.
+
+**Checked at run time.** Before it saves an action, the server checks the stage's rounds, acceptance and invoice against `rules.is_valid`. The database's keys refuse a second invoice, a second payment, a payment with no invoice, and a second live award. `stet test` refuses a statement that updates a stage's terms, acceptance, cancellation or standing outside src/store.stet.
 
 **Only tested:**
 - Sign-in, and the roles' limits on routes that don't act on a stage. Every route is tried with a token that ends while the request is arriving.
 - That vendors are kept apart. Each route is tried as another vendor (src/access.tests). A vendor's lists, pages and refusals are compared with and without another's work, on every route and on drawn work (src/privacy.tests). That doesn't cover timing, and gaps in the ids do show how many stages others were awarded (NOTES.md).
-- Which round a note joins, that a closed round is priced by the rounds before it, that a quote lapses only when it should, a round's `charge_cents`, and that a delivery, a review, a reopening, a quote, any other re-marking or a cancellation at a stated fee is taken when it should be, against a plain model (src/actions.tests).
+- Which round a note joins, and a round's `charge_cents`. That a round closes and a quote lapses no sooner than they should, and that a closed round is priced by the rounds before it. These are compared with a plain model (src/actions.tests).
+- That a valid delivery, review, reopening, quote, producer's waiving of a note or cancellation at a stated fee is never refused, nor a valid re-marking beyond the case above. The same model checks these.
 - Matching a delivery to its bid, and that each route saves what the proved actions would. Drawn work is played on the server and on the model (src/stories.tests).
 - The statuses before `payable`, and the lists, filters, forecasts and `waiting_for`. They're compared with each stage's own notes, rounds and invoice, on drawn work in several sequences (src/books.tests).
 - That no request gets a 500 or leaves a bad row, by a search of six fixed seeds that saves on every route that writes, and goes back to an accepted version (src/search.tests).
