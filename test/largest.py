@@ -3,64 +3,15 @@
 allow from its bid to its payment. At the end, the copies race to invoice and to pay it. Two more
 full stages give a round back and go back to their first version, and two have the largest change
 order and many change orders. Notes are re-marked along the way."""
-import json
-import os
-import subprocess
-import time
-import urllib.error
-import urllib.request
 from concurrent.futures import ThreadPoolExecutor
 
-ADMIN = "the-admin-token-for-this-script"
-PORTS = [int(os.environ["PORT"]), int(os.environ["PORT"]) + 1]
+from client import ADMIN, PORTS, all_items, call, send, serving, sign_up
+
 MOST_CENTS = 10_000_000_000
-slowest = (0, "")
-
-
-def send(token, path, body=None, port=PORTS[0]):
-    global slowest
-    request = urllib.request.Request(
-        f"http://127.0.0.1:{port}{path}",
-        data=None if body is None else json.dumps(body).encode(),
-        headers={"authorization": f"Bearer {token}", "content-type": "application/json"},
-    )
-    began = time.monotonic()
-    try:
-        reply = urllib.request.urlopen(request, timeout=60)
-    except urllib.error.HTTPError as refusal:
-        reply = refusal
-    text = reply.read()
-    slowest = max(slowest, (time.monotonic() - began, path))
-    return reply.status, json.loads(text) if text else None
-
-
-def call(token, path, body=None):
-    status, reply = send(token, path, body)
-    assert status < 300, (path, status, reply)
-    return reply
-
-
-def wait_for(port):
-    for _ in range(600):
-        try:
-            return urllib.request.urlopen(f"http://127.0.0.1:{port}/healthz", timeout=5)
-        except OSError:
-            time.sleep(0.1)
-    raise SystemExit("the server didn't start")
-
-
-def sign_up(role, **more):
-    account = call(ADMIN, "/accounts", {"name": role, "role": role, **more})
-    return call(ADMIN, f"/accounts/{account['id']}/token", {})["token"]
 
 
 def count_items(token, path):
-    page = call(token, path)
-    count = len(page["items"])
-    while page.get("next"):
-        page = call(token, f"{path}?after={page['next']}")
-        count += len(page["items"])
-    return count
+    return len(all_items(token, path))
 
 
 def race(token, path, body):
@@ -198,16 +149,5 @@ def play():
     quote_every_round(producer, supervisor, vendor, {**delivery, "stage": "many"})
 
 
-servers = [
-    subprocess.Popen([os.environ["PROGRAM"]], env={**os.environ, "PORT": str(port), "ADMIN_TOKEN": ADMIN})
-    for port in PORTS
-]
-try:
-    for port in PORTS:
-        wait_for(port)
+with serving(PORTS):
     play()
-    print(f"The slowest request was {slowest[1]}, at {slowest[0]:.2f} s.")
-finally:
-    for server in servers:
-        server.terminate()
-        server.wait()
