@@ -11,6 +11,7 @@ import server/tables
 import server/verbs
 import ./actions { Actor }
 import ./roles { Role }
+import ./work { Stage }
 
 // ## Callers
 
@@ -174,8 +175,34 @@ pub fn check_stage(party: Party, edit tx: Tx, id: Int) {
   _ = error.found(tx.one<Int>("select id from {stages(party)} where id = {id}"))
 }
 
-pub fn shots_of_stages(party: Party) -> sql.Rows<Shots> {
-  Shots.rows().where("id in (select shot_id from {stages(party)})").read_only()
+// A vendor reaches a shot only through a stage, by one of these three. None of them is a join,
+// for the reason that lookups.stet gives.
+
+pub data StageWithShot is Row {
+  id: Int,
+  sequence_id: Int,
+  shot: Text,
+  name: Text,
+  vendor_id: Int,
+  stage: Stage,
+}
+
+pub fn with_shots(rows: sql.Rows<Stages>) -> sql.Rows<StageWithShot> {
+  """
+    select stage.*,
+      (select sequence_id from {Shots.rows()} where shot.id = stage.shot_id) as sequence_id,
+      (select code from {Shots.rows()} where shot.id = stage.shot_id) as shot
+    from {rows}
+    """
+}
+
+pub fn is_of_shot(code: Str) -> sql.Where<Stages> {
+  "shot_id = (select shot.id from {Shots.rows()} where shot.code = {code.lower_ascii()})"
+}
+
+// With `is true`, Postgres reads the sequence's shots once, and doesn't make this a join.
+pub fn is_in_sequence(id: Int) -> sql.Where<Stages> {
+  "(shot_id in (select shot.id from {Shots.rows()} where shot.sequence_id = {id})) is true"
 }
 
 // These are only for reading. store.stet writes them.

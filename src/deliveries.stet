@@ -23,13 +23,10 @@ data Delivered is Json { stage_id: Int, version: Int }
 // A vendor gets the same refusal whether the stage is another vendor's or doesn't exist. If it has
 // been cancelled and awarded again, the latest award is the one that counts.
 fn add_version(party: Party, edit tx: Tx, new: NewDelivery) -> Created<Delivered> {
-  stage_id = tx.one<Int>("""
-    select stage.id
-    from {access.stages(party)} join {access.shots_of_stages(party)} on shot.id = stage.shot_id
-    where shot.code = {new.shot.lower_ascii()} and stage.name = {new.stage.lower_ascii()}
-    order by stage.id desc limit 1
-    """)
-    else fail error.new(404, "No bid of yours covers that stage.", code: "no_matching_bid")
+  of_shot = access.stages(party).where(access.is_of_shot(new.shot))
+  stage_id = tx.one<Int>(
+    "select id from {of_shot} where name = {new.stage.lower_ascii()} order by id desc limit 1"
+  ) else fail error.new(404, "No bid of yours covers that stage.", code: "no_matching_bid")
 
   delivery = Delivery { media: new.media, answers: new.answers }
   work = store.act(edit tx, party, stage_id, :deliver(delivery))

@@ -2,10 +2,12 @@
 import error
 import json { Json }
 import sql { Row }
-import server/db { Page, Tx }
+import server/db { Page, PageRequest, Tx }
 import server/http
 import server/verbs { Verbs }
 import ./access { Login, Party, Producer }
+import ./actions
+import ./lookups
 import ./wire { Paging }
 import ./work { Kind, NoteStatus }
 
@@ -39,20 +41,36 @@ data Filter is http.Query { sequence_id: Int? = none, vendor_id: Int? = none }
 
 // The notes that are neither resolved nor waived, since each of those holds up a payment.
 fn list_open_notes(party: Party, edit tx: Tx, filter: Filter, paging: Paging) -> Page<OpenNote> {
-  var rows: sql.Rows<OpenNote> = """
-    select note.*, shot.sequence_id, shot.code as shot, stage.name as stage, stage.vendor_id,
+  lookups.use_indexes(edit tx)
+  stage_ids = stages_for_page(party, edit tx, filter, paging.page())
+  stages = access.with_shots(access.stages(party).where("id = any({stage_ids})"))
+  rows: sql.Rows<OpenNote> = """
+    select note.*, stage.sequence_id, stage.shot, stage.name as stage, stage.vendor_id,
       (select case when is_change_order and quote_cents is null then 'quote' else 'approval' end
         from {access.rounds(party)}
         where round.stage_id = note.stage_id and round.number = note.round
           and cost = 'chargeable' and decision is null and note.kind <> 'vendor_error') as waiting_for
-    from {access.notes(party)}
-    join {access.stages(party)} on stage.id = note.stage_id
-    join {access.shots_of_stages(party)} on shot.id = stage.shot_id
-    where note.status in ('open', 'answered')
+    from {stages} stage cross join lateral (
+      select * from {access.notes(party)}
+      where note.stage_id = stage.id and note.status in ('open', 'answered') offset 0) note
     """
-  if filter.sequence_id is some(id) { rows = rows.where("sequence_id = {id}") }
-  if filter.vendor_id is some(id) { rows = rows.where("vendor_id = {id}") }
   tx.page<OpenNote>(rows, "stage_id, number", paging.page())
+}
+
+data NoteKey is Row { stage_id: Int, number: Int }
+
+// Enough stages to fill that page of open notes, and to tell whether there's another.
+fn stages_for_page(party: Party, edit tx: Tx, filter: Filter, page: PageRequest) -> List<Int> {
+  var stages = access.stages(party).where("open_notes + answered_notes > 0")
+  if filter.sequence_id is some(id) { stages = stages.where(access.is_in_sequence(id)) }
+  if filter.vendor_id is some(id) { stages = stages.where("vendor_id = {id}") }
+
+  // The page's cursor is a note's key, so each stage goes by the last key that it could have.
+  ends: sql.Rows<NoteKey> = "select id as stage_id, {actions.max_notes} as number from {stages}"
+
+  // Each stage gives the page at least one note, except that the cursor's may have none left.
+  wanted = PageRequest { ..page, limit: page.limit + 2 }
+  tx.page<NoteKey>(ends, "stage_id, number", wanted).items.map(end => end.stage_id)
 }
 
 // The likely final cost is the sum of the four amounts before it. It supposes that each pending
@@ -99,15 +117,18 @@ fn forecasts(producer: Producer) -> sql.Rows<Forecast> {
         coalesce(sum(base_cents + approved_cents) filter (where status = 'paid'), 0)::bigint
           as paid_cents
       from {access.shots_for_producer(producer)}
-      left join {access.stages_for_producer(producer)} on stage.shot_id = shot.id
+      left join lateral (
+        select * from {access.stages_for_producer(producer)} where shot_id = shot.id offset 0) stage on true
       where shot.sequence_id = sequence.id) totals
     """
 }
 
 fn list_forecasts(producer: Producer, edit tx: Tx, paging: Paging) -> Page<Forecast> {
+  lookups.use_indexes(edit tx)
   tx.page<Forecast>(forecasts(producer), "id", paging.page())
 }
 
 fn show_forecast(producer: Producer, edit tx: Tx, id: Int) -> Forecast {
+  lookups.use_indexes(edit tx)
   error.found(tx.find<Forecast>(forecasts(producer), id))
 }

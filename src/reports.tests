@@ -30,6 +30,38 @@ test "open notes are listed until they're settled, and a vendor sees only its ow
   })
 }
 
+test "pages of any size have each open note once, however the notes are spread over stages" {
+  counts: List<Int> = each([1, 1, 1, 1, 1, 1], [3, 0, 0, 0, 0, 1], [0, 1, 4, 1, 2, 0])
+  with_cast(cast => {
+    var given = List<(Int, Int)>()
+    for at, count in counts {
+      name = "stage_{at}"
+      id = cast.producer.post("/bids", bid("ch_010", cast.vendor_id, [name])).int_at("stage_ids.0")
+      delivery = json.object().put("shot", "ch_010").put("stage", name).put("media", "a.mov")
+      expect cast.vendor.post("/deliveries", delivery.finish()).status() == 201
+      for number in 1..=count {
+        review = `{"version":1,"notes":[{"kind":"refinement","text":"Fix it"}]}`
+        expect cast.supervisor.post("/stages/{id}/notes", review).status() == 201
+        given.push((id, number))
+      }
+    }
+
+    for limit in 1..=4 {
+      var after: Text? = ""
+      for wanted in given.chunks(limit) {
+        cursor = after else panic("the list ended early")
+        page = json.decode<Page<OpenNote>>(
+          cast.vendor.get("/open-notes?limit={limit}&after={cursor}").body
+        )
+        expect page.items.map(note => (note.stage_id, note.number)) == wanted
+        after = page.next
+      }
+
+      expect after is none
+    }
+  })
+}
+
 fn forecast(client: TestClient) -> Forecast {
   json.decode<Forecast>(client.get("/sequences/1/forecast").body)
 }

@@ -8,6 +8,7 @@ import server/http
 import server/verbs { Verbs }
 import ./access { Login, Party }
 import ./actions { Acceptance }
+import ./lookups
 import ./pricing { Terms }
 import ./standing { Standing, Status }
 import ./store
@@ -35,13 +36,6 @@ data Summary is Json, Row {
   standing: Standing,
 }
 
-fn summaries(party: Party) -> sql.Rows<Summary> {
-  """
-    select stage.*, shot.sequence_id, shot.code as shot
-    from {access.stages(party)} join {access.shots_of_stages(party)} on shot.id = stage.shot_id
-    """
-}
-
 data Filter is http.Query {
   sequence_id: Int? = none,
   shot: Code? = none,
@@ -51,20 +45,21 @@ data Filter is http.Query {
 }
 
 fn list_stages(party: Party, edit tx: Tx, filter: Filter, paging: Paging) -> Page<Summary> {
-  var rows = summaries(party)
-  if filter.sequence_id is some(id) { rows = rows.where("sequence_id = {id}") }
-  if filter.shot is some(code) { rows = rows.where("shot = {code.lower_ascii()}") }
+  var rows = access.stages(party)
+  if filter.sequence_id is some(id) { rows = rows.where(access.is_in_sequence(id)) }
+  if filter.shot is some(code) { rows = rows.where(access.is_of_shot(code)) }
   if filter.vendor_id is some(id) { rows = rows.where("vendor_id = {id}") }
   if not filter.status.is_empty() { rows = rows.where("status = any({filter.status})") }
   if filter.has_pending_charge is some(wanted) {
     rows = rows.where("(pending_rounds > 0) = {wanted}")
   }
 
-  tx.page<Summary>(rows, "id", paging.page())
+  lookups.use_indexes(edit tx)
+  tx.page<Summary>(access.with_shots(rows), "id", paging.page())
 }
 
 fn show_stage(party: Party, edit tx: Tx, id: Int) -> Summary {
-  error.found(tx.find<Summary>(summaries(party), id))
+  error.found(tx.find<Summary>(access.with_shots(access.stages(party)), id))
 }
 
 fn accept_version(party: Party, edit tx: Tx, id: Int, acceptance: Acceptance) {

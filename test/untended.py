@@ -1,10 +1,10 @@
 #!/usr/bin/env python3
 """Every list has to come promptly, with any filters, however wrong Postgres is about the tables.
-For each past below, Postgres takes its statistics and plans each request. Then the film grows to
-22,660 more stages, with autovacuum off, and the requests are timed."""
+For each past below, Postgres takes its statistics and plans each request. Then the film grows by
+over 22,000 stages, with autovacuum off, and the requests are timed."""
 from itertools import product
 
-from client import ADMIN, PORTS, call, call_promptly, next_path, serving, sign_up
+from client import ADMIN, PORTS, all_items, call, call_promptly, next_path, serving, sign_up
 from film import add_work, sql
 
 TABLES = ["sequence", "shot", "stage", "version", "round", "note"]
@@ -38,6 +38,7 @@ def grow():
     add_work("Chase", vendor_id=1, shots=4000, stages=5, notes=3)
     add_work("Finale", vendor_id=2, shots=330, stages=2, notes=9)
     add_work("Montage", vendor_id=3, shots=10, stages=2, notes=1, sequences=100)
+    add_work("Epic", vendor_id=1, shots=1, stages=1, notes=1000)
 
 
 def with_filters(path, *choices):
@@ -46,7 +47,7 @@ def with_filters(path, *choices):
         yield f"{path}?{'&'.join(filter(None, chosen))}"
 
 
-def requests(producer, vendors, sequence_ids):
+def requests(producer, vendors, sequence_ids, stage_id):
     # Nothing has the id 999, or a pending charge, or is payable. Those are the longest searches.
     by_sequence = [f"sequence_id={id}" for id in sequence_ids + [999]]
     by_vendor = ["vendor_id=1", "vendor_id=2"]
@@ -58,7 +59,7 @@ def requests(producer, vendors, sequence_ids):
     ]
     yield from product([producer] + vendors, paths)
 
-    of_stage = [f"/stages/1{part}" for part in ["", "/versions", "/rounds", "/notes"]]
+    of_stage = [f"/stages/{stage_id}{part}" for part in ["", "/versions", "/rounds", "/notes"]]
     yield from product([producer, vendors[0]], of_stage)
 
     of_sequences = [f"/sequences/{id}/{part}" for id in sequence_ids for part in ["shots", "forecast"]]
@@ -78,14 +79,15 @@ def play():
         past()
 
         # Postgres may keep a statement's plan from its sixth use on.
-        for token, path in requests(producer, vendors, [1]):
+        for token, path in requests(producer, vendors, [1], 1):
             for _ in range(6):
                 call(token, path)
 
         grow()
-        sequences = call(producer, "/sequences")["items"]
-        sequence_ids = [each["id"] for each in sequences if each["name"] in ["Chase 1", "Finale 1"]]
-        for token, path in requests(producer, vendors, sequence_ids):
+        ids = {sequence["name"]: sequence["id"] for sequence in all_items(producer, "/sequences")}
+        sequence_ids = [ids["Chase 1"], ids["Finale 1"]]
+        [epic] = call(producer, f"/stages?sequence_id={ids['Epic 1']}")["items"]
+        for token, path in requests(producer, vendors, sequence_ids, epic["id"]):
             page = call_promptly(token, path)
             if page.get("next"):
                 call_promptly(token, next_path(path, page))
