@@ -264,6 +264,58 @@ test "re-marking an unanswered refinement gives its round back, unless a later c
   })
 }
 
+// ## Rounds that the vendor has worked
+
+test "a round isn't given back once the vendor has made one of its refinements" {
+  with_notes(flat_terms, ["refinement", "refinement"], cast => {
+    expect deliver(cast.vendor, [1]).status() == 201
+    expect refusal(cast, 1, "vendor_error") == "round_closed" and is_unmarked(cast, 1)
+    expect mark(cast.supervisor, 2, "vendor_error").text_at("cost") == "included"
+
+    expect give_notes(cast.supervisor, 2, ["refinement"]).text_at("cost") == "chargeable"
+    expect on_round(cast.producer, "approve", 2).status() == 204
+    expect deliver(cast.vendor, [2, 3]).status() == 201
+    for number in 1..=3 {
+      expect on_note(cast.supervisor, "resolve", number).status() == 204
+    }
+
+    expect accept(cast.supervisor, 3).status() == 204
+    expect invoice(cast.vendor, 840_000).status() == 201
+  })
+}
+
+test "nor is it if that refinement is reopened, and a vendor error is re-marked to take its place" {
+  with_notes(flat_terms, ["refinement", "vendor_error"], cast => {
+    expect deliver(cast.vendor, [1]).status() == 201
+    expect on_note(cast.supervisor, "reopen", 1).status() == 204
+    expect mark(cast.supervisor, 2, "refinement").status() == 200
+    expect refusal(cast, 1, "vendor_error") == "round_closed"
+    for number in 1..=2 {
+      expect on_note(cast.supervisor, "waive", number).status() == 204
+    }
+
+    expect round(cast, 1).contains(`"cost":"included"`)
+  })
+}
+
+test "an answered refinement can be re-marked if its round keeps another, even a settled one" {
+  verb = each("resolve", "waive", "reopen")
+  with_notes(flat_terms, ["refinement", "refinement"], cast => {
+    expect deliver(cast.vendor, [1, 2]).status() == 201
+    expect on_note(cast.supervisor, verb, 2).status() == 204
+    expect mark(cast.supervisor, 1, "vendor_error").text_at("cost") == "included"
+  })
+}
+
+test "a refinement that was made in another round doesn't stand in for this round's last" {
+  with_notes(Terms { ..flat_terms, included_rounds: 2 }, ["refinement", "refinement"], cast => {
+    expect deliver(cast.vendor, [1]).status() == 201
+    expect give_notes(cast.supervisor, 2, ["refinement"]).text_at("cost") == "included"
+    expect deliver(cast.vendor, [3]).status() == 201
+    expect refusal(cast, 1, "vendor_error") == "round_closed"
+  })
+}
+
 // ## Races
 
 test "when a re-marking races an approval, the quote is owed only for the notes that it named" {
