@@ -176,6 +176,13 @@ pub fn apply(edit work: Work, actor: Actor, action: Action) {
       and rules.gives_back_only_for(old work, work, number)
   }
 
+  // Nor does it take an included round's last answered refinement.
+  claim every round: Int {
+    if succeeds and action is :mark(_, _) and rules.is_earned(old work, round) {
+      rules.has_answered_refinement(work, round)
+    }
+  }
+
   // A supervisor can always mend a kind before anyone has acted on it.
   claim if actor.role == :supervisor
       and was_valid
@@ -238,11 +245,12 @@ pub fn apply(edit work: Work, actor: Actor, action: Action) {
     if succeeds and was_valid { work.versions.get(number) == some(version) }
   }
 
-  // Once the vendor has answered a note, its round is closed. A change order instead stays open,
-  // and only its vendor errors are answered until it's approved.
+  // Once the vendor has answered a note, its round is closed, at the cost that it had. A change
+  // order instead stays open, and only its vendor errors are answered until it's approved.
   claim every number, note in (old work).notes {
     if succeeds and was_valid and action is :deliver(delivery) and delivery.answers.has(number) {
       rules.is_answered_fairly(work, note)
+        and work.rounds.get(note.round)?.cost == (old work).rounds.get(note.round)?.cost
     }
   }
 
@@ -671,6 +679,12 @@ fn mark(edit work: Work, actor: Actor, number: Int, kind: Kind) {
 
   claim if succeeds and was_valid and rules.has_no_unapproved_work(old work) {
     rules.has_no_unapproved_work(work)
+  }
+
+  claim every earned: Int {
+    if succeeds and rules.is_earned(old work, earned) {
+      rules.has_answered_refinement(work, earned)
+    }
   }
 
   claim if succeeds { rules.marks_only(old work, work, actor, number, kind) }

@@ -23,6 +23,7 @@ import ./roles { Role }
 import ./shots
 import ./stages
 import ./store
+import ./unpaid_work
 
 // Nothing else writes, so a stage's work only changes by `actions.apply`, whose rules are proved.
 claim never uses Db.write except [store.act, accounts.add_routes, shots.add_routes, bids.add_routes]

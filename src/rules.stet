@@ -478,7 +478,10 @@ pub spec fn answers_only(was: Work, now: Work, numbers: [Int]) -> Bool {
   every number, note in was.notes {
     now.notes.get(number) is some(later)
       and if numbers.has(number) {
-        note.status == :open and later.status == :answered and is_answered_fairly(now, note)
+        note.status == :open
+          and later.status == :answered
+          and is_answered_fairly(now, note)
+          and now.rounds.get(note.round)?.cost == was.rounds.get(note.round)?.cost
       } else {
         later == note
       }
@@ -530,6 +533,23 @@ pub proof fn withdrawals_follow_on(was: Work, between: Work, now: Work, done: [I
       and withdraws_fairly(between, now) {
     withdraws_fairly(was, now)
   }
+}
+
+// ## Work that has to be paid for
+
+pub spec fn has_answered_refinement(work: Work, round: Int) -> Bool {
+  any number, note in work.notes {
+    note.round == round
+      and note.kind == :refinement
+      and not note.is_withdrawn
+      and any _, version in work.versions { version.answers.value.has(number) }
+  }
+}
+
+pub spec fn is_earned(work: Work, round: Int) -> Bool {
+  is_closed(work, round)
+    and work.rounds.get(round)?.cost == :included
+    and has_answered_refinement(work, round)
 }
 
 // ## Pricing the open round again
