@@ -695,6 +695,9 @@ fn mark(edit work: Work, actor: Actor, number: Int, kind: Kind) {
   if note.is_settled() { fail Refusal.note_settled }
   if note.kind == kind { return }
 
+  // Without it, the round could be given back after the vendor has worked it.
+  if is_last_answered_refinement(work, number, note) { fail Refusal.round_closed }
+
   (round, was_error) = (note.round, note.kind == :vendor_error)
   was_answered = note.status == :answered or was_ever_answered(work, number)
   may_give_back = kind == :vendor_error and can_withdraw(work, number, note)
@@ -751,6 +754,22 @@ fn mark(edit work: Work, actor: Actor, number: Int, kind: Kind) {
   prove if was_valid { rules.keeps_the_deal(old work, work) }
   prove rules.quotes_nothing(old work, work)
   prove if was_valid { rules.gives_back_only_for(old work, work, number) }
+}
+
+// Whether the note is in an included round, and is the only refinement there that any version has
+// answered.
+fn is_last_answered_refinement(work: Work, number: Int, note: Note) -> Bool {
+  if note.kind != :refinement or work.rounds[note.round].cost != :included { return false }
+
+  was_ever_answered(work, number) and not work.versions.any((_, version) => {
+    version.answers.value.any(answered => {
+      answered != number
+        and work.notes.get(answered) is some(other)
+        and other.round == note.round
+        and other.kind == :refinement
+        and not other.is_withdrawn
+    })
+  })
 }
 
 fn quote(edit work: Work, actor: Actor, number: Int, quoted: Quote) {

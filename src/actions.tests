@@ -185,6 +185,11 @@ fn Model.waive(edit self, at: Int) {
   @notes[at].counts = @rounds[round].is_closed and (is_too_late or not is_unused)
 }
 
+fn Model.has_made_included_round(self, round: Int) -> Bool {
+  @costs()[round] == :included
+    and @notes.any(note => note.round == round and note.kind == :refinement and note.was_answered)
+}
+
 // Tries the new kind on a copy, and keeps it unless that breaks a rule that must always hold.
 fn Model.mark(edit self, at: Int, kind: Kind) -> Bool {
   ModelNote { round, was_answered, .. } = @notes[at]
@@ -201,6 +206,10 @@ fn Model.mark(edit self, at: Int, kind: Kind) -> Bool {
     cost = marked.costs()[round]
     is_given_back = cost == :free and waived.costs()[round] == :free
     if cost != @costs()[round] and not is_given_back { return false }
+    if @has_made_included_round(round) and not marked.has_made_included_round(round) {
+      return false
+    }
+
     if marked.is_change_order(round) != @is_change_order(round) { return false }
     if @rounds[round].quote is not none and marked.to_quote(round) != @to_quote(round) {
       return false
