@@ -316,6 +316,23 @@ test "a refinement that was made in another round doesn't stand in for this roun
   })
 }
 
+// ## Declined rounds
+
+test "a declined round's vendor error stays one, and is answered and resolved as one" {
+  with_notes(each(flat_terms, quoted_terms), ["vendor_error", "change_of_direction"], cast => {
+    expect on_round(cast.producer, "decline", 1).status() == 204
+    expect refusal(cast, 1, "change_of_direction") == "round_closed"
+    expect refusal(cast, 1, "refinement") == "round_closed"
+    expect mark(cast.supervisor, 1, "vendor_error").status() == 200 and is_unmarked(cast, 1)
+
+    expect deliver(cast.vendor, [1]).status() == 201
+    expect refusal(cast, 1, "refinement") == "round_closed"
+    expect on_note(cast.supervisor, "resolve", 1).status() == 204
+    expect accept(cast.supervisor, 2).status() == 204
+    expect invoice(cast.vendor, 800_000).status() == 201
+  })
+}
+
 // ## Races
 
 test "when a re-marking races an approval, the quote is owed only for the notes that it named" {
