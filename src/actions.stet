@@ -183,6 +183,14 @@ pub fn apply(edit work: Work, actor: Actor, action: Action) {
     }
   }
 
+  // Nor does it give a declined round work.
+  claim if succeeds
+      and was_valid
+      and action is :mark(number, _)
+      and rules.is_declined_work(work, number) {
+    rules.is_declined_work(old work, number)
+  }
+
   // A supervisor can always mend a kind before anyone has acted on it.
   claim if actor.role == :supervisor
       and was_valid
@@ -218,6 +226,8 @@ pub fn apply(edit work: Work, actor: Actor, action: Action) {
           and rules.is_to_be_quoted(old work, number, note))
     }
   }
+
+  claim if succeeds and was_valid { rules.adds_to_no_closed_round(old work, work) }
 
   // Notes come only from a supervisor's review, and versions only from a vendor's delivery.
   claim if succeeds and was_valid {
@@ -468,7 +478,7 @@ fn add_notes(edit work: Work, actor: Actor, review: Review) {
   claim if succeeds { rules.is_fair_step(old work, work) }
   claim if succeeds { rules.quotes_nothing(old work, work) }
   claim if succeeds and rules.has_valid_rounds(old work) {
-    rules.adds_notes(old work, work, review.notes)
+    rules.adds_notes(old work, work, review.notes) and rules.adds_to_no_closed_round(old work, work)
   }
 
   check_latest(work, review.version)
@@ -479,6 +489,7 @@ fn add_notes(edit work: Work, actor: Actor, review: Review) {
     invariant rules.quotes_nothing(old work, work)
     invariant if rules.has_valid_rounds(old work) {
       rules.adds_notes(old work, work, review.notes[..at])
+        and rules.adds_to_no_closed_round(old work, work)
     }
 
     add_note(edit work, actor, new)
@@ -685,6 +696,10 @@ fn mark(edit work: Work, actor: Actor, number: Int, kind: Kind) {
     if succeeds and rules.is_earned(old work, earned) {
       rules.has_answered_refinement(work, earned)
     }
+  }
+
+  claim if succeeds and was_valid and rules.is_declined_work(work, number) {
+    rules.is_declined_work(old work, number)
   }
 
   claim if succeeds { rules.marks_only(old work, work, actor, number, kind) }

@@ -449,6 +449,10 @@ pub spec fn has_charged_for_refinements(work: Work) -> Bool {
   }
 }
 
+pub spec fn adds_to_no_closed_round(was: Work, now: Work) -> Bool {
+  every number, note in now.notes { was.notes.has(number) or not is_closed(now, note.round) }
+}
+
 // The earlier notes are as they were, and the given ones follow: open, and as they were given.
 pub spec fn adds_notes(was: Work, now: Work, given: [NewNote]) -> Bool {
   now.notes.size == was.notes.size + given.size
@@ -550,6 +554,14 @@ pub spec fn is_earned(work: Work, round: Int) -> Bool {
   is_closed(work, round)
     and work.rounds.get(round)?.cost == :included
     and has_answered_refinement(work, round)
+}
+
+// The note is an unsettled refinement or change of direction in a declined round.
+pub spec fn is_declined_work(work: Work, number: Int) -> Bool {
+  work.notes.get(number) is some(note)
+    and decision_on(work, note.round) == :declined
+    and note.kind != :vendor_error
+    and note.status is :open | :answered
 }
 
 // ## Pricing the open round again

@@ -23,3 +23,15 @@ pub fn worked_round_stays_included(edit work: Work, actor: Actor, action: Action
 
   actions.apply(edit work, actor, action)
 }
+
+// Declining leaves its round no refinement or change to make, and nothing ever gives it one.
+pub fn declined_round_gains_no_work(edit work: Work, actor: Actor, action: Action) {
+  require rules.is_valid(work)
+  claim every number: Int {
+    if succeeds and rules.is_declined_work(work, number) {
+      rules.is_declined_work(old work, number)
+    }
+  }
+
+  actions.apply(edit work, actor, action)
+}
