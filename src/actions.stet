@@ -726,8 +726,10 @@ fn mark(edit work: Work, actor: Actor, number: Int, kind: Kind) {
     after = Round { ..after, quote_cents: none, quoted_by: none }
   }
 
-  // Apart from being given back, a closed round keeps its cost and its quote.
-  if before.is_closed and after != before { fail Refusal.round_closed }
+  // Apart from being given back, a closed round keeps its cost and its quote. If it was declined,
+  // nobody would pay for a vendor error that became new work.
+  is_unpaid = was_error and before.decision == :declined
+  if before.is_closed and (after != before or is_unpaid) { fail Refusal.round_closed }
 
   // With its new kind, the note's answer would have been refused, or would have closed the round.
   if was_error and was_answered {

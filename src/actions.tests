@@ -151,15 +151,8 @@ fn Model.is_undecided_change_order(self, round: Int) -> Bool {
   @is_change_order(round) and @rounds[round].decision is none
 }
 
-// A note is only left unsettled like this if it was re-marked after the decision.
-fn Model.is_declined_work(self, at: Int) -> Bool {
-  ModelNote { round, kind, .. } = @notes[at]
-  kind != :vendor_error and @is_change_order(round) and @rounds[round].decision == :declined
-}
-
 fn Model.can_answer(self, at: Int) -> Bool {
   @has_status(at, [:open])
-    and not @is_declined_work(at)
     and (@notes[at].kind == :vendor_error or not @is_undecided_change_order(@notes[at].round))
 }
 
@@ -196,6 +189,8 @@ fn Model.mark(edit self, at: Int, kind: Kind) -> Bool {
   var marked = copy self, waived = copy self
   marked.notes[at].kind = kind
   waived.waive(at)
+
+  if @rounds[round].decision == :declined and kind != :vendor_error { return false }
 
   if was_answered and kind != :vendor_error {
     if marked.is_change_order(round) and @rounds[round].decision != :approved { return false }
@@ -393,12 +388,6 @@ fn play_and_finish(included: Small, has_change_orders: Bool, steps: [Step]) {
   if model.has_change_orders {
     for step in [Step.quote(0, :high, :exactly), :approve_as_shown(0)] {
       take_step(edit work, edit model, step)
-    }
-
-    for at in 0..model.notes.size {
-      if model.is_declined_work(at) {
-        act_on_both(edit work, edit model, :supervisor, :waive(at + 1))
-      }
     }
   }
 

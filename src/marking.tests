@@ -198,13 +198,11 @@ test "re-marking never changes the cost of a round whose notes a version has ans
   })
 }
 
-test "a decided round's notes are re-marked just while it stays chargeable" {
-  decision = each("approve", "decline")
+test "an approved round's notes are re-marked just while it stays chargeable" {
   with_notes(flat_terms, ["change_of_direction", "vendor_error"], cast => {
     expect deliver(cast.vendor, [2]).status() == 201
-    expect on_round(cast.producer, decision, 1).status() == 204
-    expect refusal(cast, 1, "refinement")
-      == if decision == "approve" { "round_closed" } else { "note_settled" }
+    expect on_round(cast.producer, "approve", 1).status() == 204
+    expect refusal(cast, 1, "refinement") == "round_closed"
 
     decided = round(cast, 1)
     expect mark(cast.supervisor, 2, "refinement").body == decided
@@ -333,7 +331,30 @@ test "a declined round's vendor error stays one, and is answered and resolved as
   })
 }
 
+test "so does one that was answered before the round was declined, and it can be waived" {
+  with_notes(each(flat_terms, quoted_terms), ["change_of_direction", "vendor_error"], cast => {
+    expect deliver(cast.vendor, [2]).status() == 201
+    expect on_round(cast.producer, "decline", 1).status() == 204
+    expect refusal(cast, 1, "refinement") == "note_settled"
+    expect refusal(cast, 2, "refinement") == "round_closed"
+    expect on_note(cast.supervisor, "waive", 2).status() == 204
+  })
+}
+
 // ## Races
+
+test "when a re-marking races a decline, the vendor is left no unpaid work" {
+  with_notes(flat_terms, ["vendor_error", "change_of_direction"], cast => {
+    (marked, declined) = simulate(
+      only: [],
+      () => tasks.all(
+        () => mark(cast.supervisor, 1, "refinement").status(),
+        () => on_round(cast.producer, "decline", 1).status(),
+      ),
+    )
+    expect (marked, declined, standing_of(cast, "open_notes")) is (200, 204, 0) | (409, 204, 1)
+  })
+}
 
 test "when a re-marking races an approval, the quote is owed only for the notes that it named" {
   with_notes(quoted_terms, ["change_of_direction", "vendor_error"], cast => {
