@@ -3,8 +3,8 @@ import sql
 import server/scenarios
 import server/test_db
 import ./helpers {
-  admin_token, conflict, quote, approve_for, give_notes, go_back, invoice, mark, on_note,
-  with_token,
+  accept, admin_token, conflict, quote, approve_for, give_notes, go_back, invoice, mark, on_note,
+  pay, with_server_after, with_token,
 }
 import ./main
 
@@ -95,5 +95,73 @@ test "an earlier build's notes show no re-marking, and can be re-marked" {
     notes = vi.get("/stages/1/notes")
     expect notes.json_at("items.0") == stored.json_at("items.0")
     expect notes.text_at("items.1.original_kind") == "change_of_direction"
+  })
+}
+
+// Notes 1 and 3 were answered as refinements, and both were then re-marked as vendor errors.
+// So was note 2, which gave round 1 back. Note 4 still keeps round 2 included.
+const saved_with_worked_rounds_re_marked: Sql = """
+  {people_and_shot};
+  insert into stage values
+    (1, 1, 'animation', 1, 2, now(), 800000, 1, 40000, 10, 50, null, null, null, 'in_revision', 2, 2, 0, 800000, 0, 0);
+  insert into version values (1, 1, 'a.mov', '[]', 4), (1, 2, 'b.mov', '[1]', 4), (1, 3, 'c.mov', '[3]', 4);
+  insert into round values (1, 1, 'free', true), (1, 2, 'included', true);
+  insert into note values
+    (1, 1, 1, 1, 'vendor_error', 'Fix it', 'answered', false, null, 3, now(), 'refinement', 3),
+    (1, 2, 1, 1, 'vendor_error', 'Fix it', 'open', false, null, 3, now(), 'refinement', 3),
+    (1, 3, 2, 2, 'vendor_error', 'Fix it', 'answered', false, null, 3, now(), 'refinement', 3),
+    (1, 4, 2, 2, 'refinement', 'Fix it', 'open', false, null, 3, now(), null, null)
+  """
+
+test "worked rounds that an earlier build let a supervisor re-mark go by the kinds that they show" {
+  with_server_after([saved_with_worked_rounds_re_marked], () => {
+    (sue, vi) = (with_token("sue", "token for Sue"), with_token("vi", "token for Vi"))
+    rounds = vi.get("/stages/1/rounds")
+    expect rounds.text_at("items.0.cost") == "free" and rounds.text_at("items.1.cost") == "included"
+    expect conflict(mark(sue, 1, "refinement")) == "round_closed"
+    expect mark(sue, 4, "vendor_error").text_at("cost") == "free"
+
+    for number in 1..=4 { expect on_note(sue, "waive", number).status() == 204 }
+    expect accept(sue, 3).status() == 204 and invoice(vi, 800_000).status() == 201
+    expect pay(with_token("pat", "token for Pat")).status() == 201
+  })
+}
+
+// Note 1 was a vendor error when its round was declined.
+const saved_with_declined_work: Sql = """
+  {people_and_shot};
+  insert into stage values
+    (1, 1, 'animation', 1, 2, now(), 800000, 1, 40000, 10, 50, null, null, null, 'in_revision', 1, 0, 0, 800000, 0, 0);
+  insert into version values (1, 1, 'a.mov', '[]', 4);
+  insert into round values (1, 1, 'chargeable', true, 'declined', 2);
+  insert into note values
+    (1, 1, 1, 1, 'change_of_direction', 'Fix it', 'open', false, null, 3, now(), 'vendor_error', 3),
+    (1, 2, 1, 1, 'change_of_direction', 'Exit left', 'waived', false, 2, 3, now(), null, null)
+  """
+
+const as_change_order: Sql =
+  "update stage set change_orders = true; update round set is_change_order = true"
+
+test "a declined round that an earlier build gave work can still be finished and paid" {
+  (is_change_order, is_waived) = (each(false, true), each(false, true))
+  var inserts: List<Sql> = [saved_with_declined_work]
+  if is_change_order { inserts.push(as_change_order) }
+  with_server_after(inserts, () => {
+    (sue, vi) = (with_token("sue", "token for Sue"), with_token("vi", "token for Vi"))
+    expect vi.get("/open-notes").text_at("items.0.kind") == "change_of_direction"
+    if is_waived {
+      expect on_note(sue, "waive", 1).status() == 204 and accept(sue, 1).status() == 204
+    } else {
+      if is_change_order {
+        expect conflict(helpers.deliver(vi, [1])) == "not_approved"
+        expect mark(sue, 1, "vendor_error").status() == 200
+      }
+
+      expect helpers.deliver(vi, [1]).status() == 201
+      expect on_note(sue, "resolve", 1).status() == 204 and accept(sue, 2).status() == 204
+    }
+
+    expect invoice(vi, 800_000).status() == 201
+    expect pay(with_token("pat", "token for Pat")).status() == 201
   })
 }
