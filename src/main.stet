@@ -18,6 +18,7 @@ import ./database
 import ./deliveries
 import ./invoices
 import ./notes
+import ./parameters
 import ./reports
 import ./roles { Role }
 import ./shots
@@ -72,6 +73,7 @@ pub fn main() {
         request => access.sign_in(request, admin_token),
         http.json_errors,
         add_routes,
+        order: parameters.OnlyKnown {},
       )
     }
   })
