@@ -1,7 +1,7 @@
 # Notes
 
 ## Open questions
-- **Should re-marking a note ever change a closed round's cost?** The ticket has its round priced again, but rule 6 makes that cost final, so today it gets 409 `round_closed`. A wrong kind that's noticed after the vendor's answer may therefore be past mending. The one exception is giving an included round back, which goes by the kinds that its notes show now. So if an answered refinement is re-marked as a vendor error while an unanswered one keeps the round included, waiving or re-marking that one then frees the round.
+None.
 
 ## Rules that must always hold
 1. A round whose only notes that count are vendor errors is free, and never uses up an included revision. Waiving a note, or giving a round back, never raises what the studio owes or changes a producer's decision.
@@ -17,6 +17,9 @@
 11. A vendor that never quotes can't stop the studio from finishing or cancelling a stage.
 12. Only a supervisor changes a note's kind. Doing so settles no note, and changes no other note.
 13. A round's cost agrees with the kinds that its notes show, leaving out withdrawn ones.
+14. Once a version answers a refinement in an included round, that round stays `included`, whatever anyone does next.
+15. Once a round is declined, it never gains a refinement or change of direction for the vendor to make.
+16. A request with a query parameter that its route doesn't take changes nothing, and lists nothing.
 
 ## Other rules
 - A change of direction is chargeable even while included rounds remain, and even if its round has refinements too.
@@ -27,12 +30,14 @@
 - A quote's refusals come in the order `not_change_order`, `already_decided`, `wrong_notes`. On a cancelled or invoiced stage, it gets `cancelled` or `already_invoiced` first.
 - A refinement or change of direction that's waiting for a quote or an approval is still open, so its stage is `in_revision`.
 - A note that's waived while its round is still open is withdrawn, and no longer counts toward the round's cost. After the round closes, only an included round's unanswered refinement can be, as README.md says. That goes for the notes that cancelling waives too.
-- The later round that stops a round from being given back may be approved, declined or undecided. A change of direction that was withdrawn from it doesn't count as one.
+- The later round that stops a round from being given back may be approved, declined or undecided. A change of direction that was withdrawn from it doesn't count as one. That limit goes by the kinds that later rounds show now, so re-marking can lift it.
+- A change of direction that's waived after its round has closed keeps that round chargeable, even if nobody made it. The producer decides.
 - A note that was waived and not withdrawn counts for good, even if an earlier build waived it.
 - A reopened note stays in its round. A resolved or waived one is final.
-- Re-marking prices a closed round by the included rounds that came before it, whatever later ones have used.
+- Re-marking never changes a closed round's cost, except to give an included round back. It prices a closed round by the included rounds that came before it, whatever later ones have used.
 - Re-marking a vendor error that a version has answered as a refinement closes its round, if that's still open and no change order, as the answer would have.
-- A vendor error in a declined round that's re-marked as another kind stays unsettled, and unpaid. If the round is a change order, no version can answer it, so the studio waives it or re-marks it again.
+- A stage that an earlier build saved keeps its kinds and costs, and goes by the kinds that it shows now. So if its answered refinements were all re-marked as vendor errors, their round can still be given back.
+- A refinement or change that an earlier build let into a declined round stays unpaid, and is answered, reopened and settled as any other. If the round is a change order, no version can answer it, so the studio waives it or re-marks it as a vendor error.
 - A version can only answer notes that are open, so a withdrawn note of a change order gets `note_not_open`. One that answers none closes no round.
 - An approved charge is owed even if its notes are waived, or the stage is cancelled.
 - A declined charge is never paid, even if the vendor went ahead. Declining waives the round's unsettled refinements and changes of direction.
@@ -48,6 +53,8 @@
 - A cancelled stage may be awarded again, by a new bid. A fee may be 100%, so the studio can pay as much as the price more than once.
 - The likely final cost supposes that pending charges are approved and that no more notes come. It leaves out shots with no stage awarded, and counts them as `unawarded_shots`.
 - Supervisors see prices and charges, but not forecasts. A vendor's people see and act on that vendor's stages alone. An admin only adds and lists vendors and accounts, and issues tokens. It's shown each token that it issues, so it could act as anyone.
+- Every list comes in well under a second with any of its filters, straight after work is added, and with nobody tending the database.
+- An unknown query parameter is refused after an unknown route's 404 or 405 and a bad token's 401, but before a role's 403 or a missing row's 404.
 - Ids come from counters. So the gaps between a vendor's stage ids show how many stages others were awarded, though not whose they are, for which shots or at what price.
 - Once a token is replaced or revoked, a request that's still arriving with it is refused too. One whose transaction has already begun may finish.
 - Amounts are whole cents in one currency, with no tax. A payment is only recorded, and no money moves.

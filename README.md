@@ -10,7 +10,9 @@ An animation studio's HTTP service, on Postgres. It matches outside vendors' sho
 
 A chargeable round costs the bid's `extra_round_cents`, or its quote if it's a [change order](#change-orders), once a producer approves it. A stage is payable once its notes are resolved or waived, its charges are decided, and it's accepted or cancelled. NOTES.md has the finer rules, and any question that's still open.
 
-**An included round can be given back** after it has closed. A refinement in it that no version has ever answered is withdrawn when it's waived. If that leaves only vendor errors, the round becomes `free`, and any open round is priced again. There's one limit: once a later round with no change of direction has closed as `chargeable`, such a note is waived but not withdrawn, and its round stays `included`.
+**An included round can be given back** after it has closed. A refinement in it that no version has ever answered is withdrawn when it's waived. If that leaves only vendor errors, the round becomes `free`, and any open round is priced again. There's one limit: once a later round with no change of direction has closed as `chargeable`, such a note is waived but not withdrawn, and its round stays `included`. That goes by the kinds that the later round shows now, so re-marking can lift it. A round is never given back once a version has answered one of its refinements.
+
+**A change of direction that's waived after its round has closed** keeps that round `chargeable`, even if nobody made it. The producer decides whether to pay, by approving or declining.
 
 ## Running it
 It needs Postgres 14 or later. `stet build` writes the program to tmp/main, and `stet release` writes one to ship to out/.
@@ -87,8 +89,12 @@ post "$vi" /stages/2/invoice '{"total_cents": 1100000}'
 ## Re-marking a note
 A supervisor can change the kind of a note that isn't resolved or waived. It keeps its number, words, round and status, and its round is priced again. In `/stages/:id/notes` it then shows `original_kind`, the kind that it was first given, and `marked_by`, the account that last re-marked it. Asking for the kind that it has changes nothing.
 
-Re-marking can't change a deal that's been made, so it gets 409:
+**Supervisors, mend a wrong kind before its round closes,** which it does when a version answers one of its notes or a producer decides on it. After that, the round's cost is final, unless it's an included round that can be given back.
+
+Re-marking can't change a deal that's been made, so it gets the first of these 409s that applies:
 - **`round_closed`** if it would change a closed round's cost, whether that round is a change order, or which notes its quote was for. But an included round is given back if its last refinement is re-marked as a vendor error, where waiving that note would have given it back.
+- **`round_closed`** if it's the last refinement in an included round that any version has answered, even if it has been reopened. One that was answered and then resolved or waived still counts, so it lets the others be re-marked.
+- **`round_closed`** if it's a vendor error in a declined round. That can still be answered, resolved or waived.
 - **`already_answered`** if a vendor error that a version has answered would become a change order's refinement or change.
 
 ## Routes
@@ -119,15 +125,17 @@ Re-marking can't change a deal that's been made, so it gets 409:
 
 A stage's `status` is `awaiting_delivery`, `in_revision`, `in_review`, `awaiting_approval`, `payable`, `invoiced` or `paid`, so `GET /stages?status=payable` lists the payable ones. Its versions, rounds and notes are each numbered from 1.
 
-A list has up to 100 `items`, and a `next` to pass as `?after=`. An action that a stage's state rules out gets 409, with a `code` such as `notes_unsettled`. To retry a write safely, send an `Idempotency-Key` header.
+A list has up to 100 `items`, and a `next` to pass as `?after=`. `?limit=` asks for fewer. A query parameter that its route doesn't take gets 400 `unknown_parameter`, even with an empty value, on every route but `/healthz`. An action that a stage's state rules out gets 409, with a `code` such as `notes_unsettled`. To retry a write safely, send an `Idempotency-Key` header.
 
 ## What's proved, and what's tested
-**Proved,** of every action on a stage (src/actions.stet, src/rules.stet). A round's notes here are those that haven't been withdrawn, with the kinds that they have now.
+**Proved,** of every action on a stage (src/actions.stet, src/rules.stet, src/unpaid_work.stet). A round's notes here are those that haven't been withdrawn, with the kinds that they have now.
 
 *What a round costs*
 - A round of only vendor errors is free, and uses no included round. A round with a change of direction is chargeable.
 - No more rounds are included than the bid says. A round with no change of direction is charged only once those are used up.
 - Answering a note closes its round, unless that's a change order. A closed round's cost never changes, except from `included` to `free`.
+- Once a version answers a refinement in an included round, that round stays `included`, and keeps a refinement that a version has answered.
+- Declining leaves a round with no unsettled refinement or change of direction, and it never gains one.
 - Only a producer approves or declines a charge. That decision never changes, and nor do the bid's terms.
 - A producer can always decline an undecided charge. They can approve one at the flat price unless they state another sum, and a change order exactly when they state the quote that stands.
 
@@ -146,7 +154,7 @@ A list has up to 100 `items`, and a `next` to pass as `?after=`. An action that 
 *Re-marking*
 - Only a supervisor changes a note's kind. That records the first kind and the supervisor, and changes nothing else about any note.
 - It never changes the stage's price or its approved charges, though it can add, change or remove a pending one.
-- It gives a round back only if waiving the note at that moment would have withdrawn it. But several re-markings can give back a round whose refinement the vendor has already made (REVIEWS.md).
+- It gives a round back only if waiving the note at that moment would have withdrawn it.
 - It's never refused for an open note that no version has answered, if its round is open and the stage isn't cancelled.
 
 *Accepting and cancelling*
@@ -176,5 +184,7 @@ A list has up to 100 `items`, and a `next` to pass as `?after=`. An action that 
 - That a valid delivery, review, reopening, quote, producer's waiving of a note or cancellation at a stated fee is never refused, nor a valid re-marking beyond the case above. The same model checks these.
 - Matching a delivery to its bid, and that each route saves what the proved actions would. Drawn work is played on the server and on the model (src/stories.tests).
 - The statuses before `payable`, and the lists, filters, forecasts and `waiting_for`. They're compared with each stage's own notes, rounds and invoice, on drawn work in several sequences (src/books.tests).
+- That every route refuses the query parameters that it doesn't take, and then changes and lists nothing (src/parameters.tests).
+- That the lists of stages, notes, shots and forecasts each take under a second, with any filters, on over 22,000 stages that Postgres's statistics don't know of (test/untended.py, test/new_vendor.py). Those scripts need `psql`.
 - That no request gets a 500 or leaves a bad row, by a search of six fixed seeds that saves on every route that writes, and goes back to an accepted version (src/search.tests).
 - Loading, locking and saving, with races, a lost reply, rows that an earlier build saved, and the largest stage on two real servers.

@@ -1,4 +1,5 @@
 # Reviews
+Nothing below is still open. The bug is fixed, and NOTES.md has the owner's answers to the six questions, as rules.
 
 ## 2027-01-08, at f3b0632
 **No bug found.** This was all tried over HTTP, on real servers and Postgres:
