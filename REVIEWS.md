@@ -1,5 +1,5 @@
 # Reviews
-Nothing below is still open. The bug is fixed, and NOTES.md has the owner's answers to the six questions, as rules.
+The bug that was found at 706a3ab is fixed, and NOTES.md has the owner's answers to questions 1 to 6, as rules.
 
 ## 2027-01-08, at f3b0632
 **No bug found.** This was all tried over HTTP, on real servers and Postgres:

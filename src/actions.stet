@@ -710,7 +710,7 @@ fn mark(edit work: Work, actor: Actor, number: Int, kind: Kind) {
   if note.is_settled() { fail Refusal.note_settled }
   if note.kind == kind { return }
 
-  // Without it, the round could be given back after the vendor has worked it.
+  // Otherwise the round could be given back after the vendor has worked it.
   if is_last_answered_refinement(work, number, note) { fail Refusal.round_closed }
 
   (round, was_error) = (note.round, note.kind == :vendor_error)

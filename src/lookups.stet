@@ -2,7 +2,7 @@
 // vendor's or sequence's rows to be just one, and join two tables by reading the whole of one for
 // each row of the other.
 //
-// No statement here leaves it that choice. Each picks rows from one table, and looks up what goes
+// The lists don't leave it that choice. Each picks rows from one table, and looks up what goes
 // with each row by its key, in a subquery. A lateral one ends with `offset 0`, which stops Postgres
 // from turning it back into a join.
 import server/db { Tx }
