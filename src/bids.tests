@@ -52,6 +52,20 @@ test "a bid needs a producer, a shot, a vendor, and terms that are in range" {
   })
 }
 
+test "a bid with over 100 stages or over 1,000 included rounds awards nothing" {
+  with_cast(cast => {
+    names = List.filled_by(101, at => "stage_{at}")
+    too_many_stages = bid("ch_010", cast.vendor_id, names.map(name => name[..]))
+    too_many_rounds = bid("ch_010", cast.vendor_id, ["comp"])
+      .replace(`"included_rounds":2`, `"included_rounds":1001`)
+    for body in [too_many_stages, too_many_rounds] {
+      expect cast.producer.post("/bids", body).status() == 400
+    }
+
+    expect cast.producer.get("/stages").int_at("items.size") == 1
+  })
+}
+
 test "when a stage is awarded to two vendors at once, only one gets it" {
   with_cast(cast => {
     vendor_ids = [cast.vendor_id, add_vendor("rival").0]

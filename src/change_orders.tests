@@ -2,33 +2,15 @@
 import tasks
 import server/scenarios
 import ./helpers {
-  Cast, accept, forecast_of, add_vendor, approve_for, bid, conflict, deliver, give_notes, invoice,
-  on_note, on_round, quote, round, standing_of, waits, with_cast_on,
+  accept, add_vendor, approve_for, bid, conflict, deliver, flat_terms, forecast_of, give_notes,
+  invoice, on_note, on_round, quote, quoted_terms, round, standing_of, waits, with_cast_on,
+  with_notes,
 }
-import ./pricing { Terms }
 
 with scenarios
 
-const terms = Terms {
-  price_cents: 800_000,
-  included_rounds: 1,
-  extra_round_cents: 40_000,
-  cancel_percent_before_delivery: 10,
-  cancel_percent_after_delivery: 50,
-  change_orders: true,
-}
-
-// Starts with version 1 delivered, and a note of each of these kinds on it.
-fn with_notes(kinds: [Str], scene: fn(Cast)) {
-  with_cast_on(terms, cast => {
-    expect deliver(cast.vendor).status() == 201
-    expect give_notes(cast.supervisor, 1, kinds).status() == 201
-    scene(cast)
-  })
-}
-
 test "a change order is quoted, approved, made and invoiced at its quote" {
-  with_notes(["vendor_error", "change_of_direction"], cast => {
+  with_notes(quoted_terms, ["vendor_error", "change_of_direction"], cast => {
     expect standing_of(cast, "pending_cents") == 40_000
     expect standing_of(cast, "unquoted_rounds") == 1 and forecast_of(cast, "unquoted_rounds") == 1
     expect waits(cast) == ["nothing", "quote"]
@@ -55,7 +37,7 @@ test "a change order is quoted, approved, made and invoiced at its quote" {
 }
 
 test "other chargeable rounds cost the flat price, and a declined quote costs nothing" {
-  with_notes(["refinement"], cast => {
+  with_notes(quoted_terms, ["refinement"], cast => {
     (pat, sue) = (cast.producer, cast.supervisor)
     expect deliver(cast.vendor, [1]).status() == 201
     expect give_notes(sue, 2, ["refinement"]).text_at("cost") == "chargeable"
@@ -82,7 +64,7 @@ test "other chargeable rounds cost the flat price, and a declined quote costs no
 }
 
 test "a round is a change order while it has a change of direction that counts" {
-  with_notes(["refinement", "change_of_direction"], cast => {
+  with_notes(quoted_terms, ["refinement", "change_of_direction"], cast => {
     expect cast.vendor.get("/stages/1").json_at("terms.change_orders") == "true"
     expect round(cast, 1)
       == `{"number":1,"cost":"chargeable","is_change_order":true,"charge_cents":40000,`
@@ -95,10 +77,11 @@ test "a round is a change order while it has a change of direction that counts" 
 }
 
 test "a bid that leaves the term out has no change orders" {
-  with_cast_on(terms, cast => {
+  with_cast_on(quoted_terms, cast => {
     (pat, path) = (cast.producer, "/stages/2")
     expect pat.post("/stages/1/cancel", "").status() == 200
-    body = bid("ch_010", cast.vendor_id, ["animation"], terms).replace(`,"change_orders":true`, "")
+    body = bid("ch_010", cast.vendor_id, ["animation"], quoted_terms)
+      .replace(`,"change_orders":true`, "")
     expect pat.post("/bids", body).status() == 201
     expect pat.get(path).json_at("terms.change_orders") == "false"
 
@@ -118,24 +101,28 @@ test "a bid that leaves the term out has no change orders" {
 }
 
 test "only a change order's vendor errors are answered before it's approved, and it stays open" {
-  with_notes(["vendor_error", "refinement", "change_of_direction", "vendor_error"], cast => {
-    for answers in [[1, 2], [3, 1]] {
-      expect conflict(deliver(cast.vendor, copy answers[..])) == "not_approved"
-    }
+  with_notes(
+    quoted_terms,
+    ["vendor_error", "refinement", "change_of_direction", "vendor_error"],
+    cast => {
+      for answers in [[1, 2], [3, 1]] {
+        expect conflict(deliver(cast.vendor, copy answers[..])) == "not_approved"
+      }
 
-    expect cast.vendor.get("/stages/1/versions").int_at("items.size") == 1
-    expect deliver(cast.vendor, [1]).int_at("version") == 2
-    expect give_notes(cast.supervisor, 2, ["refinement"]).int_at("round") == 1
-    expect conflict(deliver(cast.vendor, [5])) == "not_approved"
+      expect cast.vendor.get("/stages/1/versions").int_at("items.size") == 1
+      expect deliver(cast.vendor, [1]).int_at("version") == 2
+      expect give_notes(cast.supervisor, 2, ["refinement"]).int_at("round") == 1
+      expect conflict(deliver(cast.vendor, [5])) == "not_approved"
 
-    expect on_round(cast.producer, "decline", 1).status() == 204
-    expect conflict(deliver(cast.vendor, [3])) == "note_not_open"
-    expect deliver(cast.vendor, [4]).status() == 201
-  })
+      expect on_round(cast.producer, "decline", 1).status() == 204
+      expect conflict(deliver(cast.vendor, [3])) == "note_not_open"
+      expect deliver(cast.vendor, [4]).status() == 201
+    },
+  )
 }
 
 test "cancelling leaves nothing to decide on a change order, even if its errors were answered" {
-  with_notes(["vendor_error", "change_of_direction"], cast => {
+  with_notes(quoted_terms, ["vendor_error", "change_of_direction"], cast => {
     expect deliver(cast.vendor, [1]).status() == 201
     expect cast.producer.post("/stages/1/cancel", "").text_at("status") == "payable"
     expect round(cast, 1)
@@ -145,7 +132,7 @@ test "cancelling leaves nothing to decide on a change order, even if its errors 
 }
 
 test "only the stage's vendor quotes, and a quote of nothing is a quote" {
-  with_notes(["change_of_direction"], cast => {
+  with_notes(quoted_terms, ["change_of_direction"], cast => {
     for client in [cast.producer, cast.supervisor, helpers.admin()] {
       expect quote(client, 1, 100, [1]).status() == 403
     }
@@ -166,7 +153,7 @@ test "only the stage's vendor quotes, and a quote of nothing is a quote" {
 }
 
 test "a new quote replaces the last, and an approved one is final" {
-  with_notes(["change_of_direction"], cast => {
+  with_notes(quoted_terms, ["change_of_direction"], cast => {
     for cents in [300_000, 250_000] { expect quote(cast.vendor, 1, cents, [1]).status() == 200 }
     expect conflict(approve_for(cast.producer, 1, 300_000)) == "wrong_amount"
     expect conflict(on_round(cast.producer, "approve", 1)) == "wrong_amount"
@@ -180,7 +167,7 @@ test "a new quote replaces the last, and an approved one is final" {
 }
 
 test "a quote lapses for good when a refinement joins its round or is withdrawn" {
-  with_notes(["change_of_direction"], cast => {
+  with_notes(quoted_terms, ["change_of_direction"], cast => {
     expect quote(cast.vendor, 1, 10_000, [1]).status() == 200
     expect give_notes(cast.supervisor, 1, ["vendor_error"]).status() == 201
     expect standing_of(cast, "pending_cents") == 10_000
@@ -204,8 +191,36 @@ test "a quote lapses for good when a refinement joins its round or is withdrawn"
   })
 }
 
+test "a lapsed quote is approved once it's made again, and no quote follows the decision" {
+  with_notes(quoted_terms, ["change_of_direction"], cast => {
+    expect quote(cast.vendor, 1, 90_000, [1]).status() == 200
+    expect give_notes(cast.supervisor, 1, ["refinement"]).int_at("round") == 1
+    expect conflict(approve_for(cast.producer, 1, 90_000)) == "not_quoted"
+    expect quote(cast.vendor, 1, 90_000, [1, 2]).status() == 200
+    expect approve_for(cast.producer, 1, 90_000).status() == 204
+    expect standing_of(cast, "approved_cents") == 90_000
+
+    expect conflict(quote(cast.vendor, 1, 90_000, [9])) == "already_decided"
+    expect deliver(cast.vendor, [1, 2]).int_at("version") == 2
+    for note in 1..=2 {
+      expect on_note(cast.supervisor, "resolve", note).status() == 204
+    }
+
+    expect accept(cast.supervisor, 2).status() == 204
+    expect invoice(cast.vendor, 890_000).status() == 201
+    expect conflict(quote(cast.vendor, 1, 90_000, [9])) == "already_invoiced"
+  })
+}
+
+test "a quote is told first that its round is no change order, even if that's decided" {
+  with_notes(flat_terms, ["change_of_direction"], cast => {
+    expect on_round(cast.producer, "approve", 1).status() == 204
+    expect conflict(quote(cast.vendor, 1, 90_000, [9])) == "not_change_order"
+  })
+}
+
 test "a round whose last change of direction is withdrawn is priced and closed as any other" {
-  with_notes(["vendor_error", "refinement", "change_of_direction"], cast => {
+  with_notes(quoted_terms, ["vendor_error", "refinement", "change_of_direction"], cast => {
     expect quote(cast.vendor, 1, 300_000, [2, 3]).status() == 200
     quoted = round(cast, 1)
     expect conflict(deliver(cast.vendor, [2])) == "not_approved"
@@ -223,7 +238,7 @@ test "a round whose last change of direction is withdrawn is priced and closed a
 }
 
 test "giving a round back leaves a quote standing, and cancelling withdraws an undecided one" {
-  with_notes(["vendor_error", "refinement"], cast => {
+  with_notes(quoted_terms, ["vendor_error", "refinement"], cast => {
     expect deliver(cast.vendor, [1]).status() == 201
     expect give_notes(cast.supervisor, 2, ["change_of_direction"]).int_at("round") == 2
     expect quote(cast.vendor, 2, 70_000, [3]).status() == 200
@@ -242,7 +257,7 @@ test "giving a round back leaves a quote standing, and cancelling withdraws an u
 }
 
 test "when an approval races a new quote, only the sum that the producer stated is owed" {
-  with_notes(["change_of_direction"], cast => {
+  with_notes(quoted_terms, ["change_of_direction"], cast => {
     expect quote(cast.vendor, 1, 100_000, [1]).status() == 200
     (approved, quoted) = simulate(
       only: [],
@@ -257,7 +272,7 @@ test "when an approval races a new quote, only the sum that the producer stated 
 }
 
 test "when a quote, its approval and a new note race, no quote covers that note" {
-  with_notes(["change_of_direction"], cast => {
+  with_notes(quoted_terms, ["change_of_direction"], cast => {
     (quoted, approved, joined) = simulate(
       only: [],
       () => tasks.all(
@@ -272,7 +287,7 @@ test "when a quote, its approval and a new note race, no quote covers that note"
 }
 
 test "when a delivery races a change of direction, it's never an unapproved change order's work" {
-  with_notes(["refinement"], cast => {
+  with_notes(quoted_terms, ["refinement"], cast => {
     statuses = simulate(
       only: [],
       () => tasks.all(

@@ -1,7 +1,8 @@
 import tasks
 import server/scenarios
 import ./helpers {
-  approve_for, conflict, deliver, forecast_of, give_notes, on_note, on_round, with_cast,
+  accept, approve_for, conflict, deliver, flat_terms, forecast_of, give_notes, invoice, on_note,
+  on_round, round, standing_of, with_cast, with_notes,
 }
 
 with scenarios
@@ -80,6 +81,31 @@ test "declining a round waives what it asked for, but not the vendor's errors" {
     notes = cast.vendor.get("/stages/1/notes")
     expect List.filled_by(5, i => notes.text_at("items.{i}.status"))
       == ["answered", "open", "waived", "waived", "open"]
+  })
+}
+
+test "declining ignores its body" {
+  body = each(`{"reason": "Too dear"}`, "not json")
+  with_notes(flat_terms, ["change_of_direction"], cast => {
+    expect cast.producer.post("/stages/1/rounds/1/decline", body).status() == 204
+    expect cast.vendor.get("/stages/1/notes").text_at("items.0.status") == "waived"
+    expect standing_of(cast, "pending_cents") == 0
+  })
+}
+
+test "a change that's waived after its round has closed leaves the charge to the producer" {
+  (verb, total) = each(("approve", 840_000), ("decline", 800_000))
+  with_notes(flat_terms, ["refinement", "change_of_direction"], cast => {
+    expect deliver(cast.vendor, [1]).int_at("version") == 2
+    expect on_note(cast.supervisor, "resolve", 1).status() == 204
+    expect on_note(cast.supervisor, "waive", 2).status() == 204
+    expect cast.vendor.get("/stages/1/notes").json_at("items.1.is_withdrawn") == "false"
+    expect round(cast, 1).contains(`"cost":"chargeable"`)
+    expect standing_of(cast, "pending_cents") == 40_000
+
+    expect on_round(cast.producer, verb, 1).status() == 204
+    expect accept(cast.supervisor, 2).status() == 204
+    expect invoice(cast.vendor, total).status() == 201
   })
 }
 

@@ -60,6 +60,11 @@ pub const usual_terms = Terms {
 
 pub const one_round_terms = Terms { ..usual_terms, included_rounds: 1 }
 
+// A stage costs $8,000 with one round included, and $400 for an extra one.
+pub const flat_terms = Terms { ..one_round_terms, price_cents: 800_000, extra_round_cents: 40_000 }
+
+pub const quoted_terms = Terms { ..flat_terms, change_orders: true }
+
 pub fn bid(shot: Str, vendor_id: Int, names: [Str], terms: Terms = usual_terms) -> Text {
   stages = names.map(name => json.object().put("name", name).put("terms", terms).finish())
   "\{\"shot\":\"{shot}\",\"vendor_id\":{vendor_id},\"stages\":[{stages.join(",")}]}"
@@ -81,6 +86,15 @@ pub fn with_cast_on(terms: Terms, scene: fn(Cast)) {
   })
 }
 
+// Starts with version 1 delivered, and a note of each of these kinds on it.
+pub fn with_notes(terms: Terms, kinds: [Str], scene: fn(Cast)) {
+  with_cast_on(terms, cast => {
+    expect deliver(cast.vendor).status() == 201
+    expect give_notes(cast.supervisor, 1, kinds).status() == 201
+    scene(cast)
+  })
+}
+
 // Delivers a version of stage 1.
 pub fn deliver(client: TestClient, answers: List<Int> = []) -> Reply {
   body = json.object().put("shot", "ch_010").put("stage", "animation").put("media", "anim.mov")
@@ -88,8 +102,13 @@ pub fn deliver(client: TestClient, answers: List<Int> = []) -> Reply {
 }
 
 // Gives a note of each of these kinds, on stage 1.
-pub fn give_notes(client: TestClient, version: Int, kinds: [Str]) -> Reply {
-  notes = kinds.map(kind => json.object().put("kind", kind).put("text", "Fix the tail").finish())
+pub fn give_notes(
+  client: TestClient,
+  version: Int,
+  kinds: [Str],
+  text: Str = "Fix the tail",
+) -> Reply {
+  notes = kinds.map(kind => json.object().put("kind", kind).put("text", text).finish())
   client.post("/stages/1/notes", "\{\"version\":{version},\"notes\":[{notes.join(",")}]}")
 }
 

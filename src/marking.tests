@@ -2,32 +2,14 @@
 import tasks
 import server/scenarios
 import ./helpers {
-  Cast, accept, add_staff, add_vendor, approve_for, conflict, deliver, forecast_of, give_notes,
-  invoice, mark, on_note, on_round, quote, round, standing_of, waits, with_cast_on,
+  Cast, accept, add_staff, add_vendor, approve_for, conflict, deliver, flat_terms, forecast_of,
+  give_notes, invoice, mark, on_note, on_round, quote, quoted_terms, round, standing_of, waits,
+  with_notes,
 }
 import ./pricing { Terms }
 import ./work { Kind }
 
 with scenarios
-
-const flat_terms = Terms {
-  price_cents: 800_000,
-  included_rounds: 1,
-  extra_round_cents: 40_000,
-  cancel_percent_before_delivery: 10,
-  cancel_percent_after_delivery: 50,
-}
-
-const quoted_terms = Terms { ..flat_terms, change_orders: true }
-
-// Starts with version 1 delivered, and a note of each of these kinds on it.
-fn with_notes(terms: Terms, kinds: [Str], scene: fn(Cast)) {
-  with_cast_on(terms, cast => {
-    expect deliver(cast.vendor).status() == 201
-    expect give_notes(cast.supervisor, 1, kinds).status() == 201
-    scene(cast)
-  })
-}
 
 fn note(cast: Cast, number: Int) -> Text {
   cast.vendor.get("/stages/1/notes").json_at("items.{number - 1}")
@@ -259,6 +241,24 @@ test "re-marking an unanswered refinement gives its round back, unless a later c
       expect round(cast, 2).contains(`"cost":"included"`)
       expect standing_of(cast, "pending_cents") == 0
     }
+  })
+}
+
+test "re-marking a later charge as a change of direction lets an earlier round be given back" {
+  with_notes(flat_terms, ["vendor_error", "refinement"], cast => {
+    sue = cast.supervisor
+    expect deliver(cast.vendor, [1]).status() == 201
+    expect give_notes(sue, 2, ["refinement"]).text_at("cost") == "chargeable"
+    expect on_round(cast.producer, "approve", 2).status() == 204
+
+    expect mark(sue, 3, "change_of_direction").status() == 200
+    expect on_note(sue, "waive", 2).status() == 204
+    expect note(cast, 2).contains(`"is_withdrawn":true`)
+    expect round(cast, 1).contains(`"cost":"free"`)
+    expect standing_of(cast, "approved_cents") == 40_000
+
+    expect refusal(cast, 3, "refinement") == "round_closed"
+    expect give_notes(sue, 2, ["refinement"]).body == `{"round":3,"cost":"included","notes":[4]}`
   })
 }
 

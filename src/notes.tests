@@ -2,8 +2,8 @@ import json
 import tasks
 import server/scenarios
 import ./helpers {
-  Cast, add_vendor, conflict, deliver, forecast_of, give_notes, on_note, on_round, one_round_terms,
-  with_cast, with_cast_on,
+  Cast, add_vendor, conflict, deliver, flat_terms, forecast_of, give_notes, on_note, on_round,
+  one_round_terms, with_cast, with_cast_on,
 }
 
 with scenarios
@@ -68,6 +68,19 @@ test "only a supervisor gives notes, and only on the latest version" {
     expect give_notes(cast.producer, 2, ["refinement"]).status() == 403
     expect give_notes(add_vendor("rival").1, 2, ["refinement"]).status() == 404
     expect cast.producer.get("/stages/1/rounds").int_at("items.size") == 0
+  })
+}
+
+test "a request gives up to 100 notes, each of 1 to 2,000 bytes" {
+  with_cast_on(flat_terms, cast => {
+    (sue, longest) = (cast.supervisor, "é".repeat(1_000))
+    expect deliver(cast.vendor).status() == 201
+    expect give_notes(sue, 1, ["refinement"], text: longest + "a").status() == 400
+    expect give_notes(sue, 1, ["refinement"], text: "").status() == 400
+    expect give_notes(sue, 1, List<Str>.filled(101, "refinement")).status() == 400
+    expect sue.get("/stages/1/rounds").int_at("items.size") == 0
+
+    expect give_notes(sue, 1, ["refinement"], text: longest).json_at("notes") == "[1]"
   })
 }
 

@@ -2,7 +2,8 @@ import sql
 import server/scenarios { TestClient, anonymous, fill_in_path, served_routes }
 import server/test_db
 import ./helpers {
-  add_staff, add_vendor, admin, bid, succeed, usual_terms, with_server, with_token,
+  add_staff, add_vendor, admin, bid, deliver, flat_terms, succeed, usual_terms, with_cast_on,
+  with_server, with_token,
 }
 import ./pricing { Terms }
 
@@ -97,7 +98,7 @@ test "every route refuses a query parameter that it doesn't take, and changes no
     tour.visit(vi, "POST /stages/:id/rounds/:round/quote", `{"cents":9,"notes":[1]}`)
     tour.visit(pat, "POST /stages/:id/rounds/:round/approve", `{"cents":9}`)
     for verb in ["reopen", "resolve"] {
-      succeed(helpers.deliver(vi, [1]))
+      succeed(deliver(vi, [1]))
       tour.visit(sue, "POST /stages/:id/notes/:note/{verb}")
     }
 
@@ -136,6 +137,23 @@ test "every route refuses a query parameter that it doesn't take, and changes no
     // A route that's added later has to join this tour.
     for (method, pattern) in served_routes() {
       expect pattern == "/healthz" or tour.visited.has("{method} {pattern}")
+    }
+  })
+}
+
+test "an unknown parameter is refused after an unknown route, but before a role or a missing row" {
+  with_cast_on(flat_terms, cast => {
+    expect deliver(cast.vendor).status() == 201
+    expect cast.producer.get("/nowhere?x=1").status() == 404
+    expect cast.producer.delete("/stages/1?x=1").status() == 405
+
+    for (client, path, status) in [
+      (cast.vendor, "/forecasts", 403),
+      (cast.producer, "/stages/99999999", 404),
+    ] {
+      expect client.get(path).status() == status
+      refused = client.get("{path}?x=1")
+      expect refused.status() == 400 and refused.text_at("code") == "unknown_parameter"
     }
   })
 }

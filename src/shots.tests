@@ -1,5 +1,6 @@
+import json
 import server/scenarios
-import ./helpers { add_staff, add_vendor, conflict, with_server }
+import ./helpers { add_staff, add_vendor, conflict, with_cast, with_server }
 
 with scenarios
 
@@ -29,6 +30,15 @@ test "a shot can't be added twice under another spelling" {
     expect conflict(pat.post("/sequences/1/shots", `{"code":"CH_010"}`)) == "code_taken"
     for body in [`{"code":"ch_010 "}`, `{"code":""}`, `{"code":"ćh_010"}`] {
       expect pat.post("/sequences/1/shots", body).status() == 400
+    }
+  })
+}
+
+test "a shot's code has up to 64 letters" {
+  with_cast(cast => {
+    for (letters, status) in [(64, 201), (65, 400)] {
+      body = json.object().put("code", "a".repeat(letters)).finish()
+      expect cast.producer.post("/sequences/1/shots", body).status() == status
     }
   })
 }
