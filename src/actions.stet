@@ -710,42 +710,23 @@ fn mark(edit work: Work, actor: Actor, number: Int, kind: Kind) {
   if note.is_settled() { fail Refusal.note_settled }
   if note.kind == kind { return }
 
-  // Otherwise the round could be given back after the vendor has worked it.
-  if is_last_answered_refinement(work, number, note) { fail Refusal.round_closed }
-
-  (round, was_error) = (note.round, note.kind == :vendor_error)
-  was_answered = note.status == :answered or was_ever_answered(work, number)
-  may_give_back = kind == :vendor_error and can_withdraw(work, number, note)
+  round = note.round
+  marked = round_after_marking(work, number, kind)
+  ends_quote = changes_quoted_notes(note, kind) or not marked.is_change_order
   original_kind = note.original_kind else note.kind
   work.notes[number] = Note { ..note, kind, original_kind, marked_by: actor.id }
-  if may_give_back { give_back_if_unused(edit work, round) }
 
-  before = work.rounds[round]
-  var after = priced_again(work, round, before)
-  if was_error or kind == :vendor_error or not after.is_change_order {
-    after = Round { ..after, quote_cents: none, quoted_by: none }
-  }
-
-  // Apart from being given back, a closed round keeps its cost and its quote. If it was declined,
-  // nobody would pay for a vendor error that became new work.
-  is_unpaid = was_error and before.decision == :declined
-  if before.is_closed and (after != before or is_unpaid) { fail Refusal.round_closed }
-
-  // With its new kind, the note's answer would have been refused, or would have closed the round.
-  if was_error and was_answered {
-    if after.is_change_order { fail Refusal.already_answered }
-    after.is_closed = true
-  }
-
+  // The round takes an included one only if that's left, and a charge only if none is.
   spec left = work.stage.terms.included_rounds - rules.rounds_used(work)
   spec changes_direction = rules.has_note(work, round, :change_of_direction)
-  prove if was_valid { left >= 0 }
-  prove if was_valid and not before.is_closed and after.cost == :included { left > 0 }
-  prove if was_valid and after.cost == :chargeable and not changes_direction { left == 0 }
+  prove if was_valid and not rules.is_closed(work, round) and marked.cost == :included { left > 0 }
+  prove if was_valid and marked.cost == :chargeable and not changes_direction { left == 0 }
   prove if was_valid and rules.has_charged_for_refinements(old work) { left == 0 }
-  prove rules.extras_owed(work) == rules.extras_owed(old work)
-  work.rounds[round] = after
 
+  work.rounds[round] = marked
+  if ends_quote { end_quote(edit work, round) }
+
+  // All is right again but the open round's cost, which may fall if a round has been given back.
   prove every other: Int, any_kind: Kind {
     other == round
       or rules.has_note(work, other, any_kind) == rules.has_note(old work, other, any_kind)
@@ -756,25 +737,71 @@ fn mark(edit work: Work, actor: Actor, number: Int, kind: Kind) {
   prove if was_valid { rules.has_valid_closed_rounds(work) }
   prove if was_valid { rules.keeps_the_deal(old work, work) }
   prove rules.decides_nothing(old work, work)
-  prove rules.quotes_nothing(old work, work)
-  prove if was_valid { rules.gives_back_only_for(old work, work, number) }
   prove if was_valid { rules.extras_owed(work) == rules.extras_owed(old work) }
   prove if was_valid and rules.has_no_unapproved_work(old work) {
     rules.has_no_unapproved_work(work)
   }
 
-  spec marked = work
-  proof unfold price_open_round
   price_open_round(edit work)
-  prove rules.marks_nothing(marked, work) and rules.has_only_fair_new_answers(marked, work)
-  proof rules.answers_stay_fair(marked, work)
   prove if was_valid { rules.keeps_the_deal(old work, work) }
   prove rules.quotes_nothing(old work, work)
   prove if was_valid { rules.gives_back_only_for(old work, work, number) }
 }
 
+// The note's round once the note has this other kind. It fails with the first of README.md's four
+// refusals that applies.
+fn round_after_marking(work: Work, number: Int, kind: Kind) -> Round {
+  note = work.notes[number]
+  repriced = priced_if_marked(work, number, kind)
+  is_answered_error = note.kind == :vendor_error and has_been_answered(work, number)
+
+  if changes_closed_deal(work, number, kind, repriced) { fail Refusal.round_closed }
+  if is_last_answered_refinement(work, number, note) { fail Refusal.round_closed }
+  if is_error_in_declined_round(work, note) { fail Refusal.round_closed }
+  if is_answered_error and repriced.is_change_order { fail Refusal.already_answered }
+
+  // With its new kind, the note's answer would have closed the round.
+  Round { ..repriced, is_closed: repriced.is_closed or is_answered_error }
+}
+
+// The note's round, as it would be priced if the note had this kind.
+fn priced_if_marked(work: Work, number: Int, kind: Kind) -> Round {
+  round = work.notes[number].round
+  priced_for(
+    work,
+    round,
+    changes_direction: would_ask_for(work, number, kind, :change_of_direction),
+    refines: would_ask_for(work, number, kind, :refinement),
+  )
+}
+
+fn would_ask_for(work: Work, number: Int, kind: Kind, wanted: Kind) -> Bool {
+  round = work.notes[number].round
+  kind == wanted or work.notes.any((at, other) => {
+    at != number and other.round == round and other.kind == wanted and not other.is_withdrawn
+  })
+}
+
+// A closed round keeps its cost unless it's given back. It always keeps whether it's a change
+// order, and which notes its quote was for.
+fn changes_closed_deal(work: Work, number: Int, kind: Kind, repriced: Round) -> Bool {
+  note = work.notes[number]
+  round = work.rounds[note.round]
+  if not round.is_closed { return false }
+
+  is_given_back = repriced.cost == :free and can_withdraw(work, number, note)
+  (repriced.cost != round.cost and not is_given_back)
+    or repriced.is_change_order != round.is_change_order
+    or (round.quote_cents is not none and changes_quoted_notes(note, kind))
+}
+
+// A quote is for all of its round's notes but the vendor errors.
+fn changes_quoted_notes(note: Note, kind: Kind) -> Bool {
+  (note.kind == :vendor_error) != (kind == :vendor_error)
+}
+
 // Whether the note is in an included round, and is the only refinement there that any version has
-// answered.
+// answered. Without it, that round could be given back after the vendor has worked it.
 fn is_last_answered_refinement(work: Work, number: Int, note: Note) -> Bool {
   if note.kind != :refinement or work.rounds[note.round].cost != :included { return false }
 
@@ -787,6 +814,18 @@ fn is_last_answered_refinement(work: Work, number: Int, note: Note) -> Bool {
         and not other.is_withdrawn
     })
   })
+}
+
+// Nobody would pay for it if it became a refinement or a change.
+fn is_error_in_declined_round(work: Work, note: Note) -> Bool {
+  round = work.rounds[note.round]
+  note.kind == :vendor_error and round.is_closed and round.decision == :declined
+}
+
+// A reopened note is open again, so only the versions show its answer. The status is asked for the
+// proof, since `rules.is_valid` doesn't say that a version lists each answered note.
+fn has_been_answered(work: Work, number: Int) -> Bool {
+  work.notes[number].status == :answered or was_ever_answered(work, number)
 }
 
 fn quote(edit work: Work, actor: Actor, number: Int, quoted: Quote) {
@@ -821,13 +860,15 @@ fn approve(edit work: Work, actor: Actor, number: Int, cents: Int?) {
   claim if succeeds { rules.is_fair_decision(old work, work, number, :approved) }
   claim if succeeds { rules.quotes_nothing(old work, work) }
 
-  decide(edit work, actor, number, :approved)
+  check_pending(work, number)
   round = work.rounds[number]
   if round.is_change_order and round.quote_cents is none { fail Refusal.not_quoted }
   if round.is_change_order and cents is none { fail Refusal.wrong_amount }
   if cents is some(stated) and stated != round.price_cents(work.stage.terms) {
     fail Refusal.wrong_amount
   }
+
+  decide(edit work, actor, number, :approved)
 }
 
 fn decline(edit work: Work, actor: Actor, number: Int) {
@@ -844,6 +885,7 @@ fn decline(edit work: Work, actor: Actor, number: Int) {
     }
   }
 
+  check_pending(work, number)
   decide(edit work, actor, number, :declined)
 
   // Otherwise the vendor would have to do this work for nothing to get the stage paid.
@@ -854,11 +896,14 @@ fn decline(edit work: Work, actor: Actor, number: Int) {
   waive_all(edit work, actor, unpaid)
 }
 
-fn decide(edit work: Work, actor: Actor, number: Int, decision: Decision) {
-  edit round = work.rounds.get(number) else fail Refusal.no_such_round
+fn check_pending(work: Work, number: Int) {
+  round = work.rounds.get(number) else fail Refusal.no_such_round
   if round.cost != :chargeable { fail Refusal.not_chargeable }
   if round.decision is not none { fail Refusal.already_decided }
+}
 
+fn decide(edit work: Work, actor: Actor, number: Int, decision: Decision) {
+  edit round = work.rounds[number]
   round.is_closed = true
   round.decision = decision
   round.decided_by = actor.id
@@ -977,21 +1022,24 @@ fn price_open_round(edit work: Work) {
 
   number = work.rounds.size
   if work.rounds.get(number) is some(round) and not round.is_closed {
-    work.rounds[number] = priced_again(work, number, round)
+    work.rounds[number] = priced_for(
+      work,
+      number,
+      changes_direction: asks_for(work, number, :change_of_direction),
+      refines: asks_for(work, number, :refinement),
+    )
   }
 }
 
-// The round at the cost that its notes call for, after the included rounds that came before it.
-fn priced_again(work: Work, number: Int, round: Round) -> Round {
+// The round at the cost that such notes call for, after the included rounds that came before it.
+fn priced_for(work: Work, number: Int, changes_direction: Bool, refines: Bool) -> Round {
+  terms = work.stage.terms
   used = work.rounds.count((at, earlier) => at < number and earlier.cost == :included)
-  changes_direction = asks_for(work, number, :change_of_direction)
-  cost = pricing.round_cost(
-    changes_direction,
-    refines: asks_for(work, number, :refinement),
-    has_included_left: used < work.stage.terms.included_rounds,
-  )
-
-  Round { ..round, cost, is_change_order: changes_direction and work.stage.terms.change_orders }
+  Round {
+    ..work.rounds[number],
+    cost: pricing.round_cost(changes_direction, refines, used < terms.included_rounds),
+    is_change_order: changes_direction and terms.change_orders,
+  }
 }
 
 fn asks_for(work: Work, round: Int, kind: Kind) -> Bool {
