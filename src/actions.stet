@@ -89,25 +89,33 @@ table may(role: Role, action: Action) -> Bool {
 }
 
 // After a refusal, `work` may be partly changed, and mustn't be saved.
+//
+// The claims are the program's promises, under the headings that README.md gives them.
 pub fn apply(edit work: Work, actor: Actor, action: Action) {
   spec was_valid = rules.is_valid(old work)
+
+  // ## What a round costs
+
+  // Every action leaves the stage valid, and keeps the deal. Several of the later groups rest on
+  // this too, since `is_valid` also covers change orders, acceptance and the invoice.
   claim if succeeds and was_valid {
     rules.is_valid(work) and rules.keeps_the_deal(old work, work)
   }
 
-  claim if succeeds { work.stage.standing == standing.of(work) }
+  // A closed round takes no more notes.
+  claim if succeeds and was_valid { rules.adds_to_no_closed_round(old work, work) }
 
-  // A charge is approved only by a producer who approves that round.
-  claim every number: Int {
-    if succeeds
-        and was_valid
-        and rules.is_approved(work, number)
-        and not rules.is_approved(old work, number) {
-      actor.role == :producer and action is :approve(named, _) and named == number
+  // Once the vendor has answered a note, its round is closed, at the cost that it had. A change
+  // order instead stays open, and only its vendor errors are answered until it's approved.
+  claim every number, note in (old work).notes {
+    if succeeds and was_valid and action is :deliver(delivery) and delivery.answers.has(number) {
+      rules.is_answered_fairly(work, note)
+        and work.rounds.get(note.round)?.cost == (old work).rounds.get(note.round)?.cost
     }
   }
 
-  // Nor is one declined in any other way, and a producer's decision is recorded as it was given.
+  // A charge is decided only by a producer who approves or declines that round, and the decision is
+  // recorded as it was given.
   claim every number: Int {
     if succeeds and was_valid {
       rules.decision_on(work, number) == match action {
@@ -126,6 +134,18 @@ pub fn apply(edit work: Work, actor: Actor, action: Action) {
     succeeds == rules.may_approve(old work, number, stated)
   }
 
+  // Quoted or not, a producer can always decline an undecided charge.
+  claim if actor.role == :producer and was_valid and action is :decline(number) {
+    succeeds == rules.is_pending(old work, number)
+  }
+
+  // ## Change orders
+
+  // No version answers a change order's refinements or changes before it's approved.
+  claim if succeeds and was_valid and rules.has_no_unapproved_work(old work) {
+    rules.has_no_unapproved_work(work)
+  }
+
   // A quote comes only from a vendor, and names just its round's refinements and changes. It stands
   // only while the round has just those.
   claim every round: Int {
@@ -138,66 +158,45 @@ pub fn apply(edit work: Work, actor: Actor, action: Action) {
     }
   }
 
-  // No version answers a change order's refinements or changes before it's approved.
-  claim if succeeds and was_valid and rules.has_no_unapproved_work(old work) {
-    rules.has_no_unapproved_work(work)
-  }
+  // ## Notes and versions
 
-  // Quoted or not, a producer can always decline an undecided charge, and cancel a stage that
-  // hasn't been accepted. Cancelling leaves no change order to decide.
-  claim if actor.role == :producer and was_valid {
+  // Notes come only from a supervisor's review, and versions only from a vendor's delivery.
+  claim if succeeds and was_valid {
     match action {
-      :decline(number) => succeeds == rules.is_pending(old work, number)
-      :cancel(none) => succeeds
-        == ((old work).stage.cancelled_by is none and (old work).stage.accepted_version is none)
-      else => true
+      :review(review) =>
+        actor.role == :supervisor and rules.adds_notes(old work, work, review.notes)
+      else => work.notes.size == (old work).notes.size
     }
   }
 
-  claim every _, round in work.rounds {
-    if succeeds and was_valid and action is :cancel(_) {
-      not round.is_change_order or round.decision is not none
+  claim if succeeds and was_valid {
+    match action {
+      :deliver(_) => actor.role == :vendor and work.versions.size == (old work).versions.size + 1
+      else => work.versions.size == (old work).versions.size
     }
   }
 
-  // Only a supervisor changes a note's kind. That settles no note, and changes no other.
-  claim if succeeds and was_valid and action is :mark(number, kind) {
-    actor.role == :supervisor and rules.marks_only(old work, work, actor, number, kind)
+  // A version lists just the notes that it answered, and never changes.
+  claim if succeeds and was_valid and action is :deliver(delivery) {
+    work.versions.get(work.versions.size) is some(version)
+      and version.answers.value == delivery.answers
   }
 
+  claim every number, version in (old work).versions {
+    if succeeds and was_valid { work.versions.get(number) == some(version) }
+  }
+
+  // Apart from re-marking, an action changes only the notes that it's about, and only by a role
+  // that may.
   claim if succeeds and was_valid and action is not :mark(_, _) {
     rules.marks_nothing(old work, work) and rules.moves_notes_fairly(old work, work, actor, action)
   }
 
-  // Re-marking never changes what's owed, and gives a round back only as waiving could.
-  claim if succeeds and was_valid and action is :mark(number, _) {
-    rules.base_owed(work) == rules.base_owed(old work)
-      and rules.extras_owed(work) == rules.extras_owed(old work)
-      and rules.gives_back_only_for(old work, work, number)
-  }
-
-  // Nor does it take an included round's last answered refinement.
-  claim every round: Int {
-    if succeeds and action is :mark(_, _) and rules.is_earned(old work, round) {
-      rules.has_answered_refinement(work, round)
+  // A note that's resolved or waived is never opened again, or changed in any other way.
+  claim every number, note in (old work).notes {
+    if succeeds and was_valid and note.status is :resolved | :waived {
+      work.notes.get(number) == some(note)
     }
-  }
-
-  // Nor does it give a declined round work.
-  claim if succeeds
-      and was_valid
-      and action is :mark(number, _)
-      and rules.is_declined_work(work, number) {
-    rules.is_declined_work(old work, number)
-  }
-
-  // A supervisor can always mend a kind before anyone has acted on it.
-  claim if actor.role == :supervisor
-      and was_valid
-      and (old work).stage.cancelled_by is none
-      and action is :mark(number, _)
-      and rules.is_fresh(old work, number) {
-    succeeds
   }
 
   // A note stops counting only as it's waived, and then just if the studio has had nothing for it.
@@ -227,49 +226,46 @@ pub fn apply(edit work: Work, actor: Actor, action: Action) {
     }
   }
 
-  claim if succeeds and was_valid { rules.adds_to_no_closed_round(old work, work) }
+  // ## Re-marking
 
-  // Notes come only from a supervisor's review, and versions only from a vendor's delivery.
-  claim if succeeds and was_valid {
-    match action {
-      :review(review) =>
-        actor.role == :supervisor and rules.adds_notes(old work, work, review.notes)
-      else => work.notes.size == (old work).notes.size
+  // Only a supervisor changes a note's kind. That settles no note, and changes no other.
+  claim if succeeds and was_valid and action is :mark(number, kind) {
+    actor.role == :supervisor and rules.marks_only(old work, work, actor, number, kind)
+  }
+
+  // Re-marking never changes what's owed, and gives a round back only as waiving could.
+  claim if succeeds and was_valid and action is :mark(number, _) {
+    rules.base_owed(work) == rules.base_owed(old work)
+      and rules.extras_owed(work) == rules.extras_owed(old work)
+      and rules.gives_back_only_for(old work, work, number)
+  }
+
+  // A supervisor can always mend a kind before anyone has acted on it.
+  claim if actor.role == :supervisor
+      and was_valid
+      and (old work).stage.cancelled_by is none
+      and action is :mark(number, _)
+      and rules.is_fresh(old work, number) {
+    succeeds
+  }
+
+  // Re-marking never takes an included round's last answered refinement, or gives a declined round
+  // work. unpaid_work.stet says that of every action, and is what README.md goes by. It can be
+  // proved without these two, from those on `mark`, but then takes a long search.
+  claim every round: Int {
+    if succeeds and action is :mark(_, _) and rules.is_earned(old work, round) {
+      rules.has_answered_refinement(work, round)
     }
   }
 
-  claim if succeeds and was_valid {
-    match action {
-      :deliver(_) => actor.role == :vendor and work.versions.size == (old work).versions.size + 1
-      else => work.versions.size == (old work).versions.size
-    }
+  claim if succeeds
+      and was_valid
+      and action is :mark(number, _)
+      and rules.is_declined_work(work, number) {
+    rules.is_declined_work(old work, number)
   }
 
-  // A version lists just the notes that it answered, and never changes.
-  claim if succeeds and was_valid and action is :deliver(delivery) {
-    work.versions.get(work.versions.size) is some(version)
-      and version.answers.value == delivery.answers
-  }
-
-  claim every number, version in (old work).versions {
-    if succeeds and was_valid { work.versions.get(number) == some(version) }
-  }
-
-  // Once the vendor has answered a note, its round is closed, at the cost that it had. A change
-  // order instead stays open, and only its vendor errors are answered until it's approved.
-  claim every number, note in (old work).notes {
-    if succeeds and was_valid and action is :deliver(delivery) and delivery.answers.has(number) {
-      rules.is_answered_fairly(work, note)
-        and work.rounds.get(note.round)?.cost == (old work).rounds.get(note.round)?.cost
-    }
-  }
-
-  // A note that's resolved or waived is never opened again, or changed in any other way.
-  claim every number, note in (old work).notes {
-    if succeeds and was_valid and note.status is :resolved | :waived {
-      work.notes.get(number) == some(note)
-    }
-  }
+  // ## Accepting and cancelling
 
   // Only a supervisor accepts, once every note is settled, and only the latest version or the one
   // last accepted instead of it.
@@ -289,6 +285,14 @@ pub fn apply(edit work: Work, actor: Actor, action: Action) {
     rules.is_accepted(work) == (rules.is_accepted(old work) and action is not :deliver(_))
   }
 
+  // A vendor can't make its own work payable, or raise what it's owed now. Its first delivery does
+  // change the fee for cancelling later.
+  claim if succeeds and was_valid and actor.role == :vendor {
+    (rules.is_done(old work) or not rules.is_done(work))
+      and rules.base_owed(work) == if action is :waive_fee { 0 } else { rules.base_owed(old work) }
+      and rules.extras_owed(work) == rules.extras_owed(old work)
+  }
+
   // A supervisor can always settle a note, and then accept the work, so that it can be paid.
   claim if actor.role == :supervisor and was_valid and (old work).stage.cancelled_by is none {
     match action {
@@ -301,12 +305,48 @@ pub fn apply(edit work: Work, actor: Actor, action: Action) {
     }
   }
 
-  // A vendor can't make its own work payable, or raise what it's owed now. Its first delivery does
-  // change the fee for cancelling later.
-  claim if succeeds and was_valid and actor.role == :vendor {
-    (rules.is_done(old work) or not rules.is_done(work))
-      and rules.base_owed(work) == if action is :waive_fee { 0 } else { rules.base_owed(old work) }
-      and rules.extras_owed(work) == rules.extras_owed(old work)
+  // Only a producer's cancelling cancels a stage. That's final, so the stage can't return beside a
+  // later award.
+  claim if succeeds {
+    if action is :cancel(_) {
+      (old work).stage.cancelled_by is none and work.stage.cancelled_by == actor.id
+    } else {
+      work.stage.cancelled_by == (old work).stage.cancelled_by
+    }
+  }
+
+  claim if succeeds and actor.role != :producer {
+    work.stage.cancelled_by == (old work).stage.cancelled_by
+  }
+
+  // A producer who states no fee can always cancel a stage that hasn't been accepted.
+  claim if actor.role == :producer and was_valid and action is :cancel(none) {
+    succeeds
+      == ((old work).stage.cancelled_by is none and (old work).stage.accepted_version is none)
+  }
+
+  // A vendor can't be cancelled out of work that has ever been accepted.
+  claim if succeeds and (old work).stage.accepted_version is not none {
+    work.stage.accepted_version is not none
+      and work.stage.cancelled_by == (old work).stage.cancelled_by
+      and action is not :cancel(_)
+  }
+
+  // Cancelling leaves no change order to decide.
+  claim every _, round in work.rounds {
+    if succeeds and was_valid and action is :cancel(_) {
+      not round.is_change_order or round.decision is not none
+    }
+  }
+
+  // A producer who states the fee never owes another.
+  claim if succeeds and was_valid and action is :cancel(some(fee_cents)) {
+    rules.base_owed(work) == fee_cents
+  }
+
+  // Once a stage is cancelled, nothing else changes its fee.
+  claim if succeeds and (old work).stage.cancelled_by is not none and action is not :waive_fee {
+    rules.base_owed(work) == rules.base_owed(old work)
   }
 
   // Only a vendor gives up its fee. That's final, and changes no other sum.
@@ -321,6 +361,7 @@ pub fn apply(edit work: Work, actor: Actor, action: Action) {
     }
   }
 
+  // It can do that once, at any time between the cancellation and the invoice.
   claim if actor.role == :vendor and action is :waive_fee {
     succeeds
       == ((old work).stage.cancelled_by is not none
@@ -328,41 +369,21 @@ pub fn apply(edit work: Work, actor: Actor, action: Action) {
         and (old work).stage.fee_waived_by is none)
   }
 
-  // Once a stage is cancelled, nothing else changes its fee.
-  claim if succeeds and (old work).stage.cancelled_by is not none and action is not :waive_fee {
-    rules.base_owed(work) == rules.base_owed(old work)
-  }
+  // ## Invoices and payments
 
-  // A stage is invoiced once and paid once, and only a producer pays or cancels.
-  claim if succeeds and (old work).invoice is not none {
-    action is :pay(_) and work.invoice == (old work).invoice
-  }
+  // The saved standing is up to date. The claims on `standing.of` say what's in it.
+  claim if succeeds { work.stage.standing == standing.of(work) }
 
+  // A stage is invoiced only by a vendor, for the total that it states, and only once.
   claim if succeeds and work.invoice != (old work).invoice {
     actor.role == :vendor and action is :invoice(total) and work.invoice?.total_cents == total
   }
 
-  claim if succeeds and work.payment != (old work).payment { action is :pay(_) }
-  claim if was_valid and (old work).payment is not none { fails }
-  claim if succeeds and actor.role != :producer {
-    work.payment == (old work).payment and work.stage.cancelled_by == (old work).stage.cancelled_by
+  claim if succeeds and (old work).invoice is not none {
+    action is :pay(_) and work.invoice == (old work).invoice
   }
 
-  // Only cancelling cancels a stage, and that's final, so it can't return beside a later award.
-  claim if succeeds {
-    if action is :cancel(_) {
-      (old work).stage.cancelled_by is none and work.stage.cancelled_by == actor.id
-    } else {
-      work.stage.cancelled_by == (old work).stage.cancelled_by
-    }
-  }
-
-  // A producer who states the fee never owes another.
-  claim if succeeds and was_valid and action is :cancel(some(fee_cents)) {
-    rules.base_owed(work) == fee_cents
-  }
-
-  // The vendor can't be kept from what it has earned, nor cancelled out of accepted work.
+  // A vendor can always invoice what it has earned.
   claim if actor.role == :vendor
       and action is :invoice(total)
       and was_valid
@@ -372,6 +393,12 @@ pub fn apply(edit work: Work, actor: Actor, action: Action) {
     succeeds and work.invoice is not none
   }
 
+  // A stage is paid only by a producer who pays it, and only once.
+  claim if succeeds and work.payment != (old work).payment { action is :pay(_) }
+  claim if succeeds and actor.role != :producer { work.payment == (old work).payment }
+  claim if was_valid and (old work).payment is not none { fails }
+
+  // A producer can always pay an invoice that's unpaid.
   claim if actor.role == :producer
       and action is :pay(_)
       and (old work).invoice is not none
@@ -379,11 +406,7 @@ pub fn apply(edit work: Work, actor: Actor, action: Action) {
     succeeds and work.payment is not none
   }
 
-  claim if succeeds and (old work).stage.accepted_version is not none {
-    work.stage.accepted_version is not none
-      and work.stage.cancelled_by == (old work).stage.cancelled_by
-      and action is not :cancel(_)
-  }
+  // ## The action itself
 
   proof {
     unfold deliver
@@ -566,39 +589,40 @@ fn waive(edit work: Work, actor: Actor, number: Int) {
   if ends_quote { end_quote(edit work, round) }
 
   // The closed rounds are right again, and no more are used, so the open one can only get cheaper.
-  spec was_valid = rules.has_valid_rounds(old work)
-  prove if was_valid { rules.is_well_formed(work) }
-  prove if was_valid { rules.only_charges_are_decided(work) }
+  spec had_valid_rounds = rules.has_valid_rounds(old work)
+  prove if had_valid_rounds { rules.is_well_formed(work) }
+  prove if had_valid_rounds { rules.only_charges_are_decided(work) }
   prove every other: Int, kind: Kind {
-    if was_valid and (other != round or not is_withdrawn or kind != (old work).notes[number].kind) {
+    if had_valid_rounds
+        and (other != round or not is_withdrawn or kind != (old work).notes[number].kind) {
       rules.has_note(work, other, kind) == rules.has_note(old work, other, kind)
     }
   }
 
-  prove if was_valid {
+  prove if had_valid_rounds {
     rules.has_charged_for_refinements(work) == rules.has_charged_for_refinements(old work)
   }
 
-  prove if was_valid { rules.has_valid_closed_rounds(work) }
-  prove if was_valid { rules.extras_owed(work) == rules.extras_owed(old work) }
-  prove if was_valid {
+  prove if had_valid_rounds { rules.has_valid_closed_rounds(work) }
+  prove if had_valid_rounds { rules.extras_owed(work) == rules.extras_owed(old work) }
+  prove if had_valid_rounds {
     rules.undecided_charges(work) == rules.undecided_charges(old work)
   }
 
-  prove if was_valid { rules.rounds_used(work) <= rules.rounds_used(old work) }
+  prove if had_valid_rounds { rules.rounds_used(work) <= rules.rounds_used(old work) }
   proof rules.open_round_is_within_the_bid(old work)
-  prove if was_valid { rules.would_not_be_charged(work) }
-  prove if was_valid { rules.keeps_the_deal(old work, work) }
+  prove if had_valid_rounds { rules.would_not_be_charged(work) }
+  prove if had_valid_rounds { rules.keeps_the_deal(old work, work) }
   prove rules.decides_nothing(old work, work)
   prove rules.quotes_nothing(old work, work)
   prove every other: Int {
-    if was_valid {
+    if had_valid_rounds {
       rules.is_pending(work, other) == rules.is_pending(old work, other)
     }
   }
 
   prove rules.withdraws_fairly(old work, work)
-  prove if was_valid and ends_quote { rules.is_to_be_quoted(old work, round, number) }
+  prove if had_valid_rounds and ends_quote { rules.is_to_be_quoted(old work, round, number) }
   prove every other, earlier in (old work).rounds {
     if other != round or not ends_quote {
       work.rounds.get(other) is some(later) and rules.has_same_quote(earlier, later)
@@ -678,8 +702,8 @@ fn waive_all(edit work: Work, actor: Actor, numbers: [Int]) {
 }
 
 fn mark(edit work: Work, actor: Actor, number: Int, kind: Kind) {
-  spec was_valid = rules.has_valid_rounds(old work)
-  claim if succeeds and was_valid {
+  spec had_valid_rounds = rules.has_valid_rounds(old work)
+  claim if succeeds and had_valid_rounds {
     rules.has_valid_rounds(work)
       and rules.keeps_the_deal(old work, work)
       and rules.decides_nothing(old work, work)
@@ -688,7 +712,7 @@ fn mark(edit work: Work, actor: Actor, number: Int, kind: Kind) {
       and rules.extras_owed(work) == rules.extras_owed(old work)
   }
 
-  claim if succeeds and was_valid and rules.has_no_unapproved_work(old work) {
+  claim if succeeds and had_valid_rounds and rules.has_no_unapproved_work(old work) {
     rules.has_no_unapproved_work(work)
   }
 
@@ -698,7 +722,7 @@ fn mark(edit work: Work, actor: Actor, number: Int, kind: Kind) {
     }
   }
 
-  claim if succeeds and was_valid and rules.is_declined_work(work, number) {
+  claim if succeeds and had_valid_rounds and rules.is_declined_work(work, number) {
     rules.is_declined_work(old work, number)
   }
 
@@ -719,9 +743,12 @@ fn mark(edit work: Work, actor: Actor, number: Int, kind: Kind) {
   // The round takes an included one only if that's left, and a charge only if none is.
   spec left = work.stage.terms.included_rounds - rules.rounds_used(work)
   spec changes_direction = rules.has_note(work, round, :change_of_direction)
-  prove if was_valid and not rules.is_closed(work, round) and marked.cost == :included { left > 0 }
-  prove if was_valid and marked.cost == :chargeable and not changes_direction { left == 0 }
-  prove if was_valid and rules.has_charged_for_refinements(old work) { left == 0 }
+  prove if had_valid_rounds and not rules.is_closed(work, round) and marked.cost == :included {
+    left > 0
+  }
+
+  prove if had_valid_rounds and marked.cost == :chargeable and not changes_direction { left == 0 }
+  prove if had_valid_rounds and rules.has_charged_for_refinements(old work) { left == 0 }
 
   work.rounds[round] = marked
   if ends_quote { end_quote(edit work, round) }
@@ -732,20 +759,20 @@ fn mark(edit work: Work, actor: Actor, number: Int, kind: Kind) {
       or rules.has_note(work, other, any_kind) == rules.has_note(old work, other, any_kind)
   }
 
-  prove if was_valid { rules.is_well_formed(work) }
-  prove if was_valid { rules.only_charges_are_decided(work) }
-  prove if was_valid { rules.has_valid_closed_rounds(work) }
-  prove if was_valid { rules.keeps_the_deal(old work, work) }
+  prove if had_valid_rounds { rules.is_well_formed(work) }
+  prove if had_valid_rounds { rules.only_charges_are_decided(work) }
+  prove if had_valid_rounds { rules.has_valid_closed_rounds(work) }
+  prove if had_valid_rounds { rules.keeps_the_deal(old work, work) }
   prove rules.decides_nothing(old work, work)
-  prove if was_valid { rules.extras_owed(work) == rules.extras_owed(old work) }
-  prove if was_valid and rules.has_no_unapproved_work(old work) {
+  prove if had_valid_rounds { rules.extras_owed(work) == rules.extras_owed(old work) }
+  prove if had_valid_rounds and rules.has_no_unapproved_work(old work) {
     rules.has_no_unapproved_work(work)
   }
 
   price_open_round(edit work)
-  prove if was_valid { rules.keeps_the_deal(old work, work) }
+  prove if had_valid_rounds { rules.keeps_the_deal(old work, work) }
   prove rules.quotes_nothing(old work, work)
-  prove if was_valid { rules.gives_back_only_for(old work, work, number) }
+  prove if had_valid_rounds { rules.gives_back_only_for(old work, work, number) }
 }
 
 // The note's round once the note has this other kind. It fails with the first of README.md's four
@@ -946,15 +973,17 @@ fn cancel(edit work: Work, actor: Actor, fee_cents: Int?) {
   waive_all(edit work, actor, notes_where(work, note => not note.is_settled()))
 
   // Each refinement and change in the open round has now been withdrawn.
-  spec was_valid = rules.has_valid_rounds(old work)
+  spec had_valid_rounds = rules.has_valid_rounds(old work)
   prove every number, note in (old work).notes {
-    if was_valid and not rules.is_closed(old work, note.round) and note.kind != :vendor_error {
+    if had_valid_rounds
+        and not rules.is_closed(old work, note.round)
+        and note.kind != :vendor_error {
       work.notes.get(number)?.is_withdrawn == true
     }
   }
 
   prove every _, note in work.notes {
-    if was_valid and not rules.is_closed(old work, note.round) {
+    if had_valid_rounds and not rules.is_closed(old work, note.round) {
       note.kind == :vendor_error or note.is_withdrawn
     }
   }

@@ -11,7 +11,6 @@ import server/db { Db }
 import server/http
 import ./access { Login }
 import ./accounts
-import ./awards
 import ./bids
 import ./charges
 import ./database
@@ -24,6 +23,10 @@ import ./roles { Role }
 import ./shots
 import ./stages
 import ./store
+
+// The server never calls these two, which only hold proofs. Without these imports,
+// `stet prove src/main.stet` would leave their claims out.
+import ./awards
 import ./unpaid_work
 
 // Nothing else writes, so a stage's work only changes by `actions.apply`, whose rules are proved.

@@ -208,10 +208,6 @@ pub spec fn has_same_quote(was: Round, now: Round) -> Bool {
   now.quote_cents == was.quote_cents and now.quoted_by == was.quoted_by
 }
 
-pub spec fn is_approved(work: Work, number: Int) -> Bool {
-  work.rounds.get(number) is some(round) and round.decision == :approved
-}
-
 pub spec fn is_closed(work: Work, number: Int) -> Bool {
   work.rounds.get(number) is some(round) and round.is_closed
 }

@@ -1,5 +1,6 @@
 // Proves that no series of actions gets these kinds of work from a vendor for nothing. The server
-// doesn't run this code. These claims follow from those on `apply`, and are quicker to prove here.
+// doesn't run this code. Its proofs use the claims on `apply`, where two on re-marking are kept for
+// their sake. These claims could go there too, but are quicker to prove here.
 import ./actions { Action, Actor }
 import ./rules
 import ./work { Work }
