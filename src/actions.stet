@@ -1,6 +1,7 @@
 // What people can do to a stage. Every change to its work is an Action, and goes through `apply`.
 import json { Json }
 import ./pricing { Cents }
+import ./proof_steps
 import ./roles { Role }
 import ./rules
 import ./standing
@@ -109,7 +110,7 @@ pub fn apply(edit work: Work, actor: Actor, action: Action) {
   // order instead stays open, and only its vendor errors are answered until it's approved.
   claim every number, note in (old work).notes {
     if succeeds and was_valid and action is :deliver(delivery) and delivery.answers.has(number) {
-      rules.is_answered_fairly(work, note)
+      rules.round_allows_answer(work, note)
         and work.rounds.get(note.round)?.cost == (old work).rounds.get(note.round)?.cost
     }
   }
@@ -189,7 +190,8 @@ pub fn apply(edit work: Work, actor: Actor, action: Action) {
   // Apart from re-marking, an action changes only the notes that it's about, and only by a role
   // that may.
   claim if succeeds and was_valid and action is not :mark(_, _) {
-    rules.marks_nothing(old work, work) and rules.moves_notes_fairly(old work, work, actor, action)
+    rules.marks_nothing(old work, work)
+      and rules.moves_notes_as_asked(old work, work, actor, action)
   }
 
   // A note that's resolved or waived is never opened again, or changed in any other way.
@@ -446,24 +448,24 @@ pub fn apply(edit work: Work, actor: Actor, action: Action) {
   }
 
   prove if was_valid { rules.is_valid(work) }
-  prove rules.has_only_fair_new_answers(old work, work)
-  proof rules.answers_stay_fair(old work, work)
+  prove proof_steps.adds_no_unapproved_work(old work, work)
+  proof proof_steps.earlier_answers_stay_allowed(old work, work)
   work.stage.standing = standing.of(work)
 }
 
 fn deliver(edit work: Work, actor: Actor, delivery: Delivery) {
-  claim if succeeds { rules.is_fair_step(old work, work) }
-  claim if succeeds { rules.quotes_nothing(old work, work) }
-  claim if succeeds { rules.answers_only(old work, work, delivery.answers) }
-  claim if succeeds { rules.has_only_fair_new_answers(old work, work) }
+  claim if succeeds { proof_steps.keeps_rules_and_decisions(old work, work) }
+  claim if succeeds { proof_steps.quotes_nothing(old work, work) }
+  claim if succeeds { proof_steps.answers_only(old work, work, delivery.answers) }
+  claim if succeeds { proof_steps.adds_no_unapproved_work(old work, work) }
   claim rules.extras_owed(work) == rules.extras_owed(old work)
 
   if work.versions.size >= max_versions { fail Refusal.too_many_versions }
 
   for at, number in delivery.answers {
-    invariant rules.is_fair_step(old work, work)
-    invariant rules.quotes_nothing(old work, work)
-    invariant rules.answers_only(old work, work, delivery.answers[..at])
+    invariant proof_steps.keeps_rules_and_decisions(old work, work)
+    invariant proof_steps.quotes_nothing(old work, work)
+    invariant proof_steps.answers_only(old work, work, delivery.answers[..at])
     invariant every earlier in delivery.answers[..at] {
       rules.may_have_been_answered(work, earlier)
     }
@@ -481,8 +483,8 @@ fn deliver(edit work: Work, actor: Actor, delivery: Delivery) {
 }
 
 fn answer(edit work: Work, number: Int) {
-  claim if succeeds { rules.is_fair_step(old work, work) }
-  claim if succeeds { rules.quotes_nothing(old work, work) }
+  claim if succeeds { proof_steps.keeps_rules_and_decisions(old work, work) }
+  claim if succeeds { proof_steps.quotes_nothing(old work, work) }
 
   edit note = work.notes.get(number) else fail Refusal.no_such_note
   if note.status != :open { fail Refusal.note_not_open }
@@ -498,8 +500,8 @@ fn answer(edit work: Work, number: Int) {
 }
 
 fn add_notes(edit work: Work, actor: Actor, review: Review) {
-  claim if succeeds { rules.is_fair_step(old work, work) }
-  claim if succeeds { rules.quotes_nothing(old work, work) }
+  claim if succeeds { proof_steps.keeps_rules_and_decisions(old work, work) }
+  claim if succeeds { proof_steps.quotes_nothing(old work, work) }
   claim if succeeds and rules.has_valid_rounds(old work) {
     rules.adds_notes(old work, work, review.notes) and rules.adds_to_no_closed_round(old work, work)
   }
@@ -508,8 +510,8 @@ fn add_notes(edit work: Work, actor: Actor, review: Review) {
   if work.notes.size + review.notes.size > max_notes { fail Refusal.too_many_notes }
 
   for at, new in review.notes {
-    invariant rules.is_fair_step(old work, work)
-    invariant rules.quotes_nothing(old work, work)
+    invariant proof_steps.keeps_rules_and_decisions(old work, work)
+    invariant proof_steps.quotes_nothing(old work, work)
     invariant if rules.has_valid_rounds(old work) {
       rules.adds_notes(old work, work, review.notes[..at])
         and rules.adds_to_no_closed_round(old work, work)
@@ -520,8 +522,8 @@ fn add_notes(edit work: Work, actor: Actor, review: Review) {
 }
 
 fn add_note(edit work: Work, actor: Actor, new: NewNote) {
-  claim rules.is_fair_step(old work, work)
-  claim rules.quotes_nothing(old work, work)
+  claim proof_steps.keeps_rules_and_decisions(old work, work)
+  claim proof_steps.quotes_nothing(old work, work)
 
   has_open_round = work.rounds.get(work.rounds.size) is some(last) and not last.is_closed
   if not has_open_round { work.rounds[work.rounds.size + 1] = Round {} }
@@ -536,18 +538,18 @@ fn add_note(edit work: Work, actor: Actor, new: NewNote) {
 
   if new.kind != :vendor_error { end_quote(edit work, work.rounds.size) }
 
-  prove rules.quotes_nothing(old work, work)
-  prove if rules.has_valid_rounds(old work) { rules.has_valid_closed_rounds(work) }
+  prove proof_steps.quotes_nothing(old work, work)
+  prove if rules.has_valid_rounds(old work) { proof_steps.has_valid_closed_rounds(work) }
   prove if rules.has_valid_rounds(old work) {
-    rules.keeps_the_deal(old work, work) and rules.decides_nothing(old work, work)
+    rules.keeps_the_deal(old work, work) and proof_steps.decides_nothing(old work, work)
   }
 
   price_open_round(edit work)
 }
 
 fn resolve(edit work: Work, actor: Actor, number: Int) {
-  claim if succeeds { rules.is_fair_step(old work, work) }
-  claim if succeeds { rules.quotes_nothing(old work, work) }
+  claim if succeeds { proof_steps.keeps_rules_and_decisions(old work, work) }
+  claim if succeeds { proof_steps.quotes_nothing(old work, work) }
 
   edit note = work.notes.get(number) else fail Refusal.no_such_note
   if note.status != :answered { fail Refusal.note_not_answered }
@@ -558,8 +560,8 @@ fn resolve(edit work: Work, actor: Actor, number: Int) {
 
 // The note stays in its round, so an answer that falls short doesn't cost the studio another.
 fn reopen(edit work: Work, number: Int) {
-  claim if succeeds { rules.is_fair_step(old work, work) }
-  claim if succeeds { rules.quotes_nothing(old work, work) }
+  claim if succeeds { proof_steps.keeps_rules_and_decisions(old work, work) }
+  claim if succeeds { proof_steps.quotes_nothing(old work, work) }
 
   edit note = work.notes.get(number) else fail Refusal.no_such_note
   if note.status != :answered { fail Refusal.note_not_answered }
@@ -568,9 +570,9 @@ fn reopen(edit work: Work, number: Int) {
 }
 
 fn waive(edit work: Work, actor: Actor, number: Int) {
-  claim if succeeds { rules.is_fair_step(old work, work) }
-  claim if succeeds { rules.quotes_nothing(old work, work) }
-  claim if succeeds { rules.withdraws_fairly(old work, work) }
+  claim if succeeds { proof_steps.keeps_rules_and_decisions(old work, work) }
+  claim if succeeds { proof_steps.quotes_nothing(old work, work) }
+  claim if succeeds { proof_steps.withdraws_just_what_it_may(old work, work) }
   claim if succeeds and rules.has_valid_rounds(old work) { rules.adds_no_charge(old work, work) }
   claim every other, earlier in (old work).rounds {
     if succeeds and rules.has_valid_rounds(old work) {
@@ -603,25 +605,25 @@ fn waive(edit work: Work, actor: Actor, number: Int) {
     rules.has_charged_for_refinements(work) == rules.has_charged_for_refinements(old work)
   }
 
-  prove if had_valid_rounds { rules.has_valid_closed_rounds(work) }
+  prove if had_valid_rounds { proof_steps.has_valid_closed_rounds(work) }
   prove if had_valid_rounds { rules.extras_owed(work) == rules.extras_owed(old work) }
   prove if had_valid_rounds {
     rules.undecided_charges(work) == rules.undecided_charges(old work)
   }
 
   prove if had_valid_rounds { rules.rounds_used(work) <= rules.rounds_used(old work) }
-  proof rules.open_round_is_within_the_bid(old work)
-  prove if had_valid_rounds { rules.would_not_be_charged(work) }
+  proof proof_steps.open_round_is_within_the_bid(old work)
+  prove if had_valid_rounds { proof_steps.would_not_be_charged(work) }
   prove if had_valid_rounds { rules.keeps_the_deal(old work, work) }
-  prove rules.decides_nothing(old work, work)
-  prove rules.quotes_nothing(old work, work)
+  prove proof_steps.decides_nothing(old work, work)
+  prove proof_steps.quotes_nothing(old work, work)
   prove every other: Int {
     if had_valid_rounds {
       rules.is_pending(work, other) == rules.is_pending(old work, other)
     }
   }
 
-  prove rules.withdraws_fairly(old work, work)
+  prove proof_steps.withdraws_just_what_it_may(old work, work)
   prove if had_valid_rounds and ends_quote { rules.is_to_be_quoted(old work, round, number) }
   prove every other, earlier in (old work).rounds {
     if other != round or not ends_quote {
@@ -676,28 +678,31 @@ fn give_back_if_unused(edit work: Work, number: Int) {
 }
 
 fn waive_all(edit work: Work, actor: Actor, numbers: [Int]) {
-  claim if succeeds { rules.is_fair_step(old work, work) }
-  claim if succeeds { rules.quotes_nothing(old work, work) }
-  claim if succeeds { rules.waives_only(old work, work, numbers) }
-  claim if rules.has_no_repeats(numbers) and rules.are_unsettled(old work, numbers) { succeeds }
+  claim if succeeds { proof_steps.keeps_rules_and_decisions(old work, work) }
+  claim if succeeds { proof_steps.quotes_nothing(old work, work) }
+  claim if succeeds { proof_steps.waives_only(old work, work, numbers) }
+  claim if proof_steps.has_no_repeats(numbers) and proof_steps.are_unsettled(old work, numbers) {
+    succeeds
+  }
+
   claim work.notes.size == (old work).notes.size
   claim every number, _ in work.notes { (old work).notes.has(number) }
-  claim if succeeds { rules.withdraws_fairly(old work, work) }
+  claim if succeeds { proof_steps.withdraws_just_what_it_may(old work, work) }
   claim if succeeds and rules.has_valid_rounds(old work) { rules.adds_no_charge(old work, work) }
 
   for at, number in numbers {
-    invariant rules.is_fair_step(old work, work)
-    invariant rules.quotes_nothing(old work, work)
-    invariant rules.waives_only(old work, work, numbers[..at])
-    invariant rules.withdraws_fairly(old work, work)
+    invariant proof_steps.keeps_rules_and_decisions(old work, work)
+    invariant proof_steps.quotes_nothing(old work, work)
+    invariant proof_steps.waives_only(old work, work, numbers[..at])
+    invariant proof_steps.withdraws_just_what_it_may(old work, work)
     invariant if rules.has_valid_rounds(old work) { rules.adds_no_charge(old work, work) }
     invariant work.notes.size == (old work).notes.size
     invariant every known, _ in work.notes { (old work).notes.has(known) }
 
     spec between = work
     waive(edit work, actor, number)
-    prove rules.waives_only(between, work, [number])
-    proof rules.withdrawals_follow_on(old work, between, work, numbers[..at], number)
+    prove proof_steps.waives_only(between, work, [number])
+    proof proof_steps.withdrawals_follow_on(old work, between, work, numbers[..at], number)
   }
 }
 
@@ -706,8 +711,8 @@ fn mark(edit work: Work, actor: Actor, number: Int, kind: Kind) {
   claim if succeeds and had_valid_rounds {
     rules.has_valid_rounds(work)
       and rules.keeps_the_deal(old work, work)
-      and rules.decides_nothing(old work, work)
-      and rules.quotes_nothing(old work, work)
+      and proof_steps.decides_nothing(old work, work)
+      and proof_steps.quotes_nothing(old work, work)
       and rules.gives_back_only_for(old work, work, number)
       and rules.extras_owed(work) == rules.extras_owed(old work)
   }
@@ -761,9 +766,9 @@ fn mark(edit work: Work, actor: Actor, number: Int, kind: Kind) {
 
   prove if had_valid_rounds { rules.is_well_formed(work) }
   prove if had_valid_rounds { rules.only_charges_are_decided(work) }
-  prove if had_valid_rounds { rules.has_valid_closed_rounds(work) }
+  prove if had_valid_rounds { proof_steps.has_valid_closed_rounds(work) }
   prove if had_valid_rounds { rules.keeps_the_deal(old work, work) }
-  prove rules.decides_nothing(old work, work)
+  prove proof_steps.decides_nothing(old work, work)
   prove if had_valid_rounds { rules.extras_owed(work) == rules.extras_owed(old work) }
   prove if had_valid_rounds and rules.has_no_unapproved_work(old work) {
     rules.has_no_unapproved_work(work)
@@ -771,7 +776,7 @@ fn mark(edit work: Work, actor: Actor, number: Int, kind: Kind) {
 
   price_open_round(edit work)
   prove if had_valid_rounds { rules.keeps_the_deal(old work, work) }
-  prove rules.quotes_nothing(old work, work)
+  prove proof_steps.quotes_nothing(old work, work)
   prove if had_valid_rounds { rules.gives_back_only_for(old work, work, number) }
 }
 
@@ -856,7 +861,7 @@ fn has_been_answered(work: Work, number: Int) -> Bool {
 }
 
 fn quote(edit work: Work, actor: Actor, number: Int, quoted: Quote) {
-  claim if succeeds { rules.is_fair_step(old work, work) }
+  claim if succeeds { proof_steps.keeps_rules_and_decisions(old work, work) }
   claim if succeeds { rules.is_quoted_as(work, number, actor, quoted) }
   claim every other: Int {
     other == number or rules.has_no_new_quote(old work, work, other)
@@ -884,8 +889,11 @@ fn end_quote(edit work: Work, number: Int) {
 }
 
 fn approve(edit work: Work, actor: Actor, number: Int, cents: Int?) {
-  claim if succeeds { rules.is_fair_decision(old work, work, number, :approved) }
-  claim if succeeds { rules.quotes_nothing(old work, work) }
+  claim if succeeds {
+    proof_steps.keeps_rules_and_decides_only(old work, work, number, :approved)
+  }
+
+  claim if succeeds { proof_steps.quotes_nothing(old work, work) }
 
   check_pending(work, number)
   round = work.rounds[number]
@@ -901,11 +909,14 @@ fn approve(edit work: Work, actor: Actor, number: Int, cents: Int?) {
 fn decline(edit work: Work, actor: Actor, number: Int) {
   claim succeeds == rules.is_pending(old work, number)
   claim if succeeds and actor.role == :producer {
-    rules.moves_notes_fairly(old work, work, actor, :decline(number))
+    rules.moves_notes_as_asked(old work, work, actor, :decline(number))
   }
 
-  claim if succeeds { rules.is_fair_decision(old work, work, number, :declined) }
-  claim if succeeds { rules.quotes_nothing(old work, work) }
+  claim if succeeds {
+    proof_steps.keeps_rules_and_decides_only(old work, work, number, :declined)
+  }
+
+  claim if succeeds { proof_steps.quotes_nothing(old work, work) }
   claim every other, note in (old work).notes {
     if succeeds and rules.has_valid_rounds(old work) {
       work.notes.get(other)?.is_withdrawn == note.is_withdrawn
@@ -954,15 +965,15 @@ fn accept(edit work: Work, actor: Actor, acceptance: Acceptance) {
 fn cancel(edit work: Work, actor: Actor, fee_cents: Int?) {
   claim if fee_cents is none { succeeds == ((old work).stage.accepted_version is none) }
   claim if succeeds and rules.has_valid_rounds(old work) {
-    rules.frees_the_open_round(old work, work)
+    proof_steps.frees_the_open_round(old work, work)
   }
 
   claim every number, _ in (old work).rounds {
     if succeeds and rules.has_valid_rounds(old work) { rules.costs_no_more(old work, work, number) }
   }
 
-  claim if succeeds { rules.is_fair_step(old work, work) }
-  claim if succeeds { rules.quotes_nothing(old work, work) }
+  claim if succeeds { proof_steps.keeps_rules_and_decisions(old work, work) }
+  claim if succeeds { proof_steps.quotes_nothing(old work, work) }
 
   if work.stage.accepted_version is not none { fail Refusal.already_accepted }
 
@@ -1021,7 +1032,7 @@ fn pay(edit work: Work, actor: Actor, reference: Str) {
 }
 
 fn notes_where(work: Work, is_wanted: fn(Note) -> Bool) -> List<Int> {
-  claim rules.has_no_repeats(result)
+  claim proof_steps.has_no_repeats(result)
   claim every number: Int {
     result.has(number) == (work.notes.get(number) is some(note) and is_wanted(note))
   }
@@ -1034,14 +1045,14 @@ fn check_latest(work: Work, version: Int) {
 }
 
 fn price_open_round(edit work: Work) {
-  claim if rules.has_valid_closed_rounds(old work) { rules.has_valid_rounds(work) }
-  claim rules.keeps_the_deal(old work, work) and rules.decides_nothing(old work, work)
+  claim if proof_steps.has_valid_closed_rounds(old work) { rules.has_valid_rounds(work) }
+  claim rules.keeps_the_deal(old work, work) and proof_steps.decides_nothing(old work, work)
   claim every at, earlier in (old work).rounds {
     work.rounds.get(at) is some(later) and rules.has_same_quote(earlier, later)
   }
 
   claim rules.extras_owed(work) == rules.extras_owed(old work)
-  claim if rules.is_well_formed(old work) and rules.would_not_be_charged(old work) {
+  claim if rules.is_well_formed(old work) and proof_steps.would_not_be_charged(old work) {
     rules.adds_no_charge(old work, work)
   }
 

@@ -1,9 +1,17 @@
-// What has to be true of every stage. These only describe a stage, and share no code with the
-// actions that change one, so that a slip there can't be repeated here.
+// What the program promises of a stage. The claims on `actions.apply` and `standing.of` are written
+// in these terms, so changing one changes a promise. src/proof_steps.stet has those that only help
+// a proof.
+//
+// These only describe a stage, and share no code with the actions that change one, so that a slip
+// there can't be repeated here.
 import maps
 import ./actions { Acceptance, Action, Actor, NewNote, Quote }
 import ./work { Decision, Kind, Note, NoteStatus, Round, Work }
 
+// ## What's true of every stage
+
+// The server also checks this before it saves a stage, so neither it nor what it calls is a
+// `spec fn`.
 pub fn is_valid(work: Work) -> Bool {
   has_valid_rounds(work)
     and has_valid_acceptance(work)
@@ -39,12 +47,6 @@ pub fn is_well_formed(work: Work) -> Bool {
     })
 }
 
-pub fn has_note(work: Work, round: Int, kind: Kind) -> Bool {
-  any _, note in work.notes {
-    note.round == round and note.kind == kind and not note.is_withdrawn
-  }
-}
-
 // A round is free if it has nothing but vendor errors, and not otherwise.
 pub fn only_errors_are_free(work: Work) -> Bool {
   every number, round in work.rounds {
@@ -57,7 +59,7 @@ pub fn only_errors_are_free(work: Work) -> Bool {
 // anything else is only once the included rounds have been used up.
 pub fn keeps_to_included_rounds(work: Work) -> Bool {
   allowed = work.stage.terms.included_rounds
-  used = maps.count(work.rounds, round => round.is_closed and round.cost == :included)
+  used = rounds_used(work)
   maps.count(work.rounds, round => round.cost == :included) <= allowed
     and every number, round in work.rounds {
       if has_note(work, number, :change_of_direction) {
@@ -105,23 +107,8 @@ pub fn has_valid_acceptance(work: Work) -> Bool {
     and (work.stage.accepted_instead_of is not some(later) or version < later <= work.versions.size)
 }
 
-// A supervisor has accepted the latest version, or an earlier one instead of it.
-pub fn is_accepted(work: Work) -> Bool {
-  if work.versions.size == 0 { return false }
-  if work.stage.accepted_instead_of is some(later) { return later == work.versions.size }
-  work.stage.accepted_version == work.versions.size
-}
-
 pub fn only_a_fee_is_waived(work: Work) -> Bool {
   work.stage.fee_waived_by is none or work.stage.cancelled_by is not none
-}
-
-// Every note is resolved or waived, every charge is decided, and the stage is accepted or
-// cancelled.
-pub fn is_done(work: Work) -> Bool {
-  (every _, note in work.notes { note.status is :resolved | :waived })
-    and (every _, round in work.rounds { round.cost != :chargeable or round.decision is not none })
-    and (work.stage.cancelled_by is not none or is_accepted(work))
 }
 
 pub fn is_invoiced_only_when_done(work: Work) -> Bool {
@@ -134,6 +121,46 @@ pub fn invoice_adds_up(work: Work) -> Bool {
     and invoice.extra_cents == extras_owed(work)
     and invoice.total_cents == base_owed(work) + extras_owed(work)
 }
+
+// ## Reading a stage's rounds
+
+// The round has a note of this kind that counts.
+pub fn has_note(work: Work, round: Int, kind: Kind) -> Bool {
+  any _, note in work.notes {
+    note.round == round and note.kind == kind and not note.is_withdrawn
+  }
+}
+
+// The included rounds that have closed. The open one may still become free or chargeable.
+pub fn rounds_used(work: Work) -> i128 {
+  maps.count(work.rounds, round => round.is_closed and round.cost == :included)
+}
+
+pub spec fn is_closed(work: Work, number: Int) -> Bool {
+  work.rounds.get(number) is some(round) and round.is_closed
+}
+
+pub spec fn is_pending(work: Work, number: Int) -> Bool {
+  work.rounds.get(number) is some(round) and round.cost == :chargeable and round.decision is none
+}
+
+pub spec fn decision_on(work: Work, number: Int) -> Decision? {
+  round = try work.rounds.get(number)
+  round.decision
+}
+
+pub fn undecided_charges(work: Work) -> i128 {
+  maps.count(work.rounds, round => round.cost == :chargeable and round.decision is none)
+}
+
+pub spec fn unquoted_change_orders(work: Work) -> Int {
+  maps.count(
+    work.rounds,
+    round => round.is_change_order and round.decision is none and round.quote_cents is none,
+  )
+}
+
+// ## What's owed
 
 // The bid's price, or its percentage of that if the stage is cancelled and the fee isn't waived.
 pub fn base_owed(work: Work) -> Int {
@@ -172,18 +199,7 @@ pub fn extras_pending(work: Work) -> i128 {
   maps.sum(work.rounds, round => pending_for(round, work.stage.terms.extra_round_cents))
 }
 
-pub fn undecided_charges(work: Work) -> i128 {
-  maps.count(work.rounds, round => round.cost == :chargeable and round.decision is none)
-}
-
-pub spec fn unquoted_change_orders(work: Work) -> Int {
-  maps.count(
-    work.rounds,
-    round => round.is_change_order and round.decision is none and round.quote_cents is none,
-  )
-}
-
-// ## How a stage may change
+// ## What a round costs
 
 // The terms and a decision are final. So are a closed round's quote and its cost, unless an
 // included round is given back. No note is lost, or changes its round or its words.
@@ -208,58 +224,19 @@ pub spec fn has_same_quote(was: Round, now: Round) -> Bool {
   now.quote_cents == was.quote_cents and now.quoted_by == was.quoted_by
 }
 
-pub spec fn is_closed(work: Work, number: Int) -> Bool {
-  work.rounds.get(number) is some(round) and round.is_closed
+pub spec fn adds_to_no_closed_round(was: Work, now: Work) -> Bool {
+  every number, note in now.notes { was.notes.has(number) or not is_closed(now, note.round) }
 }
 
-pub spec fn decision_on(work: Work, number: Int) -> Decision? {
-  round = try work.rounds.get(number)
-  round.decision
-}
-
-pub spec fn decides_nothing(was: Work, now: Work) -> Bool {
-  every number: Int { decision_on(now, number) == decision_on(was, number) }
-}
-
-pub spec fn adds_no_charge(was: Work, now: Work) -> Bool {
-  extras_owed(now) == extras_owed(was)
-    and undecided_charges(now) <= undecided_charges(was)
-    and every number: Int { is_pending(was, number) or not is_pending(now, number) }
-}
-
-pub spec fn costs_no_more(was: Work, now: Work, number: Int) -> Bool {
-  flat_cents = was.stage.terms.extra_round_cents
-  was.rounds.get(number) is some(earlier)
-    and now.rounds.get(number) is some(later)
-    and pending_for(later, flat_cents) <= pending_for(earlier, flat_cents)
-}
-
-pub spec fn frees_the_open_round(was: Work, now: Work) -> Bool {
-  every number, round in now.rounds { is_closed(was, number) or round.cost == :free }
-}
-
-pub spec fn is_pending(work: Work, number: Int) -> Bool {
-  work.rounds.get(number) is some(round) and round.cost == :chargeable and round.decision is none
-}
-
-// What each part of an action does, unless it's a decision or a re-marking.
-pub spec fn is_fair_step(was: Work, now: Work) -> Bool {
-  not has_valid_rounds(was)
-    or (has_valid_rounds(now)
-      and keeps_the_deal(was, now)
-      and marks_nothing(was, now)
-      and decides_nothing(was, now))
-}
-
-pub spec fn is_fair_decision(was: Work, now: Work, number: Int, decision: Decision) -> Bool {
-  not has_valid_rounds(was)
-    or (has_valid_rounds(now)
-      and keeps_the_deal(was, now)
-      and marks_nothing(was, now)
-      and every other: Int {
-        decision_on(now, other)
-          == if other == number { some(decision) } else { decision_on(was, other) }
-      })
+// A version may have answered this note, since its round is closed. In a change order, it's a
+// vendor error or the round is approved.
+pub spec fn round_allows_answer(work: Work, note: Note) -> Bool {
+  round = work.rounds.get(note.round) else return false
+  if round.is_change_order {
+    note.kind == :vendor_error or round.decision == :approved
+  } else {
+    round.is_closed
+  }
 }
 
 pub spec fn may_approve(work: Work, number: Int, stated: Int?) -> Bool {
@@ -270,18 +247,6 @@ pub spec fn may_approve(work: Work, number: Int, stated: Int?) -> Bool {
       round.quote_cents is some(quoted) and stated == quoted
     } else {
       stated is none or stated == work.stage.terms.extra_round_cents
-    }
-}
-
-pub spec fn may_accept(work: Work, acceptance: Acceptance) -> Bool {
-  (version, latest) = (acceptance.version, work.versions.size)
-  (every _, note in work.notes { note.status is :resolved | :waived })
-    and if acceptance.instead_of is none {
-      0 < version and version == latest
-    } else {
-      acceptance.instead_of == latest
-        and work.stage.accepted_version == version
-        and version < latest
     }
 }
 
@@ -306,10 +271,6 @@ pub spec fn has_no_new_quote(was: Work, now: Work, round: Int) -> Bool {
       })
 }
 
-pub spec fn quotes_nothing(was: Work, now: Work) -> Bool {
-  not has_valid_rounds(was) or every round: Int { has_no_new_quote(was, now, round) }
-}
-
 pub spec fn is_quoted_as(work: Work, round: Int, actor: Actor, quote: Quote) -> Bool {
   work.rounds.get(round) is some(quoted)
     and quoted.quote_cents == quote.cents
@@ -329,28 +290,24 @@ pub spec fn has_no_unapproved_work(work: Work) -> Bool {
 
 pub spec fn may_have_been_answered(work: Work, number: Int) -> Bool {
   work.notes.get(number) is some(note)
-    and (note.kind == :vendor_error or is_answered_fairly(work, note))
+    and (note.kind == :vendor_error or round_allows_answer(work, note))
 }
 
-// What a version could answer once, it always could have, so only a new one needs to be looked at.
-pub proof fn answers_stay_fair(was: Work, now: Work) {
-  claim if only_charges_are_decided(was)
-      and has_no_unapproved_work(was)
-      and keeps_the_deal(was, now)
-      and marks_nothing(was, now)
-      and has_only_fair_new_answers(was, now) {
-    has_no_unapproved_work(now)
-  }
-}
+// ## Giving, answering and settling notes
 
-pub spec fn has_only_fair_new_answers(was: Work, now: Work) -> Bool {
-  every at, version in now.versions {
-    was.versions.get(at) == some(version)
-      or every number in version.answers.value { may_have_been_answered(now, number) }
-  }
+// The earlier notes are as they were, and the given ones follow: open, and as they were given.
+pub spec fn adds_notes(was: Work, now: Work, given: [NewNote]) -> Bool {
+  now.notes.size == was.notes.size + given.size
+    and (every number, note in was.notes { now.notes.get(number) == some(note) })
+    and (every at in 0..given.size {
+      now.notes.get(was.notes.size + at + 1) is some(note)
+        and note.kind == given[at].kind
+        and note.text == given[at].text
+        and note.status == :open
+        and note.original_kind is none
+        and note.marked_by is none
+    })
 }
-
-// ## Who may change a note, and how
 
 // The status that an action leaves a note with. Resolved and waived are final.
 pub spec fn status_after(action: Action, number: Int, note: Note) -> NoteStatus {
@@ -376,13 +333,48 @@ pub spec fn may_move_note(actor: Actor, was: NoteStatus, now: NoteStatus) -> Boo
 }
 
 // Each note is left just as it was, unless the action moves it and the actor may do that.
-pub spec fn moves_notes_fairly(was: Work, now: Work, actor: Actor, action: Action) -> Bool {
+pub spec fn moves_notes_as_asked(was: Work, now: Work, actor: Actor, action: Action) -> Bool {
   every number, note in was.notes {
     now.notes.get(number) is some(later)
       and later.status == status_after(action, number, note)
       and (later == note or may_move_note(actor, note.status, later.status))
   }
 }
+
+// ## Withdrawing a note
+
+// Its round is still open, or it's a refinement in an included round that no version has answered.
+// The second is too late once a round with no change of direction has closed as chargeable.
+pub spec fn may_be_withdrawn(work: Work, number: Int, note: Note) -> Bool {
+  not is_closed(work, note.round)
+    or (work.rounds.get(note.round)?.cost == :included
+      and note.kind == :refinement
+      and (every _, version in work.versions { not version.answers.value.has(number) })
+      and not has_charged_for_refinements(work))
+}
+
+pub spec fn has_charged_for_refinements(work: Work) -> Bool {
+  any number, round in work.rounds {
+    round.is_closed
+      and round.cost == :chargeable
+      and not has_note(work, number, :change_of_direction)
+  }
+}
+
+pub spec fn adds_no_charge(was: Work, now: Work) -> Bool {
+  extras_owed(now) == extras_owed(was)
+    and undecided_charges(now) <= undecided_charges(was)
+    and every number: Int { is_pending(was, number) or not is_pending(now, number) }
+}
+
+pub spec fn costs_no_more(was: Work, now: Work, number: Int) -> Bool {
+  flat_cents = was.stage.terms.extra_round_cents
+  was.rounds.get(number) is some(earlier)
+    and now.rounds.get(number) is some(later)
+    and pending_for(later, flat_cents) <= pending_for(earlier, flat_cents)
+}
+
+// ## Re-marking
 
 pub spec fn marks_nothing(was: Work, now: Work) -> Bool {
   every number, note in was.notes {
@@ -427,112 +419,33 @@ pub spec fn is_fresh(work: Work, number: Int) -> Bool {
     and every _, version in work.versions { not version.answers.value.has(number) }
 }
 
-// Its round is still open, or it's a refinement in an included round that no version has answered.
-// The second is too late once a round with no change of direction has closed as chargeable.
-pub spec fn may_be_withdrawn(work: Work, number: Int, note: Note) -> Bool {
-  not is_closed(work, note.round)
-    or (work.rounds.get(note.round)?.cost == :included
-      and note.kind == :refinement
-      and (every _, version in work.versions { not version.answers.value.has(number) })
-      and not has_charged_for_refinements(work))
+// ## Finishing a stage
+
+pub spec fn may_accept(work: Work, acceptance: Acceptance) -> Bool {
+  (version, latest) = (acceptance.version, work.versions.size)
+  (every _, note in work.notes { note.status is :resolved | :waived })
+    and if acceptance.instead_of is none {
+      0 < version and version == latest
+    } else {
+      acceptance.instead_of == latest
+        and work.stage.accepted_version == version
+        and version < latest
+    }
 }
 
-pub spec fn has_charged_for_refinements(work: Work) -> Bool {
-  any number, round in work.rounds {
-    round.is_closed
-      and round.cost == :chargeable
-      and not has_note(work, number, :change_of_direction)
-  }
+// A supervisor has accepted the latest version, or an earlier one instead of it.
+pub fn is_accepted(work: Work) -> Bool {
+  if work.versions.size == 0 { return false }
+  if work.stage.accepted_instead_of is some(later) { return later == work.versions.size }
+  work.stage.accepted_version == work.versions.size
 }
 
-pub spec fn adds_to_no_closed_round(was: Work, now: Work) -> Bool {
-  every number, note in now.notes { was.notes.has(number) or not is_closed(now, note.round) }
-}
-
-// The earlier notes are as they were, and the given ones follow: open, and as they were given.
-pub spec fn adds_notes(was: Work, now: Work, given: [NewNote]) -> Bool {
-  now.notes.size == was.notes.size + given.size
-    and (every number, note in was.notes { now.notes.get(number) == some(note) })
-    and (every at in 0..given.size {
-      now.notes.get(was.notes.size + at + 1) is some(note)
-        and note.kind == given[at].kind
-        and note.text == given[at].text
-        and note.status == :open
-        and note.original_kind is none
-        and note.marked_by is none
-    })
-}
-
-pub spec fn is_answered_fairly(work: Work, note: Note) -> Bool {
-  round = work.rounds.get(note.round) else return false
-  if round.is_change_order {
-    note.kind == :vendor_error or round.decision == :approved
-  } else {
-    round.is_closed
-  }
-}
-
-// These describe the loops that answer and waive notes.
-
-pub spec fn answers_only(was: Work, now: Work, numbers: [Int]) -> Bool {
-  every number, note in was.notes {
-    now.notes.get(number) is some(later)
-      and if numbers.has(number) {
-        note.status == :open
-          and later.status == :answered
-          and is_answered_fairly(now, note)
-          and now.rounds.get(note.round)?.cost == was.rounds.get(note.round)?.cost
-      } else {
-        later == note
-      }
-  }
-}
-
-pub spec fn has_no_repeats(numbers: [Int]) -> Bool {
-  every at in 0..numbers.size {
-    every earlier in 0..at { numbers[earlier] != numbers[at] }
-  }
-}
-
-pub spec fn are_unsettled(work: Work, numbers: [Int]) -> Bool {
-  every number in numbers {
-    work.notes.get(number) is some(note) and note.status is :open | :answered
-  }
-}
-
-pub spec fn waives_only(was: Work, now: Work, numbers: [Int]) -> Bool {
-  every number, note in was.notes {
-    now.notes.get(number) is some(later)
-      and if numbers.has(number) {
-        note.status is :open | :answered and later.status == :waived
-      } else {
-        later == note
-      }
-  }
-}
-
-// Waiving one note doesn't change whether another may be withdrawn, so their order doesn't matter.
-pub spec fn withdraws_fairly(was: Work, now: Work) -> Bool {
-  not has_valid_rounds(was) or every number, note in was.notes {
-    now.notes.get(number) is some(later)
-      and (note.status is :resolved | :waived
-        or may_be_withdrawn(was, number, note)
-          == if later.status == :waived {
-            later.is_withdrawn
-          } else {
-            may_be_withdrawn(now, number, later)
-          })
-  }
-}
-
-pub proof fn withdrawals_follow_on(was: Work, between: Work, now: Work, done: [Int], next: Int) {
-  claim if is_fair_step(was, between)
-      and waives_only(was, between, done)
-      and waives_only(between, now, [next])
-      and withdraws_fairly(was, between)
-      and withdraws_fairly(between, now) {
-    withdraws_fairly(was, now)
-  }
+// Every note is resolved or waived, every charge is decided, and the stage is accepted or
+// cancelled.
+pub fn is_done(work: Work) -> Bool {
+  (every _, note in work.notes { note.status is :resolved | :waived })
+    and (every _, round in work.rounds { round.cost != :chargeable or round.decision is not none })
+    and (work.stage.cancelled_by is not none or is_accepted(work))
 }
 
 // ## Work that has to be paid for
@@ -546,6 +459,7 @@ pub spec fn has_answered_refinement(work: Work, round: Int) -> Bool {
   }
 }
 
+// The vendor has worked this included round.
 pub spec fn is_earned(work: Work, round: Int) -> Bool {
   is_closed(work, round)
     and work.rounds.get(round)?.cost == :included
@@ -558,54 +472,6 @@ pub spec fn is_declined_work(work: Work, number: Int) -> Bool {
     and decision_on(work, note.round) == :declined
     and note.kind != :vendor_error
     and note.status is :open | :answered
-}
-
-// ## Pricing the open round again
-
-// All of `has_valid_rounds`, except for the open round's cost and whether it's a change order.
-pub spec fn has_valid_closed_rounds(work: Work) -> Bool {
-  allowed = work.stage.terms.included_rounds
-  used = maps.count(work.rounds, round => round.is_closed and round.cost == :included)
-  is_well_formed(work)
-    and only_charges_are_decided(work)
-    and used <= allowed
-    and (every number, round in work.rounds {
-      is_change_order =
-        work.stage.terms.change_orders and has_note(work, number, :change_of_direction)
-      (round.quote_cents is none) == (round.quoted_by is none)
-        and (round.quote_cents is none or is_change_order)
-        and (not round.is_closed or round.is_change_order == is_change_order)
-        and (not round.is_closed or not is_change_order or round.decision is not none)
-        and (round.decision != :approved or not is_change_order or round.quote_cents is not none)
-    })
-    and every number, round in work.rounds {
-      not round.is_closed
-        or if has_note(work, number, :change_of_direction) {
-          round.cost == :chargeable
-        } else {
-          (round.cost == :free) == not has_note(work, number, :refinement)
-            and (round.cost != :chargeable or used >= allowed)
-        }
-    }
-}
-
-pub spec fn rounds_used(work: Work) -> Int {
-  maps.count(work.rounds, round => round.is_closed and round.cost == :included)
-}
-
-// If there's an open round that isn't chargeable, pricing it again leaves it so.
-pub spec fn would_not_be_charged(work: Work) -> Bool {
-  number = work.rounds.size
-  round = work.rounds.get(number) else return true
-  round.is_closed
-    or round.cost == :chargeable
-    or (not has_note(work, number, :change_of_direction)
-      and (not has_note(work, number, :refinement)
-        or rounds_used(work) < work.stage.terms.included_rounds))
-}
-
-pub proof fn open_round_is_within_the_bid(work: Work) {
-  claim if has_valid_rounds(work) { would_not_be_charged(work) }
 }
 
 // ## Harms
