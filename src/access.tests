@@ -1,75 +1,56 @@
 // These find each route by themselves, including any that's added later.
-import json
+import arrays
 import tasks
 import server/access_test { Customer }
 import server/scenarios { fill_in_path, served_routes, wait }
-import ./helpers { add_staff, add_vendor, bid, succeed, usual_terms, with_server }
+import ./helpers {
+  Cast, accept, add_cast, add_staff, add_vendor, approve_for, award, bid, cancel_for, deliver,
+  give_notes, give_up_fee, go_back, invoice, on_note, pay, quote, succeed, usual_terms, with_server,
+}
 import ./pricing { Terms }
 
 with scenarios
 
-// Gives the vendor a stage at each point in its life, so that every route has one to work on.
+// Gives the vendor a stage at each point in its life, so that every route has one to work on. Its
+// name is in all of their text, so that a reply which shows that to another vendor is noticed.
 fn set_up_vendor(name: Str) -> Customer {
-  (vendor_id, vendor) = add_vendor(name)
-  producer = add_staff("producer of {name}", "producer")
-  supervisor = add_staff("supervisor of {name}", "supervisor")
-  shot = "{name}_010"
-  sequence = producer.post("/sequences", json.object().put("name", name).finish()).int_at("id")
-  succeed(producer.post("/sequences/{sequence}/shots", json.object().put("code", shot).finish()))
-  names = ["noted", "payable", "invoiced", "paid"]
-  awarded = producer.post("/bids", bid(shot, vendor_id, names))
-  note = json.object().put("kind", "change_of_direction").put("text", "for {name}").finish()
+  cast = add_cast(name, shot: "{name}_010")
+  Cast { producer, supervisor, vendor, shot, .. } = cast
+  (media, text) = ("{name}.mov", "for {name}")
 
-  for at, stage in names {
-    path = "/stages/{awarded.int_at("stage_ids.{at}")}"
-    delivery = json.object().put("shot", shot).put("stage", stage).put("media", "{name}.mov")
-    succeed(vendor.post("/deliveries", (copy delivery).finish()))
-    if at >= 1 { succeed(supervisor.post("{path}/accept", `{"version":1}`)) }
-    if stage == "payable" {
-      succeed(vendor.post("/deliveries", (copy delivery).finish()))
-      succeed(supervisor.post("{path}/accept", `{"version":1,"instead_of":2}`))
-    }
+  stages = ["noted", "payable", "invoiced", "paid"]
+  awarded = producer.post("/bids", bid(shot, cast.vendor_id, stages))
+  [noted, payable, invoiced, paid] =
+    arrays.map([0, 1, 2, 3], at => awarded.int_at("stage_ids.{at}"))
+  for stage in stages { succeed(deliver(vendor, [], shot, stage, media)) }
 
-    if at >= 2 {
-      succeed(vendor.post("{path}/invoice", `{"total_cents":100000}`))
-    }
+  // Its notes are answered, resolved, reopened and untouched.
+  succeed(give_notes(supervisor, 1, List<Str>.filled(4, "change_of_direction"), text, noted))
+  succeed(deliver(vendor, [1, 2, 3], shot, "noted", media))
+  succeed(on_note(supervisor, "resolve", 2, noted))
+  succeed(on_note(supervisor, "reopen", 3, noted))
 
-    if at == 3 {
-      succeed(producer.post("{path}/payment", json.object().put("reference", name).finish()))
-    }
-
-    if stage != "noted" { continue }
-
-    succeed(
-      supervisor.post(
-        "{path}/notes",
-        "\{\"version\":1,\"notes\":[{List.filled(4, note).join(",")}]}",
-      )
-    )
-    succeed(vendor.post("/deliveries", delivery.put("answers", [1, 2, 3]).finish()))
-    succeed(supervisor.post("{path}/notes/2/resolve", ""))
-    succeed(supervisor.post("{path}/notes/3/reopen", ""))
-  }
+  for id in [payable, invoiced, paid] { succeed(accept(supervisor, 1, id)) }
+  succeed(deliver(vendor, [], shot, "payable", media))
+  succeed(go_back(supervisor, 1, instead_of: 2, stage_id: payable))
+  for id in [invoiced, paid] { succeed(invoice(vendor, 100_000, id)) }
+  succeed(pay(producer, name, paid))
 
   // One change order is approved, and the other still can be quoted again or decided.
-  for stage in ["quoted", "approved"] {
-    body = bid(shot, vendor_id, [stage], Terms { ..usual_terms, change_orders: true })
-    path = "/stages/{producer.post("/bids", body).int_at("stage_ids.0")}"
-    delivery = json.object().put("shot", shot).put("stage", stage).put("media", "{name}.mov")
-    succeed(vendor.post("/deliveries", delivery.finish()))
-    succeed(supervisor.post("{path}/notes", "\{\"version\":1,\"notes\":[{note},{note}]}"))
-    succeed(vendor.post("{path}/rounds/1/quote", `{"cents":30000,"notes":[1,2]}`))
-    if stage == "approved" {
-      succeed(producer.post("{path}/rounds/1/approve", `{"cents":30000}`))
-    }
-  }
+  change_orders = ["quoted", "approved"].map(stage => {
+    id = award(cast, stage, Terms { ..usual_terms, change_orders: true })
+    succeed(deliver(vendor, [], shot, stage, media))
+    succeed(give_notes(supervisor, 1, ["change_of_direction", "change_of_direction"], text, id))
+    succeed(quote(vendor, 1, 30_000, [1, 2], id))
+    id
+  })
+
+  succeed(approve_for(producer, 1, 30_000, change_orders[1]))
 
   // One fee is waived, and the other still can be.
-  for stage in ["waived", "cancelled"] {
-    id = producer.post("/bids", bid(shot, vendor_id, [stage])).int_at("stage_ids.0")
-    succeed(producer.post("/stages/{id}/cancel", `{"fee_cents":10000}`))
-    if stage == "waived" { succeed(vendor.post("/stages/{id}/waive-fee", "")) }
-  }
+  (waived, cancelled) = (award(cast, "waived"), award(cast, "cancelled"))
+  for id in [waived, cancelled] { succeed(cancel_for(producer, 10_000, id)) }
+  succeed(give_up_fee(vendor, waived))
 
   Customer {
     people: [vendor],

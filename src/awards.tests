@@ -4,32 +4,34 @@ import tasks
 import server/db { Db }
 import server/scenarios
 import server/test_db
-import ./helpers { accept, add_vendor, bid, conflict, deliver, invoice, pay, with_cast }
+import ./helpers {
+  accept, add_vendor, bid, cancel_stage, conflict, deliver, invoice, pay, with_cast,
+}
 
 with scenarios
 
 test "a stage that's awarded three times is paid two fees and one price" {
   with_cast(cast => {
     (pat, (rival_id, rival)) = (cast.producer, add_vendor("rival"))
-    expect pat.post("/stages/1/cancel", "").status() == 200
+    expect cancel_stage(pat).status() == 200
     expect pat.post("/bids", bid("ch_010", rival_id, ["animation"])).status() == 201
-    expect deliver(rival).status() == 201 and pat.post("/stages/2/cancel", "").status() == 200
+    expect deliver(rival).status() == 201 and cancel_stage(pat, stage_id: 2).status() == 200
     expect pat.post("/bids", bid("ch_010", cast.vendor_id, ["animation"])).status() == 201
     expect deliver(cast.vendor).status() == 201
 
     for id in 1..=2 {
-      expect conflict(cast.supervisor.post("/stages/{id}/accept", `{"version":1}`)) == "cancelled"
+      expect conflict(accept(cast.supervisor, 1, id)) == "cancelled"
     }
 
-    expect cast.supervisor.post("/stages/3/accept", `{"version":1}`).status() == 204
+    expect accept(cast.supervisor, 1, stage_id: 3).status() == 204
     expect conflict(invoice(cast.vendor, 100_000)) == "wrong_total"
     for (id, vendor, cents) in [
       (3, cast.vendor, 100_000),
       (1, cast.vendor, 10_000),
       (2, rival, 50_000),
     ] {
-      expect vendor.post("/stages/{id}/invoice", "\{\"total_cents\":{cents}}").status() == 201
-      expect pat.post("/stages/{id}/payment", `{"reference":"wire"}`).int_at("total_cents") == cents
+      expect invoice(vendor, cents, id).status() == 201
+      expect pay(pat, stage_id: id).int_at("total_cents") == cents
     }
 
     expect conflict(pat.post("/bids", bid("ch_010", rival_id, ["animation"]))) == "stage_taken"
@@ -44,7 +46,7 @@ test "when an acceptance races a cancellation and a new bid, only one award can 
       only: [],
       () => tasks.all(
         () => accept(cast.supervisor, 1).status(),
-        () => cast.producer.post("/stages/1/cancel", "").status(),
+        () => cancel_stage(cast.producer).status(),
         () => cast.producer.post("/bids", bid("ch_010", cast.vendor_id, ["animation"])).status(),
       ),
     )
@@ -64,7 +66,7 @@ fn refusal_of(statement: Sql) -> Text {
 
 test "the database refuses a second live award, invoice or payment, whoever sends it" {
   with_cast(cast => {
-    expect cast.producer.post("/stages/1/cancel", "").status() == 200
+    expect cancel_stage(cast.producer).status() == 200
     expect cast.producer.post("/bids", bid("ch_010", cast.vendor_id, ["animation"])).status() == 201
     expect invoice(cast.vendor, 10_000).status() == 201 and pay(cast.producer).status() == 201
 

@@ -2,9 +2,9 @@
 import tasks
 import server/scenarios
 import ./helpers {
-  accept, add_vendor, approve_for, bid, conflict, deliver, flat_terms, forecast_of, give_notes,
-  invoice, on_note, on_round, quote, quoted_terms, round, standing_of, waits, with_cast_on,
-  with_notes,
+  accept, add_vendor, approve_for, bid, cancel_for, cancel_stage, conflict, deliver, flat_terms,
+  forecast_of, give_notes, invoice, on_note, on_round, quote, quoted_terms, round, standing_of,
+  waits, with_cast_on, with_notes,
 }
 
 with scenarios
@@ -79,23 +79,21 @@ test "a round is a change order while it has a change of direction that counts" 
 test "a bid that leaves the term out has no change orders" {
   with_cast_on(quoted_terms, cast => {
     (pat, path) = (cast.producer, "/stages/2")
-    expect pat.post("/stages/1/cancel", "").status() == 200
+    expect cancel_stage(pat).status() == 200
     body = bid("ch_010", cast.vendor_id, ["animation"], quoted_terms)
       .replace(`,"change_orders":true`, "")
     expect pat.post("/bids", body).status() == 201
     expect pat.get(path).json_at("terms.change_orders") == "false"
 
-    note = `{"version":1,"notes":[{"kind":"change_of_direction","text":"Exit left"}]}`
     expect deliver(cast.vendor).status() == 201
-    expect cast.supervisor.post("{path}/notes", note).status() == 201
+    expect give_notes(cast.supervisor, 1, ["change_of_direction"], stage_id: 2).status() == 201
     expect waits(cast) == ["approval"] and pat.get(path).int_at("standing.unquoted_rounds") == 0
-    expect conflict(cast.vendor.post("{path}/rounds/1/quote", `{"cents":1,"notes":[1]}`))
-      == "not_change_order"
+    expect conflict(quote(cast.vendor, 1, 1, [1], stage_id: 2)) == "not_change_order"
 
     expect deliver(cast.vendor, [1]).int_at("version") == 2
     expect pat.get("{path}/rounds").json_at("items.0.is_closed") == "true"
     expect pat.post("{path}/rounds/1/approve", `{"cent":1}`).status() == 400
-    expect pat.post("{path}/rounds/1/approve", "").status() == 204
+    expect on_round(pat, "approve", 1, stage_id: 2).status() == 204
     expect pat.get(path).int_at("standing.approved_cents") == 40_000
   })
 }
@@ -124,7 +122,7 @@ test "only a change order's vendor errors are answered before it's approved, and
 test "cancelling leaves nothing to decide on a change order, even if its errors were answered" {
   with_notes(quoted_terms, ["vendor_error", "change_of_direction"], cast => {
     expect deliver(cast.vendor, [1]).status() == 201
-    expect cast.producer.post("/stages/1/cancel", "").text_at("status") == "payable"
+    expect cancel_stage(cast.producer).text_at("status") == "payable"
     expect round(cast, 1)
       == `{"number":1,"cost":"free","is_change_order":false,"charge_cents":0,"is_closed":false}`
     expect invoice(cast.vendor, 400_000).status() == 201
@@ -249,7 +247,7 @@ test "giving a round back leaves a quote standing, and cancelling withdraws an u
     expect give_notes(cast.supervisor, 2, ["change_of_direction"]).int_at("round") == 3
     expect quote(cast.vendor, 3, 500_000, [4]).status() == 200
     expect cast.producer.post("/stages/1/cancel", `{"fee_cent":400000}`).status() == 400
-    expect helpers.cancel_for(cast.producer, 400_000).int_at("pending_cents") == 0
+    expect cancel_for(cast.producer, 400_000).int_at("pending_cents") == 0
     expect round(cast, 3).contains(`"cost":"free"`)
     expect conflict(quote(cast.vendor, 3, 500_000, [4])) == "cancelled"
     expect invoice(cast.vendor, 470_000).status() == 201

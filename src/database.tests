@@ -3,8 +3,8 @@ import sql
 import server/scenarios
 import server/test_db
 import ./helpers {
-  accept, admin_token, conflict, quote, approve_for, give_notes, go_back, invoice, mark, on_note,
-  pay, with_server_after, with_token,
+  accept, admin_token, approve_for, conflict, deliver, give_notes, give_up_fee, go_back, invoice,
+  mark, on_note, pay, quote, with_server_after, with_token,
 }
 import ./main
 
@@ -45,7 +45,7 @@ test "an earlier build's stages can go back or waive a fee, and their waived not
     expect go_back(sue, 2, instead_of: 3).status() == 204 and invoice(vi, 100_000).status() == 201
 
     expect vi.get("/stages/2").int_at("standing.base_cents") == 10_000
-    expect vi.post("/stages/2/waive-fee", "").int_at("base_cents") == 0
+    expect give_up_fee(vi, stage_id: 2).int_at("base_cents") == 0
   })
 }
 
@@ -77,7 +77,7 @@ test "an earlier build's stage has no change orders, and keeps its rules and sum
 
     expect vi.get("/open-notes").text_at("items.1.waiting_for") == "approval"
     expect conflict(quote(vi, 2, 300_000, [2])) == "not_change_order"
-    expect helpers.deliver(vi, [1, 2]).status() == 201
+    expect deliver(vi, [1, 2]).status() == 201
     expect approve_for(pat, 2, 40_000).status() == 204
     expect vi.get("/stages/1").int_at("standing.approved_cents") == 80_000
   })
@@ -153,11 +153,11 @@ test "a declined round that an earlier build gave work can still be finished and
       expect on_note(sue, "waive", 1).status() == 204 and accept(sue, 1).status() == 204
     } else {
       if is_change_order {
-        expect conflict(helpers.deliver(vi, [1])) == "not_approved"
+        expect conflict(deliver(vi, [1])) == "not_approved"
         expect mark(sue, 1, "vendor_error").status() == 200
       }
 
-      expect helpers.deliver(vi, [1]).status() == 201
+      expect deliver(vi, [1]).status() == 201
       expect on_note(sue, "resolve", 1).status() == 204 and accept(sue, 2).status() == 204
     }
 

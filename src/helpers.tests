@@ -70,7 +70,13 @@ pub fn bid(shot: Str, vendor_id: Int, names: [Str], terms: Terms = usual_terms) 
   "\{\"shot\":\"{shot}\",\"vendor_id\":{vendor_id},\"stages\":[{stages.join(",")}]}"
 }
 
-pub data Cast { producer: TestClient, supervisor: TestClient, vendor: TestClient, vendor_id: Int }
+pub data Cast {
+  producer: TestClient,
+  supervisor: TestClient,
+  vendor: TestClient,
+  vendor_id: Int,
+  shot: Text = "ch_010",
+}
 
 // Starts with stage 1, the animation of shot ch_010 in sequence 1, awarded to the cast's vendor.
 pub fn with_cast(scene: fn(Cast)) { with_cast_on(usual_terms, scene) }
@@ -79,11 +85,35 @@ pub fn with_cast_on(terms: Terms, scene: fn(Cast)) {
   with_server(() => {
     (producer, supervisor) = (add_staff("pat", "producer"), add_staff("sue", "supervisor"))
     (vendor_id, vendor) = add_vendor("kite")
-    expect producer.post("/sequences", `{"name":"Chase"}`).status() == 201
-    expect producer.post("/sequences/1/shots", `{"code":"ch_010"}`).status() == 201
-    expect producer.post("/bids", bid("ch_010", vendor_id, ["animation"], terms)).status() == 201
-    scene(Cast { producer, supervisor, vendor, vendor_id })
+    add_shot(producer, sequence: "Chase", shot: "ch_010")
+    cast = Cast { producer, supervisor, vendor, vendor_id }
+    expect award(cast, "animation", terms) == 1
+    scene(cast)
   })
+}
+
+// Adds a vendor with a producer, a supervisor, a sequence and a shot of its own, but no stage.
+pub fn add_cast(name: Str, shot: Str) -> Cast {
+  (vendor_id, vendor) = add_vendor(name)
+  producer = add_staff("producer of {name}", "producer")
+  supervisor = add_staff("supervisor of {name}", "supervisor")
+  add_shot(producer, sequence: name, shot: shot)
+  Cast { producer, supervisor, vendor, vendor_id, shot }
+}
+
+// The shot goes in a new sequence.
+pub fn add_shot(producer: TestClient, sequence: Str, shot: Str) {
+  added = producer.post("/sequences", json.object().put("name", sequence).finish())
+  expect added.status() == 201
+  body = json.object().put("code", shot).finish()
+  expect producer.post("/sequences/{added.int_at("id")}/shots", body).status() == 201
+}
+
+// Awards a stage of the cast's shot to its vendor, and returns the stage's id.
+pub fn award(cast: Cast, stage: Str, terms: Terms = usual_terms) -> Int {
+  awarded = cast.producer.post("/bids", bid(cast.shot, cast.vendor_id, [stage], terms))
+  expect awarded.status() == 201
+  awarded.int_at("stage_ids.0")
 }
 
 // Starts with version 1 delivered, and a note of each of these kinds on it.
@@ -95,60 +125,111 @@ pub fn with_notes(terms: Terms, kinds: [Str], scene: fn(Cast)) {
   })
 }
 
-// Delivers a version of stage 1.
-pub fn deliver(client: TestClient, answers: List<Int> = []) -> Reply {
-  body = json.object().put("shot", "ch_010").put("stage", "animation").put("media", "anim.mov")
-  client.post("/deliveries", body.put("answers", answers).finish())
+// ## Actions
+
+// Each of these acts on stage 1, unless it's given another. A delivery names its shot and stage,
+// and the others take the stage's id.
+
+pub fn delivery(
+  answers: List<Int> = [],
+  shot: Str = "ch_010",
+  stage: Str = "animation",
+  media: Str = "anim.mov",
+) -> Text {
+  body = json.object().put("shot", shot).put("stage", stage).put("media", media)
+  body.put("answers", answers).finish()
 }
 
-// Gives a note of each of these kinds, on stage 1.
+pub fn deliver(
+  client: TestClient,
+  answers: List<Int> = [],
+  shot: Str = "ch_010",
+  stage: Str = "animation",
+  media: Str = "anim.mov",
+) -> Reply {
+  client.post("/deliveries", delivery(answers, shot, stage, media))
+}
+
+// A note of each of these kinds.
+pub fn review(version: Int, kinds: [Str], text: Str = "Fix the tail") -> Text {
+  notes = kinds.map(kind => json.object().put("kind", kind).put("text", text).finish())
+  "\{\"version\":{version},\"notes\":[{notes.join(",")}]}"
+}
+
 pub fn give_notes(
   client: TestClient,
   version: Int,
   kinds: [Str],
   text: Str = "Fix the tail",
+  stage_id: Int = 1,
 ) -> Reply {
-  notes = kinds.map(kind => json.object().put("kind", kind).put("text", text).finish())
-  client.post("/stages/1/notes", "\{\"version\":{version},\"notes\":[{notes.join(",")}]}")
+  client.post("/stages/{stage_id}/notes", review(version, kinds, text))
 }
 
-// Resolves, reopens or waives a note of stage 1.
-pub fn on_note(client: TestClient, verb: Str, note: Int) -> Reply {
-  client.post("/stages/1/notes/{note}/{verb}", "")
+// Resolves, reopens or waives a note.
+pub fn on_note(client: TestClient, verb: Str, note: Int, stage_id: Int = 1) -> Reply {
+  client.post("/stages/{stage_id}/notes/{note}/{verb}", "")
 }
 
-pub fn mark(client: TestClient, note: Int, kind: Str) -> Reply {
-  client.post("/stages/1/notes/{note}/kind", json.object().put("kind", kind).finish())
+pub fn mark(client: TestClient, note: Int, kind: Str, stage_id: Int = 1) -> Reply {
+  client.post("/stages/{stage_id}/notes/{note}/kind", json.object().put("kind", kind).finish())
 }
 
-// Approves or declines a round of stage 1.
-pub fn on_round(client: TestClient, verb: Str, round: Int) -> Reply {
-  client.post("/stages/1/rounds/{round}/{verb}", "")
+// Approves or declines a round.
+pub fn on_round(client: TestClient, verb: Str, round: Int, stage_id: Int = 1) -> Reply {
+  client.post("/stages/{stage_id}/rounds/{round}/{verb}", "")
 }
 
-pub fn quote(client: TestClient, round: Int, cents: Int, notes: List<Int>) -> Reply {
+pub fn quote(
+  client: TestClient,
+  round: Int,
+  cents: Int,
+  notes: List<Int>,
+  stage_id: Int = 1,
+) -> Reply {
   body = json.object().put("cents", cents).put("notes", notes)
-  client.post("/stages/1/rounds/{round}/quote", body.finish())
+  client.post("/stages/{stage_id}/rounds/{round}/quote", body.finish())
 }
 
-pub fn approve_for(client: TestClient, round: Int, cents: Int) -> Reply {
-  client.post("/stages/1/rounds/{round}/approve", json.object().put("cents", cents).finish())
+pub fn approve_for(client: TestClient, round: Int, cents: Int, stage_id: Int = 1) -> Reply {
+  client.post(
+    "/stages/{stage_id}/rounds/{round}/approve",
+    json.object().put("cents", cents).finish(),
+  )
 }
 
-pub fn accept(client: TestClient, version: Int) -> Reply {
-  client.post("/stages/1/accept", json.object().put("version", version).finish())
+pub fn accept(client: TestClient, version: Int, stage_id: Int = 1) -> Reply {
+  client.post("/stages/{stage_id}/accept", json.object().put("version", version).finish())
 }
 
-pub fn go_back(client: TestClient, version: Int, instead_of: Int) -> Reply {
+pub fn go_back(client: TestClient, version: Int, instead_of: Int, stage_id: Int = 1) -> Reply {
   body = json.object().put("version", version).put("instead_of", instead_of)
-  client.post("/stages/1/accept", body.finish())
+  client.post("/stages/{stage_id}/accept", body.finish())
 }
 
-pub fn cancel_for(client: TestClient, fee_cents: Int) -> Reply {
-  client.post("/stages/1/cancel", json.object().put("fee_cents", fee_cents).finish())
+pub fn cancel_stage(client: TestClient, stage_id: Int = 1) -> Reply {
+  client.post("/stages/{stage_id}/cancel", "")
 }
 
-pub fn give_up_fee(client: TestClient) -> Reply { client.post("/stages/1/waive-fee", "") }
+pub fn cancel_for(client: TestClient, fee_cents: Int, stage_id: Int = 1) -> Reply {
+  client.post("/stages/{stage_id}/cancel", json.object().put("fee_cents", fee_cents).finish())
+}
+
+pub fn give_up_fee(client: TestClient, stage_id: Int = 1) -> Reply {
+  client.post("/stages/{stage_id}/waive-fee", "")
+}
+
+pub fn invoice(client: TestClient, total_cents: Int, stage_id: Int = 1) -> Reply {
+  client.post("/stages/{stage_id}/invoice", json.object().put("total_cents", total_cents).finish())
+}
+
+pub fn pay(client: TestClient, reference: Str = "wire 17", stage_id: Int = 1) -> Reply {
+  client.post("/stages/{stage_id}/payment", json.object().put("reference", reference).finish())
+}
+
+// ## Reading the cast's work
+
+// These three read stage 1.
 
 pub fn status(cast: Cast) -> Text { cast.producer.get("/stages/1").text_at("standing.status") }
 
@@ -169,12 +250,4 @@ pub fn waits(cast: Cast) -> List<Text> {
 // An amount in the forecast for sequence 1.
 pub fn forecast_of(cast: Cast, amount: Str) -> Int {
   cast.producer.get("/sequences/1/forecast").int_at(amount)
-}
-
-pub fn invoice(client: TestClient, total_cents: Int) -> Reply {
-  client.post("/stages/1/invoice", json.object().put("total_cents", total_cents).finish())
-}
-
-pub fn pay(client: TestClient) -> Reply {
-  client.post("/stages/1/payment", `{"reference":"wire 17"}`)
 }

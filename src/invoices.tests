@@ -1,7 +1,8 @@
 import tasks
 import server/scenarios
 import ./helpers {
-  accept, bid, conflict, deliver, give_notes, invoice, on_note, on_round, pay, status, with_cast,
+  accept, bid, cancel_stage, conflict, deliver, give_notes, invoice, on_note, on_round, pay, status,
+  with_cast,
 }
 
 with scenarios
@@ -55,7 +56,7 @@ test "an invoiced stage takes nothing but its payment, and can't be awarded agai
     expect invoice(cast.vendor, 100_000).status() == 201
     expect conflict(deliver(cast.vendor)) == "already_invoiced"
     expect conflict(give_notes(cast.supervisor, 1, ["vendor_error"])) == "already_invoiced"
-    expect conflict(cast.producer.post("/stages/1/cancel", "")) == "already_invoiced"
+    expect conflict(cancel_stage(cast.producer)) == "already_invoiced"
     expect pay(cast.producer).status() == 201
     expect conflict(cast.producer.post("/bids", bid("ch_010", cast.vendor_id, ["animation"])))
       == "stage_taken"
@@ -64,7 +65,7 @@ test "an invoiced stage takes nothing but its payment, and can't be awarded agai
 
 test "a cancellation fee is invoiced once and paid once, however many try at a time" {
   with_cast(cast => {
-    expect cast.producer.post("/stages/1/cancel", "").status() == 200
+    expect cancel_stage(cast.producer).status() == 200
     invoices = tasks.map_index(3, _ => invoice(cast.vendor, 10_000).status())
     payments = tasks.map_index(3, _ => pay(cast.producer).status())
     expect invoices.sorted() == [201, 409, 409] and payments.sorted() == [201, 409, 409]

@@ -2,9 +2,9 @@
 import tasks
 import server/scenarios
 import ./helpers {
-  Cast, accept, add_staff, add_vendor, approve_for, conflict, deliver, flat_terms, forecast_of,
-  give_notes, invoice, mark, on_note, on_round, quote, quoted_terms, round, standing_of, waits,
-  with_notes,
+  Cast, accept, add_staff, add_vendor, approve_for, cancel_stage, conflict, deliver, flat_terms,
+  forecast_of, give_notes, invoice, mark, on_note, on_round, quote, quoted_terms, round,
+  standing_of, waits, with_notes,
 }
 import ./pricing { Terms }
 import ./work { Kind }
@@ -126,7 +126,7 @@ test "only a supervisor re-marks, with a known kind, and only an unsettled note"
 
     expect on_note(cast.supervisor, "waive", 1).status() == 204
     expect refusal(cast, 1, "vendor_error") == "note_settled"
-    expect cast.producer.post("/stages/1/cancel", "").status() == 200
+    expect cancel_stage(cast.producer).status() == 200
     expect refusal(cast, 1, "vendor_error") == "cancelled"
   })
 }

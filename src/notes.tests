@@ -2,8 +2,8 @@ import json
 import tasks
 import server/scenarios
 import ./helpers {
-  Cast, add_vendor, conflict, deliver, flat_terms, forecast_of, give_notes, on_note, on_round,
-  one_round_terms, with_cast, with_cast_on,
+  Cast, add_vendor, cancel_stage, conflict, deliver, flat_terms, forecast_of, give_notes, on_note,
+  on_round, one_round_terms, with_cast, with_cast_on,
 }
 
 with scenarios
@@ -217,7 +217,7 @@ test "a refinement that was answered keeps its round, even if it's reopened and 
 
 test "cancelling gives back a round whose refinement was never answered" {
   with_unanswered_refinement("refinement", cast => {
-    expect cast.producer.post("/stages/1/cancel", "").int_at("pending_cents") == 0
+    expect cancel_stage(cast.producer).int_at("pending_cents") == 0
     expect costs(cast) == ["free", "free"] and is_withdrawn(cast, 2)
   })
 }

@@ -2,8 +2,8 @@ import sql
 import server/scenarios { TestClient, anonymous, fill_in_path, served_routes }
 import server/test_db
 import ./helpers {
-  add_staff, add_vendor, admin, bid, deliver, flat_terms, succeed, usual_terms, with_cast_on,
-  with_server, with_token,
+  add_staff, add_vendor, admin, bid, deliver, delivery, flat_terms, give_notes, on_round, review,
+  succeed, usual_terms, with_cast_on, with_server, with_token,
 }
 import ./pricing { Terms }
 
@@ -92,9 +92,8 @@ test "every route refuses a query parameter that it doesn't take, and changes no
     tour.visit(pat, "POST /sequences", `{"name":"Chase"}`)
     tour.visit(pat, "POST /sequences/:id/shots", `{"code":"ch_010"}`)
     tour.visit(pat, "POST /bids", bid("ch_010", vendor_id, ["animation", "comp"], terms))
-    tour.visit(vi, "POST /deliveries", `{"shot":"ch_010","stage":"animation","media":"a.mov"}`)
-    review = `{"version":1,"notes":[{"kind":"change_of_direction","text":"Exit left"}]}`
-    tour.visit(sue, "POST /stages/:id/notes", review)
+    tour.visit(vi, "POST /deliveries", delivery())
+    tour.visit(sue, "POST /stages/:id/notes", review(1, ["change_of_direction"]))
     tour.visit(vi, "POST /stages/:id/rounds/:round/quote", `{"cents":9,"notes":[1]}`)
     tour.visit(pat, "POST /stages/:id/rounds/:round/approve", `{"cents":9}`)
     for verb in ["reopen", "resolve"] {
@@ -107,10 +106,13 @@ test "every route refuses a query parameter that it doesn't take, and changes no
     tour.visit(pat, "POST /stages/:id/payment", `{"reference":"wire"}`)
 
     // Stage 2 gets a round 2, which has notes 2 and 3.
-    succeed(vi.post("/deliveries", `{"shot":"ch_010","stage":"comp","media":"a.mov"}`))
-    succeed(sue.post("/stages/2/notes", review))
-    succeed(pat.post("/stages/2/rounds/1/decline", ""))
-    for _ in 0..2 { succeed(sue.post("/stages/2/notes", review)) }
+    succeed(deliver(vi, stage: "comp"))
+    succeed(give_notes(sue, 1, ["change_of_direction"], stage_id: 2))
+    succeed(on_round(pat, "decline", 1, stage_id: 2))
+    for _ in 0..2 {
+      succeed(give_notes(sue, 1, ["change_of_direction"], stage_id: 2))
+    }
+
     tour.visit(sue, "POST /stages/:id/notes/:note/kind", `{"kind":"refinement"}`, id: 2)
     tour.visit(sue, "POST /stages/:id/notes/:note/waive", id: 2)
     tour.visit(pat, "POST /stages/:id/rounds/:round/decline", id: 2)

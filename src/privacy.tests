@@ -3,7 +3,10 @@
 import server/scenarios { Reply, TestClient }
 import server/two_worlds
 import ./actions { Acceptance, Action, Delivery, NewNote, Quote, Review }
-import ./helpers { add_staff, add_vendor, bid, conflict, deliver, with_server }
+import ./helpers {
+  add_shot, add_staff, add_vendor, bid, cancel_stage, conflict, deliver, give_notes, invoice, pay,
+  with_server,
+}
 import ./standing { Status }
 import ./stories { Film, Shot, StageName, Story, Vendor, pages, send, with_film }
 
@@ -16,19 +19,18 @@ test "no route tells a vendor that another has taken over its stage, or been pai
   two_worlds.run(with_server, worlds => {
     (pat, sue) = (add_staff("pat", "producer"), add_staff("sue", "supervisor"))
     ((kite_id, kite), (rival_id, rival)) = (add_vendor("kite"), add_vendor("rival"))
-    expect pat.post("/sequences", `{"name":"Chase"}`).status() == 201
-    expect pat.post("/sequences/1/shots", `{"code":"ch_010"}`).status() == 201
+    add_shot(pat, sequence: "Chase", shot: "ch_010")
     expect pat.post("/bids", bid("ch_010", kite_id, ["animation"])).status() == 201
-    expect deliver(kite).status() == 201 and pat.post("/stages/1/cancel", "").status() == 200
+    expect deliver(kite).status() == 201 and cancel_stage(pat).status() == 200
 
     _ = worlds.secretly(owner: pat, outsiders: [kite], () => {
       awarded = pat.post("/bids", bid("ch_010", rival_id, ["animation", "comp"]))
       expect deliver(rival.with_header("idempotency-key", "k")).status() == 201
-      note = `{"version":1,"notes":[{"kind":"change_of_direction","text":"Exit left"}]}`
-      expect sue.post("/stages/2/notes", note).status() == 201
-      expect pat.post("/stages/3/cancel", "").status() == 200
-      expect rival.post("/stages/3/invoice", `{"total_cents":10000}`).status() == 201
-      expect pat.post("/stages/3/payment", `{"reference":"wire"}`).status() == 201
+      expect give_notes(sue, 1, ["change_of_direction"], text: "Exit left", stage_id: 2).status()
+        == 201
+      expect cancel_stage(pat, stage_id: 3).status() == 200
+      expect invoice(rival, 10_000, stage_id: 3).status() == 201
+      expect pay(pat, "wire", stage_id: 3).status() == 201
       awarded
     })
 

@@ -1,7 +1,8 @@
 import json
 import server/scenarios { TestClient }
 import ./helpers {
-  accept, add_vendor, bid, deliver, give_notes, invoice, on_note, on_round, pay, with_cast,
+  accept, add_vendor, award, bid, cancel_stage, deliver, give_notes, invoice, on_note, on_round,
+  pay, with_cast,
 }
 
 with scenarios
@@ -36,12 +37,10 @@ test "pages of any size have each open note once, however the notes are spread o
     var given = List<(Int, Int)>()
     for at, count in counts {
       name = "stage_{at}"
-      id = cast.producer.post("/bids", bid("ch_010", cast.vendor_id, [name])).int_at("stage_ids.0")
-      delivery = json.object().put("shot", "ch_010").put("stage", name).put("media", "a.mov")
-      expect cast.vendor.post("/deliveries", delivery.finish()).status() == 201
+      id = award(cast, name)
+      expect deliver(cast.vendor, stage: name).status() == 201
       for number in 1..=count {
-        review = `{"version":1,"notes":[{"kind":"refinement","text":"Fix it"}]}`
-        expect cast.supervisor.post("/stages/{id}/notes", review).status() == 201
+        expect give_notes(cast.supervisor, 1, ["refinement"], stage_id: id).status() == 201
         given.push((id, number))
       }
     }
@@ -76,7 +75,7 @@ test "a forecast adds up a sequence's prices, fees and charges" {
 
     expect pat.post("/bids", bid("ch_010", cast.vendor_id, ["comp"])).status() == 201
     expect pat.post("/bids", bid("ch_020", cast.vendor_id, ["comp"])).status() == 201
-    expect pat.post("/stages/3/cancel", "").status() == 200
+    expect cancel_stage(pat, stage_id: 3).status() == 200
 
     expect deliver(cast.vendor).status() == 201
     expect give_notes(cast.supervisor, 1, ["change_of_direction"]).status() == 201

@@ -1,105 +1,80 @@
 // Sends generated requests to every route, including any that's added later, and audits the tables.
-import json
 import sql
 import server/access_test { Customer }
 import server/request_search
-import server/scenarios { Reply, TestClient }
+import server/scenarios
 import server/test_db
-import ./helpers { add_staff, add_vendor, bid, succeed, usual_terms, with_server_after }
+import ./helpers {
+  Cast, accept, add_cast, approve_for, award, cancel_stage, deliver, give_notes, give_up_fee,
+  go_back, invoice, mark, on_note, on_round, pay, quote, succeed, usual_terms, with_server_after,
+}
 import ./pricing { Terms }
 
 with scenarios
 
-fn award(
-  producer: TestClient,
-  shot: Str,
-  vendor_id: Int,
-  stage: Str,
-  terms: Terms = usual_terms,
-) -> Text {
-  "/stages/{producer.post("/bids", bid(shot, vendor_id, [stage], terms)).int_at("stage_ids.0")}"
-}
-
-fn deliver(vendor: TestClient, shot: Str, stage: Str, answers: List<Int>) -> Reply {
-  body = json.object().put("shot", shot).put("stage", stage).put("media", "a.mov")
-  vendor.post("/deliveries", body.put("answers", answers).finish())
-}
-
-fn review(version: Int, kinds: [Str]) -> Text {
-  notes = kinds.map(kind => json.object().put("kind", kind).put("text", "Fix it").finish())
-  "\{\"version\":{version},\"notes\":[{notes.join(",")}]}"
-}
-
 // Sends each route of a stage a request that works, and leaves a stage that's ready for another.
 fn set_up(name: Str) -> Customer {
-  (vendor_id, vendor) = add_vendor(name)
-  producer = add_staff("producer of {name}", "producer")
-  supervisor = add_staff("supervisor of {name}", "supervisor")
-  sequence = producer.post("/sequences", json.object().put("name", name).finish()).int_at("id")
-  succeed(producer.post("/sequences/{sequence}/shots", json.object().put("code", name).finish()))
+  cast = add_cast(name, shot: name)
+  Cast { producer, supervisor, vendor, shot, .. } = cast
 
   // The first stage stops with answered notes and undecided charges. The second goes on, and ends
   // cancelled, so that the search can replay its whole life from the bid.
   for stage in ["layout", "animation"] {
-    path = award(producer, name, vendor_id, stage)
-    succeed(deliver(vendor, name, stage, []))
-    if stage == "layout" { succeed(supervisor.post("{path}/accept", `{"version":1}`)) }
-    succeed(supervisor.post("{path}/notes", review(1, ["change_of_direction", "vendor_error"])))
-    succeed(deliver(vendor, name, stage, [1, 2]))
-    succeed(supervisor.post("{path}/notes", review(2, ["change_of_direction"])))
+    id = award(cast, stage)
+    succeed(deliver(vendor, [], shot, stage))
+    if stage == "layout" { succeed(accept(supervisor, 1, id)) }
+    succeed(give_notes(supervisor, 1, ["change_of_direction", "vendor_error"], stage_id: id))
+    succeed(deliver(vendor, [1, 2], shot, stage))
+    succeed(give_notes(supervisor, 2, ["change_of_direction"], stage_id: id))
     if stage == "layout" { continue }
 
     // Without an example of each kind, the search takes several times as long.
     for kind in ["vendor_error", "refinement", "change_of_direction"] {
-      succeed(supervisor.post("{path}/notes/3/kind", json.object().put("kind", kind).finish()))
+      succeed(mark(supervisor, 3, kind, id))
     }
 
-    succeed(supervisor.post("{path}/notes/1/resolve", ""))
-    succeed(supervisor.post("{path}/notes/2/reopen", ""))
-    succeed(supervisor.post("{path}/notes/2/waive", ""))
-    succeed(producer.post("{path}/rounds/1/approve", ""))
-    succeed(producer.post("{path}/rounds/2/decline", ""))
-    succeed(producer.post("{path}/cancel", ""))
-    succeed(vendor.post("{path}/waive-fee", ""))
-    succeed(vendor.post("{path}/invoice", `{"total_cents":15000}`))
-    succeed(producer.post("{path}/payment", `{"reference":"wire"}`))
+    succeed(on_note(supervisor, "resolve", 1, id))
+    succeed(on_note(supervisor, "reopen", 2, id))
+    succeed(on_note(supervisor, "waive", 2, id))
+    succeed(on_round(producer, "approve", 1, id))
+    succeed(on_round(producer, "decline", 2, id))
+    succeed(cancel_stage(producer, id))
+    succeed(give_up_fee(vendor, id))
+    succeed(invoice(vendor, 15_000, id))
+    succeed(pay(producer, stage_id: id))
   }
 
   // These leave one stage invoiced, and one that's ready to be.
   for stage in ["comp", "grade"] {
-    path = award(producer, name, vendor_id, stage)
-    succeed(deliver(vendor, name, stage, []))
-    succeed(supervisor.post("{path}/accept", `{"version":1}`))
-    if stage == "comp" {
-      succeed(vendor.post("{path}/invoice", `{"total_cents":100000}`))
-    }
+    id = award(cast, stage)
+    succeed(deliver(vendor, [], shot, stage))
+    succeed(accept(supervisor, 1, id))
+    if stage == "comp" { succeed(invoice(vendor, 100_000, id)) }
   }
 
   // This one is invoiced after going back to a version. An accepted stage's name can't be awarded
   // again, so it's named after a cancelled stage's id, which is new each time that it's replayed.
-  spare = award(producer, name, vendor_id, "spare")
-  succeed(producer.post("{spare}/cancel", ""))
-  new_name = spare.trim_prefix("/stages/")
-  going_back = award(producer, name, vendor_id, new_name)
-  for acceptance in [`{"version":1}`, `{"version":1,"instead_of":2}`] {
-    succeed(deliver(vendor, name, new_name, []))
-    succeed(supervisor.post("{going_back}/accept", acceptance))
-  }
-
-  succeed(vendor.post("{going_back}/invoice", `{"total_cents":100000}`))
+  spare = award(cast, "spare")
+  succeed(cancel_stage(producer, spare))
+  going_back = award(cast, "{spare}")
+  succeed(deliver(vendor, [], shot, "{spare}"))
+  succeed(accept(supervisor, 1, going_back))
+  succeed(deliver(vendor, [], shot, "{spare}"))
+  succeed(go_back(supervisor, 1, instead_of: 2, stage_id: going_back))
+  succeed(invoice(vendor, 100_000, going_back))
 
   // These leave one change order quoted, and one invoiced at its quote.
   for stage in ["lighting", "effects"] {
-    path = award(producer, name, vendor_id, stage, Terms { ..usual_terms, change_orders: true })
-    succeed(deliver(vendor, name, stage, []))
-    succeed(supervisor.post("{path}/notes", review(1, ["change_of_direction", "vendor_error"])))
-    succeed(vendor.post("{path}/rounds/1/quote", `{"cents":70000,"notes":[1]}`))
+    id = award(cast, stage, Terms { ..usual_terms, change_orders: true })
+    succeed(deliver(vendor, [], shot, stage))
+    succeed(give_notes(supervisor, 1, ["change_of_direction", "vendor_error"], stage_id: id))
+    succeed(quote(vendor, 1, 70_000, [1], id))
     if stage == "lighting" { continue }
 
-    succeed(producer.post("{path}/rounds/1/approve", `{"cents":70000}`))
-    succeed(deliver(vendor, name, stage, [1]))
-    succeed(producer.post("{path}/cancel", ""))
-    succeed(vendor.post("{path}/invoice", `{"total_cents":120000}`))
+    succeed(approve_for(producer, 1, 70_000, id))
+    succeed(deliver(vendor, [1], shot, stage))
+    succeed(cancel_stage(producer, id))
+    succeed(invoice(vendor, 120_000, id))
   }
 
   Customer { people: [producer, supervisor, vendor] }

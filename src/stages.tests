@@ -1,9 +1,9 @@
 import tasks
 import server/scenarios { anonymous }
 import ./helpers {
-  accept, add_vendor, bid, cancel_for, conflict, deliver, forecast_of, give_notes, go_back, invoice,
-  on_note, on_round, one_round_terms, standing_of, status, usual_terms, give_up_fee, with_cast,
-  with_cast_on,
+  accept, add_vendor, bid, cancel_for, cancel_stage, conflict, deliver, forecast_of, give_notes,
+  give_up_fee, go_back, invoice, on_note, on_round, one_round_terms, standing_of, status,
+  usual_terms, with_cast, with_cast_on,
 }
 import ./pricing { Terms }
 
@@ -102,7 +102,7 @@ test "going back counts as any acceptance does" {
     expect conflict(give_notes(sue, 1, ["vendor_error"])) == "not_latest_version"
     expect give_notes(sue, 2, ["vendor_error"]).status() == 201 and status(cast) == "in_revision"
     expect on_note(sue, "waive", 2).status() == 204 and status(cast) == "payable"
-    expect conflict(cast.producer.post("/stages/1/cancel", "")) == "already_accepted"
+    expect conflict(cancel_stage(cast.producer)) == "already_accepted"
     expect invoice(cast.vendor, 115_000).status() == 201
   })
 }
@@ -125,12 +125,12 @@ test "when going back races another version, the stage isn't left payable" {
 
 test "a stage that's cancelled before any delivery costs the smaller fee, and takes no more work" {
   with_cast(cast => {
-    expect cast.vendor.post("/stages/1/cancel", "").status() == 403
-    expect cast.supervisor.post("/stages/1/cancel", "").status() == 403
-    cancelled = cast.producer.post("/stages/1/cancel", "")
+    expect cancel_stage(cast.vendor).status() == 403
+    expect cancel_stage(cast.supervisor).status() == 403
+    cancelled = cancel_stage(cast.producer)
     expect cancelled.int_at("base_cents") == 10_000 and cancelled.text_at("status") == "payable"
     expect conflict(deliver(cast.vendor)) == "cancelled"
-    expect conflict(cast.producer.post("/stages/1/cancel", "")) == "cancelled"
+    expect conflict(cancel_stage(cast.producer)) == "cancelled"
   })
 }
 
@@ -143,7 +143,7 @@ test "cancelling waives the notes, and keeps the charges for work that was appro
     expect deliver(cast.vendor, [2]).status() == 201
     expect give_notes(cast.supervisor, 2, ["change_of_direction"]).int_at("round") == 3
 
-    expect cast.producer.post("/stages/1/cancel", "").body
+    expect cancel_stage(cast.producer).body
       == `{"status":"awaiting_approval","open_notes":0,"answered_notes":0,"pending_rounds":1,`
         + `"unquoted_rounds":0,"base_cents":50000,"approved_cents":15000,"pending_cents":15000}`
     expect conflict(give_notes(cast.supervisor, 2, ["refinement"])) == "cancelled"
@@ -157,18 +157,18 @@ test "a late note doesn't let the studio cancel work that it accepted" {
     expect deliver(cast.vendor).status() == 201 and accept(cast.supervisor, 1).status() == 204
     expect give_notes(cast.supervisor, 1, ["refinement"]).status() == 201
     expect deliver(cast.vendor, [1]).status() == 201
-    expect conflict(cast.producer.post("/stages/1/cancel", "")) == "already_accepted"
+    expect conflict(cancel_stage(cast.producer)) == "already_accepted"
   })
 }
 
 test "a cancelled stage can be awarded again, and deliveries go to the new award" {
   with_cast(cast => {
     (rival_id, rival) = add_vendor("rival")
-    expect cast.producer.post("/stages/1/cancel", "").status() == 200
+    expect cancel_stage(cast.producer).status() == 200
     expect cast.producer.post("/bids", bid("ch_010", rival_id, ["animation"])).status() == 201
     expect conflict(deliver(cast.vendor)) == "cancelled" and deliver(rival).int_at("stage_id") == 2
 
-    expect cast.producer.post("/stages/2/cancel", "").status() == 200
+    expect cancel_stage(cast.producer, stage_id: 2).status() == 200
     expect cast.producer.post("/bids", bid("ch_010", cast.vendor_id, ["animation"])).status() == 201
     expect deliver(cast.vendor).int_at("stage_id") == 3
   })
@@ -177,7 +177,7 @@ test "a cancelled stage can be awarded again, and deliveries go to the new award
 test "the vendor, and nobody else, waives the fee for a mistyped bid" {
   with_cast_on(Terms { ..usual_terms, price_cents: 10_000_000 }, cast => {
     expect conflict(give_up_fee(cast.vendor)) == "not_cancelled"
-    expect cast.producer.post("/stages/1/cancel", "").int_at("base_cents") == 1_000_000
+    expect cancel_stage(cast.producer).int_at("base_cents") == 1_000_000
     for client in [cast.producer, cast.supervisor, helpers.admin()] {
       expect give_up_fee(client).status() == 403
     }
@@ -203,7 +203,7 @@ test "waiving the fee leaves approved charges owed, and the others to be decided
     expect on_round(cast.producer, "approve", 1).status() == 204
     expect give_notes(cast.supervisor, 1, ["change_of_direction"]).status() == 201
     expect deliver(cast.vendor, [2]).status() == 201
-    expect cast.producer.post("/stages/1/cancel", "").status() == 200
+    expect cancel_stage(cast.producer).status() == 200
 
     expect give_up_fee(cast.vendor).body
       == `{"status":"awaiting_approval","open_notes":0,"answered_notes":0,"pending_rounds":1,`
@@ -216,7 +216,7 @@ test "waiving the fee leaves approved charges owed, and the others to be decided
 
 test "when waiving the fee races its invoice, only one of them is taken" {
   with_cast(cast => {
-    expect cast.producer.post("/stages/1/cancel", "").status() == 200
+    expect cancel_stage(cast.producer).status() == 200
     (waived, invoiced) = simulate(
       only: [],
       () => tasks.all(

@@ -115,9 +115,7 @@ pub fn Film.play(edit self, vendor: Vendor, story: Story) {
 // Returns the stage's latest award, which is an earlier one if the bid is refused.
 fn Film.bid(edit self, vendor: Vendor, story: Story) -> Award {
   Story { shot, name, terms, .. } = story
-  stage = json.object().put("name", name.name).put("terms", terms).finish()
-  body = "\{\"shot\":\"{shot.name}\",\"vendor_id\":{vendor.id},\"stages\":[{stage}]}"
-  reply = @producer.post("/bids", body)
+  reply = @producer.post("/bids", helpers.bid(shot.name, vendor.id, [name.name], terms))
 
   edit awards = @model.get_or_insert((shot, name), Awards.new())
   (is_awarded, at) = (awards.award(terms), awards.all.size - 1)
