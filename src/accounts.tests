@@ -1,11 +1,9 @@
 import sql
 import tasks
-import server/db { Schema }
 import server/scenarios { anonymous, start, wait }
-import server/test_db
-import ./database
-import ./helpers { add_staff, admin, admin_token, conflict, with_server, with_token }
-import ./main
+import ./helpers {
+  add_staff, admin, admin_token, conflict, with_rows_saved_before, with_server, with_token,
+}
 
 with scenarios
 
@@ -90,13 +88,11 @@ test "account 1's token is the setting, so the routes can't replace or revoke it
 }
 
 test "a token that an earlier build stored for account 1 stops working, and the others don't" {
-  steps = database.Migrations.steps
   stored: Sql = """
     update account set token_hash = sha256('stored for the admin');
     insert into account (name, role, token_hash) values ('Al', 'admin', sha256('stored for Al'))
     """
-  settings = ["ADMIN_TOKEN={admin_token}"]
-  test_db.run(main.main, steps[..13], settings: settings, inserts: [stored], () => {
+  with_rows_saved_before(:store_no_admin_token, [stored], () => {
     expect with_token("old", "stored for the admin").get("/accounts").status() == 401
     expect with_token("al", "stored for Al").get("/accounts").status() == 200
     expect admin().get("/accounts").status() == 200

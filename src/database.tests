@@ -1,12 +1,10 @@
 // Starts the server on rows that an earlier build saved.
 import sql
 import server/scenarios
-import server/test_db
 import ./helpers {
-  accept, admin_token, approve_for, conflict, deliver, give_notes, give_up_fee, go_back, invoice,
-  mark, on_note, pay, quote, with_server_after, with_token,
+  accept, approve_for, conflict, deliver, give_notes, give_up_fee, go_back, invoice, mark, on_note,
+  pay, quote, with_rows_saved_before, with_server_after, with_token,
 }
-import ./main
 
 with scenarios
 
@@ -35,8 +33,7 @@ const saved_before_going_back: Sql = """
   """
 
 test "an earlier build's stages can go back or waive a fee, and their waived notes still count" {
-  (steps, settings) = (Migrations.steps[..14], ["ADMIN_TOKEN={admin_token}"])
-  test_db.run(main.main, steps, settings: settings, inserts: [saved_before_going_back], () => {
+  with_rows_saved_before(:add_accepted_instead_of, [saved_before_going_back], () => {
     (sue, vi) = (with_token("sue", "token for Sue"), with_token("vi", "token for Vi"))
     expect give_notes(sue, 3, ["refinement"]).text_at("cost") == "chargeable"
     expect on_note(sue, "waive", 3).status() == 204
@@ -62,8 +59,7 @@ const saved_before_change_orders: Sql = """
   """
 
 test "an earlier build's stage has no change orders, and keeps its rules and sums" {
-  (steps, settings) = (Migrations.steps[..16], ["ADMIN_TOKEN={admin_token}"])
-  test_db.run(main.main, steps, settings: settings, inserts: [saved_before_change_orders], () => {
+  with_rows_saved_before(:add_change_orders, [saved_before_change_orders], () => {
     (pat, vi) = (with_token("pat", "token for Pat"), with_token("vi", "token for Vi"))
     (stage, rounds) = (vi.get("/stages/1"), vi.get("/stages/1/rounds"))
     expect stage.json_at("terms.change_orders") == "false"
@@ -84,8 +80,7 @@ test "an earlier build's stage has no change orders, and keeps its rules and sum
 }
 
 test "an earlier build's notes show no re-marking, and can be re-marked" {
-  (steps, settings) = (Migrations.steps[..20], ["ADMIN_TOKEN={admin_token}"])
-  test_db.run(main.main, steps, settings: settings, inserts: [saved_before_change_orders], () => {
+  with_rows_saved_before(:add_marking, [saved_before_change_orders], () => {
     (sue, vi) = (with_token("sue", "token for Sue"), with_token("vi", "token for Vi"))
     stored = vi.get("/stages/1/notes")
     expect not stored.contains("original_kind") and not stored.contains("marked_by")

@@ -15,8 +15,25 @@ pub fn with_server(scene: fn()) { with_server_after([], scene) }
 
 // Sends these statements to the database before the server starts.
 pub fn with_server_after(inserts: [Sql], scene: fn()) {
-  settings = ["ADMIN_TOKEN={admin_token}"]
-  test_db.run(main.main, database.Migrations.steps, settings: settings, inserts: inserts, scene)
+  run_on(database.Migrations.steps, inserts, scene)
+}
+
+// Some of the steps in database.stet, by their names. New ones go at the end, so these never move.
+pub table Migration       | position: Int {
+  store_no_admin_token    | 13
+  add_accepted_instead_of | 14
+  add_change_orders       | 16
+  add_marking             | 20
+}
+
+// Sends the statements to a database that hasn't had this migration, or any later one. The server
+// then runs those as it starts.
+pub fn with_rows_saved_before(migration: Migration, inserts: [Sql], scene: fn()) {
+  run_on(database.Migrations.steps[..migration.position], inserts, scene)
+}
+
+fn run_on(steps: [db.Step], inserts: [Sql], scene: fn()) {
+  test_db.run(main.main, steps, settings: ["ADMIN_TOKEN={admin_token}"], inserts: inserts, scene)
 }
 
 pub fn with_token(name: Str, token: Str) -> TestClient {

@@ -2,8 +2,9 @@ import sql
 import server/scenarios { TestClient, anonymous, fill_in_path, served_routes }
 import server/test_db
 import ./helpers {
-  add_staff, add_vendor, admin, bid, deliver, delivery, flat_terms, give_notes, on_round, review,
-  succeed, usual_terms, with_cast_on, with_server, with_token,
+  add_staff, add_vendor, admin, bid, cancel_for, deliver, delivery, flat_terms, give_notes,
+  on_round, review, standing_of, succeed, usual_terms, with_cast, with_cast_on, with_notes,
+  with_server, with_token,
 }
 import ./pricing { Terms }
 
@@ -140,6 +141,38 @@ test "every route refuses a query parameter that it doesn't take, and changes no
     for (method, pattern) in served_routes() {
       expect pattern == "/healthz" or tour.visited.has("{method} {pattern}")
     }
+  })
+}
+
+test "a sum in the query is refused, and nothing is approved or cancelled" {
+  with_notes(flat_terms, ["change_of_direction"], cast => {
+    expect cast.producer.post("/stages/1/rounds/1/approve?cents=1", "").status() == 400
+    expect standing_of(cast, "pending_cents") == 40_000
+
+    for fee in ["1", "400000", ""] {
+      expect cast.producer.post("/stages/1/cancel?fee_cents={fee}", "").status() == 400
+    }
+
+    expect not cast.producer.get("/stages/1").contains("cancelled_by")
+    expect cancel_for(cast.producer, 400_000).status() == 200
+  })
+}
+
+test "a filter that a list doesn't have is refused" {
+  with_cast(cast => {
+    for path in [
+      "/stages?staus=payable", "/stages?status[]=paid", "/open-notes?status=open",
+      "/stages/1?limit=1",
+    ] {
+      expect cast.producer.get(path).status() == 400
+    }
+
+    for path in ["/stages?status=payable&status=paid&limit=5", "/stages?after="] {
+      expect cast.producer.get(path).status() == 200
+    }
+
+    expect anonymous().get("/stages?staus=payable").status() == 401
+    expect anonymous().get("/healthz?x=1").status() == 200
   })
 }
 

@@ -1,9 +1,8 @@
 import tasks
-import server/scenarios { anonymous }
+import server/scenarios
 import ./helpers {
   accept, add_vendor, bid, cancel_for, cancel_stage, conflict, deliver, forecast_of, give_notes,
-  give_up_fee, go_back, invoice, on_note, on_round, one_round_terms, standing_of, status,
-  usual_terms, with_cast, with_cast_on,
+  give_up_fee, go_back, invoice, on_note, on_round, status, usual_terms, with_cast, with_cast_on,
 }
 import ./pricing { Terms }
 
@@ -281,40 +280,5 @@ test "when a delivery races a cancellation, the producer owes the fee that they 
     )
     expect (delivered, cancelled, forecast_of(cast, "cancellation_cents")) is (201, 409, 0)
       | (409, 200, 10_000)
-  })
-}
-
-test "a sum in the query is refused, and nothing is approved or cancelled" {
-  terms = Terms { ..one_round_terms, price_cents: 800_000, extra_round_cents: 40_000 }
-  with_cast_on(terms, cast => {
-    expect deliver(cast.vendor).status() == 201
-    expect give_notes(cast.supervisor, 1, ["change_of_direction"]).status() == 201
-    expect cast.producer.post("/stages/1/rounds/1/approve?cents=1", "").status() == 400
-    expect standing_of(cast, "pending_cents") == 40_000
-
-    for fee in ["1", "400000", ""] {
-      expect cast.producer.post("/stages/1/cancel?fee_cents={fee}", "").status() == 400
-    }
-
-    expect not cast.producer.get("/stages/1").contains("cancelled_by")
-    expect cancel_for(cast.producer, 400_000).status() == 200
-  })
-}
-
-test "a filter that a list doesn't have is refused" {
-  with_cast(cast => {
-    for path in [
-      "/stages?staus=payable", "/stages?status[]=paid", "/open-notes?status=open",
-      "/stages/1?limit=1",
-    ] {
-      expect cast.producer.get(path).status() == 400
-    }
-
-    for path in ["/stages?status=payable&status=paid&limit=5", "/stages?after="] {
-      expect cast.producer.get(path).status() == 200
-    }
-
-    expect anonymous().get("/stages?staus=payable").status() == 401
-    expect anonymous().get("/healthz?x=1").status() == 200
   })
 }
