@@ -8,6 +8,7 @@ import server/http { Created }
 import server/row
 import server/verbs { Verbs }
 import ./access { Admin, Login, ProducerOrAdmin }
+import ./parameters { Listing, paged }
 import ./roles { Role }
 import ./wire { Added, Name, Paging }
 
@@ -21,6 +22,9 @@ pub fn add_routes(edit router: http.Router<Login>) {
   router.change("POST /accounts/:id/token", replace_token, key: :ignored)
   router.change("DELETE /accounts/:id/token", revoke_token)
 }
+
+// Only these routes may be sent query parameters.
+pub const lists: List<Listing> = [paged("/vendors"), paged("/accounts")]
 
 data NewVendor is Json { name: Name }
 data Vendor is Json, Row { id: Int, name: Text }

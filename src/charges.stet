@@ -8,6 +8,7 @@ import server/http
 import server/verbs { Verbs }
 import ./access { Login, Party }
 import ./actions { Quote }
+import ./parameters { Listing, paged }
 import ./pricing { Cost, Terms }
 import ./store
 import ./wire { Paging }
@@ -19,6 +20,9 @@ pub fn add_routes(edit router: http.Router<Login>) {
   router.change("POST /stages/:id/rounds/:round/approve", approve)
   router.change("POST /stages/:id/rounds/:round/decline", decline)
 }
+
+// Only these routes may be sent query parameters.
+pub const lists: List<Listing> = [paged("/stages/:id/rounds")]
 
 pub data RoundView is Json {
   number: Int,

@@ -7,6 +7,7 @@ import server/http { Created }
 import server/verbs { Verbs }
 import ./access { Login, Party }
 import ./actions { Delivery }
+import ./parameters { Listing, paged }
 import ./store
 import ./wire { Code, Paging }
 
@@ -14,6 +15,9 @@ pub fn add_routes(edit router: http.Router<Login>) {
   router.change("POST /deliveries", add_version)
   router.query("GET /stages/:id/versions", list_versions)
 }
+
+// Only these routes may be sent query parameters.
+pub const lists: List<Listing> = [paged("/stages/:id/versions")]
 
 type Media = Text where 1 <= it.size <= 1_000
 

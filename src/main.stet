@@ -45,6 +45,15 @@ fn add_routes(edit router: http.Router<Login>) {
   router.health("/healthz", () => true)
 }
 
+// A route that's in none of these is refused any query parameter.
+const lists = accounts.lists
+  + shots.lists
+  + stages.lists
+  + deliveries.lists
+  + notes.lists
+  + charges.lists
+  + reports.lists
+
 // HOSTS lists the names that the server answers to, and DATABASE_URL names the database.
 pub fn main() {
   system.private_file_modes()  // so that this machine's other users can't read what it saves
@@ -76,7 +85,7 @@ pub fn main() {
         request => access.sign_in(request, admin_token),
         http.json_errors,
         add_routes,
-        order: parameters.OnlyKnown {},
+        order: parameters.OnlyKnown { lists },
       )
     }
   })

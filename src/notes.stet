@@ -7,6 +7,7 @@ import server/verbs { Verbs }
 import ./access { Login, Party }
 import ./actions { Review }
 import ./charges { RoundView }
+import ./parameters { Listing, paged }
 import ./pricing { Cost }
 import ./store
 import ./wire { Paging }
@@ -25,6 +26,9 @@ pub fn add_routes(edit router: http.Router<Login>) {
   router.change("POST /stages/:id/notes/:note/waive", waive)
   router.change("POST /stages/:id/notes/:note/kind", mark)
 }
+
+// Only these routes may be sent query parameters.
+pub const lists: List<Listing> = [paged("/stages/:id/notes")]
 
 data Reviewed is Json { round: Int, cost: Cost, notes: List<Int> }
 

@@ -1,29 +1,38 @@
 // Refuses a query parameter that its route doesn't take. The library would ignore it, so a sum or a
 // filter in the wrong place would seem to have been applied.
 import error
+import format
 import url
 import server/http
 import ./access { Login }
+import ./wire { Paging }
 
-const paging: List<Str> = ["after", "limit"]
+// A `GET` route's path, and the query parameters that it takes. Each module has these beside its
+// routes, as `lists`. Any other route takes none.
+pub type Listing { path: Text, parameters: List<Text> }
 
-// These are the fields of each handler's `Paging` and `Filter`. A route that isn't here takes none.
-fn taken_by(route: http.Match, pattern: Str) -> List<Str> {
-  if route.writes { return [] }
+// For a handler that reads only a `Paging`.
+pub fn paged(path: Str) -> Listing { Listing { path, parameters: fields_of<Paging>() } }
 
-  match pattern {
-    "/stages" => ["status", "has_pending_charge", "sequence_id", "shot", "vendor_id"] + paging
-    "/open-notes" => ["sequence_id", "vendor_id"] + paging
-    "/accounts" | "/vendors" => paging
-    "/sequences" | "/sequences/:id/shots" | "/forecasts" => paging
-    "/stages/:id/versions" | "/stages/:id/rounds" | "/stages/:id/notes" => paging
-    else => []
-  }
+// For one that also reads a `Filter`.
+pub fn filtered<Filter: http.Query>(path: Str) -> Listing {
+  Listing { path, parameters: fields_of<Filter>() + fields_of<Paging>() }
+}
+
+fn fields_of<T: http.Query>() -> List<Text> {
+  format.names_of<T, http.InQuery>().map(name => copy name)
 }
 
 // The library's usual order of refusals, with this one added after 401. Every request goes through
 // it but a health check.
-pub data OnlyKnown {}
+pub data OnlyKnown { lists: List<Listing> }
+
+fn OnlyKnown.taken_by(self, route: http.Match, path: Str) -> [Text] {
+  if route.writes { return [] }
+
+  listing = @lists.first_where(listing => listing.path == path) else return []
+  listing.parameters
+}
 
 pub OnlyKnown is http.Order<Login> {
   fn answer(
@@ -33,7 +42,7 @@ pub OnlyKnown is http.Order<Login> {
   ) -> http.Response {
     arrived.require_path()
     route = arrived.require_route()
-    taken = taken_by(route, arrived.pattern(route))
+    taken = @taken_by(route, arrived.pattern(route))
     if not has_only(taken, arrived.request().target()) {
       arrived.require_caller()
       fail error.bad_request(
@@ -46,7 +55,7 @@ pub OnlyKnown is http.Order<Login> {
   }
 }
 
-fn has_only(names: [Str], target: Str) -> Bool {
+fn has_only(names: [Text], target: Str) -> Bool {
   query = target.cut('?').1 else return true
   url.parse_query(query).all(parameter => names.has(parameter.name))
 }

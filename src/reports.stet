@@ -8,6 +8,7 @@ import server/verbs { Verbs }
 import ./access { Login, Party, Producer }
 import ./actions
 import ./lookups
+import ./parameters { Listing, filtered, paged }
 import ./wire { Paging }
 import ./work { Kind, NoteStatus }
 
@@ -16,6 +17,9 @@ pub fn add_routes(edit router: http.Router<Login>) {
   router.query("GET /forecasts", list_forecasts)
   router.query("GET /sequences/:id/forecast", show_forecast)
 }
+
+// Only these routes may be sent query parameters.
+pub const lists: List<Listing> = [filtered<Filter>("/open-notes"), paged("/forecasts")]
 
 // What a refinement or change of direction in an undecided chargeable round is waiting for.
 type Wait = quote | approval

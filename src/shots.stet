@@ -6,6 +6,7 @@ import server/db { Page, Tx }
 import server/http { Created }
 import server/verbs { Verbs }
 import ./access { Login, Producer, Studio }
+import ./parameters { Listing, paged }
 import ./wire { Added, Code, Name, Paging }
 
 pub fn add_routes(edit router: http.Router<Login>) {
@@ -14,6 +15,9 @@ pub fn add_routes(edit router: http.Router<Login>) {
   router.change("POST /sequences/:id/shots", add_shot)
   router.query("GET /sequences/:id/shots", list_shots)
 }
+
+// Only these routes may be sent query parameters.
+pub const lists: List<Listing> = [paged("/sequences"), paged("/sequences/:id/shots")]
 
 data NewSequence is Json { name: Name }
 pub data Sequence is Json, Row { id: Int, name: Text }

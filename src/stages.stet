@@ -9,6 +9,7 @@ import server/verbs { Verbs }
 import ./access { Login, Party }
 import ./actions { Acceptance }
 import ./lookups
+import ./parameters { Listing, filtered }
 import ./pricing { Terms }
 import ./standing { Standing, Status }
 import ./store
@@ -21,6 +22,9 @@ pub fn add_routes(edit router: http.Router<Login>) {
   router.change("POST /stages/:id/cancel", cancel)
   router.change("POST /stages/:id/waive-fee", waive_fee)
 }
+
+// Only these routes may be sent query parameters.
+pub const lists: List<Listing> = [filtered<Filter>("/stages")]
 
 data Summary is Json, Row {
   id: Int,
