@@ -170,6 +170,14 @@ fn visible_stages(party: Party) -> sql.Writable<Stages, sql.Everyone> {
 
 pub fn stages(party: Party) -> sql.Rows<Stages> { visible_stages(party).read_only() }
 
+// Those of the caller's stages that are in this sequence and this vendor's. None means any.
+pub fn stages_by(party: Party, sequence_id: Int?, vendor_id: Int?) -> sql.Rows<Stages> {
+  var rows = stages(party)
+  if sequence_id is some(id) { rows = rows.where(is_in_sequence(id)) }
+  if vendor_id is some(id) { rows = rows.where("vendor_id = {id}") }
+  rows
+}
+
 // Fails with 404 unless the caller can see this stage.
 pub fn check_stage(party: Party, edit tx: Tx, id: Int) {
   _ = error.found(tx.one<Int>("select id from {stages(party)} where id = {id}"))
@@ -201,7 +209,7 @@ pub fn is_of_shot(code: Str) -> sql.Where<Stages> {
 }
 
 // With `is true`, Postgres reads the sequence's shots once, and doesn't make this a join.
-pub fn is_in_sequence(id: Int) -> sql.Where<Stages> {
+fn is_in_sequence(id: Int) -> sql.Where<Stages> {
   "(shot_id in (select shot.id from {Shots.rows()} where shot.sequence_id = {id})) is true"
 }
 

@@ -74,7 +74,7 @@ fn approve(
   body: http.Body,
   sent: http.Later<Approval>,
 ) {
-  cents = if body.bytes.trim().is_empty() { none } else { sent.read().cents }
+  cents = wire.unless_empty(body, sent)?.cents
   _ = store.act(edit tx, party, id, :approve(round, cents))
 }
 

@@ -65,9 +65,8 @@ data NoteKey is Row { stage_id: Int, number: Int }
 
 // Enough stages to fill that page of open notes, and to tell whether there's another.
 fn stages_for_page(party: Party, edit tx: Tx, filter: Filter, page: PageRequest) -> List<Int> {
-  var stages = access.stages(party).where("open_notes + answered_notes > 0")
-  if filter.sequence_id is some(id) { stages = stages.where(access.is_in_sequence(id)) }
-  if filter.vendor_id is some(id) { stages = stages.where("vendor_id = {id}") }
+  stages = access.stages_by(party, filter.sequence_id, filter.vendor_id)
+    .where("open_notes + answered_notes > 0")
 
   // The page's cursor is a note's key, so each stage goes by the last key that it could have.
   ends: sql.Rows<NoteKey> = "select id as stage_id, {actions.max_notes} as number from {stages}"

@@ -49,10 +49,8 @@ data Filter is http.Query {
 }
 
 fn list_stages(party: Party, edit tx: Tx, filter: Filter, paging: Paging) -> Page<Summary> {
-  var rows = access.stages(party)
-  if filter.sequence_id is some(id) { rows = rows.where(access.is_in_sequence(id)) }
+  var rows = access.stages_by(party, filter.sequence_id, filter.vendor_id)
   if filter.shot is some(code) { rows = rows.where(access.is_of_shot(code)) }
-  if filter.vendor_id is some(id) { rows = rows.where("vendor_id = {id}") }
   if not filter.status.is_empty() { rows = rows.where("status = any({filter.status})") }
   if filter.has_pending_charge is some(wanted) {
     rows = rows.where("(pending_rounds > 0) = {wanted}")
@@ -80,7 +78,7 @@ fn cancel(
   body: http.Body,
   sent: http.Later<Cancellation>,
 ) -> Standing {
-  fee_cents = if body.bytes.trim().is_empty() { none } else { sent.read().fee_cents }
+  fee_cents = wire.unless_empty(body, sent)?.fee_cents
   store.act(edit tx, party, id, :cancel(fee_cents)).stage.standing
 }
 

@@ -1,6 +1,7 @@
 // The parts of requests and replies that several routes share.
 import json { Json }
 import sql { Row }
+import server/http
 import server/owned
 
 pub type Name = Text where 1 <= it.char_count() <= 100
@@ -16,5 +17,12 @@ pub fn is_code(text: Str) -> Bool {
 
 // Reads a list's `after` and `limit` from the query string.
 pub type Paging = owned.Wanted<100>
+
+// Reads a body that may be left out. The library would refuse an empty one as bad JSON before the
+// handler began. So the handler takes the body twice: as bytes, to see whether there's any, and as
+// an `http.Later`, which isn't parsed until it's asked for.
+pub fn unless_empty<T: http.Input>(body: http.Body, sent: http.Later<T>) -> T? {
+  if body.bytes.trim().is_empty() { none } else { sent.read() }
+}
 
 pub data Added is Json, Row { id: Int }
