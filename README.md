@@ -1,28 +1,20 @@
 # Who Pays for Retakes
 
-An animation studio's HTTP service, on Postgres. It matches outside vendors' shot deliveries to their bids, groups supervisors' notes into rounds, and decides what each round costs:
+An animation studio hires outside vendors to make its shots, and then asks them for changes. This HTTP service decides who pays for each round of those changes. It matches a vendor's deliveries to its bid, groups the supervisors' notes into rounds, and works out which rounds are free, included in the bid or chargeable. Producers use it to see the open notes, the stages that they can pay, and the likely final cost of each sequence. It keeps its data in Postgres.
 
-| A round that has | Is |
-|-|-|
-| Only vendor errors | `free`, and uses no included round |
-| A refinement, but no change of direction | `included` while the bid has rounds left, and then `chargeable` |
-| A change of direction | `chargeable`, and uses no included round |
+## Try it
+You need `stet`, Postgres 14 or later, `curl` 7.82 or later and `openssl`. Run every block below in one shell, from the top of a fresh checkout.
 
-A chargeable round costs the bid's `extra_round_cents`, or its quote if it's a [change order](#change-orders), once a producer approves it. A stage is payable once its notes are resolved or waived, its charges are decided, and it's accepted or cancelled. NOTES.md has the finer rules, and any question that's still open.
+First start the server in the background. `stet run` builds it, which can take a minute, and starts a new database for it, unless you've set `DATABASE_URL`.
 
-**An included round can be given back** after it has closed. A refinement in it that no version has ever answered is withdrawn when it's waived. If that leaves only vendor errors, the round becomes `free`, and any open round is priced again. There's one limit: once a later round with no change of direction has closed as `chargeable`, such a note is waived but not withdrawn, and its round stays `included`. That goes by the kinds that the later round shows now, so re-marking can lift it. A round is never given back once a version has answered one of its refinements.
+```sh
+export ADMIN_TOKEN=$(openssl rand -hex 16)
+stet run > server.log 2>&1 &
+server=$!
+until curl -fs "127.0.0.1:${PORT:-8080}/healthz" || ! kill -0 $server; do sleep 1; done; echo
+```
 
-**A change of direction that's waived after its round has closed** keeps that round `chargeable`, even if nobody made it. The producer decides whether to pay, by approving or declining.
-
-## Running it
-It needs Postgres 14 or later. `stet build` writes the program to tmp/main, and `stet release` writes one to ship to out/.
-
-    export ADMIN_TOKEN=$(openssl rand -hex 16)
-    DATABASE_URL=postgres://app@127.0.0.1/retakes tmp/main
-
-It creates its tables, and listens on `HOST` and `PORT`, or 127.0.0.1:8080. `HOSTS` lists the names that it answers to. Several copies can share a database. Stop them all before you start a build with a new migration, since an older one may misread the stages that it saves.
-
-This takes one stage from its bid to its payment, on a new database:
+If it doesn't start, server.log says why. Next, take one stage of a shot from its bid to its payment. Pat is a producer, Sue is a supervisor, and Vi works for the vendor.
 
 ```sh
 post() { curl -s "127.0.0.1:${PORT:-8080}$2" -H "Authorization: Bearer $1" --json "${3:-}"; echo; }
@@ -56,10 +48,50 @@ post "$pat" /stages/1/payment '{"reference": "wire 17"}'
 get "$pat" /sequences/1/forecast
 ```
 
+It ends with the sequence's forecast, in which `likely_final_cents` and `paid_cents` are both 115000. That's the bid's $1,000, plus $150 for the round in which Sue changed the direction.
+
+You can go on to the [example of a change order](#change-orders). When you're done, stop the server with `kill $server`. The examples expect an empty database, so to run them again, first remove the database's folder, which server.log names.
+
+## Running it for real
+`stet build` writes the program to tmp/main, and `stet release` writes one to ship to out/. It reads these settings from the environment:
+
+| Setting | What it is |
+|-|-|
+| `DATABASE_URL` | The database, such as `postgres://app@127.0.0.1/retakes`. The program creates its own tables there |
+| `ADMIN_TOKEN` | The first admin's token, which needs at least 16 bytes |
+| `HOST`, `PORT` | Where it listens, which is 127.0.0.1:8080 by default |
+| `HOSTS` | The names that it answers to |
+
+Several copies can share a database. Stop them all before you start a build with a new migration, since an older one may misread the stages that it saves.
+
+## Who pays
+A producer awards a *stage* of a shot, such as its animation, on the terms of a vendor's bid. The vendor delivers *versions*, and a supervisor gives *notes* on them. Each note is a vendor error, a refinement or a change of direction. A later version *answers* the note, and a supervisor then *resolves* or *reopens* it. A supervisor or a producer can instead *waive* a note that's no longer wanted. A note that's resolved or waived is *settled*, and that's final.
+
+Each new note joins the stage's open *round*, or starts one. A round *closes* when a version answers one of its notes, or a producer decides on its charge.
+
+A note that's waived while its round is open is also *withdrawn*, which means that it no longer affects the round's cost. Every note that isn't withdrawn *counts*, even if it has been waived. A round's cost goes by the notes that count:
+
+| A round that has | Is |
+|-|-|
+| Only vendor errors | `free`, and uses no included round |
+| A refinement, but no change of direction | `included` while the bid has rounds left, and then `chargeable` |
+| A change of direction, whatever else it has | `chargeable`, and uses no included round |
+
+A chargeable round costs the bid's `extra_round_cents`, or its quote if it's a [change order](#change-orders), once a producer approves it. A stage is *payable* once its notes are settled, its charges are approved or declined, and a supervisor has accepted it or a producer has cancelled it. The vendor then invoices it, and a producer records the payment. Each stage shows where it has got to as its `standing`, which has its status, its counts of unsettled notes and undecided rounds, and its sums.
+
+**Producers, check a charge before you approve it.** A change of direction that's waived after its round has closed still counts, and keeps that round `chargeable` even if nobody made the change. You decide whether to pay, by approving or declining.
+
+### Giving a round back
+An included round that has closed can still be *given back*, so that the studio can use it again. A refinement in it that no version has ever answered is withdrawn when it's waived, whether by itself or by cancelling the stage. If that leaves only vendor errors, the round becomes `free`, and any open round is priced again. A round is never given back once a version has answered one of its refinements.
+
+There's one limit. Once a later round has closed as `chargeable` with no change of direction that counts, such a refinement is waived but not withdrawn, and its round stays `included`. It doesn't matter whether that later charge is approved, declined or undecided. The limit goes by the kinds that the later round shows now, so [re-marking](#re-marking-a-note) can lift it.
+
+NOTES.md has the rules that must always hold, and the finer ones that this page leaves out.
+
 ## Change orders
 If a stage's terms have `"change_orders": true`, a round with a change of direction that counts is a *change order*. The vendor quotes it, and a producer approves that sum, before any version may answer its refinements or changes. Its vendor errors can be answered at any time. Other chargeable rounds still cost the flat price.
 
-This goes on from the example above, and takes a change order from its note to its invoice:
+This goes on from [the first example](#try-it), in the same shell, and takes a change order from its note to its invoice:
 
 ```sh
 post "$pat" /bids '{"shot": "ch_010", "vendor_id": 1, "stages": [{"name": "lighting", "terms": {
@@ -79,12 +111,15 @@ post "$sue" /stages/2/accept '{"version": 2}'
 post "$vi" /stages/2/invoice '{"total_cents": 1100000}'
 ```
 
-- **A quote** is 0 to 10,000,000,000 cents, and names each of the round's refinements and changes of direction that count, or gets 409 `wrong_notes`. A new one replaces the last.
-- **It lapses** for good if, before the decision, a refinement or change joins the round or is withdrawn from it, or a note is re-marked to or from a vendor error. If the last change is withdrawn or re-marked, the quote ends and the round is priced as any other.
-- **Approving** gets 409 `not_quoted` if no quote stands, and `wrong_amount` unless it states the quote's sum. It names no notes, so it takes whichever quote stands at that sum, even one that has replaced the quote that the producer read. Declining needs no quote.
+It ends with an invoice whose `total_cents` is 1100000, which is the bid's $8,000 plus the quote of $3,000.
+
+- **A quote** is 0 to 10,000,000,000 cents, and names each of the round's refinements and changes of direction that count, or gets 409 `wrong_notes`. It *stands* until it lapses or a new one replaces it.
+- **It lapses** for good if, before the decision, a refinement or change joins the round or is withdrawn from it, or a note is re-marked to or from a vendor error. If the last change is withdrawn or re-marked, the quote ends and the round is priced as any other. Nothing else makes it lapse, not even giving an earlier round back.
+- **Approving** gets 409 `not_quoted` if no quote stands, and `wrong_amount` unless it states the quote's sum. Declining needs no quote.
+- **Producers, an approval names no notes.** It takes whichever quote stands at that sum, even one that has replaced the quote that you read.
 - **Until it's decided,** a change order stays open and takes new notes, and a delivery that answers one of its refinements or changes gets 409 `not_approved`. Cancelling the stage withdraws its unsettled notes.
 - **A round shows** `is_change_order` and `charge_cents`, which is its quote, or else the flat price, or 0 if it's free, included or declined. It has `quote_cents` and `quoted_by` if a quote stands, or stood at the decision.
-- **The flat price stands in** for a missing quote in `pending_cents`. The standing and the forecasts count those rounds as `unquoted_rounds`.
+- **The flat price stands in** for a missing quote in `pending_cents`. A stage's `standing` and the forecasts count those rounds as `unquoted_rounds`.
 
 ## Re-marking a note
 A supervisor can change the kind of a note that isn't resolved or waived. It keeps its number, words, round and status, and its round is priced again. In `/stages/:id/notes` it then shows `original_kind`, the kind that it was first given, and `marked_by`, the account that last re-marked it. Asking for the kind that it has changes nothing.
@@ -128,7 +163,9 @@ A stage's `status` is `awaiting_delivery`, `in_revision`, `in_review`, `awaiting
 A list has up to 100 `items`, and a `next` to pass as `?after=`. `?limit=` asks for fewer. A query parameter that its route doesn't take gets 400 `unknown_parameter`, even with an empty value, on every route but `/healthz`. An action that a stage's state rules out gets 409, with a `code` such as `notes_unsettled`. To retry a write safely, send an `Idempotency-Key` header.
 
 ## What's proved, and what's tested
-**Proved,** of every action on a stage (src/actions.stet, src/rules.stet, src/unpaid_work.stet). A round's notes here are those that haven't been withdrawn, with the kinds that they have now.
+The rules about a stage's notes, rounds and money are proved, which means that the compiler has checked them for every stage and action. The routes, sign-in, lists and SQL around them are only tested. `stet prove --thorough` checks the proofs, and `stet test --thorough --scripts` runs the tests, which takes about ten minutes.
+
+**These rules are proved** of every action on a stage. The claims are on `apply` in src/actions.stet, under the same headings, and in src/unpaid_work.stet. They use the terms in src/rules.stet. A round's notes here are those that count, with the kinds that they have now.
 
 *What a round costs*
 - A round of only vendor errors is free, and uses no included round. A round with a change of direction is chargeable.
@@ -171,13 +208,13 @@ A list has up to 100 `items`, and a `next` to pass as `?after=`. `?limit=` asks 
 - A stage is invoiced at most once. It's paid at most once, by a producer and after the invoice.
 - The sums and counts in a stage's `standing` agree with its notes and rounds.
 
-**Proved,** of a stage of a shot that's cancelled and awarded again (src/awards.stet): only the latest award can be invoiced or paid its price. Each earlier one gets only its approved charges and its fee, though a bid may set that fee at 100%. A stage that has been accepted is never awarded again. This proof is of a model that runs the real actions. It supposes that a bid is refused while the stage has an award that isn't cancelled. A unique index does that, and is only tested.
+**It's also proved** that if a stage of a shot is cancelled and awarded again, only the latest award can be invoiced or paid its price. Each earlier one gets only its approved charges and its fee, though a bid may set that fee at 100%. A stage that has been accepted is never awarded again. This proof is in src/awards.stet, and is of a model that runs the real actions. It supposes that a bid is refused while the stage has an award that isn't cancelled. A unique index does that, and is only tested.
 
-**Where the proofs stop.** They cover what an action does to a stage that has been loaded. They trust the caller's role, and say nothing of which vendor is calling, of routes or of SQL.
+**The proofs cover only** what an action does to a stage that has been loaded. They trust the caller's role, and say nothing of which vendor is calling, of routes or of SQL.
 
-**Checked at run time.** Before it saves an action, the server checks the stage's rounds, acceptance and invoice against `rules.is_valid`. The database's keys refuse a second invoice, a second payment, a payment with no invoice, and a second live award. `stet test` refuses a statement that updates a stage's terms, acceptance, cancellation or standing outside src/store.stet.
+**Some rules are also checked as it runs.** Before it saves an action, the server checks the stage's rounds, acceptance and invoice against `rules.is_valid`. The database's keys refuse a second invoice, a second payment, a payment with no invoice, and a second live award. `stet test` refuses a statement that updates a stage's terms, acceptance, cancellation or standing outside src/store.stet.
 
-**Only tested:**
+**The rest is only tested.** The tests check:
 - Sign-in, and the roles' limits on routes that don't act on a stage. Every route is tried with a token that ends while the request is arriving.
 - That vendors are kept apart. Each route is tried as another vendor (src/access.tests). A vendor's lists, pages and refusals are compared with and without another's work, on every route and on drawn work (src/privacy.tests). That doesn't cover timing, and gaps in the ids do show how many stages others were awarded (NOTES.md).
 - Which round a note joins, and a round's `charge_cents`. That a round closes and a quote lapses no sooner than they should, and that a closed round is priced by the rounds before it. These are compared with a plain model (src/actions.tests).
@@ -187,4 +224,5 @@ A list has up to 100 `items`, and a `next` to pass as `?after=`. `?limit=` asks 
 - That every route refuses the query parameters that it doesn't take, and then changes and lists nothing (src/parameters.tests).
 - That the lists of stages, notes, shots and forecasts each take under a second, with any filters, on over 22,000 stages that Postgres's statistics don't know of (test/untended.py, test/new_vendor.py). Those scripts need `psql`.
 - That no request gets a 500 or leaves a bad row, by a search of six fixed seeds that saves on every route that writes, and goes back to an accepted version (src/search.tests).
-- Loading, locking and saving, with races, a lost reply, rows that an earlier build saved, and the largest stage on two real servers.
+- Loading, locking and saving, with races, a lost reply and rows that an earlier build saved.
+- That the largest stages work on the built server, and that two copies racing to invoice and pay one do each once (the five scripts named test/largest_*.py).
