@@ -1,4 +1,5 @@
-// Compares `apply` with a plain model of NOTES.md, which works out every cost from scratch.
+// Compares `apply` with a plain model of the rules in README.md and NOTES.md, which works out every
+// cost from scratch.
 import ./pricing { Cost, Terms }
 import ./work { NoteStatus }
 
