@@ -67,7 +67,7 @@ Several copies can share a database. Stop them all before you start a build with
 ## Who pays
 A producer awards a *stage* of a shot, such as its animation, on the terms of a vendor's bid. The vendor delivers *versions*, and a supervisor gives *notes* on them. Each note is a vendor error, a refinement or a change of direction. A later version *answers* the note, and a supervisor then *resolves* or *reopens* it. A supervisor or a producer can instead *waive* a note that's no longer wanted. A note that's resolved or waived is *settled*, and that's final.
 
-Each new note joins the stage's open *round*, or starts one. A round *closes* when a version answers one of its notes, or a producer decides on its charge.
+Each new note joins the stage's open *round*, or starts one. A round *closes* when a version answers one of its notes, or a producer decides on its charge. Only that decision closes a [change order](#change-orders), which is a round that the vendor quotes for.
 
 A note that's waived while its round is open is also *withdrawn*, which means that it no longer affects the round's cost. Every note that isn't withdrawn *counts*, even if it has been waived. A round's cost goes by the notes that count:
 
@@ -77,7 +77,7 @@ A note that's waived while its round is open is also *withdrawn*, which means th
 | A refinement, but no change of direction | `included` while the bid has rounds left, and then `chargeable` |
 | A change of direction, whatever else it has | `chargeable`, and uses no included round |
 
-A chargeable round costs the bid's `extra_round_cents`, or its quote if it's a [change order](#change-orders), once a producer approves it. A stage is *payable* once its notes are settled, its charges are approved or declined, and a supervisor has accepted it or a producer has cancelled it. The vendor then invoices it, and a producer records the payment. Each stage shows where it has got to as its `standing`, which has its status, its counts of unsettled notes and undecided rounds, and its sums.
+Once a producer approves a chargeable round, it costs the *flat price*, which is the bid's `extra_round_cents`, or its quote if it's a change order. A stage is *payable* once its notes are settled, its charges are approved or declined, and a supervisor has accepted it or a producer has cancelled it. The vendor then invoices it, and a producer records the payment. Each stage shows where it has got to as its `standing`, which has its status, its counts of unsettled notes and undecided rounds, and its sums.
 
 **Producers, check a charge before you approve it.** A change of direction that's waived after its round has closed still counts, and keeps that round `chargeable` even if nobody made the change. You decide whether to pay, by approving or declining.
 
