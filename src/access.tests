@@ -1,5 +1,4 @@
 // These find each route by themselves, including any that's added later.
-import arrays
 import tasks
 import server/access_test { Customer }
 import server/scenarios { fill_in_path, served_routes, wait }
@@ -20,8 +19,8 @@ fn set_up_vendor(name: Str) -> Customer {
 
   stages = ["noted", "payable", "invoiced", "paid"]
   awarded = producer.post("/bids", bid(shot, cast.vendor_id, stages))
-  [noted, payable, invoiced, paid] =
-    arrays.map([0, 1, 2, 3], at => awarded.int_at("stage_ids.{at}"))
+  ids = List.filled_by(stages.size, at => awarded.int_at("stage_ids.{at}"))
+  (noted, payable, invoiced, paid) = (ids[0], ids[1], ids[2], ids[3])
   for stage in stages { succeed(deliver(vendor, [], shot, stage, media)) }
 
   // Its notes are answered, resolved, reopened and untouched.
